@@ -1,0 +1,130 @@
+import ./disk { Write, peek }
+
+// Writes the safe changes of any one frame, as a flushing policy that's out to do harm might.
+pub fn write_any(edit cache: Cache, pick: Size) {
+  if cache.touched.is_empty() { return }
+  index = cache.touched[pick % cache.touched.size]
+  if cache.frames[index].is_clean() { return }
+  _ = cache.settle(index)
+  cache.write(index)
+}
+
+// Adds up what the cache really holds, without trusting its own totals.
+pub fn is_within_bounds(cache: Cache) -> Bool {
+  held = cache.frames.sum(frame => frame.held.map(change => change.footprint()).sum())
+  cache.frames.size <= cache.capacity
+    and cache.frame_of.size <= cache.capacity
+    and cache.touched.size <= cache.capacity
+    and held <= cache.capacity * cache.disk.block_size
+}
+
+fn zeroed_cache(capacity: Capacity) -> Cache {
+  var disk = Disk.new(8, 256)
+  for block in 0..8 { disk.write(u32(block), [0; 256]) }
+  disk.recording = some([])
+  Cache.new(disk, capacity)
+}
+
+// Each write so far, as its block and that block's first two bytes.
+fn writes_of(cache: Cache) -> List<(Block, u8, u8)> {
+  log = cache.disk.recording else panic("the disk is recording")
+  log.map(write => (write.block, write.bytes[0], write.bytes[1]))
+}
+
+test "changes gather in memory, and share a write" {
+  var cache = zeroed_cache(4)
+  _ = cache.change(1, 0, [7])
+  mark = cache.change(1, 1, [8])
+  expect cache.read(1, bytes => copy bytes[..2]) == [7, 8]
+    and not cache.is_on_disk(mark)
+    and writes_of(cache) == []
+  cache.flush()
+  cache.flush()
+  expect cache.is_on_disk(mark) and writes_of(cache) == [(1, 7, 8)]
+}
+
+test "a block is written after the blocks that it waits for" {
+  var cache = zeroed_cache(4)
+  _ = cache.change(1, 0, [1])
+  contents = cache.initialise(2, [2])
+  _ = cache.change(1, 1, [3], after: [contents])
+  cache.flush()
+  expect writes_of(cache) == [(2, 2, 0), (1, 1, 3)] and cache.rollbacks == 0
+}
+
+test "a cycle is broken by rolling a change back, and writing it later" {
+  var cache = zeroed_cache(4)
+  first = cache.change(1, 0, [1])
+  second = cache.change(2, 0, [2], after: [first])
+  _ = cache.change(1, 0, [3, 3], after: [second])
+  _ = cache.change(1, 0, [4])
+  cache.flush()
+  expect writes_of(cache) == [(1, 1, 0), (2, 2, 0), (1, 4, 3)] and cache.rollbacks == 1
+}
+
+test "rolling back leaves the cached block as it was" {
+  var cache = zeroed_cache(4)
+  _ = cache.change(1, 0, [1])
+  contents = cache.change(2, 0, [2])
+  pointer = cache.change(1, 1, [3], after: [contents])
+  write_any(edit cache, 0)
+  expect writes_of(cache) == [(1, 1, 0)]
+  expect cache.read(1, bytes => copy bytes[..2]) == [1, 3] and not cache.is_on_disk(pointer)
+}
+
+type SmallBlock = u32 where it < 5
+type SmallCapacity = Int where 1 <= it <= 6
+type Step = change(SmallBlock, u8, u8) | look_at(SmallBlock) | write(u8) | flush
+type Steps = List<Step> where it.size <= 100
+
+// Change n puts n + 1 in its block's byte 0, which all the changes overlap on, and in byte n + 1.
+data Made { block: Block, mark: Mark, after: List<Size> }
+
+test "no change reaches the disk early, and none is lost" (capacity: SmallCapacity, steps: Steps) {
+  var cache = zeroed_cache(capacity)
+  var made = List<Made>()
+  var versions = List.filled(5, [[u8(0); 256].list()].list())
+  for step in steps {
+    match step {
+      :change(block, a, b) => {
+        after = if made.is_empty() {
+          List<Size>()
+        } else {
+          [Int(a) % made.size, Int(b) % made.size]
+        }
+
+        number = made.size + 1
+        var bytes = copy versions[block][versions[block].size - 1]
+        bytes[0] = u8(number)
+        bytes[number] = u8(number)
+        mark = cache.change(block, 0, bytes[..number + 1], after.map(n => made[n].mark))
+        made.push(Made { block, mark, after })
+        versions[block].push(bytes)
+      }
+      :look_at(block) => expect versions[block].last() == cache.read(block, bytes => copy bytes)
+      :write(pick) => write_any(edit cache, pick)
+      :flush => cache.flush()
+    }
+
+    expect is_within_bounds(cache)
+    for n, change in made {
+      expect cache.is_on_disk(change.mark) == (peek(cache.disk, change.block)[n + 1] != 0)
+    }
+  }
+
+  cache.flush()
+  var on_disk = List.filled(5, [u8(0); 256].list())
+  for write in try cache.disk.recording {
+    expect versions[write.block].has(write.bytes)
+    for n, change in made {
+      if change.block != write.block or write.bytes[n + 1] == 0 { continue }
+      expect change.after.all(
+        m => made[m].block == write.block or on_disk[made[m].block][m + 1] != 0
+      )
+    }
+
+    on_disk[write.block] = write.bytes
+  }
+
+  for block, bytes in on_disk { expect versions[block].last() == bytes }
+}
