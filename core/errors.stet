@@ -1,7 +1,9 @@
 // Why a call failed.
 
-pub table Error | message: Str {
-  power_cut     | "the disk has lost power"
+pub table Error  | message: Str {
+  power_cut      | "the disk has lost power"
+  not_formatted  | "the disk has no file system on it"
+  disk_too_small | "the disk is too small for a file system with that many inodes"
 }
 
 pub Error is Shown {

@@ -1,0 +1,97 @@
+// Allocates blocks or inodes, by a bit for each on the disk that's set while it's in use.
+//
+// A bitmap's changes wait for nothing. Whatever refers to a new number has to wait for its bit, and
+// a number may only be released once nothing on the disk refers to it.
+
+import ./cache { Cache, Mark }
+import ./disk { Block }
+
+pub type Bitmap {
+  start: Block,
+  // The numbers from `low` up to `high` can be allocated. The bits of all others are always set.
+  pub readonly low: u32,
+  pub readonly high: u32,
+  pub readonly free: Size,
+  // A search starts in the byte where the last one ended, so new numbers tend to be neighbours.
+  cursor: Size = 0,
+}
+
+// Writes a bitmap in which only the numbers from `low` up to `high` are free.
+pub fn format(edit cache: Cache, start: Block, low: u32, high: u32) {
+  bits = cache.disk.block_size * 8
+  for index in 0..Int(high).ceil_div(bits) {
+    var bytes = List.filled(cache.disk.block_size, u8(0xff))
+    for number in max(Int(low), index * bits)..min(Int(high), (index + 1) * bits) {
+      bytes[number % bits / 8] &= ~mask(number)
+    }
+
+    _ = cache.initialise(start + u32(index), bytes)
+  }
+}
+
+pub fn Bitmap.open(edit cache: Cache, start: Block, low: u32, high: u32) -> Bitmap {
+  var free = 0
+  for index in 0..Int(high).ceil_div(cache.disk.block_size * 8) {
+    free += cache.read(start + u32(index), bytes => bytes.sum(byte => Int((~byte).count_ones())))
+  }
+
+  Bitmap { start, low, high, free }
+}
+
+// Takes a free number, and adds the change that records it to `after`.
+pub fn Bitmap.allocate(edit self, edit cache: Cache, edit after: List<Mark>) -> u32 {
+  require @free > 0
+
+  size = cache.disk.block_size
+  loop {
+    index = @cursor / size
+    if cache.read(@start + u32(index), bytes => first_clear(bytes, @cursor % size)) is some(bit) {
+      number = u32(index * size * 8 + bit)
+      @cursor = Int(number) / 8
+      @free -= 1
+      after.push(@flip(edit cache, number))
+      return number
+    }
+
+    @cursor = if (index + 1) * size * 8 < @high { (index + 1) * size } else { 0 }
+  }
+}
+
+pub fn Bitmap.release(edit self, edit cache: Cache, number: u32) {
+  require @low <= number < @high
+
+  if not @is_used(edit cache, number) { panic("a number was released twice") }
+  _ = @flip(edit cache, number)
+  @free += 1
+}
+
+pub fn Bitmap.is_used(self, edit cache: Cache, number: u32) -> Bool {
+  (block, at) = @locate(number, cache.disk.block_size)
+  cache.read(block, bytes => (bytes[at] & mask(number)) != 0)
+}
+
+fn Bitmap.flip(self, edit cache: Cache, number: u32) -> Mark {
+  (block, at) = @locate(number, cache.disk.block_size)
+  byte = cache.read(block, bytes => bytes[at])
+  cache.change(block, at, [byte ^ mask(number)])
+}
+
+// Returns the block and the byte that hold a number's bit.
+fn Bitmap.locate(self, number: u32, block_size: Size) -> (Block, Size) {
+  (@start + u32(Int(number) / 8 / block_size), Int(number) / 8 % block_size)
+}
+
+fn mask(number: Size) -> u8 { u8(1) << (number % 8) }
+
+// Finds a clear bit, in the first byte from `from` on that has one.
+fn first_clear(bytes: [u8], from: Size) -> Size? {
+  require from <= bytes.size
+  claim if result is some(bit) {
+    bit / 8 < bytes.size and ((bytes[bit / 8] >> (bit % 8)) & 1) == 0
+  }
+
+  claim (result is none) == every at in from..bytes.size { bytes[at] == 0xff }
+
+  at = from + try bytes[from..].find_where(byte => byte != 0xff)
+  at * 8 + Int((~bytes[at]).trailing_zeros())
+}
