@@ -4,7 +4,7 @@
 // a number may only be released once nothing on the disk refers to it.
 
 import ./cache { Cache, Mark }
-import ./disk { Block }
+import ./disk { Block, Disk }
 
 pub type Bitmap {
   start: Block,
@@ -17,15 +17,15 @@ pub type Bitmap {
 }
 
 // Writes a bitmap in which only the numbers from `low` up to `high` are free.
-pub fn format(edit cache: Cache, start: Block, low: u32, high: u32) {
-  bits = cache.disk.block_size * 8
+pub fn format(edit disk: Disk, start: Block, low: u32, high: u32) {
+  bits = disk.block_size * 8
   for index in 0..Int(high).ceil_div(bits) {
-    var bytes = List.filled(cache.disk.block_size, u8(0xff))
+    var bytes = List.filled(disk.block_size, u8(0xff))
     for number in max(Int(low), index * bits)..min(Int(high), (index + 1) * bits) {
       bytes[number % bits / 8] &= ~mask(number)
     }
 
-    _ = cache.initialise(start + u32(index), bytes)
+    disk.write(start + u32(index), bytes)
   }
 }
 

@@ -1,9 +1,8 @@
-import ./disk { Disk }
-
 // The numbers span three blocks, of 1024 bits each.
 test "each free number is handed out once, and again only after it's released" {
-  var cache = Cache.new(Disk.new(4, 128), 2), after = List<Mark>()
-  format(edit cache, 1, 5, 2051)
+  var disk = Disk.new(4, 128)
+  format(edit disk, 1, 5, 2051)
+  var cache = Cache.new(disk, 2), after = List<Mark>()
   var bitmap = Bitmap.open(edit cache, 1, 5, 2051)
   expect bitmap.free == 2046
   for number in 5..2051 { expect bitmap.allocate(edit cache, edit after) == number }

@@ -1,0 +1,90 @@
+// A mounted disk: its cache, its allocators and its inode table.
+
+import ./bitmap { Bitmap }
+import ./cache { Cache, Capacity, Mark }
+import ./disk { Block, Disk }
+import ./errors { Error }
+import ./inode { Body, Directory, Inode, InodeNumber, decode, encode, root_directory }
+import ./layout { InodeCount, Layout, inode_size, superblock }
+
+pub data Volume { cache: Cache, layout: Layout, blocks: Bitmap, inodes: Bitmap }
+
+// The superblock is wiped first and written last, so a disk that's half formatted can't be mounted.
+pub fn format(edit disk: Disk, inode_count: InodeCount) {
+  areas = Layout.new(disk.block_count, disk.block_size, inode_count)
+  zeros = List.filled(disk.block_size, u8(0))
+  disk.write(superblock, zeros)
+
+  // The root directory has the first inode and the first data block, where zeros mean no entries.
+  bitmap.format(edit disk, areas.block_bitmap, areas.data_start + 1, disk.block_count)
+  bitmap.format(edit disk, areas.inode_bitmap, root_directory + 1, inode_count)
+  root = Inode { links: 1, body: :directory(Directory { root: areas.data_start }) }
+  disk.write(areas.inode_table, concat([encode(root), zeros[inode_size..]]))
+  for block in areas.inode_table + 1..=areas.data_start { disk.write(block, zeros) }
+
+  header = areas.encode()
+  disk.write(superblock, concat([header, zeros[header.size..]]))
+}
+
+// Reads the superblock and counts the free bits. There's nothing to replay or repair.
+pub fn Volume.mount(take disk: Disk, capacity: Capacity) -> Volume {
+  (block_count, block_size) = (disk.block_count, disk.block_size)
+  if block_count == 0 { fail Error.not_formatted }
+  var cache = Cache.new(disk, capacity)
+  areas = Layout.decode(cache.read(superblock, bytes => copy bytes), block_count, block_size)
+  blocks = Bitmap.open(edit cache, areas.block_bitmap, areas.data_start + 1, block_count)
+  inodes = Bitmap.open(edit cache, areas.inode_bitmap, root_directory + 1, areas.inode_count)
+  Volume { cache, layout: areas, blocks, inodes }
+}
+
+pub fn Volume.block_size(self) -> Size { @cache.disk.block_size }
+
+// Returns a new block that starts with `bytes`, and adds what a pointer to it must wait for to
+// `after`. The caller has made sure that one is free.
+pub fn Volume.new_block(edit self, bytes: [u8], edit after: List<Mark>) -> Block {
+  block = @blocks.allocate(edit @cache, edit after)
+  after.push(@cache.initialise(block, bytes))
+  block
+}
+
+// Returns a new inode with one link, and a mark that its name must wait for.
+pub fn Volume.new_inode(edit self, body: Body, take after: List<Mark>) -> (InodeNumber, Mark) {
+  number = @inodes.allocate(edit @cache, edit after)
+  (block, at) = @locate(number)
+  (number, @cache.change(block, at, encode(Inode { links: 1, body }), after))
+}
+
+// Returns none if the inode is free.
+pub fn Volume.find_inode(edit self, number: InodeNumber) -> Inode? {
+  (block, at) = @locate(number)
+  @cache.read(block, bytes => decode(bytes[at..at + inode_size]))
+}
+
+pub fn Volume.inode(edit self, number: InodeNumber) -> Inode {
+  @find_inode(number) else panic("an inode that has a name is in use")
+}
+
+pub fn Volume.edit_inode(
+  edit self,
+  number: InodeNumber,
+  after: [Mark],
+  update: fn(edit Inode),
+) -> Mark {
+  var changed = @inode(number)
+  update(edit changed)
+  (block, at) = @locate(number)
+  @cache.change(block, at, encode(changed), after)
+}
+
+pub fn Volume.clear_inode(edit self, number: InodeNumber) -> Mark {
+  (block, at) = @locate(number)
+  @cache.change(block, at, [0; inode_size])
+}
+
+// Returns the block that holds an inode, and its offset there.
+fn Volume.locate(self, number: InodeNumber) -> (Block, Size) {
+  require number < @layout.inode_count
+
+  offset = Int(number) * inode_size
+  (@layout.inode_table + u32(offset / @block_size()), offset % @block_size())
+}
