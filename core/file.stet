@@ -1,0 +1,149 @@
+// A file's contents: up to four trees of indirect blocks, as low as the file's size allows.
+//
+// A pointer waits for its block and that block's bit. The inode waits for all that's beneath it,
+// and takes its new size and roots in one change, so a crash keeps an append whole or not at all.
+// It can leave an indirect block with sound pointers past the file's end, which the next append
+// reuses.
+
+import ./cache { Mark }
+import ./disk { Block }
+import ./inode { File, root_count }
+import ./volume { Volume }
+
+const pointer_size = 4
+
+// The number of blocks that a file of this size takes up, counting indirect ones.
+pub fn blocks_needed(size: Size, block_size: Size) -> Size {
+  var level = size.ceil_div(block_size)
+  var total = level
+  while level > root_count {
+    level = level.ceil_div(block_size / pointer_size)
+    total += level
+  }
+
+  total
+}
+
+// Writes `bytes` past a file's end. Returns what its inode should hold, and adds what the inode
+// must wait for to `after`. The caller has made sure that enough blocks are free.
+pub fn append(edit volume: Volume, file: File, bytes: [u8], edit after: List<Mark>) -> File {
+  var grown = File { size: file.size + bytes.size, roots: file.roots }
+  var span = root_span(file.size, volume.block_size())
+  while span * root_count < grown.size {
+    span *= volume.block_size() / pointer_size
+    if file.size > 0 {
+      pointers = grown.roots.flat_map(root => root.le_bytes().list())
+      grown.roots = [volume.new_block(pointers, edit after), 0, 0, 0]
+    }
+  }
+
+  each_piece(file.size, bytes, span, (slot, offset, piece) => {
+    grown.roots[slot] = fill(edit volume, grown.roots[slot], span, offset, piece, edit after)
+  })
+
+  grown
+}
+
+// Returns up to `limit` bytes, from `offset` on.
+pub fn read(edit volume: Volume, file: File, offset: Size, limit: Size) -> List<u8> {
+  block_size = volume.block_size()
+  end = min(offset + limit, file.size)
+  var out = List<u8>(), at = offset
+  out.reserve(max(end - offset, 0))
+  while at < end {
+    start = at % block_size
+    count = min(block_size - start, end - at)
+    block = data_block(edit volume, file, at)
+    volume.cache.read(block, bytes => out.extend(bytes[start..start + count]))
+    at += count
+  }
+
+  out
+}
+
+// Returns every block that a file leads to, even past its end.
+pub fn blocks(edit volume: Volume, file: File) -> List<Block> {
+  var level = file.roots.filter(root => root != 0), found = List<Block>()
+  var span = root_span(file.size, volume.block_size())
+  while span > volume.block_size() {
+    found.extend(level)
+    level = level.flat_map(block => volume.cache.read(block, pointers_in))
+    span /= volume.block_size() / pointer_size
+  }
+
+  found.extend(level)
+  found
+}
+
+fn pointers_in(bytes: [u8]) -> List<Block> {
+  bytes.load_le32s(pointer => pointer).filter(pointer => pointer != 0)
+}
+
+// The number of bytes that each of a file's roots covers.
+fn root_span(size: Size, block_size: Size) -> Size {
+  var span = block_size
+  while span * root_count < size { span *= block_size / pointer_size }
+  span
+}
+
+fn data_block(edit volume: Volume, file: File, offset: Size) -> Block {
+  var span = root_span(file.size, volume.block_size())
+  var block = file.roots[offset / span]
+  while span > volume.block_size() {
+    within = offset % span
+    span /= volume.block_size() / pointer_size
+    block = pointer_at(edit volume, block, within / span)
+  }
+
+  block
+}
+
+fn pointer_at(edit volume: Volume, block: Block, slot: Size) -> Block {
+  volume.cache.read(block, bytes => bytes.load_le32(slot * pointer_size))
+}
+
+// Writes `bytes` at `offset` in a tree that covers `span` bytes, and returns the tree's top block,
+// which is new if `top` is 0.
+fn fill(
+  edit volume: Volume,
+  top: Block,
+  span: Size,
+  offset: Size,
+  bytes: [u8],
+  edit after: List<Mark>,
+) -> Block {
+  if span == volume.block_size() {
+    if top == 0 { return volume.new_block(bytes, edit after) }
+    after.push(volume.cache.change(top, offset, bytes))
+    return top
+  }
+
+  block = if top == 0 { volume.new_block([], edit after) } else { top }
+  child_span = span / (volume.block_size() / pointer_size)
+  each_piece(offset, bytes, child_span, (slot, within, piece) => {
+    var below = List<Mark>()
+    existing = pointer_at(edit volume, block, slot)
+    child = fill(edit volume, existing, child_span, within, piece, edit below)
+    if child == existing {
+      after.extend(below)
+    } else {
+      _ = volume.cache.change(block, slot * pointer_size, child.le_bytes(), below)
+    }
+  })
+
+  after.push(volume.cache.latest(block))
+  block
+}
+
+// Cuts bytes that begin at `offset` at each multiple of `span`. Gives `visit` the number of the
+// span that each piece is in, its offset in that span, and the piece.
+fn each_piece<E>(offset: Size, bytes: [u8], span: Size, visit: fn(Size, Size, [u8]) fails E)
+    fails E {
+  var done = 0
+  while done < bytes.size {
+    at = offset + done
+    count = min(span - at % span, bytes.size - done)
+    visit(at / span, at % span, bytes[done..done + count])
+    done += count
+  }
+}

@@ -1,0 +1,46 @@
+import random
+import ./volume { small_volume }
+
+// With blocks of 128 bytes, a file gains a level past 512 bytes, 16,384 and 524,288.
+test blocks_needed {
+  0, 128      => 0
+  1, 128      => 1
+  512, 128    => 4
+  513, 128    => 6
+  16_384, 128 => 132
+  16_385, 128 => 135
+}
+
+fn expect_appends_read_back(sizes: [Size]) {
+  var volume = small_volume(4500), rng = random.new(1), file = File {}, model = List<u8>()
+  free = volume.blocks.free
+  for size in sizes {
+    var after = List<Mark>()
+    bytes = rng.bytes(size)
+    file = append(edit volume, file, bytes, edit after)
+    model.extend(bytes)
+    expect free - volume.blocks.free == blocks_needed(model.size, 128)
+  }
+
+  expect read(edit volume, file, 0, model.size + 1) == model
+  expect read(edit volume, file, model.size / 3, model.size / 2)
+    == model[model.size / 3..][..model.size / 2]
+  expect read(edit volume, file, model.size + 1, 5) == []
+  owned = blocks(edit volume, file)
+  expect owned.size == free - volume.blocks.free and Set.of(owned).size == owned.size
+}
+
+test "a file reads back across each change of height" {
+  expect_appends_read_back([each(0, 1, 512, 513, 16_384), each(0, 1, 127, 17_000), 1])
+}
+
+test "a file reads back from three levels of indirect blocks" {
+  expect_appends_read_back([100, 524_188, 1, 300])
+}
+
+type Piece = Size where it <= 1500
+type Pieces = List<Piece> where it.size <= 20
+
+test "any appends read back, and take the blocks that were forecast" (sizes: Pieces) {
+  expect_appends_read_back(sizes.map(size => Size(size)))
+}
