@@ -6,8 +6,15 @@ import ./disk { Block, Disk }
 import ./errors { Error }
 import ./inode { Body, Directory, Inode, InodeNumber, decode, encode, root_directory }
 import ./layout { InodeCount, Layout, inode_size, superblock }
+import ./reclaim { Backlog }
 
-pub data Volume { cache: Cache, layout: Layout, blocks: Bitmap, inodes: Bitmap }
+pub data Volume {
+  cache: Cache,
+  layout: Layout,
+  blocks: Bitmap,
+  inodes: Bitmap,
+  backlog: Backlog = Backlog(),
+}
 
 // The superblock is wiped first and written last, so a disk that's half formatted can't be mounted.
 pub fn format(edit disk: Disk, inode_count: InodeCount) {

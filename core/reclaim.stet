@@ -1,0 +1,81 @@
+// Gives back blocks, inodes and links, but only once the change that let go of them is on the disk.
+// So nothing is reused while the disk still refers to it. A crash forgets the jobs that are waiting
+// here, which is how space leaks and link counts stay too high.
+
+import ./cache { Mark }
+import ./disk { Block }
+import ./errors { Error }
+import ./file
+import ./inode { Body, InodeNumber }
+import ./volume { Volume }
+
+// The backlog may hold this many jobs for each block that the cache can.
+const jobs_per_frame = 4
+
+pub type Job = free_block(Block) | drop_link(InodeNumber) | free_inode(InodeNumber, Body)
+pub type Backlog { jobs: Deque<(Mark, Job)> }
+
+pub fn Backlog.new() -> Backlog { Backlog { jobs: Deque() } }
+
+pub fn Backlog.add(edit self, job: Job, after: Mark) { @jobs.push_back((after, job)) }
+
+// Runs the jobs that are ready, and keeps the backlog within its bound.
+pub fn catch_up(edit volume: Volume) {
+  run_ready(edit volume)
+  if volume.backlog.jobs.size > jobs_per_frame * volume.cache.capacity { sync(edit volume) }
+}
+
+// Finishes every job and writes every change.
+pub fn sync(edit volume: Volume) {
+  volume.cache.flush()
+  while not volume.backlog.jobs.is_empty() {
+    run_ready(edit volume)
+    volume.cache.flush()
+  }
+}
+
+// Fails unless this many blocks are free, counting those that the backlog is about to give back.
+// It may change link counts.
+pub fn need_blocks(edit volume: Volume, count: Int) {
+  if volume.blocks.free < count { sync(edit volume) }
+  if volume.blocks.free < count { fail Error.disk_full }
+}
+
+pub fn need_inode(edit volume: Volume) {
+  if volume.inodes.free == 0 { sync(edit volume) }
+  if volume.inodes.free == 0 { fail Error.out_of_inodes }
+}
+
+fn run_ready(edit volume: Volume) {
+  while volume.backlog.jobs.first() is some((after, job)) and volume.cache.is_on_disk(after) {
+    volume.backlog.jobs.pop_front()
+    run(edit volume, job)
+  }
+}
+
+fn run(edit volume: Volume, job: Job) {
+  match job {
+    :free_block(block) => volume.blocks.release(edit volume.cache, block)
+    :drop_link(number) => drop_link(edit volume, number)
+    :free_inode(number, body) => {
+      owned: List<Block> = match body {
+        :file(contents) => file.blocks(edit volume, contents)
+        :directory(empty) => [empty.root]
+      }
+
+      for block in owned { volume.blocks.release(edit volume.cache, block) }
+      volume.inodes.release(edit volume.cache, number)
+    }
+  }
+}
+
+// An inode that loses its last link is cleared, and what it owned is freed once that's on the disk.
+fn drop_link(edit volume: Volume, number: InodeNumber) {
+  found = volume.inode(number)
+  if found.links > 1 {
+    _ = volume.edit_inode(number, [], (edit inode) => { inode.links -= 1 })
+  } else {
+    cleared = volume.clear_inode(number)
+    volume.backlog.add(:free_inode(number, found.body), after: cleared)
+  }
+}
