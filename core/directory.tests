@@ -1,0 +1,46 @@
+import random
+import ./volume { small_volume }
+
+fn name_for(key: Int) -> List<u8> { copy "{key}".pad_end(1 + key % 19, '-').bytes }
+
+test "a directory agrees with a map as it grows, and gives back its blocks as it empties" (
+  seed: u32,
+) {
+  var volume = small_volume(400), rng = random.new(seed), model = Map<List<u8>, Target>()
+  (root, free) = (volume.layout.data_start, volume.blocks.free)
+  for step in 0..300 {
+    name = name_for(rng.below(200))
+    expect find(edit volume, root, name) == model.get(name)
+    if model.has(name) and rng.chance(0.5) {
+      _ = remove(edit volume, root, name, [])
+      model.swap_remove(name)
+    } else {
+      model[name] = Target { number: u32(step), stamp: 1 }
+      make_room(edit volume, root, name)
+      _ = put(edit volume, root, name, model[name], [])
+    }
+  }
+
+  expect descend(edit volume, root, []).steps.size >= 3
+  var names = model.keys().sorted()
+  expect entries(edit volume, root) == names.map(name => Record { name, target: model[name] })
+  expect first_entry(edit volume, root)?.name == names[0]
+  reclaim.sync(edit volume)
+  expect blocks(edit volume, root).size == 1 + free - volume.blocks.free
+
+  rng.shuffle(edit names)
+  for name in names { _ = remove(edit volume, root, name, []) }
+  reclaim.sync(edit volume)
+  expect first_entry(edit volume, root) is none and volume.blocks.free == free
+}
+
+test "a split that finds the disk full leaves the entries alone" {
+  var volume = small_volume(9)
+  root = volume.layout.data_start
+  for key in 0..4 {
+    _ = put(edit volume, root, name_for(18 + 19 * key), Target { number: 1 }, [])
+  }
+
+  expect make_room(edit volume, root, "x") fails :disk_full
+  expect entries(edit volume, root).size == 4 and volume.blocks.free == 1
+}
