@@ -1,0 +1,57 @@
+// The calls that change a volume, and the order in which their changes must reach the disk.
+//
+// Each checks all that could refuse it before it changes anything that a caller can see.
+
+import ./cache { Mark }
+import ./directory
+import ./errors { Error }
+import ./file
+import ./inode { Directory, File }
+import ./lookup { Place }
+import ./node { Target }
+import ./reclaim
+import ./volume { Volume }
+
+// The contents, then the inode, then the name.
+pub fn create(edit volume: Volume, path: Str, bytes: [u8]) {
+  place = prepare_new(edit volume, path, file.blocks_needed(bytes.size, volume.block_size()))
+  var after = List<Mark>()
+  contents = file.append(edit volume, File {}, bytes, edit after)
+  (number, initialised) = volume.new_inode(:file(contents), after)
+  _ = directory.put(edit volume, place.parent, place.name, Target { number }, [initialised])
+}
+
+// The empty root node, then the inode, then the name.
+pub fn make_directory(edit volume: Volume, path: Str) {
+  place = prepare_new(edit volume, path, 1)
+  var after = List<Mark>()
+  root = volume.new_block([], edit after)
+  (number, initialised) = volume.new_inode(:directory(Directory { root }), after)
+  _ = directory.put(edit volume, place.parent, place.name, Target { number }, [initialised])
+}
+
+// The contents, then the inode.
+pub fn append(edit volume: Volume, path: Str, bytes: [u8]) {
+  found = lookup.existing(edit volume, path)
+  :file(contents) = found.body else fail Error.is_a_directory
+  if bytes.is_empty() { return }
+  block_size = volume.block_size()
+  total = file.blocks_needed(contents.size + bytes.size, block_size)
+  reclaim.need_blocks(edit volume, total - file.blocks_needed(contents.size, block_size))
+
+  var after = List<Mark>()
+  grown = file.append(edit volume, contents, bytes, edit after)
+  _ = volume.edit_inode(found.number, after, (edit inode) => { inode.body = :file(grown) })
+}
+
+// Makes sure that a name is free, and that there's room for it, its inode and its blocks.
+fn prepare_new(edit volume: Volume, path: Str, blocks: Size) -> Place {
+  from path
+
+  place = lookup.place(edit volume, path) else fail Error.already_exists
+  if place.found is not none { fail Error.already_exists }
+  reclaim.need_inode(edit volume)
+  directory.make_room(edit volume, place.parent, place.name)
+  reclaim.need_blocks(edit volume, blocks)
+  place
+}

@@ -1,0 +1,81 @@
+fn fresh(block_count: u32 = 200, inodes: InodeCount = 50) -> FileSystem {
+  var disk = Disk.new(block_count, 512)
+  format(edit disk, inodes)
+  mount(disk)
+}
+
+fn names(edit fs: FileSystem, path: Str) -> List<Text> { fs.list(path).map(entry => entry.name) }
+
+test "what was synced survives pulling the plug, and later work may not" {
+  var fs = fresh()
+  fs.make_directory("general")
+  fs.create("general/1", "Hello")
+  fs.append("general/1", ", world")
+  fs.sync()
+  fs.create("general/2", "Lost")
+
+  fs = mount(fs.pull_plug())
+  expect fs.list("/") == [Entry { name: "general", kind: :directory }]
+  expect fs.list("general") == [Entry { name: "1", kind: :file(12) }]
+  expect fs.read("general/1") == "Hello, world".bytes
+}
+
+test "part of a file can be read" {
+  var fs = fresh()
+  fs.create("m", "0123456789")
+  expect fs.read("m", 3, 4) == "3456".bytes and fs.read("m", 8) == "89".bytes
+  expect fs.read("m", 8, 1 << 56) == "89".bytes and fs.read("m", 1 << 56) == []
+}
+
+test "extra slashes mean nothing, and a name can be any other text that fits" {
+  var fs = fresh()
+  longest = "x".repeat(fs.max_name_size())
+  fs.make_directory("/a/")
+  for name in ["café ☕", longest, "..."] { fs.create("a//{name}") }
+  expect names(edit fs, "a") == ["...", "café ☕", longest] and fs.kind("") == :directory
+  expect fs.create("a/{longest}x") fails :name_too_long
+  expect fs.create(each("a/.", "a/..", "../b")) fails :bad_name
+}
+
+test "a path has to lead to the right kind of thing" {
+  var fs = fresh()
+  fs.create("m")
+  expect fs.create(each("m", "/")) fails :already_exists
+  expect fs.make_directory("m") fails :already_exists
+  expect fs.create("none/m") fails :not_found
+  expect fs.append("none", "x") fails :not_found
+  expect fs.create("m/m") fails :not_a_directory
+  expect fs.list("m") fails :not_a_directory
+  expect fs.read("/") fails :is_a_directory
+  expect fs.append("/", "x") fails :is_a_directory
+}
+
+test "a call that runs out of space changes nothing" {
+  var fs = fresh(8, 3)
+  expect fs.free_space() == FreeSpace { blocks: 3, inodes: 2 }
+  expect fs.create("m", [1; 1537]) fails :disk_full
+  fs.create("m", [1; 1500])
+  expect fs.append("m", [2; 37]) fails :disk_full
+  fs.append("m", [1; 36])
+  expect fs.make_directory("d") fails :disk_full
+  fs.create("n")
+  expect fs.create("o") fails :out_of_inodes
+  expect names(edit fs, "/") == ["m", "n"] and fs.read("m") == [1; 1536]
+}
+
+test "after a power cut nothing works, even from the cache" {
+  var fs = fresh()
+  fs.create("m", "Hello")
+  fs.cut_power_after(1)
+  expect fs.sync() fails :power_cut
+  expect fs.read("m") fails :power_cut
+  expect fs.create("n") fails :power_cut
+  expect mount(fs.disk()) fails :power_cut
+  expect mount(fs.pull_plug()) succeeds
+}
+
+test "a disk has to be large enough, and formatted" {
+  var disk = Disk.new(each(0, 4))
+  expect format(edit disk) fails :disk_too_small
+  expect mount(disk) fails :not_formatted
+}
