@@ -67,6 +67,11 @@ pub fn FileSystem.append(edit self, path: Str, bytes: [u8]) fails Error {
   @change((edit volume) => operations.append(edit volume, path, bytes))
 }
 
+// Deletes a file, or a directory that's empty. This works even on a full disk.
+pub fn FileSystem.delete(edit self, path: Str) fails Error {
+  @change((edit volume) => operations.delete(edit volume, path))
+}
+
 // Returns a file's bytes from `offset` on, or at most `limit` of them.
 pub fn FileSystem.read(edit self, path: Str, offset: Size = 0, limit: Size? = none) -> List<u8>
     fails Error {

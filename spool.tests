@@ -63,6 +63,29 @@ test "a call that runs out of space changes nothing" {
   expect names(edit fs, "/") == ["m", "n"] and fs.read("m") == [1; 1536]
 }
 
+test "deleting everything gives back all the space" {
+  var fs = fresh()
+  before = fs.free_space()
+  fs.make_directory("d")
+  for n in 0..45 { fs.create("d/message-{n}", List.filled(n * 50, u8(n))) }
+  expect fs.delete("d") fails :not_empty
+  expect fs.delete("/") fails :is_root
+  for n in 0..45 { fs.delete("d/message-{n}") }
+  expect fs.delete("d/message-0") fails :not_found
+  fs.delete("d")
+  fs.sync()
+  expect fs.list("/") == [] and fs.free_space() == before
+}
+
+test "a full disk can be reused as soon as something is deleted, with no sync" {
+  var fs = fresh(8, 2)
+  for round in 0..5 {
+    fs.create("m", List.filled(1536, u8(round)))
+    expect fs.free_space() == FreeSpace { blocks: 0, inodes: 0 }
+    fs.delete("m")
+  }
+}
+
 test "after a power cut nothing works, even from the cache" {
   var fs = fresh()
   fs.create("m", "Hello")

@@ -12,6 +12,8 @@ pub table Error   | message: Str {
   is_a_directory  | "that's a directory, and not a file"
   bad_name        | "a name can't be . or .."
   name_too_long   | "a name is too long for this disk's block size"
+  not_empty       | "the directory isn't empty"
+  is_root         | "the root directory can't be deleted, moved or replaced"
 }
 
 pub Error is Shown {

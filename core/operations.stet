@@ -4,9 +4,10 @@
 
 import ./cache { Mark }
 import ./directory
+import ./disk { Block }
 import ./errors { Error }
 import ./file
-import ./inode { Directory, File }
+import ./inode { Directory, File, InodeNumber }
 import ./lookup { Place }
 import ./node { Target }
 import ./reclaim
@@ -42,6 +43,26 @@ pub fn append(edit volume: Volume, path: Str, bytes: [u8]) {
   var after = List<Mark>()
   grown = file.append(edit volume, contents, bytes, edit after)
   _ = volume.edit_inode(found.number, after, (edit inode) => { inode.body = :file(grown) })
+}
+
+// The name, then the link count or the inode, then the blocks. The backlog sees to the last two.
+pub fn delete(edit volume: Volume, path: Str) {
+  place = lookup.place(edit volume, path) else fail Error.is_root
+  found = place.found else fail Error.not_found
+  var after = List<Mark>()
+  if found.body is :directory(doomed) {
+    if directory.first_entry(edit volume, doomed.root) is not none { fail Error.not_empty }
+
+    // It has to be empty on the disk too, or it could take with it a file that's moving out.
+    after.push(volume.cache.latest(doomed.root))
+  }
+
+  unlink(edit volume, place.parent, place.name, found.number, after)
+}
+
+fn unlink(edit volume: Volume, parent: Block, name: [u8], number: InodeNumber, after: [Mark]) {
+  removed = directory.remove(edit volume, parent, name, after)
+  volume.backlog.add(:drop_link(number), after: removed)
 }
 
 // Makes sure that a name is free, and that there's room for it, its inode and its blocks.
