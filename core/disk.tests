@@ -3,6 +3,17 @@ pub fn peek(disk: Disk, block: Block) -> List<u8> {
   if disk.written.get(block) is some(bytes) { bytes } else { List.filled(disk.block_size, noise) }
 }
 
+pub fn start_recording(edit disk: Disk) { disk.recording = some([]) }
+
+// Makes the writes that `disk` has recorded since the last call on `replica` too, one at a time,
+// and shows `visit` each state that a power cut could have left.
+pub fn replay<E>(edit disk: Disk, edit replica: Disk, visit: fn(Disk) fails E) {
+  for write in replace(edit disk.recording, some([])) else panic("the disk is recording") {
+    replica.write(write.block, write.bytes)
+    visit(replica)
+  }
+}
+
 test "a block holds noise until it's written, and then what was written" {
   var disk = Disk.new(4, 128), bytes = [u8(0); 128]
   disk.read(3, edit bytes)
