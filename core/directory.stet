@@ -47,6 +47,8 @@ pub fn blocks(edit volume: Volume, root: Block) -> List<Block> {
 
 // Splits nodes until `put` can take this name. If the disk is full, the entries are as they were.
 pub fn make_room(edit volume: Volume, root: Block, name: [u8]) {
+  require name.size <= node.max_name_size(volume.block_size())
+
   longest = node.max_name_size(volume.block_size())
   loop {
     trail = descend(edit volume, root, name)
@@ -60,6 +62,8 @@ pub fn make_room(edit volume: Volume, root: Block, name: [u8]) {
 
 // Adds an entry, for which there's room, or gives an existing one a new target.
 pub fn put(edit volume: Volume, root: Block, name: [u8], target: Target, after: [Mark]) -> Mark {
+  require name.size <= node.max_name_size(volume.block_size())
+
   trail = descend(edit volume, root, name)
   leaf = trail.leaf()
   patches = volume.cache.read(leaf.block, bytes => if trail.found is none {

@@ -12,9 +12,10 @@ fn named(name: Str) -> Record {
   Record { name: copy name.bytes, target: Target { number: 1 } }
 }
 
-test "a branch's first child covers every earlier name" {
+test "a branch's first child covers every earlier name" (other: List<u8>) {
   node = encode(true, [named("z"), named("g"), named("p")], 128)
   expect ["a", "g", "h", "p", "zz"].map(name => search(node, name)) == [0, 1, 1, 2, 2]
+  expect search(node, other) == ["g", "p"].count(start => not other.less(start))
 }
 
 type Key = u8 where it < 10
