@@ -67,6 +67,12 @@ pub fn FileSystem.append(edit self, path: Str, bytes: [u8]) fails Error {
   @change((edit volume) => operations.append(edit volume, path, bytes))
 }
 
+// Moves a file, replacing any file at `new_path`. After a power cut it has its old name, its new
+// one or both, and `new_path` leads to the file that it did before or to this one.
+pub fn FileSystem.rename(edit self, old_path: Str, new_path: Str) fails Error {
+  @change((edit volume) => operations.rename(edit volume, old_path, new_path))
+}
+
 // Deletes a file, or a directory that's empty. This works even on a full disk.
 pub fn FileSystem.delete(edit self, path: Str) fails Error {
   @change((edit volume) => operations.delete(edit volume, path))

@@ -86,6 +86,22 @@ test "a full disk can be reused as soon as something is deleted, with no sync" {
   }
 }
 
+test "a file can be renamed, to itself or over another" {
+  var fs = fresh()
+  fs.make_directory("d")
+  fs.create("a", "first")
+  before = fs.free_space()
+  fs.create("d/b", "second")
+  fs.rename("a", "/a")
+  fs.rename("a", "d/b")
+  fs.sync()
+  expect names(edit fs, "/") == ["d"] and fs.read("d/b") == "first".bytes
+  expect fs.free_space() == before
+  expect fs.rename("a", "c") fails :not_found
+  expect fs.rename("d/b", "d") fails :is_a_directory
+  expect fs.rename("d/b", "/") fails :is_root
+}
+
 test "after a power cut nothing works, even from the cache" {
   var fs = fresh()
   fs.create("m", "Hello")

@@ -19,7 +19,7 @@ pub fn create(edit volume: Volume, path: Str, bytes: [u8]) {
   var after = List<Mark>()
   contents = file.append(edit volume, File {}, bytes, edit after)
   (number, initialised) = volume.new_inode(:file(contents), after)
-  _ = directory.put(edit volume, place.parent, place.name, Target { number }, [initialised])
+  _ = link(edit volume, place, Target { number }, [initialised])
 }
 
 // The empty root node, then the inode, then the name.
@@ -28,7 +28,8 @@ pub fn make_directory(edit volume: Volume, path: Str) {
   var after = List<Mark>()
   root = volume.new_block([], edit after)
   (number, initialised) = volume.new_inode(:directory(Directory { root }), after)
-  _ = directory.put(edit volume, place.parent, place.name, Target { number }, [initialised])
+  volume.last_placement =
+    link(edit volume, place, Target { number }, [initialised, volume.last_placement])
 }
 
 // The contents, then the inode.
@@ -58,6 +59,36 @@ pub fn delete(edit volume: Volume, path: Str) {
   }
 
   unlink(edit volume, place.parent, place.name, found.number, after)
+}
+
+pub fn rename(edit volume: Volume, old_path: Str, new_path: Str) {
+  source = lookup.place(edit volume, old_path) else fail Error.is_root
+  moved = source.found else fail Error.not_found
+  destination = lookup.place(edit volume, new_path) else fail Error.is_root
+  if destination.parent == source.parent and destination.name == source.name { return }
+  if moved.body is :directory(_) { fail Error.is_a_directory }
+  if destination.found?.body is some(:directory(_)) { fail Error.is_a_directory }
+
+  directory.make_room(edit volume, destination.parent, destination.name)
+  arrived = link_file(edit volume, moved.number, destination)
+  unlink(edit volume, source.parent, source.name, moved.number, [arrived])
+}
+
+// The link count, then the second name. That waits until its directory can be reached, since the
+// old name will go once it's there.
+fn link_file(edit volume: Volume, number: InodeNumber, place: Place) -> Mark {
+  counted = volume.edit_inode(number, [], (edit inode) => { inode.links += 1 })
+  link(edit volume, place, Target { number }, [counted, volume.last_placement])
+}
+
+// Points a name at an inode that already counts it. Any entry that was there is replaced.
+fn link(edit volume: Volume, place: Place, target: Target, after: [Mark]) -> Mark {
+  linked = directory.put(edit volume, place.parent, place.name, target, after)
+  if place.found is some(replaced) {
+    volume.backlog.add(:drop_link(replaced.number), after: linked)
+  }
+
+  linked
 }
 
 fn unlink(edit volume: Volume, parent: Block, name: [u8], number: InodeNumber, after: [Mark]) {

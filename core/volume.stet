@@ -1,7 +1,7 @@
 // A mounted disk: its cache, its allocators and its inode table.
 
 import ./bitmap { Bitmap }
-import ./cache { Cache, Capacity, Mark }
+import ./cache { Cache, Capacity, Mark, nothing }
 import ./disk { Block, Disk }
 import ./errors { Error }
 import ./inode { Body, Directory, Inode, InodeNumber, decode, encode, root_directory }
@@ -14,6 +14,9 @@ pub data Volume {
   blocks: Bitmap,
   inodes: Bitmap,
   backlog: Backlog = Backlog(),
+  // The last change that gave a directory a name. Each waits for the one before, so once this is on
+  // the disk, every directory can be reached there.
+  last_placement: Mark = nothing,
 }
 
 // The superblock is wiped first and written last, so a disk that's half formatted can't be mounted.

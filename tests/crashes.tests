@@ -9,8 +9,8 @@ import ../spool { CacheBlocks, Error, FileSystem }
 import ./audit { Leaks, audit }
 import ./model { Call, Model }
 
-// `replica` follows the file system's disk one write at a time. `leaks` is what crashes have left.
-pub data Rig { fs: FileSystem, replica: Disk, model: Model, leaks: Leaks }
+// `replica` follows the file system's disk one write at a time.
+pub data Rig { fs: FileSystem, replica: Disk, model: Model, has_leaked: Bool }
 
 pub fn Rig.new(block_count: u32, cache_blocks: CacheBlocks) -> Rig {
   var blank = Disk.new(block_count, 128)
@@ -23,7 +23,7 @@ pub fn Rig.on(start: Disk, cache_blocks: CacheBlocks) -> Rig {
   start_recording(edit recorded)
   found = audit(start)
   fs = spool.mount(recorded, cache_blocks)
-  Rig { fs, replica: start, model: Model.of(found), leaks: found.leaks }
+  Rig { fs, replica: start, model: Model.of(found), has_leaked: found.leaks != Leaks {} }
 }
 
 pub fn Rig.call(edit self, call: Call) {
@@ -45,7 +45,10 @@ pub fn Rig.sync(edit self) {
   @model.sync()
   found = audit(@replica)
   @model.expect_exactly(found)
-  expect found.leaks == @leaks
+
+  // Only a crash leaks. Its leaks can change later, as when a file with too high a count is
+  // deleted.
+  if not @has_leaked { expect found.leaks == Leaks {} }
 }
 
 // Writes the safe part of any block in the cache, so that no rule leans on the flushing policy.
@@ -101,6 +104,7 @@ fn attempt(edit fs: FileSystem, call: Call) -> Error? {
       :make_directory(path) => fs.make_directory(path)
       :append(path, bytes) => fs.append(path, bytes)
       :delete(path) => fs.delete(path)
+      :rename(source, destination) => fs.rename(source, destination)
     }
   } catch error {
     return error
@@ -114,7 +118,7 @@ data Habits { calls: List<F64>, names: Int, in_root: F64 }
 
 fn random_habits(edit rng: Rng) -> Habits {
   Habits {
-    calls: List.filled_by(4, _ => F64(rng.below(4).pow(2)) + 0.3),
+    calls: List.filled_by(5, _ => F64(rng.below(4).pow(2)) + 0.3),
     names: [3, 12, 60][rng.below(3)],
     in_root: [0.2, 0.9][rng.below(2)],
   }
@@ -132,6 +136,7 @@ fn random_call(edit rng: Rng, model: Model, habits: Habits) -> Call {
     0 => :create(fresh, rng.bytes(size))
     1 => :make_directory(fresh)
     2 => :append(known, rng.bytes(size))
+    3 => :rename(known, if rng.chance(0.2) { rng.choice(paths) else fresh } else { fresh })
     else => :delete(known)
   }
 }

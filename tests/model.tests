@@ -8,6 +8,7 @@ pub type Call =
   | make_directory(Text)
   | append(Text, List<u8>)
   | delete(Text)
+  | rename(Text, Text)
 
 // `sizes` and `names` are all that the file has had since the last sync.
 data File { contents: List<u8>, sizes: List<Int>, names: Set<Text>, was_synced: Bool }
@@ -50,6 +51,7 @@ pub fn Model.refusal(self, call: Call) -> Error? {
     } else {
       @missing(path)
     }
+    :rename(source, destination) => @rename_refusal(source, destination)
     :delete(path) => {
       if @paths.any((other, _) => other.starts_with("{path}/")) {
         :not_empty
@@ -69,6 +71,7 @@ pub fn Model.apply(edit self, call: Call) {
       @files[id].sizes.push(@files[id].contents.size)
     }
     :delete(path) => @unbind(path)
+    :rename(source, destination) => if source != destination { @rename(source, destination) }
   }
 }
 
@@ -117,6 +120,21 @@ fn File.could_be(self, path: Str, contents: List<u8>?) -> Bool {
     and @sizes.has(bytes.size)
     and @contents.starts_with(bytes)
     and @names.has(last_name(path))
+}
+
+fn Model.rename_refusal(self, source: Str, destination: Str) -> Error? {
+  if (@missing(source) else @bad_parent(destination)) is some(error) { return error }
+  if source == destination { return none }
+  if @paths[source] == :directory or @paths.get(destination) == :directory {
+    :is_a_directory
+  } else {
+    none
+  }
+}
+
+fn Model.rename(edit self, source: Str, destination: Str) {
+  @bind(destination, @paths[source])
+  @unbind(source)
 }
 
 fn Model.add_file(edit self, contents: [u8]) -> Int {
