@@ -69,6 +69,8 @@ pub fn FileSystem.append(edit self, path: Str, bytes: [u8]) fails Error {
 
 // Moves a file, replacing any file at `new_path`. After a power cut it has its old name, its new
 // one or both, and `new_path` leads to the file that it did before or to this one.
+//
+// It also moves a directory, to a name that's free. After a power cut that has exactly one name.
 pub fn FileSystem.rename(edit self, old_path: Str, new_path: Str) fails Error {
   @change((edit volume) => operations.rename(edit volume, old_path, new_path))
 }
@@ -90,8 +92,8 @@ pub fn FileSystem.kind(edit self, path: Str) -> Kind fails Error { kind_of(@body
 // Returns a directory's entries, in the order of their names' bytes.
 pub fn FileSystem.list(edit self, path: Str) -> List<Entry> fails Error {
   :directory(listed) = @body(path) else fail Error.not_a_directory
-  directory.entries(edit @volume, listed.root).map(record => {
-    found = lookup.follow(edit @volume, record.target)
+  directory.entries(edit @volume, listed.root).filter_map(record => {
+    found = try lookup.follow(edit @volume, record.target)
     name = record.name.utf8() else panic("a name comes from a path, which is text")
     Entry { name, kind: kind_of(found.body) }
   })

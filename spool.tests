@@ -102,6 +102,17 @@ test "a file can be renamed, to itself or over another" {
   expect fs.rename("d/b", "/") fails :is_root
 }
 
+test "a directory moves with its contents, but not into itself or over anything" {
+  var fs = fresh()
+  for path in ["a", "a/b", "c"] { fs.make_directory(path) }
+  fs.create("a/b/m", "Hello")
+  expect fs.rename("a", each("a/x", "a/b/x")) fails :into_itself
+  expect fs.rename("a/b", each("a", "c")) fails :already_exists
+  expect fs.rename("/", "x") fails :is_root
+  fs.rename("a", "c/d")
+  expect names(edit fs, "/") == ["c"] and fs.read("c/d/b/m") == "Hello".bytes
+}
+
 test "after a power cut nothing works, even from the cache" {
   var fs = fresh()
   fs.create("m", "Hello")

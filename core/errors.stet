@@ -14,6 +14,7 @@ pub table Error   | message: Str {
   name_too_long   | "a name is too long for this disk's block size"
   not_empty       | "the directory isn't empty"
   is_root         | "the root directory can't be deleted, moved or replaced"
+  into_itself     | "a directory can't be moved into itself"
 }
 
 pub Error is Shown {

@@ -9,8 +9,14 @@ import ./volume { Volume }
 
 pub data Found { number: InodeNumber, body: Body }
 
-// A name in a directory that exists, and what it leads to, if anything.
-pub data Place { parent: Block, name: Str, found: Found? }
+// A name in a directory that exists.
+pub data Place {
+  ancestors: List<InodeNumber>,  // The directories that it's in, apart from the root.
+  parent: Block,
+  name: Str,
+  entry: Target?,  // Even if it's stale.
+  found: Found?,
+}
 
 // Returns none for the root directory, which isn't in any other.
 pub fn place(edit volume: Volume, path: Str) -> Place? {
@@ -23,15 +29,18 @@ pub fn place(edit volume: Volume, path: Str) -> Place? {
   }
 
   last = try names.last()
-  var parent = volume.layout.data_start
+  var parent = volume.layout.data_start, ancestors = List<InodeNumber>()
   for name in names[..names.size - 1] {
     entry = directory.find(edit volume, parent, name) else fail Error.not_found
-    :directory(inner) = follow(edit volume, entry).body else fail Error.not_a_directory
+    found = follow(edit volume, entry) else fail Error.not_found
+    :directory(inner) = found.body else fail Error.not_a_directory
+    ancestors.push(found.number)
     parent = inner.root
   }
 
   entry = directory.find(edit volume, parent, last)
-  Place { parent, name: last, found: entry.map(target => follow(edit volume, target)) }
+  found = if entry is some(target) { follow(edit volume, target) } else { none }
+  Place { ancestors, parent, name: last, entry, found }
 }
 
 pub fn existing(edit volume: Volume, path: Str) -> Found {
@@ -41,6 +50,10 @@ pub fn existing(edit volume: Volume, path: Str) -> Found {
   }
 }
 
-pub fn follow(edit volume: Volume, entry: Target) -> Found {
-  Found { number: entry.number, body: volume.inode(entry.number).body }
+// Returns none for a stale entry, which is what a crash leaves of the other end of a directory's
+// move. It holds a link like any entry, but callers never see it.
+pub fn follow(edit volume: Volume, entry: Target) -> Found? {
+  body = volume.inode(entry.number).body
+  if body is :directory(named) and named.stamp != entry.stamp { return none }
+  Found { number: entry.number, body }
 }

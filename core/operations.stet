@@ -52,7 +52,10 @@ pub fn delete(edit volume: Volume, path: Str) {
   found = place.found else fail Error.not_found
   var after = List<Mark>()
   if found.body is :directory(doomed) {
-    if directory.first_entry(edit volume, doomed.root) is not none { fail Error.not_empty }
+    while directory.first_entry(edit volume, doomed.root) is some(entry) {
+      if lookup.follow(edit volume, entry.target) is not none { fail Error.not_empty }
+      unlink(edit volume, doomed.root, entry.name, entry.target.number, [])
+    }
 
     // It has to be empty on the disk too, or it could take with it a file that's moving out.
     after.push(volume.cache.latest(doomed.root))
@@ -61,16 +64,24 @@ pub fn delete(edit volume: Volume, path: Str) {
   unlink(edit volume, place.parent, place.name, found.number, after)
 }
 
+// The new name, and then the removal of the old one.
 pub fn rename(edit volume: Volume, old_path: Str, new_path: Str) {
   source = lookup.place(edit volume, old_path) else fail Error.is_root
   moved = source.found else fail Error.not_found
   destination = lookup.place(edit volume, new_path) else fail Error.is_root
   if destination.parent == source.parent and destination.name == source.name { return }
-  if moved.body is :directory(_) { fail Error.is_a_directory }
-  if destination.found?.body is some(:directory(_)) { fail Error.is_a_directory }
+  if destination.ancestors.has(moved.number) { fail Error.into_itself }
+  if destination.found is some(taken) {
+    if moved.body is :directory(_) { fail Error.already_exists }
+    if taken.body is :directory(_) { fail Error.is_a_directory }
+  }
 
   directory.make_room(edit volume, destination.parent, destination.name)
-  arrived = link_file(edit volume, moved.number, destination)
+  arrived = match moved.body {
+    :file(_) => link_file(edit volume, moved.number, destination)
+    :directory(before) => move_directory(edit volume, moved.number, before, destination)
+  }
+
   unlink(edit volume, source.parent, source.name, moved.number, [arrived])
 }
 
@@ -81,10 +92,37 @@ fn link_file(edit volume: Volume, number: InodeNumber, place: Place) -> Mark {
   link(edit volume, place, Target { number }, [counted, volume.last_placement])
 }
 
+// A directory with two names could later be moved into itself. So its new entry starts out stale,
+// and one change to the inode's stamp makes that its name and the old entry stale.
+fn move_directory(
+  edit volume: Volume,
+  number: InodeNumber,
+  before: Directory,
+  place: Place,
+) -> Mark {
+  // A stamp only has to differ from those of the stale entries that crashes have left.
+  stamp = before.last_stamp +% 1
+  counted = volume.edit_inode(number, [], (edit inode) => {
+    inode.links += 1
+    inode.body = :directory(Directory { ..before, last_stamp: stamp })
+  })
+
+  linked = link(edit volume, place, Target { number, stamp }, [counted])
+  volume.last_placement = volume.edit_inode(
+    number,
+    [linked, volume.last_placement],
+    (edit inode) => {
+      inode.body = :directory(Directory { root: before.root, stamp, last_stamp: stamp })
+    },
+  )
+
+  volume.last_placement
+}
+
 // Points a name at an inode that already counts it. Any entry that was there is replaced.
 fn link(edit volume: Volume, place: Place, target: Target, after: [Mark]) -> Mark {
   linked = directory.put(edit volume, place.parent, place.name, target, after)
-  if place.found is some(replaced) {
+  if place.entry is some(replaced) {
     volume.backlog.add(:drop_link(replaced.number), after: linked)
   }
 

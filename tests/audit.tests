@@ -7,14 +7,20 @@ import ../spool
 pub data Item { inode: Int, contents: List<u8>? }
 
 // The harm that a crash is allowed to do.
-pub data Leaks { blocks: Int = 0, inodes: Int = 0, high_link_counts: Int = 0 }
+pub data Leaks { blocks: Int = 0, inodes: Int = 0, high_link_counts: Int = 0, stale_names: Int = 0 }
 
 pub data Audit { items: Map<Text, Item>, leaks: Leaks }
 
-data Name { text: Text, inode: Int }
+data Name { text: Text, inode: Int, stamp: u32 }
 
 // An inode that's in use. `blocks` leaves out those past a file's end.
-data Owner { links: Int, contents: List<u8>?, names: List<Name> = [], blocks: Int = 0 }
+data Owner {
+  links: Int,
+  contents: List<u8>?,
+  names: List<Name> = [],
+  blocks: Int = 0,
+  stamp: u32 = 0,
+}
 
 type Walk { disk: read Disk, block_bits: List<u8>, data_start: Int, owned: Set<Int> }
 
@@ -57,6 +63,7 @@ pub fn audit(disk: Disk) -> Audit {
 
   for number in reached {
     leaks.blocks -= owners[number].blocks
+    leaks.stale_names += owners[number].names.count(name => name.stamp != owners[name.inode].stamp)
     if owners[number].links > names[number] { leaks.high_link_counts += 1 }
   }
 
@@ -71,6 +78,7 @@ fn add_items(
   edit reached: Set<Int>,
 ) {
   for name in owners[directory].names {
+    if name.stamp != owners[name.inode].stamp { continue }
     contents = owners[name.inode].contents
     items["{path}/{name.text}"] = Item { inode: name.inode, contents }
     expect contents is not none or not reached.has(name.inode)  // A directory has just one name.
@@ -82,6 +90,7 @@ fn add_items(
 fn Walk.inode(edit self, bytes: [u8]) -> Owner {
   var owner = Owner { links: bytes.load_le32(0), contents: none }
   if bytes[4] == 2 {
+    owner.stamp = bytes.load_le32(12)
     @node(bytes.load_le32(8), "", none, edit owner)
     return owner
   }
@@ -131,7 +140,11 @@ fn Walk.node(edit self, block: u32, low: Str, high: Str?, edit owner: Owner) {
   owner.blocks += 1
   records = List.filled_by(bytes.load_le16(2), position => {
     at = Int(bytes.load_le16(6 + 2 * position))
-    Name { text: bytes[at + 9..][..bytes[at]].utf8_lossy(), inode: bytes.load_le32(at + 1) }
+    Name {
+      text: bytes[at + 9..][..bytes[at]].utf8_lossy(),
+      inode: bytes.load_le32(at + 1),
+      stamp: bytes.load_le32(at + 5),
+    }
   })
 
   expect bytes.load_le16(0) <= 1 and (owner.blocks == 1 or not records.is_empty())

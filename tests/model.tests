@@ -125,16 +125,19 @@ fn File.could_be(self, path: Str, contents: List<u8>?) -> Bool {
 fn Model.rename_refusal(self, source: Str, destination: Str) -> Error? {
   if (@missing(source) else @bad_parent(destination)) is some(error) { return error }
   if source == destination { return none }
-  if @paths[source] == :directory or @paths.get(destination) == :directory {
-    :is_a_directory
-  } else {
-    none
-  }
+  if destination.starts_with("{source}/") { return :into_itself }
+  taken = try @paths.get(destination)
+  if @paths[source] == :directory { return :already_exists }
+  if taken == :directory { :is_a_directory } else { none }
 }
 
 fn Model.rename(edit self, source: Str, destination: Str) {
-  @bind(destination, @paths[source])
-  @unbind(source)
+  for path, node in copy @paths {
+    if path == source or path.starts_with("{source}/") {
+      @bind(destination + path[source.size..], node)
+      @unbind(path)
+    }
+  }
 }
 
 fn Model.add_file(edit self, contents: [u8]) -> Int {
