@@ -20,12 +20,14 @@ import ./core/lookup
 import ./core/node
 import ./core/operations
 import ./core/reclaim
+import ./core/sweep as sweeps
 import ./core/volume as volumes { Volume }
 
 pub type Disk = disks.Disk
 pub type BlockSize = disks.BlockSize
 pub type CacheBlocks = cache.Capacity
 pub type InodeCount = layout.InodeCount
+pub type Repairs = sweeps.Repairs
 pub type Error = errors.Error
 
 pub type FileSystem { internal volume: Volume }
@@ -102,6 +104,13 @@ pub fn FileSystem.list(edit self, path: Str) -> List<Entry> fails Error {
 // Once this returns, all that was done before it survives a power cut.
 pub fn FileSystem.sync(edit self) fails Error {
   @change((edit volume) => reclaim.sync(edit volume))
+}
+
+// Gets back the space that crashes have leaked, makes every link count exact, and syncs. It reads
+// all the directories, and no message. Run it whenever it suits, since nothing else depends on it.
+pub fn FileSystem.sweep(edit self) -> Repairs fails Error {
+  @check_power()
+  sweeps.sweep(edit @volume)
 }
 
 // Lets this many more disk writes through, and cuts the power during the next.

@@ -113,6 +113,35 @@ test "a directory moves with its contents, but not into itself or over anything"
   expect names(edit fs, "/") == ["c"] and fs.read("c/d/b/m") == "Hello".bytes
 }
 
+test "a sweep gets back what a crash leaked, and then finds nothing more" {
+  var fs = fresh()
+  before = fs.free_space()
+  fs.create("m", [1; 1000])
+  fs.sync()
+  fs.delete("m")
+  fs.cut_power_after(1)
+  expect fs.sync() fails :power_cut
+
+  fs = mount(fs.pull_plug())
+  expect fs.list("/") == [] and fs.free_space() != before
+  expect fs.sweep() == Repairs { blocks_freed: 2, inodes_freed: 1 }
+  expect fs.free_space() == before and fs.sweep() == Repairs {}
+}
+
+test "a sweep lowers the link count that a crashed rename raised" {
+  var fs = fresh()
+  fs.create("a", "Hello")
+  fs.sync()
+  fs.rename("a", "b")
+  fs.cut_power_after(each(1, 2))
+  expect fs.sync() fails :power_cut
+
+  fs = mount(fs.pull_plug())
+  expect fs.sweep() == Repairs { link_counts_lowered: 1 }
+  [only] = names(edit fs, "/") else panic("both names are in one block")
+  expect fs.read(only) == "Hello".bytes
+}
+
 test "after a power cut nothing works, even from the cache" {
   var fs = fresh()
   fs.create("m", "Hello")

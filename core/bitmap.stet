@@ -9,8 +9,8 @@ import ./disk { Block, Disk }
 pub type Bitmap {
   start: Block,
   // The numbers from `low` up to `high` can be allocated. The bits of all others are always set.
-  pub readonly low: u32,
-  pub readonly high: u32,
+  low: u32,
+  high: u32,
   pub readonly free: Size,
   // A search starts in the byte where the last one ended, so new numbers tend to be neighbours.
   cursor: Size = 0,
@@ -65,7 +65,17 @@ pub fn Bitmap.release(edit self, edit cache: Cache, number: u32) {
   @free += 1
 }
 
-pub fn Bitmap.is_used(self, edit cache: Cache, number: u32) -> Bool {
+// Returns the numbers that have been allocated.
+pub fn Bitmap.in_use(self, edit cache: Cache) -> List<u32> {
+  var numbers = List<u32>()
+  for number in @low..@high {
+    if @is_used(edit cache, number) { numbers.push(number) }
+  }
+
+  numbers
+}
+
+fn Bitmap.is_used(self, edit cache: Cache, number: u32) -> Bool {
   (block, at) = @locate(number, cache.disk.block_size)
   cache.read(block, bytes => (bytes[at] & mask(number)) != 0)
 }

@@ -97,6 +97,12 @@ pub fn remove(edit volume: Volume, root: Block, name: [u8], take after: List<Mar
   removed
 }
 
+// Empties a directory, and leaves its other nodes and its entries' links for a sweep to repair.
+pub fn abandon_entries(edit volume: Volume, root: Block) {
+  patch = node.clearing()
+  _ = volume.cache.change(root, patch.at, patch.bytes)
+}
+
 fn Trail.leaf(self) -> Step { @steps[@steps.size - 1] }
 
 fn descend(edit volume: Volume, root: Block, name: [u8]) -> Trail {

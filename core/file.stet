@@ -75,6 +75,26 @@ pub fn blocks(edit volume: Volume, file: File) -> List<Block> {
   found
 }
 
+// Clears the pointers that a crash has left past a file's end, without freeing their blocks. They
+// can only be in the indirect blocks above its last byte.
+pub fn trim(edit volume: Volume, file: File) {
+  block_size = volume.block_size()
+  var span = root_span(file.size, block_size)
+  if span == block_size { return }
+  last = file.size - 1
+  var block = file.roots[last / span]
+  while span > block_size {
+    within = last % span
+    span /= block_size / pointer_size
+    end = (within / span + 1) * pointer_size
+    if volume.cache.read(block, bytes => bytes[end..].any(byte => byte != 0)) {
+      _ = volume.cache.change(block, end, List.filled(block_size - end, u8(0)))
+    }
+
+    block = pointer_at(edit volume, block, within / span)
+  }
+}
+
 fn pointers_in(bytes: [u8]) -> List<Block> {
   bytes.load_le32s(pointer => pointer).filter(pointer => pointer != 0)
 }

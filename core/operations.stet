@@ -129,7 +129,8 @@ fn link(edit volume: Volume, place: Place, target: Target, after: [Mark]) -> Mar
   linked
 }
 
-fn unlink(edit volume: Volume, parent: Block, name: [u8], number: InodeNumber, after: [Mark]) {
+// Removes an entry, and drops its link once that's on the disk.
+pub fn unlink(edit volume: Volume, parent: Block, name: [u8], number: InodeNumber, after: [Mark]) {
   removed = directory.remove(edit volume, parent, name, after)
   volume.backlog.add(:drop_link(number), after: removed)
 }

@@ -51,6 +51,22 @@ pub fn Rig.sync(edit self) {
   if not @has_leaked { expect found.leaks == Leaks {} }
 }
 
+pub fn Rig.sweep(edit self) {
+  @sync()
+  leaks = audit(@replica).leaks
+  repairs = @fs.sweep()
+  @check_writes()
+  found = audit(@replica)
+  @model.expect_exactly(found)
+  expect found.leaks == Leaks {}
+  expect repairs.inodes_freed == leaks.inodes and repairs.stale_names_removed == leaks.stale_names
+
+  // Removing stale entries can empty a node, and leaked directories' entries stop counting.
+  expect repairs.blocks_freed >= leaks.blocks
+    and repairs.link_counts_lowered >= leaks.high_link_counts
+  @has_leaked = false
+}
+
 // Writes the safe part of any block in the cache, so that no rule leans on the flushing policy.
 pub fn Rig.write_any(edit self, pick: Size) {
   write_any(edit @fs.volume.cache, pick)
@@ -155,9 +171,11 @@ fn run(seed: u32, rounds: Int) {
     }
 
     rig.check_reads()
+    if rng.chance(0.3) { rig.sweep() }
   }
 
-  rig.sync()
+  rig.crash()
+  rig.sweep()
 }
 
 test "the disk is sound after every write, and keeps what was synced" (seed: u32) {
