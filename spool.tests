@@ -1,3 +1,5 @@
+import ./core/reclaim { is_backlog_bounded }
+
 fn fresh(block_count: u32 = 200, inodes: InodeCount = 50) -> FileSystem {
   var disk = Disk.new(block_count, 512)
   format(edit disk, inodes)
@@ -84,6 +86,19 @@ test "a full disk can be reused as soon as something is deleted, with no sync" {
     expect fs.free_space() == FreeSpace { blocks: 0, inodes: 0 }
     fs.delete("m")
   }
+}
+
+test "the backlog stays bounded when deletions alone would never fill the cache" {
+  var fs = fresh()
+  for n in 0..36 { fs.create("{n}") }
+  fs.sync()
+  fs = mount(fs.pull_plug(), cache_blocks: 8)
+  for n in 0..36 {
+    fs.delete("{n}")
+    expect is_backlog_bounded(fs.volume)
+  }
+
+  expect fs.free_space().inodes > 49 - 36
 }
 
 test "a file can be renamed, to itself or over another" {

@@ -1,133 +1,8 @@
-// Runs calls against the model, and audits the disk after every single write, since that's each
-// state that a power cut could leave.
+// Random calls, writes in random orders, and power cuts.
 
 import random { Rng }
-import ../core/cache { is_within_bounds, write_any }
-import ../core/disk { Disk, replay, start_recording }
-import ../core/reclaim { is_backlog_bounded }
-import ../spool { CacheBlocks, Error, FileSystem }
-import ./audit { Leaks, audit }
 import ./model { Call, Model }
-
-// `replica` follows the file system's disk one write at a time.
-pub data Rig { fs: FileSystem, replica: Disk, model: Model, has_leaked: Bool }
-
-pub fn Rig.new(block_count: u32, cache_blocks: CacheBlocks) -> Rig {
-  var blank = Disk.new(block_count, 128)
-  spool.format(edit blank, 64)
-  Rig.on(blank, cache_blocks)
-}
-
-pub fn Rig.on(start: Disk, cache_blocks: CacheBlocks) -> Rig {
-  var recorded = copy start
-  start_recording(edit recorded)
-  found = audit(start)
-  fs = spool.mount(recorded, cache_blocks)
-  Rig { fs, replica: start, model: Model.of(found), has_leaked: found.leaks != Leaks {} }
-}
-
-pub fn Rig.call(edit self, call: Call) {
-  refusal = @model.refusal(call)
-  outcome = attempt(edit @fs, call)
-  if refusal is none and outcome is some(error) {
-    expect @lacks_space(call, error)
-  } else {
-    expect outcome == refusal
-  }
-
-  if outcome is none { @model.apply(call) }
-  @check_writes()
-}
-
-pub fn Rig.sync(edit self) {
-  @fs.sync()
-  @check_writes()
-  @model.sync()
-  found = audit(@replica)
-  @model.expect_exactly(found)
-
-  // Only a crash leaks. Its leaks can change later, as when a file with too high a count is
-  // deleted.
-  if not @has_leaked { expect found.leaks == Leaks {} }
-}
-
-pub fn Rig.sweep(edit self) {
-  @sync()
-  leaks = audit(@replica).leaks
-  repairs = @fs.sweep()
-  @check_writes()
-  found = audit(@replica)
-  @model.expect_exactly(found)
-  expect found.leaks == Leaks {}
-  expect repairs.inodes_freed == leaks.inodes and repairs.stale_names_removed == leaks.stale_names
-
-  // Removing stale entries can empty a node, and leaked directories' entries stop counting.
-  expect repairs.blocks_freed >= leaks.blocks
-    and repairs.link_counts_lowered >= leaks.high_link_counts
-  @has_leaked = false
-}
-
-// Writes the safe part of any block in the cache, so that no rule leans on the flushing policy.
-pub fn Rig.write_any(edit self, pick: Size) {
-  write_any(edit @fs.volume.cache, pick)
-  @check_writes()
-}
-
-// Cuts the power, and carries on with no repair.
-pub fn Rig.crash(edit self) { self = Rig.on(@replica, @fs.volume.cache.capacity) }
-
-fn Rig.check_writes(edit self) {
-  replay(
-    edit @fs.volume.cache.disk,
-    edit @replica,
-    state => @model.expect_after_crash(audit(state)),
-  )
-  expect is_within_bounds(@fs.volume.cache) and is_backlog_bounded(@fs.volume)
-}
-
-// Reads everything through the file system's own calls.
-fn Rig.check_reads(edit self) {
-  var unlisted: List<Text> = [""], count = 0
-  while unlisted.pop() is some(parent) {
-    for entry in @fs.list(parent) {
-      path = "{parent}/{entry.name}"
-      count += 1
-      expect @model.paths.has(path)
-      if @model.contents(path) is some(contents) {
-        expect entry.kind == :file(contents.size) and @fs.read(path) == contents
-      } else {
-        unlisted.push(path)
-      }
-    }
-  }
-
-  expect count == @model.paths.size
-  @check_writes()
-}
-
-// Besides its data, a call may need an indirect block for each 32, and up to three more.
-fn Rig.lacks_space(self, call: Call, error: Error) -> Bool {
-  free = @fs.free_space()
-  blocks = if call is :create(_, bytes) | :append(_, bytes) { bytes.size.ceil_div(128) } else { 0 }
-  (error == :out_of_inodes and free.inodes == 0)
-    or (error == :disk_full and free.blocks < blocks + blocks / 32 + 3)
-}
-
-fn attempt(edit fs: FileSystem, call: Call) -> Error? {
-  {
-    match call {
-      :create(path, contents) => fs.create(path, contents)
-      :make_directory(path) => fs.make_directory(path)
-      :append(path, bytes) => fs.append(path, bytes)
-      :delete(path) => fs.delete(path)
-      :rename(source, destination) => fs.rename(source, destination)
-    }
-  } catch error {
-    return error
-  }
-
-  none
-}
+import ./rig { Rig }
 
 // Each run has its own habits, so that some build a deep directory and others a deep tree.
 data Habits { calls: List<F64>, names: Int, in_root: F64 }
@@ -159,22 +34,28 @@ fn random_call(edit rng: Rng, model: Model, habits: Habits) -> Call {
 
 fn run(seed: u32, rounds: Int) {
   var rng = random.new(seed)
-  var rig = Rig.new(u32(rng.between(60, 400)), [1, 3, 8, 30, 200, 200][rng.below(6)])
+  cache_blocks = [1, 3, 8, 30, 200, 200][rng.below(6)]
+  var rig = Rig.new(u32(rng.between(60, 400)), cache_blocks)
   for _ in 0..rounds {
     habits = random_habits(edit rng)
     eagerness = rng.below(5)
     for _ in 0..40 {
       rig.call(random_call(edit rng, rig.model, habits))
       for _ in 0..rng.below(eagerness + 1) { rig.write_any(rng.below(1000)) }
-      if rng.chance(0.03) { rig.sync() }
-      if rng.chance(0.02) { rig.crash() }
+      if rng.chance(0.05) { rig.sync() }
+      if rng.chance(0.01) { rig.sweep() }
+
+      // Carry on with no repair from a power cut during any of that.
+      if rng.chance(0.08) {
+        rig = Rig.on(rng.choice(rig.wrecks) else rig.replica, cache_blocks)
+      }
+
+      rig.wrecks.clear()
     }
 
     rig.check_reads()
-    if rng.chance(0.3) { rig.sweep() }
   }
 
-  rig.crash()
   rig.sweep()
 }
 

@@ -1,0 +1,127 @@
+// Sequences that are known to be dangerous, and that random calls seldom hit. Each is run with
+// several orders of writes, and the disk that each write leaves is then put to use with no repair.
+
+import random
+import ../spool { FreeSpace }
+import ./model { Call }
+import ./rig { Rig }
+
+const block_count = 300
+
+fn text(size: Size) -> List<u8> { random.new(size).bytes(size) }
+
+// Enough files that the next inode is in another block.
+fn spacer(name: Str) -> List<Call> { List.filled_by(4, n => Call.create("/{name}{n}", [])) }
+
+fn try_every_cut(synced: [Call], risky: [Call], seed: Int) {
+  var rig = Rig.new(block_count, 200), rng = random.new(seed)
+  empty = rig.fs.free_space()
+  for call in synced { rig.call(call) }
+  rig.sync()
+  rig.wrecks.clear()
+
+  for call in risky {
+    expect rig.model.refusal(call) is none
+    rig.call(call)
+  }
+
+  for _ in 0..40 { rig.write_any(rng.below(1000)) }
+  rig.sync()
+  for wreck in rig.wrecks {
+    var swept = Rig.on(wreck, 200)
+    swept.sweep()
+    use_then_empty(Rig.on(wreck, 200), risky, empty)
+  }
+}
+
+// Repeats the calls that were cut short, as a board would. In the end no space may be missing.
+fn use_then_empty(take rig: Rig, calls: [Call], empty: FreeSpace) {
+  rig.check_reads()
+  for call in calls { rig.call(call) }
+  rig.check_reads()
+  for path in reverse rig.model.paths.keys().sorted() { rig.call(:delete(path)) }
+  rig.sweep()
+  expect rig.fs.free_space() == empty
+}
+
+test "a message moves into a new directory, and its old one is deleted" {
+  try_every_cut(
+    [
+      :make_directory("/p"),
+      :make_directory("/q"),
+      :make_directory("/p/old"),
+      :create("/p/old/m", text(200)),
+    ],
+    [
+      :make_directory("/q/new"),
+      :make_directory("/q/new/sub"),
+      :rename("/p/old/m", "/q/new/sub/m"),
+      :delete("/p/old"),
+    ],
+    each(0..4),
+  )
+}
+
+test "a directory and its parent swap places" {
+  var synced: List<Call> = [:make_directory("/a")]
+  synced.append(spacer("s"))
+  synced.append([:make_directory("/a/b"), :create("/a/m", text(10)), :create("/a/b/n", text(20))])
+  try_every_cut(synced, [:rename("/a/b", "/b"), :rename("/a", "/b/a")], each(0..4))
+}
+
+test "a stale name stays dead when its directory moves again, and doesn't stop a deletion" {
+  try_every_cut(
+    [
+      :make_directory("/a"),
+      :make_directory("/b"),
+      :make_directory("/c"),
+      :make_directory("/a/d"),
+      :create("/a/d/m", text(10)),
+    ],
+    [
+      :rename("/a/d", "/b/d"),
+      :create("/b/d/n", text(20)),
+      :rename("/b/d", "/c/d"),
+      :delete("/a"),
+      :delete("/b"),
+    ],
+    each(0..4),
+  )
+}
+
+test "a message is archived, and a new version takes its name" {
+  try_every_cut(
+    [:make_directory("/old"), :create("/m", text(300)), :create("/n", text(50))],
+    [
+      :rename("/m", "/old/m"),
+      :create("/new", text(400)),
+      :rename("/new", "/m"),
+      :rename("/m", "/n"),
+    ],
+    each(0..4),
+  )
+}
+
+test "an append is cut short after an indirect block has its pointers" {
+  try_every_cut(
+    [:create("/log", text(600))],
+    [:append("/log", text(500)), :append("/log", text(1))],
+    each(0..2),
+  )
+}
+
+test "an append is cut short under two levels of indirect blocks" {
+  set_time_limit(120s)
+  try_every_cut([:create("/log", text(20_400))], [:append("/log", text(300))], 0)
+}
+
+test "renaming back and forth with no sync keeps the cache within its bounds" {
+  var rig = Rig.new(block_count, 4)
+  rig.call(:create("/a", []))
+  for _ in 0..40 {
+    rig.call(:rename("/a", "/b"))
+    rig.call(:rename("/b", "/a"))
+  }
+
+  rig.sync()
+}
