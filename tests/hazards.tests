@@ -2,7 +2,7 @@
 // several orders of writes, and the disk that each write leaves is then put to use with no repair.
 
 import random
-import ../spool { FreeSpace }
+import ../spool { Disk, FreeSpace }
 import ./model { Call }
 import ./rig { Rig }
 
@@ -13,9 +13,9 @@ fn text(size: Size) -> List<u8> { random.new(size).bytes(size) }
 // Enough files that the next inode is in another block.
 fn spacer(name: Str) -> List<Call> { List.filled_by(4, n => Call.create("/{name}{n}", [])) }
 
-fn try_every_cut(synced: [Call], risky: [Call], seed: Int) {
+// Returns the disk after each write that the risky calls lead to. The rig has audited them all.
+fn wrecks(synced: [Call], risky: [Call], seed: Int) -> List<Disk> {
   var rig = Rig.new(block_count, 200), rng = random.new(seed)
-  empty = rig.fs.free_space()
   for call in synced { rig.call(call) }
   rig.sync()
   rig.wrecks.clear()
@@ -27,7 +27,12 @@ fn try_every_cut(synced: [Call], risky: [Call], seed: Int) {
 
   for _ in 0..40 { rig.write_any(rng.below(1000)) }
   rig.sync()
-  for wreck in rig.wrecks {
+  rig.wrecks
+}
+
+fn try_every_cut(synced: [Call], risky: [Call], seed: Int) {
+  empty = Rig.new(block_count, 1).fs.free_space()
+  for wreck in wrecks(synced, risky, seed) {
     var swept = Rig.on(wreck, 200)
     swept.sweep()
     use_then_empty(Rig.on(wreck, 200), risky, empty)
@@ -100,6 +105,38 @@ test "a message is archived, and a new version takes its name" {
     ],
     each(0..4),
   )
+}
+
+// Four of these fill a node.
+fn long_name(number: Int) -> Text { number.zero_pad(19) }
+
+test "a leaf is dropped while its messages are still moving out" {
+  var synced: List<Call> = [:make_directory("/a"), :make_directory("/b"), :make_directory("/c")]
+  var risky = List<Call>()
+  for n in 0..5 {
+    synced.push(:create("/a/{long_name(n)}", text(n + 1)))
+    risky.push(:rename("/a/{long_name(n)}", if n % 2 == 0 { "/b/{n}" } else { "/c/{n}" }))
+  }
+
+  _ = wrecks(synced, risky, each(0..12))
+}
+
+test "a message is deleted from a leaf that has just split, under a branch that has too" {
+  creates = List.filled_by(30, n => Call.create("/{long_name(n)}", []))
+  var risky = copy creates[14..]
+  for n in 10..14 { risky.push(:delete("/{long_name(n)}")) }
+  for n in 0..3 {
+    risky.push(:rename("/{long_name(n)}", "/{long_name(20 + 3 * n)}"))
+  }
+
+  _ = wrecks(creates[..14], risky, each(0..12))
+}
+
+test "a sweep finds one leaked directory named in another" {
+  var risky: List<Call> = [:make_directory("/c")]
+  risky.append(spacer("s"))
+  risky.append([:make_directory("/d"), :rename("/c", "/d/c")])
+  try_every_cut([], risky, each(0..8))
 }
 
 test "an append is cut short after an indirect block has its pointers" {
