@@ -26,6 +26,8 @@ pub fn find(edit volume: Volume, root: Block, name: [u8]) -> Target? {
 pub fn entries(edit volume: Volume, root: Block) -> List<Record> {
   (is_branch, records) = contents(edit volume, root)
   if not is_branch { return records }
+
+  // allow(may-not-terminate): the nodes form a tree, and each call goes down a level.
   records.flat_map(child => entries(edit volume, child.target.number))
 }
 
@@ -39,6 +41,7 @@ pub fn blocks(edit volume: Volume, root: Block) -> List<Block> {
   var found: List<Block> = [root]
   (is_branch, records) = contents(edit volume, root)
   if is_branch {
+    // allow(may-not-terminate): the nodes form a tree, and each call goes down a level.
     for child in records { found.append(blocks(edit volume, child.target.number)) }
   }
 

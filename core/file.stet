@@ -124,6 +124,7 @@ fn pointer_at(edit volume: Volume, block: Block, slot: Size) -> Block {
 
 // Writes `bytes` at `offset` in a tree that covers `span` bytes, and returns the tree's top block,
 // which is new if `top` is 0.
+// allow(may-not-terminate): each call has a smaller span, down to one block.
 fn fill(
   edit volume: Volume,
   top: Block,
