@@ -16,6 +16,10 @@ pub const nothing = Mark { frame: 0, serial: 0 }
 
 pub type Capacity = Size where it >= 1
 
+// A rollback undoes all of a block's held changes, and a long cycle needs a rollback for each. So
+// without this limit, a large cache could take quadratic time to flush.
+const max_held_per_block = 1024
+
 // A change that may have to be rolled back, because it or an earlier one to its block is waiting.
 // Other changes need no record.
 data Held { serial: Int, after: List<Mark>, at: Size, undo: List<u8> }
@@ -105,6 +109,7 @@ pub fn Cache.flush(edit self) {
 
 // Keeps a change's record. If there's no room, a flush leaves it nothing to wait for.
 fn Cache.hold(edit self, index: Size, take change: Held) {
+  if @frames[index].held.size == max_held_per_block { @clean(index) }
   if @held_bytes + change.footprint() > @capacity * @disk.block_size {
     @flush()
   } else {

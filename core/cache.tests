@@ -72,6 +72,17 @@ test "rolling back leaves the cached block as it was" {
   expect cache.read(1, bytes => copy bytes[..2]) == [1, 3] and not cache.is_on_disk(pointer)
 }
 
+test "a long cycle is written out as it grows, however large the cache" {
+  var cache = zeroed_cache(100_000), mark = nothing
+  for n in 0..2100 {
+    mark = cache.change(u32(n % 2), 0, [u8(n / 10)], after: [mark])
+    expect cache.frames.all(frame => frame.held.size <= max_held_per_block)
+  }
+
+  cache.flush()
+  expect writes_of(cache) == List.filled_by(2100, n => (u32(n % 2), u8(n / 10), u8(0)))
+}
+
 type SmallBlock = u32 where it < 5
 type SmallCapacity = Int where 1 <= it <= 6
 type Step = change(SmallBlock, u8, u8) | look_at(SmallBlock) | write(u8) | flush
