@@ -206,13 +206,25 @@ fn Cache.settle(edit self, index: Size) -> Mark? {
   none
 }
 
-// A change is safe when this finds nothing.
+// Returns something that a change is still waiting for, or none if it's safe.
 fn Cache.blocker(self, change: Held) -> Mark? {
-  claim (result is none) == every mark in change.after {
-    mark.serial == 0 or mark.serial <= @frames[mark.frame].on_disk
+  claim if result is none {
+    every mark in change.after { @has_written(mark) }
   }
 
-  change.after.first_where(mark => not @is_on_disk(mark))
+  claim if result is some(mark) { change.after.has(mark) and not @has_written(mark) }
+
+  for position, mark in change.after {
+    invariant every earlier in change.after[..position] { @has_written(earlier) }
+
+    if not @is_on_disk(mark) { return mark }
+  }
+
+  none
+}
+
+spec fn Cache.has_written(self, mark: Mark) -> Bool {
+  mark.serial == 0 or (mark.frame < @frames.size and mark.serial <= @frames[mark.frame].on_disk)
 }
 
 // Writes a frame's safe changes. The held ones are rolled back in the outgoing copy, and kept.

@@ -34,6 +34,8 @@ pub fn Layout.new(block_count: u32, block_size: BlockSize, inode_count: InodeCou
       and result.data_start < block_count
   }
 
+  claim if block_count >= 5 and inode_count <= block_count - 1 { succeeds }
+
   inode_bitmap = 1 + Int(block_count).ceil_div(block_size * 8)
   inode_table = inode_bitmap + Int(inode_count).ceil_div(block_size * 8)
   data_start = inode_table + (Int(inode_count) * inode_size).ceil_div(block_size)
