@@ -214,9 +214,7 @@ fn Cache.blocker(self, change: Held) -> Mark? {
 
   claim if result is some(mark) { change.after.has(mark) and not @has_written(mark) }
 
-  for position, mark in change.after {
-    invariant every earlier in change.after[..position] { @has_written(earlier) }
-
+  for mark in change.after {
     if not @is_on_disk(mark) { return mark }
   }
 
