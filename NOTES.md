@@ -16,3 +16,15 @@ And while the power is on:
 
 6. The cache stays within its bound, and never writes a change before what that change waits for.
 7. Posting and expiring a hundred thousand messages takes seconds, and far fewer writes than flushing every change would.
+
+## Other rules
+- A path starts at the root, with or without a slash, and extra slashes mean nothing. A name is any text without a slash, apart from `.` and `..`, and is compared by its bytes.
+- A name has up to 255 bytes, or fewer if blocks are under 2048 bytes, as `max_name_size()` says. A block is a power of two from 128 to 32,768 bytes.
+- The number of files and directories is fixed by `format`, at one for each block by default. A file that isn't empty takes at least a block, and so does a directory.
+- `create` refuses a name that's taken, and makes no missing directories.
+- A directory can't be renamed over anything, even an empty directory. Renaming something to its own name does nothing.
+- If a crash leaves a file with two names, they're the same file: an append shows through both, and it stays until both are deleted.
+- Work that wasn't synced may survive in any combination, so a later message can outlive an earlier one.
+- `delete` works on a full disk, but `rename` can need blocks for its new name. A call that's short of space syncs before it gives up, so it can use what deletions have freed, but not what crashes have leaked. One that's refused for space may still have made a directory take more blocks.
+- `list` and `sweep` use memory beyond the cache, in proportion to the names and blocks that they cover.
+- A disk that loses power while it's being formatted can't be mounted until it's formatted again, unless nothing had been written yet.
