@@ -62,7 +62,7 @@ test/hundred_thousand.stet posts (a create and an append), reads back and delete
 | Load | Disk writes | With a sync after every call |
 |-|-:|-:|
 | 20 boards that keep the last 10,000 messages | 109,028 | 1,104,022 |
-| The same, with each renamed from a draft | 110,603 | 1,504,822 |
+| The same, with each renamed from a draft | 116,084 | 1,504,822 |
 | All in one directory at once | 112,585 | 1,104,187 |
 | The same, with random names | 182,795 | 1,104,729 |
 
