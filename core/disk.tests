@@ -3,6 +3,13 @@ pub fn peek(disk: Disk, block: Block) -> List<u8> {
   if disk.written.get(block) is some(bytes) { bytes } else { List.filled(disk.block_size, noise) }
 }
 
+// Returns a disk that holds `image`, one block after another.
+pub fn disk_of(image: [u8], block_size: BlockSize) -> Disk {
+  var disk = Disk.new(u32(image.size / block_size), block_size)
+  for block, bytes in image.chunks(block_size) { disk.write(u32(block), bytes) }
+  disk
+}
+
 pub fn start_recording(edit disk: Disk) { disk.recording = some([]) }
 
 // Makes the writes that `disk` has recorded since the last call on `replica` too, one at a time,
