@@ -136,7 +136,8 @@ fn Cache.load(edit self, block: Block) -> Size {
   }
 
   index = @take_frame()
-  @disk.read(block, edit @frames[index].bytes)
+  @frames[index].bytes.clear()
+  @disk.read(block, 0, @disk.block_size, edit @frames[index].bytes)
   @assign(index, block)
   index
 }

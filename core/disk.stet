@@ -1,13 +1,14 @@
 // A simulated disk, which writes each block whole or leaves it alone.
 
 import ./errors { Error }
+import ./store { Store }
 
 pub type Block = u32
 pub type BlockSize = Int where 128 <= it <= 32_768 and it.is_power_of_two()
 
 // What a block holds until it's first written. It isn't zero, so that following a pointer to an
 // uninitialised block goes visibly wrong.
-const noise: u8 = 0xa5
+const noise = [u8(0xa5); 32_768]
 
 internal data Write { block: Block, bytes: List<u8> }
 
@@ -18,14 +19,14 @@ pub type Disk {
   pub readonly writes: Int = 0,
   pub readonly has_power: Bool = true,
   writes_until_cut: Size? = none,
-  written: Map<Block, List<u8>> = Map(),
+  store: Store,
   // Tests set this to a list, to see every state that the disk passes through.
   internal recording: List<Write>? = none,
 }
 
 // A block takes up memory only once it has been written.
 pub fn Disk.new(block_count: u32, block_size: BlockSize = 4096) -> Disk {
-  Disk { block_count, block_size }
+  Disk { block_count, block_size, store: Store.new(block_size) }
 }
 
 // Lets this many more writes through. The power fails during the next, which leaves its block
@@ -38,29 +39,42 @@ pub fn Disk.restore_power(edit self) {
   @writes_until_cut = none
 }
 
-internal fn Disk.read(edit self, block: Block, edit into: [u8]) {
-  require block < @block_count, into.size == @block_size
+// Reads a block, and adds its bytes from `start` up to `end` to `out`.
+internal fn Disk.read(edit self, block: Block, start: Size, end: Size, edit out: List<u8>) {
+  require block < @block_count, start <= end <= @block_size
 
   if not @has_power { fail Error.power_cut }
   @reads += 1
-  if @written.get(block) is some(bytes) { into.copy_from(bytes) } else { into.fill(noise) }
+  extend_padded(edit out, @kept(block), start, end)
 }
 
+// Fills a block with `bytes`, and then zeros.
 internal fn Disk.write(edit self, block: Block, bytes: [u8]) {
-  require block < @block_count, bytes.size == @block_size
-  claim fails == (not old @has_power or old @writes_until_cut == 0)
-  claim if fails { not @has_power and @written == old @written }
-  claim if succeeds { @written.get(block) is some(stored) and stored == bytes }
-  claim every other: Block {
-    other == block or @written.get(other) == (old @written).get(other)
-  }
+  require block < @block_count, bytes.size <= @block_size
+  tested claim fails == (not old @has_power or old @writes_until_cut == 0)
+  tested claim if fails { not @has_power and @store == old @store }
 
   if @writes_until_cut == 0 { @has_power = false }
   if not @has_power { fail Error.power_cut }
   if @writes_until_cut is some(left) { @writes_until_cut = left - 1 }
-  if edit @recording is some(log) { log.push(Write { block, bytes }) }
   @writes += 1
-  edit stored = @written.get_or_insert(block, [])
-  stored.clear()
-  stored.extend(bytes)
+  @store.put(block, bytes)
+  if edit @recording is some(log) { log.push(Write { block, bytes: padded(bytes, @block_size) }) }
+}
+
+// The start of a block. The rest of it is zeros.
+fn Disk.kept(self, block: Block) -> [u8] { @store.get(block) else noise[..@block_size] }
+
+// Adds a block's bytes from `start` up to `end` to `out`, given those before its trailing zeros.
+internal fn extend_padded(edit out: List<u8>, kept: [u8], start: Size, end: Size) {
+  if end <= kept.size {
+    out.extend(kept[start..end])
+  } else {
+    if start < kept.size { out.extend(kept[start..]) }
+    out.grow_by(end - max(start, kept.size), 0)
+  }
+}
+
+fn padded(bytes: [u8], size: Size) -> List<u8> {
+  concat([bytes, [u8(0)].repeat(size - bytes.size)])
 }

@@ -1,0 +1,147 @@
+// Where the simulated disk keeps its blocks in memory.
+//
+// Most messages fill a small part of their block, so the zeros at a block's end aren't kept. Such
+// short blocks are packed into segments in the order that they're written. That puts recent
+// messages close together, and empties a segment as its messages expire.
+
+import ./disk { Block, BlockSize }
+
+// Sizes and offsets count words of this many bytes, so that a Place takes 8 bytes.
+const word = 4
+const max_segment_size = word << 16
+const blocks_per_segment = 64
+
+// A block that fills its space is `whole[index]`, and a shorter one is in `segments[index]`.
+data Place { index: u32 = 0, at: u16 = 0, words: u16 }
+
+const unwritten = Place { words: 0xffff }
+
+// `blocks` are all that were put here, and `live` counts the bytes of those that still are.
+data Segment { bytes: List<u8> = [], blocks: List<Block> = [], live: Int = 0 }
+
+pub type Store {
+  block_size: BlockSize,
+  places: List<Place> = [],  // Up to the last block that has been written.
+  whole: List<List<u8>> = [],
+  spare_whole: List<u32> = [],
+  segments: List<Segment> = [Segment {}],
+  spare_segments: List<u32> = [],
+  open: u32 = 0,  // The segment that's being filled.
+  live: Int = 0,  // In all the segments.
+}
+
+pub fn Store.new(block_size: BlockSize) -> Store { Store { block_size } }
+
+// Returns the start of a block, of which the rest is zeros, or none if it was never written.
+pub fn Store.get(self, block: Block) -> [u8]? {
+  place = try @places.get(block)
+  size = Int(place.words) * word
+  if 0 < size < @block_size {
+    return @segments[place.index].bytes[Int(place.at) * word..][..size]
+  }
+
+  if size == @block_size { @whole[place.index] } else if size == 0 { [] } else { none }
+}
+
+// Makes a block hold `bytes`, and then zeros.
+pub fn Store.put(edit self, block: Block, bytes: [u8]) {
+  require bytes.size <= @block_size
+
+  kept = without_trailing_zeros(bytes)
+  @places.grow_to(Int(block) + 1, unwritten)
+  @release(block)
+  if kept.size > @block_size - word {
+    @put_whole(block, kept)
+  } else if not kept.is_empty() {
+    if not @has_room(kept.size) { @compact() }
+    @pack(block, kept)
+  }
+}
+
+fn Store.put_whole(edit self, block: Block, bytes: [u8]) {
+  index = @spare_whole.pop() else {
+    @whole.push(List.filled(@block_size, u8(0)))
+    u32(@whole.size - 1)
+  }
+
+  @whole[index][..bytes.size].copy_from(bytes)
+  @whole[index][bytes.size..].fill(0)
+  @places[block] = Place { index, words: u16(@block_size / word) }
+}
+
+fn Store.pack(edit self, block: Block, bytes: [u8]) {
+  if not @has_room(bytes.size) { @open_segment() }
+  edit segment = @segments[@open]
+  (at, size) = (segment.bytes.size, bytes.size.round_up(word))
+  segment.bytes.extend(bytes)
+  segment.bytes.grow_to(at + size, 0)
+  segment.blocks.push(block)
+  segment.live += size
+  @live += size
+  @places[block] = Place { index: @open, at: u16(at / word), words: u16(size / word) }
+}
+
+// Gives up a block's memory, which leaves it all zeros.
+fn Store.release(edit self, block: Block) {
+  place = replace(edit @places[block], Place { words: 0 })
+  size = Int(place.words) * word
+  if size == @block_size {
+    @spare_whole.push(place.index)
+  } else if 0 < size < @block_size {
+    @live -= size
+    @segments[place.index].live -= size
+    if place.index != @open { @recycle_if_empty(place.index) }
+  }
+}
+
+fn Store.recycle_if_empty(edit self, index: u32) {
+  edit segment = @segments[index]
+  if segment.live > 0 { return }
+  segment.bytes.clear()
+  segment.blocks.clear()
+  @spare_segments.push(index)
+}
+
+fn Store.open_segment(edit self) {
+  @recycle_if_empty(@open)
+  @open = @spare_segments.pop() else {
+    @segments.push(Segment {})
+    u32(@segments.size - 1)
+  }
+
+  @segments[@open].bytes.reserve_exact(@segment_size())
+}
+
+// Blocks that outlive their neighbours keep a segment from being reused. So before taking more
+// memory while a third of it is waste, this moves them out of each segment that's a quarter waste.
+fn Store.compact(edit self) {
+  if not @spare_segments.is_empty() or @live * 3 > (@segments.size - 1) * @segment_size() * 2 {
+    return
+  }
+
+  var moving = List<u8>()
+  for index in 0..@segments.size {
+    if index == @open or @segments[index].live * 4 > @segments[index].bytes.size * 3 { continue }
+    for block in copy @segments[index].blocks {
+      place = @places[block]
+      if place.index != index or not (0 < Int(place.words) * word < @block_size) { continue }
+      moving.clear()
+      moving.extend(@get(block) else panic("a block in a segment has been written"))
+      @release(block)
+      @pack(block, moving)
+    }
+  }
+}
+
+fn Store.has_room(self, size: Size) -> Bool {
+  @segments[@open].bytes.size + size <= @segment_size()
+}
+
+fn Store.segment_size(self) -> Size { min(@block_size * blocks_per_segment, max_segment_size) }
+
+fn without_trailing_zeros(bytes: [u8]) -> [u8] {
+  var end = bytes.size
+  while end >= 8 and bytes.load_le64(end - 8) == 0 { end -= 8 }
+  while end > 0 and bytes[end - 1] == 0 { end -= 1 }
+  bytes[..end]
+}
