@@ -4,8 +4,13 @@
 // the earlier changes to its own block. So the disk always holds a version that the block once had
 // in memory. Blocks can wait for each other in a cycle, but changes can't, since a change only
 // waits for older ones. A cycle is broken by writing a block with its unsafe changes rolled back.
+//
+// Messages are many, and each is seldom used twice in a row. So that they don't push directories
+// and inodes out, they're read past the cache, and a new block leaves it at the next flush.
 
-import ./disk { Block, Disk }
+import hint
+import ./disk { Block, Disk, extend_padded }
+import ./frame_table { FrameTable }
 
 // Stands for a change, and for all the earlier ones to its block. It stays good after the block has
 // left the cache, since only a clean frame is reused, and serial numbers only grow.
@@ -26,11 +31,12 @@ data Held { serial: Int, after: List<Mark>, at: Size, undo: List<u8> }
 
 type Frame {
   block: Block?,
-  bytes: List<u8>,
+  bytes: List<u8>,  // A new block's may stop short, and the rest of it is zeros.
   held: Deque<Held> = Deque(),
   newest: Int = 0,          // The serial number of the last change.
   on_disk: Int = 0,         // The changes up to this serial number have been written.
   was_used: Bool = false,   // Since the clock hand last passed.
+  is_new: Bool = false,     // Initialised since the last flush.
   is_listed: Bool = false,  // In `Cache.touched`.
   is_being_cleaned: Bool = false,
 }
@@ -43,7 +49,8 @@ pub type Cache {
   pub readonly changes: Int = 0,  // Also the last serial number.
   pub readonly rollbacks: Int = 0,
   frames: List<Frame> = [],
-  frame_of: Map<Block, Size> = Map(),
+  frame_of: FrameTable = FrameTable(),
+  spare: List<Size> = [],    // The frames that have no block.
   touched: List<Size> = [],  // The frames that have been changed since the last flush.
   clock_hand: Size = 0,
   held_bytes: Int = 0,
@@ -54,9 +61,18 @@ pub type Cache {
 pub fn Cache.new(take disk: Disk, capacity: Capacity) -> Cache { Cache { disk, capacity } }
 
 // Shows `look` a block with all its changes so far.
-pub fn Cache.read<R: Owned>(edit self, block: Block, look: fn([u8]) -> R) -> R {
+pub inline fn Cache.read<R: Owned>(edit self, block: Block, look: fn([u8]) -> R) -> R {
   index = @load(block)
+  @frames[index].bytes.grow_to(@disk.block_size, 0)
   look(@frames[index].bytes)
+}
+
+// Adds a block's bytes from `start` up to `end` to `out`, without bringing it into the cache.
+pub fn Cache.copy_out(edit self, block: Block, start: Size, end: Size, edit out: List<u8>) {
+  match @frame_of.find(block) {
+    some(index) => extend_padded(edit out, @frames[index].bytes, start, end)
+    none => @disk.read(block, start, end, edit out)
+  }
 }
 
 // Puts `bytes` into a block at offset `at`. They won't reach the disk until all of `after` has.
@@ -66,11 +82,19 @@ pub fn Cache.change(edit self, block: Block, at: Size, bytes: [u8], after: [Mark
   index = @load(block)
   waits = after.filter(mark => mark.frame != index and not @is_on_disk(mark))
   if not waits.is_empty() or not @frames[index].held.is_empty() {
-    undo = copy @frames[index].bytes[at..at + bytes.size]
+    var undo = List<u8>()
+    extend_padded(edit undo, @frames[index].bytes, at, at + bytes.size)
     @hold(index, Held { serial: @changes + 1, after: waits, at, undo })
   }
 
-  @frames[index].bytes[at..at + bytes.size].copy_from(bytes)
+  edit target = @frames[index].bytes
+  if at == target.size {
+    target.extend(bytes)
+  } else {
+    target.grow_to(at + bytes.size, 0)
+    target[at..at + bytes.size].copy_from(bytes)
+  }
+
   @stamp(index)
 }
 
@@ -78,17 +102,17 @@ pub fn Cache.change(edit self, block: Block, at: Size, bytes: [u8], after: [Mark
 pub fn Cache.initialise(edit self, block: Block, bytes: [u8]) -> Mark {
   require bytes.size <= @disk.block_size
 
-  index = @frame_of.get(block) else { @take_frame() }
+  index = @frame_of.find(block) else { @take_frame(block) }
   if not @frames[index].held.is_empty() { panic("a block was reused while it had changes waiting") }
-  @assign(index, block)
-  @frames[index].bytes[..bytes.size].copy_from(bytes)
-  @frames[index].bytes[bytes.size..].fill(0)
+  @frames[index].bytes.clear()
+  @frames[index].bytes.extend(bytes)
+  @frames[index].is_new = true
   @stamp(index)
 }
 
 // Returns a mark for all the changes to a block so far.
 pub fn Cache.latest(self, block: Block) -> Mark {
-  index = @frame_of.get(block) else return nothing
+  index = @frame_of.find(block) else return nothing
   Mark { frame: index, serial: @frames[index].newest }
 }
 
@@ -98,20 +122,25 @@ pub fn Cache.is_on_disk(self, mark: Mark) -> Bool {
 
 // Writes every change.
 pub fn Cache.flush(edit self) {
-  for position in 0..@touched.size {
-    index = @touched[position]
-    @clean(index)
+  @clean_all()
+  while @touched.pop() is some(index) {
     @frames[index].is_listed = false
+    if @frames[index].is_new {
+      @vacate(index)
+      @spare.push(index)
+    }
   }
+}
 
-  @touched.clear()
+fn Cache.clean_all(edit self) {
+  for position in 0..@touched.size { @clean(@touched[position]) }
 }
 
 // Keeps a change's record. If there's no room, a flush leaves it nothing to wait for.
 fn Cache.hold(edit self, index: Size, take change: Held) {
   if @frames[index].held.size == max_held_per_block { @clean(index) }
   if @held_bytes + change.footprint() > @capacity * @disk.block_size {
-    @flush()
+    @clean_all()
   } else {
     @held_bytes += change.footprint()
     @frames[index].held.push_back(change)
@@ -129,39 +158,53 @@ fn Cache.stamp(edit self, index: Size) -> Mark {
   Mark { frame: index, serial: @changes }
 }
 
-fn Cache.load(edit self, block: Block) -> Size {
-  if @frame_of.get(block) is some(index) {
-    @frames[index].was_used = true
-    return index
-  }
-
-  index = @take_frame()
-  @frames[index].bytes.clear()
-  @disk.read(block, 0, @disk.block_size, edit @frames[index].bytes)
-  @assign(index, block)
+inline fn Cache.load(edit self, block: Block) -> Size {
+  index = @frame_of.find(block) else return @fetch(block)
+  @frames[index].was_used = true
   index
 }
 
-fn Cache.assign(edit self, index: Size, block: Block) {
+fn Cache.fetch(edit self, block: Block) -> Size {
+  hint.no_inline()
+
+  index = @take_frame(block)
+  @frames[index].bytes.clear()
+  @disk.read(block, 0, @disk.block_size, edit @frames[index].bytes)
+  index
+}
+
+// Gives a block a clean frame, whose bytes the caller has to set.
+fn Cache.take_frame(edit self, block: Block) -> Size {
+  index = @spare.pop() else { @make_spare() }
   @frames[index].block = block
-  @frame_of[block] = index
+  @frame_of.add(block, index)
+  index
 }
 
 // Returns a clean frame with no block. Once the cache is full, the clock algorithm picks one.
-fn Cache.take_frame(edit self) -> Size {
+fn Cache.make_spare(edit self) -> Size {
   if @frames.size < @capacity {
-    @frames.push(Frame { block: none, bytes: List.filled(@disk.block_size, u8(0)) })
+    var bytes = List<u8>()
+    bytes.reserve_exact(@disk.block_size)
+    @frames.push(Frame { block: none, bytes })
     return @frames.size - 1
   }
 
   loop {
     index = @clock_hand
-    @clock_hand = (index + 1) % @frames.size
+    @clock_hand = if index + 1 < @frames.size { index + 1 } else { 0 }
     if replace(edit @frames[index].was_used, false) { continue }
     @clean(index)
-    if @frames[index].block.take() is some(block) { @frame_of.swap_remove(block) }
+    @vacate(index)
     return index
   }
+}
+
+// Takes a clean frame's block away.
+fn Cache.vacate(edit self, index: Size) {
+  @frame_of.remove(index)
+  edit frame = @frames[index]
+  (frame.block, frame.is_new, frame.was_used) = (none, false, false)
 }
 
 // Writes all of a frame's changes. It first cleans each frame that they wait for, so a block is
@@ -209,11 +252,11 @@ fn Cache.settle(edit self, index: Size) -> Mark? {
 
 // Returns something that a change is still waiting for, or none if it's safe.
 fn Cache.blocker(self, change: Held) -> Mark? {
-  claim if result is none {
+  tested claim if result is none {
     every mark in change.after { @has_written(mark) }
   }
 
-  claim if result is some(mark) { change.after.has(mark) and not @has_written(mark) }
+  tested claim if result is some(mark) { change.after.has(mark) and not @has_written(mark) }
 
   for mark in change.after {
     if not @is_on_disk(mark) { return mark }

@@ -1,4 +1,5 @@
 import ./disk { Write, peek }
+import ./frame_table { block_count }
 
 // Writes the safe changes of any one frame, as a flushing policy that's out to do harm might.
 pub fn write_any(edit cache: Cache, pick: Size) {
@@ -13,7 +14,7 @@ pub fn write_any(edit cache: Cache, pick: Size) {
 pub fn is_within_bounds(cache: Cache) -> Bool {
   held = cache.frames.sum(frame => frame.held.map(change => change.footprint()).sum())
   cache.frames.size <= cache.capacity
-    and cache.frame_of.size <= cache.capacity
+    and block_count(cache.frame_of) <= cache.capacity
     and cache.touched.size <= cache.capacity
     and held <= cache.capacity * cache.disk.block_size
 }
@@ -81,6 +82,19 @@ test "a long cycle is written out as it grows, however large the cache" {
 
   cache.flush()
   expect writes_of(cache) == List.filled_by(2100, n => (u32(n % 2), u8(n / 10), u8(0)))
+}
+
+test "a new block leaves the cache at a flush, and copying it out doesn't bring it back" {
+  var cache = zeroed_cache(4), out = List<u8>()
+  _ = cache.initialise(1, [1, 2])
+  _ = cache.change(1, 2, [3])
+  _ = cache.change(1, 4, [4])
+  _ = cache.change(2, 0, [5])
+  cache.copy_out(1, 1, 6, edit out)
+  cache.flush()
+  cache.copy_out(1, 1, 6, edit out)
+  expect out == [2, 3, 0, 4, 0, 2, 3, 0, 4, 0]
+  expect cache.frame_of.find(1) is none and cache.frame_of.find(2) is not none
 }
 
 type SmallBlock = u32 where it < 5

@@ -54,7 +54,7 @@ pub fn read(edit volume: Volume, file: File, offset: Size, limit: Size) -> List<
     start = at % block_size
     count = min(block_size - start, end - at)
     block = data_block(edit volume, file, at)
-    volume.cache.read(block, bytes => out.extend(bytes[start..start + count]))
+    volume.cache.copy_out(block, start, start + count, edit out)
     at += count
   }
 
