@@ -9,7 +9,7 @@
 // and inodes out, they're read past the cache, and a new block leaves it at the next flush.
 
 import hint
-import ./disk { Block, Disk, extend_padded }
+import ./disk { Block, Disk, Span, extend_padded }
 import ./frame_table { FrameTable }
 
 // Stands for a change, and for all the earlier ones to its block. It stays good after the block has
@@ -29,9 +29,13 @@ const max_held_per_block = 1024
 // Other changes need no record.
 data Held { serial: Int, after: List<Mark>, at: Size, undo: List<u8> }
 
+// It's empty, and joining it to another span gives that one.
+const unchanged = Span { start: u16.max_value(), end: 0 }
+
 type Frame {
   block: Block?,
-  bytes: List<u8>,  // A new block's may stop short, and the rest of it is zeros.
+  bytes: List<u8>,             // A new block's may stop short, and the rest of it is zeros.
+  changed: Span? = unchanged,  // Covers all that differs from the disk, or none if anything may.
   held: Deque<Held> = Deque(),
   newest: Int = 0,          // The serial number of the last change.
   on_disk: Int = 0,         // The changes up to this serial number have been written.
@@ -42,6 +46,12 @@ type Frame {
 }
 
 fn Frame.is_clean(self) -> Bool { @newest <= @on_disk }
+
+fn Frame.note_change(edit self, start: Size, end: Size) {
+  if edit @changed is some(span) {
+    span = Span { start: min(span.start, u16(start)), end: max(span.end, u16(end)) }
+  }
+}
 
 pub type Cache {
   pub disk: Disk,
@@ -87,6 +97,7 @@ pub fn Cache.change(edit self, block: Block, at: Size, bytes: [u8], after: [Mark
     @hold(index, Held { serial: @changes + 1, after: waits, at, undo })
   }
 
+  @frames[index].note_change(at, at + bytes.size)
   edit target = @frames[index].bytes
   if at == target.size {
     target.extend(bytes)
@@ -107,6 +118,7 @@ pub fn Cache.initialise(edit self, block: Block, bytes: [u8]) -> Mark {
   @frames[index].bytes.clear()
   @frames[index].bytes.extend(bytes)
   @frames[index].is_new = true
+  @frames[index].changed = none
   @stamp(index)
 }
 
@@ -274,8 +286,9 @@ fn Cache.write(edit self, index: Size) {
   edit frame = @frames[index]
   block = frame.block else panic("a frame with changes has a block")
   if frame.held.is_empty() {
-    @disk.write(block, frame.bytes)
+    @disk.write(block, frame.bytes, frame.changed)
     frame.on_disk = frame.newest
+    frame.changed = unchanged
     return
   }
 
@@ -286,7 +299,7 @@ fn Cache.write(edit self, index: Size) {
     @outgoing[change.at..change.at + change.undo.size].copy_from(change.undo)
   }
 
-  @disk.write(block, @outgoing)
+  @disk.write(block, @outgoing, frame.changed)
   frame.on_disk = frame.held[0].serial - 1
   @rollbacks += 1
 }

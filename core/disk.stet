@@ -10,6 +10,9 @@ pub type BlockSize = Int where 128 <= it <= 32_768 and it.is_power_of_two()
 // uninitialised block goes visibly wrong.
 const noise = [u8(0xa5); 32_768]
 
+// Some of a block's bytes.
+internal data Span { start: u16, end: u16 }
+
 internal data Write { block: Block, bytes: List<u8> }
 
 pub type Disk {
@@ -48,8 +51,9 @@ internal fn Disk.read(edit self, block: Block, start: Size, end: Size, edit out:
   extend_padded(edit out, @kept(block), start, end)
 }
 
-// Fills a block with `bytes`, and then zeros.
-internal fn Disk.write(edit self, block: Block, bytes: [u8]) {
+// Fills a block with `bytes`, and then zeros. If the block already has all but some of those,
+// `changed` may say which, to save the simulation from copying the rest. It's one write either way.
+internal fn Disk.write(edit self, block: Block, bytes: [u8], changed: Span? = none) {
   require block < @block_count, bytes.size <= @block_size
   tested claim fails == (not old @has_power or old @writes_until_cut == 0)
   tested claim if fails { not @has_power and @store == old @store }
@@ -58,8 +62,17 @@ internal fn Disk.write(edit self, block: Block, bytes: [u8]) {
   if not @has_power { fail Error.power_cut }
   if @writes_until_cut is some(left) { @writes_until_cut = left - 1 }
   @writes += 1
-  @store.put(block, bytes)
-  if edit @recording is some(log) { log.push(Write { block, bytes: padded(bytes, @block_size) }) }
+  match changed {
+    some(span) => @store.update(block, bytes, span.start, span.end)
+    none => @store.put(block, bytes)
+  }
+
+  if @recording is not none { @record(block) }
+}
+
+fn Disk.record(edit self, block: Block) {
+  write = Write { block, bytes: padded(@kept(block), @block_size) }
+  if edit @recording is some(log) { log.push(write) }
 }
 
 // The start of a block. The rest of it is zeros.

@@ -48,13 +48,25 @@ pub fn Store.put(edit self, block: Block, bytes: [u8]) {
   require bytes.size <= @block_size
 
   kept = without_trailing_zeros(bytes)
-  @places.grow_to(Int(block) + 1, unwritten)
   @release(block)
   if kept.size > @block_size - word {
     @put_whole(block, kept)
   } else if not kept.is_empty() {
     if not @has_room(kept.size) { @compact() }
     @pack(block, kept)
+  }
+}
+
+// Does the same, for a block that only differs from `bytes` between `start` and `end`. One that has
+// changed once is likely to again, so it's kept whole from then on.
+pub fn Store.update(edit self, block: Block, bytes: [u8], start: Size, end: Size) {
+  require start <= end <= bytes.size <= @block_size
+
+  if @places.get(block) is some(place) and Int(place.words) * word == @block_size {
+    @whole[place.index][start..end].copy_from(bytes[start..end])
+  } else {
+    @release(block)
+    @put_whole(block, bytes)
   }
 }
 
@@ -83,6 +95,7 @@ fn Store.pack(edit self, block: Block, bytes: [u8]) {
 
 // Gives up a block's memory, which leaves it all zeros.
 fn Store.release(edit self, block: Block) {
+  @places.grow_to(Int(block) + 1, unwritten)
   place = replace(edit @places[block], Place { words: 0 })
   size = Int(place.words) * word
   if size == @block_size {

@@ -10,8 +10,15 @@ test "a store agrees with a map, and its waste is bounded, whatever is overwritt
   for _ in 0..3000 {
     block = u32(rng.below([5, 600][rng.below(2)]))
     bytes = padded(rng.bytes(rng.below(129)), 128)[..rng.between(100, 128)]
-    store.put(block, bytes)
-    plain[block] = padded(bytes, 128)
+    if rng.chance(0.2) and edit plain.get(block) is some(changed) {
+      start = rng.below(bytes.size)
+      changed[start..bytes.size].copy_from(bytes[start..])
+      store.update(block, changed, start, bytes.size)
+    } else {
+      store.put(block, bytes)
+      plain[block] = padded(bytes, 128)
+    }
+
     expect store.segments.size <= 3 + plain.size * 3 / 2 / blocks_per_segment
   }
 
