@@ -70,8 +70,8 @@ pub fn Bitmap.allocate(edit self, edit cache: Cache, edit after: List<Mark>) -> 
 fn Bitmap.next_free(edit self, edit cache: Cache) -> u32 {
   size = cache.disk.block_size
   loop {
-    index = @cursor / size
-    if cache.read(@start + u32(index), bytes => first_clear(bytes, @cursor % size)) is some(bit) {
+    (index, at) = cache.disk.divide(@cursor)
+    if cache.read(@start + u32(index), bytes => first_clear(bytes, at)) is some(bit) {
       return u32(index * size * 8 + bit)
     }
 
@@ -98,19 +98,19 @@ pub fn Bitmap.in_use(self, edit cache: Cache) -> List<u32> {
 }
 
 fn Bitmap.is_used(self, edit cache: Cache, number: u32) -> Bool {
-  (block, at) = @locate(number, cache.disk.block_size)
+  (block, at) = @locate(number, cache.disk)
   cache.read(block, bytes => (bytes[at] & mask(number)) != 0)
 }
 
 fn Bitmap.flip(self, edit cache: Cache, number: u32) -> Mark {
-  (block, at) = @locate(number, cache.disk.block_size)
-  byte = cache.read(block, bytes => bytes[at])
-  cache.change(block, at, [byte ^ mask(number)])
+  (block, at) = @locate(number, cache.disk)
+  cache.edit_block(block, at, at + 1, [], (edit bytes) => { bytes[at] ^= mask(number) })
 }
 
 // Returns the block and the byte that hold a number's bit.
-fn Bitmap.locate(self, number: u32, block_size: Size) -> (Block, Size) {
-  (@start + u32(Int(number) / 8 / block_size), Int(number) / 8 % block_size)
+fn Bitmap.locate(self, number: u32, disk: Disk) -> (Block, Size) {
+  (index, at) = disk.divide(number / 8)
+  (@start + u32(index), at)
 }
 
 fn mask(number: Size) -> u8 { u8(1) << (number % 8) }

@@ -11,6 +11,7 @@
 import hint
 import ./disk { Block, Disk, Span, extend_padded }
 import ./frame_table { FrameTable }
+import ./held { Log, Queue, empty_queue }
 
 // Stands for a change, and for all the earlier ones to its block. It stays good after the block has
 // left the cache, since only a clean frame is reused, and serial numbers only grow.
@@ -25,10 +26,6 @@ pub type Capacity = Size where it >= 1
 // without this limit, a large cache could take quadratic time to flush.
 const max_held_per_block = 1024
 
-// A change that may have to be rolled back, because it or an earlier one to its block is waiting.
-// Other changes need no record.
-data Held { serial: Int, after: List<Mark>, at: Size, undo: List<u8> }
-
 // It's empty, and joining it to another span gives that one.
 const unchanged = Span { start: u16.max_value(), end: 0 }
 
@@ -36,7 +33,7 @@ type Frame {
   block: Block?,
   bytes: List<u8>,             // A new block's may stop short, and the rest of it is zeros.
   changed: Span? = unchanged,  // Covers all that differs from the disk, or none if anything may.
-  held: Deque<Held> = Deque(),
+  held: Queue = empty_queue,
   newest: Int = 0,          // The serial number of the last change.
   on_disk: Int = 0,         // The changes up to this serial number have been written.
   was_used: Bool = false,   // Since the clock hand last passed.
@@ -56,6 +53,7 @@ fn Frame.note_change(edit self, start: Size, end: Size) {
 pub type Cache {
   pub disk: Disk,
   pub readonly capacity: Capacity,
+  max_log_size: Int,
   pub readonly changes: Int = 0,  // Also the last serial number.
   pub readonly rollbacks: Int = 0,
   frames: List<Frame> = [],
@@ -63,12 +61,14 @@ pub type Cache {
   spare: List<Size> = [],    // The frames that have no block.
   touched: List<Size> = [],  // The frames that have been changed since the last flush.
   clock_hand: Size = 0,
-  held_bytes: Int = 0,
+  log: Log = Log(),
   outgoing: List<u8> = [],
 }
 
 // The cache holds up to `capacity` blocks, and as many bytes again of held changes.
-pub fn Cache.new(take disk: Disk, capacity: Capacity) -> Cache { Cache { disk, capacity } }
+pub fn Cache.new(take disk: Disk, capacity: Capacity) -> Cache {
+  Cache { capacity, max_log_size: capacity.saturating_mul(disk.block_size), disk }
+}
 
 // Shows `look` a block with all its changes so far.
 pub inline fn Cache.read<R: Owned>(edit self, block: Block, look: fn([u8]) -> R) -> R {
@@ -89,15 +89,7 @@ pub fn Cache.copy_out(edit self, block: Block, start: Size, end: Size, edit out:
 pub fn Cache.change(edit self, block: Block, at: Size, bytes: [u8], after: [Mark] = []) -> Mark {
   require at + bytes.size <= @disk.block_size
 
-  index = @load(block)
-  waits = after.filter(mark => mark.frame != index and not @is_on_disk(mark))
-  if not waits.is_empty() or not @frames[index].held.is_empty() {
-    var undo = List<u8>()
-    extend_padded(edit undo, @frames[index].bytes, at, at + bytes.size)
-    @hold(index, Held { serial: @changes + 1, after: waits, at, undo })
-  }
-
-  @frames[index].note_change(at, at + bytes.size)
+  index = @begin_change(block, at, at + bytes.size, after)
   edit target = @frames[index].bytes
   if at == target.size {
     target.extend(bytes)
@@ -109,12 +101,29 @@ pub fn Cache.change(edit self, block: Block, at: Size, bytes: [u8], after: [Mark
   @stamp(index)
 }
 
+// Does the same by letting `update` edit the block, but only from `start` up to `end`.
+pub inline fn Cache.edit_block(
+  edit self,
+  block: Block,
+  start: Size,
+  end: Size,
+  after: [Mark],
+  update: fn(edit [u8]),
+) -> Mark {
+  require start <= end <= @disk.block_size
+
+  index = @begin_change(block, start, end, after)
+  @frames[index].bytes.grow_to(@disk.block_size, 0)
+  update(edit @frames[index].bytes)
+  @stamp(index)
+}
+
 // Fills a newly allocated block with `bytes` and then zeros, without reading it first.
 pub fn Cache.initialise(edit self, block: Block, bytes: [u8]) -> Mark {
   require bytes.size <= @disk.block_size
 
   index = @frame_of.find(block) else { @take_frame(block) }
-  if not @frames[index].held.is_empty() { panic("a block was reused while it had changes waiting") }
+  if @frames[index].held.size > 0 { panic("a block was reused while it had changes waiting") }
   @frames[index].bytes.clear()
   @frames[index].bytes.extend(bytes)
   @frames[index].is_new = true
@@ -148,21 +157,35 @@ fn Cache.clean_all(edit self) {
   for position in 0..@touched.size { @clean(@touched[position]) }
 }
 
-// Keeps a change's record. If there's no room, a flush leaves it nothing to wait for.
-fn Cache.hold(edit self, index: Size, take change: Held) {
+// Returns the frame that's about to be changed, having recorded the change if it has to wait.
+inline fn Cache.begin_change(
+  edit self,
+  block: Block,
+  start: Size,
+  end: Size,
+  after: [Mark],
+) -> Size {
+  index = @load(block)
+  if @frames[index].held.size > 0 or @blocker(index, after) is not none {
+    @hold(index, start, end, after)
+  }
+
+  @frames[index].note_change(start, end)
+  index
+}
+
+// Keeps a change's record. If there's no room, writing everything leaves it nothing to wait for.
+fn Cache.hold(edit self, index: Size, start: Size, end: Size, after: [Mark]) {
   if @frames[index].held.size == max_held_per_block { @clean(index) }
-  if @held_bytes + change.footprint() > @capacity * @disk.block_size {
+  if @log.footprint() + held.footprint(after.size, end - start) > @max_log_size {
     @clean_all()
   } else {
-    @held_bytes += change.footprint()
-    @frames[index].held.push_back(change)
+    edit frame = @frames[index]
+    @log.add(edit frame.held, @changes + 1, after, frame.bytes, start, end)
   }
 }
 
-// The record, its marks and its old bytes, in memory.
-fn Held.footprint(self) -> Int { 64 + 16 * @after.size + @undo.size }
-
-fn Cache.stamp(edit self, index: Size) -> Mark {
+inline fn Cache.stamp(edit self, index: Size) -> Mark {
   @changes += 1
   edit frame = @frames[index]
   frame.newest = @changes
@@ -223,6 +246,7 @@ fn Cache.vacate(edit self, index: Size) {
 // written just once unless it's part of a cycle.
 fn Cache.clean(edit self, target: Size) {
   if @frames[target].is_clean() { return }
+  if @settle(target) is none { return @write(target) }
 
   var stack: List<Size> = [target]
   while stack.last() is some(index) {
@@ -243,7 +267,7 @@ fn Cache.clean(edit self, target: Size) {
 fn Cache.write_toward(edit self, goal: Mark) {
   var wanted = goal
   while @settle(wanted.frame) is some(older)
-      and @frames[wanted.frame].held[0].serial <= wanted.serial {
+      and @log.first_serial(@frames[wanted.frame].held) <= wanted.serial {
     wanted = older
   }
 
@@ -253,25 +277,27 @@ fn Cache.write_toward(edit self, goal: Mark) {
 // Drops the records of a frame's changes that have become safe. If any are left, returns something
 // that the first is waiting for.
 fn Cache.settle(edit self, index: Size) -> Mark? {
-  while @frames[index].held.first() is some(change) {
-    if @blocker(change) is some(mark) { return mark }
-    @held_bytes -= change.footprint()
-    @frames[index].held.pop_front()
+  while @frames[index].held.size > 0 {
+    if @blocker(index, @log.first_waits(@frames[index].held)) is some(mark) { return mark }
+    @log.drop_first(edit @frames[index].held)
   }
 
   none
 }
 
-// Returns something that a change is still waiting for, or none if it's safe.
-fn Cache.blocker(self, change: Held) -> Mark? {
+// Returns something that a change to a frame is still waiting for, or none if it's safe. It needn't
+// wait for the same frame's earlier changes, since it can't be written without them.
+fn Cache.blocker(self, index: Size, after: [Mark]) -> Mark? {
   tested claim if result is none {
-    every mark in change.after { @has_written(mark) }
+    every mark in after { mark.frame == index or @has_written(mark) }
   }
 
-  tested claim if result is some(mark) { change.after.has(mark) and not @has_written(mark) }
+  tested claim if result is some(mark) {
+    after.has(mark) and mark.frame != index and not @has_written(mark)
+  }
 
-  for mark in change.after {
-    if not @is_on_disk(mark) { return mark }
+  for mark in after {
+    if mark.frame != index and not @is_on_disk(mark) { return mark }
   }
 
   none
@@ -285,7 +311,7 @@ spec fn Cache.has_written(self, mark: Mark) -> Bool {
 fn Cache.write(edit self, index: Size) {
   edit frame = @frames[index]
   block = frame.block else panic("a frame with changes has a block")
-  if frame.held.is_empty() {
+  if frame.held.size == 0 {
     @disk.write(block, frame.bytes, frame.changed)
     frame.on_disk = frame.newest
     frame.changed = unchanged
@@ -294,12 +320,8 @@ fn Cache.write(edit self, index: Size) {
 
   @outgoing.clear()
   @outgoing.extend(frame.bytes)
-  for position in reverse 0..frame.held.size {
-    change = frame.held[position]
-    @outgoing[change.at..change.at + change.undo.size].copy_from(change.undo)
-  }
-
+  @log.roll_back(frame.held, edit @outgoing)
   @disk.write(block, @outgoing, frame.changed)
-  frame.on_disk = frame.held[0].serial - 1
+  frame.on_disk = @log.first_serial(frame.held) - 1
   @rollbacks += 1
 }

@@ -12,11 +12,10 @@ pub fn write_any(edit cache: Cache, pick: Size) {
 
 // Adds up what the cache really holds, without trusting its own totals.
 pub fn is_within_bounds(cache: Cache) -> Bool {
-  held = cache.frames.sum(frame => frame.held.map(change => change.footprint()).sum())
   cache.frames.size <= cache.capacity
     and block_count(cache.frame_of) <= cache.capacity
     and cache.touched.size <= cache.capacity
-    and held <= cache.capacity * cache.disk.block_size
+    and cache.log.footprint() <= cache.capacity * cache.disk.block_size
 }
 
 fn zeroed_cache(capacity: Capacity) -> Cache {

@@ -42,6 +42,12 @@ pub fn Disk.restore_power(edit self) {
   @writes_until_cut = none
 }
 
+// Returns the number of whole blocks in `size` bytes, and the bytes left over. It's much quicker
+// than a division.
+internal inline fn Disk.divide(self, size: Size) -> (Size, Size) {
+  (size >> u64(@block_size).trailing_zeros(), size & (@block_size - 1))
+}
+
 // Reads a block, and adds its bytes from `start` up to `end` to `out`.
 internal fn Disk.read(edit self, block: Block, start: Size, end: Size, edit out: List<u8>) {
   require block < @block_count, start <= end <= @block_size

@@ -65,7 +65,7 @@ pub fn Volume.new_inode(edit self, body: Body, take after: List<Mark>) -> (Inode
 }
 
 // Returns none if the inode is free.
-pub fn Volume.find_inode(edit self, number: InodeNumber) -> Inode? {
+pub inline fn Volume.find_inode(edit self, number: InodeNumber) -> Inode? {
   (block, at) = @locate(number)
   @cache.read(block, bytes => decode(bytes[at..at + inode_size]))
 }
@@ -95,6 +95,6 @@ pub fn Volume.clear_inode(edit self, number: InodeNumber) -> Mark {
 fn Volume.locate(self, number: InodeNumber) -> (Block, Size) {
   require number < @layout.inode_count
 
-  offset = Int(number) * inode_size
-  (@layout.inode_table + u32(offset / @block_size()), offset % @block_size())
+  (index, at) = @cache.disk.divide(Int(number) * inode_size)
+  (@layout.inode_table + u32(index), at)
 }
