@@ -10,16 +10,24 @@
 
 import ./cache { Mark }
 import ./disk { Block }
-import ./node { Patch, Record, Target }
+import ./node { Record, Target }
 import ./reclaim
 import ./volume { Volume }
 
 // A node on the way from the root to a leaf, and where a name belongs among its `count` records.
 data Step { block: Block, position: Size, count: Size }
-data Trail { steps: List<Step>, found: Target? }
+
+// Where a name is or would go. It's good until the directory next changes.
+pub type Trail { branches: List<Step>, leaf: Step, pub readonly found: Target? }
 
 pub fn find(edit volume: Volume, root: Block, name: [u8]) -> Target? {
-  descend(edit volume, root, name).found
+  descend(edit volume, root, name, _ => {}).1
+}
+
+pub fn trail_to(edit volume: Volume, root: Block, name: [u8]) -> Trail {
+  var branches = List<Step>()
+  (leaf, found) = descend(edit volume, root, name, step => branches.push(step))
+  Trail { branches, leaf, found }
 }
 
 // Returns all the entries, in order of name.
@@ -32,7 +40,7 @@ pub fn entries(edit volume: Volume, root: Block) -> List<Record> {
 }
 
 pub fn first_entry(edit volume: Volume, root: Block) -> Record? {
-  leaf = descend(edit volume, root, []).leaf()
+  leaf = trail_to(edit volume, root, []).leaf
   if leaf.count == 0 { return none }
   volume.cache.read(leaf.block, bytes => node.record_at(bytes, 0))
 }
@@ -48,86 +56,111 @@ pub fn blocks(edit volume: Volume, root: Block) -> List<Block> {
   found
 }
 
-// Splits nodes until `put` can take this name. If the disk is full, the entries are as they were.
-pub fn make_room(edit volume: Volume, root: Block, name: [u8]) {
-  require name.size <= node.max_name_size(volume.block_size())
-
+// Splits nodes until `put` can take this name, and keeps its trail up to date. If the disk is full,
+// the entries are as they were.
+pub fn make_room(edit volume: Volume, edit trail: Trail, name: [u8]) {
   longest = node.max_name_size(volume.block_size())
-  loop {
-    trail = descend(edit volume, root, name)
-    if trail.found is not none or has_room(edit volume, trail.leaf(), name.size) { return }
-    var depth = trail.steps.size - 1
-    while depth > 0 and not has_room(edit volume, trail.steps[depth - 1], longest) { depth -= 1 }
+  while trail.found is none and not has_room(edit volume, trail.leaf, name.size) {
+    steps = trail.steps()
+    var depth = steps.size - 1
+    while depth > 0 and not has_room(edit volume, steps[depth - 1], longest) { depth -= 1 }
     reclaim.need_blocks(edit volume, 2)
-    split(edit volume, trail.steps[..depth + 1])
+    split(edit volume, steps[..depth], steps[depth].block)
+    trail = trail_to(edit volume, steps[0].block, name)
   }
 }
 
 // Adds an entry, for which there's room, or gives an existing one a new target.
-pub fn put(edit volume: Volume, root: Block, name: [u8], target: Target, after: [Mark]) -> Mark {
+pub fn put(edit volume: Volume, trail: Trail, name: [u8], target: Target, after: [Mark]) -> Mark {
   require name.size <= node.max_name_size(volume.block_size())
 
-  trail = descend(edit volume, root, name)
-  leaf = trail.leaf()
-  patches = volume.cache.read(leaf.block, bytes => if trail.found is none {
-    node.insertion(bytes, leaf.position, Record { name, target })
-  } else {
-    [node.retargeting(bytes, leaf.position, target)]
+  Step { block, position, count } = trail.leaf
+  if trail.found is not none {
+    at = volume.cache.read(block, bytes => node.target_offset(bytes, position))
+    return overwrite(edit volume, trail.branches, block, at, target.encode(), after)
+  }
+
+  if not volume.cache.read(block, bytes => node.has_gap(bytes, name.size)) {
+    var all = volume.cache.read(block, node.records)
+    all.insert(position, Record { name, target })
+    bytes = node.encode(false, all, volume.block_size())
+    return overwrite(edit volume, trail.branches, block, 0, bytes, after)
+  }
+
+  (start, end) = volume.cache.read(block, bytes => node.next_record(bytes, name.size))
+  _ = volume.cache.edit_block(block, start, end, [], (edit bytes) => {
+    node.put_record(edit bytes, start, name, target)
   })
 
-  for patch in patches { _ = apply(edit volume, trail.steps, patch, after) }
-  volume.cache.latest(leaf.block)
+  edit_node(
+    edit volume,
+    trail.branches,
+    block,
+    0,
+    node.head_size(count + 1),
+    after,
+    (edit bytes) => { node.add_slot(edit bytes, position, start) },
+  )
 }
 
 // Removes an entry that's there. This needs no free space.
-pub fn remove(edit volume: Volume, root: Block, name: [u8], take after: List<Mark>) -> Mark {
-  trail = descend(edit volume, root, name)
+pub fn remove(edit volume: Volume, trail: Trail, after: [Mark]) -> Mark {
   if trail.found is none { panic("only an entry that was found is removed") }
-
-  var depth = trail.steps.size - 1
-  while depth > 0 and trail.steps[depth].count == 1 { depth -= 1 }
-  (kept, dropped) = (trail.steps[depth], trail.steps[depth + 1..])
-  for step in dropped { after.push(volume.cache.latest(step.block)) }
-
-  patch = if kept.count == 1 {
-    node.clearing()
-  } else {
-    volume.cache.read(kept.block, bytes => node.removal(bytes, kept.position))
+  if trail.leaf.count > 1 or trail.branches.is_empty() {
+    return remove_record(edit volume, trail.branches, trail.leaf, after)
   }
 
-  removed = apply(edit volume, trail.steps[..depth + 1], patch, after)
+  steps = trail.steps()
+  var depth = steps.size - 1
+  while depth > 0 and steps[depth].count == 1 { depth -= 1 }
+  dropped = steps[depth + 1..]
+  waits = after + dropped.map(step => volume.cache.latest(step.block))
+  removed = remove_record(edit volume, steps[..depth], steps[depth], waits)
   for step in dropped { volume.backlog.add(:free_block(step.block), after: removed) }
   removed
 }
 
 // Empties a directory, and leaves its other nodes and its entries' links for a sweep to repair.
 pub fn abandon_entries(edit volume: Volume, root: Block) {
-  patch = node.clearing()
-  _ = volume.cache.change(root, patch.at, patch.bytes)
+  _ = volume.cache.edit_block(root, 0, node.header_size, [], node.clear)
 }
 
-fn Trail.leaf(self) -> Step { @steps[@steps.size - 1] }
+fn Trail.steps(self) -> List<Step> { @branches + [@leaf] }
 
-fn descend(edit volume: Volume, root: Block, name: [u8]) -> Trail {
-  var trail = Trail { steps: [], found: none }, next: Block? = root
-  while next.take() is some(block) {
-    volume.cache.read(block, bytes => {
-      (position, count) = (node.search(bytes, name), node.count(bytes))
-      trail.steps.push(Step { block, position, count })
-      if node.is_branch(bytes) {
-        next = node.target_at(bytes, position).number
-      } else if position < count and node.name_at(bytes, position) == name {
-        trail.found = node.target_at(bytes, position)
-      }
+// Shows `visit` each branch on the way to a name's leaf. Returns that leaf, and the name's target.
+inline fn descend(
+  edit volume: Volume,
+  root: Block,
+  name: [u8],
+  visit: fn(Step),
+) -> (Step, Target?) {
+  var block = root
+  loop {
+    (step, is_branch, target) = volume.cache.read(block, bytes => {
+      (position, is_there) = node.search(bytes, name)
+      is_branch = node.is_branch(bytes)
+      target = if is_branch or is_there { some(node.target_at(bytes, position)) } else { none }
+      (Step { block, position, count: node.count(bytes) }, is_branch, target)
     })
-  }
 
-  trail
+    if not is_branch { return (step, target) }
+    visit(step)
+    block = (target else panic("a branch has a child for every name")).number
+  }
 }
 
-// Splits the last node of `steps`. Its parent, if it has one, has room for another child.
-fn split(edit volume: Volume, steps: [Step]) {
-  full = steps[steps.size - 1].block
+fn remove_record(edit volume: Volume, above: [Step], step: Step, after: [Mark]) -> Mark {
+  edit_node(edit volume, above, step.block, 0, node.head_size(step.count), after, (edit bytes) => {
+    if step.count == 1 {
+      node.clear(edit bytes)
+    } else {
+      node.remove_slot(edit bytes, step.position)
+    }
+  })
+}
+
+// Splits a node. Its parent, if it has one, has room for another child.
+fn split(edit volume: Volume, above: [Step], full: Block) {
   (is_branch, records) = contents(edit volume, full)
   middle = node.middle(records)
   var after: List<Mark> = [volume.cache.latest(full)]
@@ -142,25 +175,49 @@ fn split(edit volume: Volume, steps: [Step]) {
 
   second = Record { name: records[middle].name, target: high }
 
-  if steps.size == 1 {
+  parent = above.last() else {
     bytes = node.encode(true, [Record { name: [], target: low }, second], size)
-    _ = apply(edit volume, steps, Patch { at: 0, bytes }, after)
+    _ = overwrite(edit volume, above, full, 0, bytes, after)
     return
   }
 
-  parent = steps[steps.size - 2]
   var children = volume.cache.read(parent.block, node.records)
   children[parent.position].target = low
   children.insert(parent.position + 1, second)
-  patch = Patch { at: 0, bytes: node.encode(true, children, size) }
-  replaced = apply(edit volume, steps[..steps.size - 1], patch, after)
+  bytes = node.encode(true, children, size)
+  replaced = overwrite(edit volume, above[..above.size - 1], parent.block, 0, bytes, after)
   volume.backlog.add(:free_block(full), after: replaced)
 }
 
-// Changes the last node of `steps`, after the changes to the nodes above it.
-fn apply(edit volume: Volume, steps: [Step], patch: Patch, take after: List<Mark>) -> Mark {
-  for step in steps[..steps.size - 1] { after.push(volume.cache.latest(step.block)) }
-  volume.cache.change(steps[steps.size - 1].block, patch.at, patch.bytes, after)
+fn overwrite(
+  edit volume: Volume,
+  above: [Step],
+  block: Block,
+  at: Size,
+  bytes: [u8],
+  after: [Mark],
+) -> Mark {
+  edit_node(edit volume, above, block, at, at + bytes.size, after, (edit all) => {
+    all[at..at + bytes.size].copy_from(bytes)
+  })
+}
+
+// Changes a node from `start` up to `end`, after the changes to the nodes above it.
+fn edit_node(
+  edit volume: Volume,
+  above: [Step],
+  block: Block,
+  start: Size,
+  end: Size,
+  after: [Mark],
+  update: fn(edit [u8]),
+) -> Mark {
+  if above.all(step => volume.cache.is_on_disk(volume.cache.latest(step.block))) {
+    return volume.cache.edit_block(block, start, end, after, update)
+  }
+
+  waits = after + above.map(step => volume.cache.latest(step.block))
+  volume.cache.edit_block(block, start, end, waits, update)
 }
 
 fn contents(edit volume: Volume, block: Block) -> (Bool, List<Record>) {

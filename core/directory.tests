@@ -3,6 +3,17 @@ import ./volume { small_volume }
 
 fn name_for(key: Int) -> List<u8> { copy "{key}".pad_end(1 + key % 19, '-').bytes }
 
+fn put_name(edit volume: Volume, root: Block, name: [u8], target: Target) {
+  var trail = trail_to(edit volume, root, name)
+  make_room(edit volume, edit trail, name)
+  _ = put(edit volume, trail, name, target, [])
+}
+
+fn remove_name(edit volume: Volume, root: Block, name: [u8]) {
+  trail = trail_to(edit volume, root, name)
+  _ = remove(edit volume, trail, [])
+}
+
 test "a directory agrees with a map as it grows, and gives back its blocks as it empties" (
   seed: u32,
 ) {
@@ -12,16 +23,15 @@ test "a directory agrees with a map as it grows, and gives back its blocks as it
     name = name_for(rng.below(200))
     expect find(edit volume, root, name) == model.get(name)
     if model.has(name) and rng.chance(0.5) {
-      _ = remove(edit volume, root, name, [])
+      remove_name(edit volume, root, name)
       model.swap_remove(name)
     } else {
       model[name] = Target { number: u32(step), stamp: 1 }
-      make_room(edit volume, root, name)
-      _ = put(edit volume, root, name, model[name], [])
+      put_name(edit volume, root, name, model[name])
     }
   }
 
-  expect descend(edit volume, root, []).steps.size >= 3
+  expect trail_to(edit volume, root, []).steps().size >= 3
   var names = model.keys().sorted()
   expect entries(edit volume, root) == names.map(name => Record { name, target: model[name] })
   expect first_entry(edit volume, root)?.name == names[0]
@@ -29,7 +39,7 @@ test "a directory agrees with a map as it grows, and gives back its blocks as it
   expect blocks(edit volume, root).size == 1 + free - volume.blocks.free
 
   rng.shuffle(edit names)
-  for name in names { _ = remove(edit volume, root, name, []) }
+  for name in names { remove_name(edit volume, root, name) }
   reclaim.sync(edit volume)
   expect first_entry(edit volume, root) is none and volume.blocks.free == free
 }
@@ -38,9 +48,9 @@ test "a split that finds the disk full leaves the entries alone" {
   var volume = small_volume(9)
   root = volume.layout.data_start
   for key in 0..4 {
-    _ = put(edit volume, root, name_for(18 + 19 * key), Target { number: 1 }, [])
+    put_name(edit volume, root, name_for(18 + 19 * key), Target { number: 1 })
   }
 
-  expect make_room(edit volume, root, "x") fails :disk_full
+  expect put_name(edit volume, root, "x", Target { number: 1 }) fails :disk_full
   expect entries(edit volume, root).size == 4 and volume.blocks.free == 1
 }

@@ -1,6 +1,6 @@
 // Follows a path to what it names.
 
-import ./directory
+import ./directory { Trail }
 import ./disk { Block }
 import ./errors { Error }
 import ./inode { Body, InodeNumber, root_directory }
@@ -14,7 +14,7 @@ pub data Place {
   ancestors: List<InodeNumber>,  // The directories that it's in, apart from the root.
   parent: Block,
   name: Str,
-  entry: Target?,  // Even if it's stale.
+  trail: Trail,  // It finds an entry even if that's stale.
   found: Found?,
 }
 
@@ -38,9 +38,9 @@ pub fn place(edit volume: Volume, path: Str) -> Place? {
     parent = inner.root
   }
 
-  entry = directory.find(edit volume, parent, last)
-  found = if entry is some(target) { follow(edit volume, target) } else { none }
-  Place { ancestors, parent, name: last, entry, found }
+  trail = directory.trail_to(edit volume, parent, last)
+  found = if trail.found is some(target) { follow(edit volume, target) } else { none }
+  Place { ancestors, parent, name: last, trail, found }
 }
 
 pub fn existing(edit volume: Volume, path: Str) -> Found {

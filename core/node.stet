@@ -1,21 +1,20 @@
-// One block of a directory's B-tree. This module only reads bytes, and says how to change them.
+// One block of a directory's B-tree.
 //
 //   | is a branch | count | heap size | slots, in order of name | gap | heap of records |
 //
 // Those first three take two bytes each, and so does a slot, which is the offset of a record. A
 // block of zeros is an empty leaf. A record is its name's size, its target and its name.
 
-const header_size = 6
+pub const header_size = 6
 const slot_size = 2
 const name_offset = 9
+const target_size = 8
 
 // In a leaf, an inode and the stamp that it must have for the name to count. In a branch, the block
 // of a child, which has the names from this record's up to the next one's. A branch's first child
 // also has all the earlier names, so its record's name means nothing.
 pub data Target { number: u32, stamp: u32 = 0 }
 pub data Record { name: List<u8>, target: Target }
-
-pub data Patch { at: Size, bytes: List<u8> }
 
 // A node has room for at least four records, so that both halves of a split can take another.
 pub fn max_name_size(block_size: Size) -> Size {
@@ -44,20 +43,40 @@ pub fn records(node: [u8]) -> List<Record> {
   List.filled_by(count(node), position => record_at(node, position))
 }
 
-// In a leaf, returns where a name is or would go. In a branch, returns the child that covers it.
-pub fn search(node: [u8], name: [u8]) -> Size {
-  var low = Int(is_branch(node)), high = count(node)
+// In a leaf, returns where a name is or would go, and whether it's there. In a branch, returns the
+// child that covers it, and whether that starts with it.
+pub fn search(node: [u8], name: [u8]) -> (Size, Bool) {
+  prefix = name.load_le64_padded().swap_bytes()
+  first = Int(is_branch(node))
+  var low = first, high = count(node)
   while low < high {
-    middle = (low + high) / 2
-    if name.less(name_at(node, middle)) { high = middle } else { low = middle + 1 }
+    middle = (low + high) >> 1
+    other = prefix_at(node, middle)
+    if prefix == other and name == name_at(node, middle) { return (middle, true) }
+    if prefix < other or (prefix == other and name.less(name_at(node, middle))) {
+      high = middle
+    } else {
+      low = middle + 1
+    }
   }
 
   // Now `low` is the first record that comes after the name.
-  if is_branch(node) or (low > 0 and name_at(node, low - 1) == name) { low - 1 } else { low }
+  (low - first, false)
 }
 
+// The first eight bytes of a name that isn't empty, padded with zeros, as a number that sorts as
+// they do. For a shorter name the load starts in its target, so it never leaves the block.
+inline fn prefix_at(node: [u8], position: Size) -> u64 {
+  at = record_offset(node, position)
+  missing = max(8 - Int(node[at]), 0)
+  node.load_be64(at + name_offset - missing) <<% (8 * missing)
+}
+
+// Whether a record fits without the node being encoded afresh.
+pub fn has_gap(node: [u8], name_size: Size) -> Bool { gap(node) >= footprint(name_size) }
+
 pub fn has_room(node: [u8], name_size: Size) -> Bool {
-  if gap(node) >= footprint(name_size) { return true }
+  if has_gap(node, name_size) { return true }
   var used = header_size
   for position in 0..count(node) { used += footprint(name_at(node, position).size) }
   used + footprint(name_size) <= node.size
@@ -68,9 +87,8 @@ pub fn encode(is_a_branch: Bool, sorted: [Record], block_size: Size) -> List<u8>
 
   var node = List.filled(block_size, u8(0)), at = block_size
   for position, record in sorted {
-    bytes = record.encode()
-    at -= bytes.size
-    node[at..at + bytes.size].copy_from(bytes)
+    at -= record_size(record.name.size)
+    put_record(edit node, at, record.name, record.target)
     node.store_le16(slot_offset(position), u16(at))
   }
 
@@ -80,38 +98,47 @@ pub fn encode(is_a_branch: Bool, sorted: [Record], block_size: Size) -> List<u8>
   node
 }
 
-// Returns the patches that add a record to a node that has room. Until the last of them, the node
-// still reads as it did, so the disk may have just the first.
-pub fn insertion(node: [u8], position: Size, record: Record) -> List<Patch> {
-  if gap(node) < footprint(record.name.size) {
-    var all = records(node)
-    all.insert(position, record)
-    return [Patch { at: 0, bytes: encode(is_branch(node), all, node.size) }]
-  }
+// Where a new record would start and end, in a node that has a gap for it.
+pub fn next_record(node: [u8], name_size: Size) -> (Size, Size) {
+  end = node.size - heap_size(node)
+  (end - record_size(name_size), end)
+}
 
-  bytes = record.encode()
-  at = node.size - heap_size(node) - bytes.size
-  (split, end) = (slot_offset(position), slot_offset(count(node)))
-  var head = concat([node[..split], u16(at).le_bytes(), node[split..end]])
-  head.store_le16(2, u16(count(node) + 1))
-  head.store_le16(4, u16(node.size - at))
-  [Patch { at, bytes }, Patch { at: 0, bytes: head }]
+// In the gap, this doesn't change how the node reads until `add_slot`. So the disk may have just
+// the record.
+pub inline fn put_record(edit node: [u8], at: Size, name: [u8], target: Target) {
+  node[at] = u8(name.size)
+  node[at + 1..at + name_offset].copy_from(target.encode())
+  node[at + name_offset..][..name.size].copy_from(name)
+}
+
+// The size of a node's header and slots, which are all that the next two functions change.
+pub fn head_size(records: Size) -> Size { slot_offset(records) }
+
+// Makes the record that has been put at the end of the gap one of the node's.
+pub fn add_slot(edit node: [u8], position: Size, at: Size) {
+  records = count(node)
+  node.copy_items(
+    slot_offset(position),
+    slot_offset(position + 1),
+    slot_size * (records - position),
+  )
+  node.store_le16(slot_offset(position), u16(at))
+  node.store_le16(2, u16(records + 1))
+  node.store_le16(4, u16(node.size - at))
 }
 
 // The record's bytes stay in the heap, until an insertion needs the room.
-pub fn removal(node: [u8], position: Size) -> Patch {
-  (split, end) = (slot_offset(position), slot_offset(count(node)))
-  var head = concat([node[..split], node[split + slot_size..end]])
-  head.store_le16(2, u16(count(node) - 1))
-  Patch { at: 0, bytes: head }
+pub fn remove_slot(edit node: [u8], position: Size) {
+  left = count(node) - 1
+  node.copy_items(slot_offset(position + 1), slot_offset(position), slot_size * (left - position))
+  node.store_le16(2, u16(left))
 }
 
-pub fn retargeting(node: [u8], position: Size, target: Target) -> Patch {
-  Patch { at: record_offset(node, position) + 1, bytes: target.encode() }
-}
+// Turns any node into an empty leaf, by changing only its header.
+pub fn clear(edit node: [u8]) { node[..header_size].fill(0) }
 
-// Turns any node into an empty leaf.
-pub fn clearing() -> Patch { Patch { at: 0, bytes: List.filled(header_size, u8(0)) } }
+pub fn target_offset(node: [u8], position: Size) -> Size { record_offset(node, position) + 1 }
 
 // Returns where to cut a full node's records, so that each half has about as many bytes.
 pub fn middle(sorted: [Record]) -> Size {
@@ -125,11 +152,11 @@ pub fn middle(sorted: [Record]) -> Size {
   position
 }
 
-fn Target.encode(self) -> List<u8> { concat([@number.le_bytes(), @stamp.le_bytes()]) }
+pub fn Target.encode(self) -> [u8; target_size] { (u64(@number) | (u64(@stamp) << 32)).le_bytes() }
 
-fn Record.encode(self) -> List<u8> { concat([[u8(@name.size)], @target.encode(), @name]) }
+fn record_size(name_size: Size) -> Int { name_offset + name_size }
 
-fn footprint(name_size: Size) -> Int { slot_size + name_offset + name_size }
+fn footprint(name_size: Size) -> Int { slot_size + record_size(name_size) }
 
 fn heap_size(node: [u8]) -> Size { node.load_le16(4) }
 

@@ -1,11 +1,9 @@
+import random { Rng }
+
 test max_name_size {
   128  => 19
   1024 => 243
   2048 => 255
-}
-
-fn apply(edit node: [u8], patch: Patch) {
-  node[patch.at..patch.at + patch.bytes.size].copy_from(patch.bytes)
 }
 
 fn named(name: Str) -> Record {
@@ -14,8 +12,36 @@ fn named(name: Str) -> Record {
 
 test "a branch's first child covers every earlier name" (other: List<u8>) {
   node = encode(true, [named("z"), named("g"), named("p")], 128)
-  expect ["a", "g", "h", "p", "zz"].map(name => search(node, name)) == [0, 1, 1, 2, 2]
-  expect search(node, other) == ["g", "p"].count(start => not other.less(start))
+  expect ["a", "g", "h", "p", "zz"].map(name => search(node, name).0) == [0, 1, 1, 2, 2]
+  expect search(node, other).0 == ["g", "p"].count(start => not other.less(start))
+}
+
+// The plain version compares whole names, one after another.
+fn plain_search(names: [List<u8>], name: [u8]) -> (Size, Bool) {
+  (names.count(other => other.less(name)), names.any(other => other == name))
+}
+
+// Names that often share their first eight bytes, or differ only by zeros at their end.
+fn similar_name(edit rng: Rng) -> List<u8> {
+  stem = [0, 0, 6, 8][rng.below(4)]
+  List.filled_by(stem + 1 + rng.below(3), at => if at < stem {
+    0
+  } else {
+    [u8(0), 1, 255][rng.below(3)]
+  })
+}
+
+test "a search by prefixes agrees with the plain one" (seed: u32) {
+  var rng = random.new(seed)
+  names = Set.of(List.filled_by(rng.below(40), _ => similar_name(edit rng))).keys().sorted()
+  node = encode(
+    false,
+    names.map(name => Record { name, target: Target { number: 0xffff_ffff, stamp: 0xffff_ffff } }),
+    1024,
+  )
+  for name in names + List.filled_by(20, _ => similar_name(edit rng)) + [[]] {
+    expect search(node, name) == plain_search(names, name)
+  }
 }
 
 type Key = u8 where it < 10
@@ -28,27 +54,27 @@ test "a leaf agrees with a sorted list, and a half-made insertion doesn't show" 
   for step in steps {
     (:put(key, _) | :remove(key)) = step
     name = List.filled(2 * Int(key) + 1, 'z' - key)
-    position = search(node, name)
-    expect position == model.count(record => record.name < name)
-    is_there = model.any(record => record.name == name)
+    (position, is_there) = search(node, name)
+    expect (position, is_there) == plain_search(model.map(record => record.name), name)
     match step {
       :put(_, target) if is_there => {
-        apply(edit node, retargeting(node, position, target))
+        at = target_offset(node, position)
+        node[at..at + target_size].copy_from(target.encode())
         model[position].target = target
       }
       :put(_, target) => {
         fits = 6 + model.sum(record => 11 + record.name.size) + 11 + name.size <= 128
         expect has_room(node, name.size) == fits
         if not fits { continue }
-        for patch in insertion(node, position, Record { name, target }) {
-          expect records(node) == model
-          apply(edit node, patch)
-        }
-
+        if not has_gap(node, name.size) { node = encode(false, model, 128) }
+        (at, _) = next_record(node, name.size)
+        put_record(edit node, at, name, target)
+        expect records(node) == model
+        add_slot(edit node, position, at)
         model.insert(position, Record { name, target })
       }
       :remove(_) => if is_there {
-        apply(edit node, removal(node, position))
+        remove_slot(edit node, position)
         _ = model.remove(position)
       }
     }

@@ -3,7 +3,7 @@
 // Each checks all that could refuse it before it changes anything that a caller can see.
 
 import ./cache { Mark }
-import ./directory
+import ./directory { Trail }
 import ./disk { Block }
 import ./errors { Error }
 import ./file
@@ -54,21 +54,21 @@ pub fn delete(edit volume: Volume, path: Str) {
   if found.body is :directory(doomed) {
     while directory.first_entry(edit volume, doomed.root) is some(entry) {
       if lookup.follow(edit volume, entry.target) is not none { fail Error.not_empty }
-      unlink(edit volume, doomed.root, entry.name, entry.target.number, [])
+      remove_stale(edit volume, doomed.root, entry.name)
     }
 
     // It has to be empty on the disk too, or it could take with it a file that's moving out.
     after.push(volume.cache.latest(doomed.root))
   }
 
-  unlink(edit volume, place.parent, place.name, found.number, after)
+  unlink(edit volume, place.trail, after)
 }
 
 // The new name, and then the removal of the old one.
 pub fn rename(edit volume: Volume, old_path: Str, new_path: Str) {
-  source = lookup.place(edit volume, old_path) else fail Error.is_root
+  var source = lookup.place(edit volume, old_path) else fail Error.is_root
   moved = source.found else fail Error.not_found
-  destination = lookup.place(edit volume, new_path) else fail Error.is_root
+  var destination = lookup.place(edit volume, new_path) else fail Error.is_root
   if destination.parent == source.parent and destination.name == source.name { return }
   if destination.ancestors.has(moved.number) { fail Error.into_itself }
   if destination.found is some(taken) {
@@ -76,13 +76,17 @@ pub fn rename(edit volume: Volume, old_path: Str, new_path: Str) {
     if taken.body is :directory(_) { fail Error.is_a_directory }
   }
 
-  directory.make_room(edit volume, destination.parent, destination.name)
+  directory.make_room(edit volume, edit destination.trail, destination.name)
   arrived = match moved.body {
     :file(_) => link_file(edit volume, moved.number, destination)
     :directory(before) => move_directory(edit volume, moved.number, before, destination)
   }
 
-  unlink(edit volume, source.parent, source.name, moved.number, [arrived])
+  if destination.parent == source.parent {
+    source.trail = directory.trail_to(edit volume, source.parent, source.name)
+  }
+
+  unlink(edit volume, source.trail, [arrived])
 }
 
 // The link count, then the second name. That waits until its directory can be reached, since the
@@ -121,8 +125,8 @@ fn move_directory(
 
 // Points a name at an inode that already counts it. Any entry that was there is replaced.
 fn link(edit volume: Volume, place: Place, target: Target, after: [Mark]) -> Mark {
-  linked = directory.put(edit volume, place.parent, place.name, target, after)
-  if place.entry is some(replaced) {
+  linked = directory.put(edit volume, place.trail, place.name, target, after)
+  if place.trail.found is some(replaced) {
     volume.backlog.add(:drop_link(replaced.number), after: linked)
   }
 
@@ -130,19 +134,25 @@ fn link(edit volume: Volume, place: Place, target: Target, after: [Mark]) -> Mar
 }
 
 // Removes an entry, and drops its link once that's on the disk.
-pub fn unlink(edit volume: Volume, parent: Block, name: [u8], number: InodeNumber, after: [Mark]) {
-  removed = directory.remove(edit volume, parent, name, after)
-  volume.backlog.add(:drop_link(number), after: removed)
+fn unlink(edit volume: Volume, trail: Trail, after: [Mark]) {
+  entry = trail.found else panic("only an entry that was found is removed")
+  removed = directory.remove(edit volume, trail, after)
+  volume.backlog.add(:drop_link(entry.number), after: removed)
+}
+
+pub fn remove_stale(edit volume: Volume, parent: Block, name: [u8]) {
+  trail = directory.trail_to(edit volume, parent, name)
+  unlink(edit volume, trail, [])
 }
 
 // Makes sure that a name is free, and that there's room for it, its inode and its blocks.
 fn prepare_new(edit volume: Volume, path: Str, blocks: Size) -> Place {
   from path
 
-  place = lookup.place(edit volume, path) else fail Error.already_exists
+  var place = lookup.place(edit volume, path) else fail Error.already_exists
   if place.found is not none { fail Error.already_exists }
   reclaim.need_inode(edit volume)
-  directory.make_room(edit volume, place.parent, place.name)
+  directory.make_room(edit volume, edit place.trail, place.name)
   reclaim.need_blocks(edit volume, blocks)
   place
 }

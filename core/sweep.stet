@@ -72,7 +72,7 @@ fn count_names(edit volume: Volume) -> Census {
         census.names.get_or_insert(found.number, 0) += 1
         if found.body is :directory(inner) { unvisited.push(inner.root) }
       } else {
-        operations.unlink(edit volume, root, entry.name, entry.target.number, [])
+        operations.remove_stale(edit volume, root, entry.name)
         census.stale_names += 1
       }
     }
