@@ -50,7 +50,7 @@ pub fn format(edit disk: Disk, inodes: InodeCount? = none) fails Error {
 }
 
 // Opens a formatted disk, whether or not it lost power. The cache holds up to `cache_blocks`
-// blocks, and as many bytes again of records about the changes that are waiting.
+// blocks, and as many bytes again of names and of records about the changes that are waiting.
 pub fn mount(take disk: Disk, cache_blocks: CacheBlocks = 1024) -> FileSystem fails Error {
   FileSystem { volume: Volume.mount(disk, cache_blocks) }
 }
@@ -85,7 +85,8 @@ pub fn FileSystem.delete(edit self, path: Str) fails Error {
 // Returns a file's bytes from `offset` on, or at most `limit` of them.
 pub fn FileSystem.read(edit self, path: Str, offset: Size = 0, limit: Size? = none) -> List<u8>
     fails Error {
-  :file(contents) = @body(path) else fail Error.is_a_directory
+  @check_power()
+  contents = lookup.existing_file(edit @volume, path).contents
   file.read(edit @volume, contents, offset, limit else contents.size)
 }
 
@@ -97,7 +98,7 @@ pub fn FileSystem.list(edit self, path: Str) -> List<Entry> fails Error {
   directory.entries(edit @volume, listed.root).filter_map(record => {
     found = try lookup.follow(edit @volume, record.target)
     name = record.name.utf8() else panic("a name comes from a path, which is text")
-    Entry { name, kind: kind_of(found.body) }
+    Entry { name, kind: kind_of(found.inode.body) }
   })
 }
 

@@ -53,7 +53,8 @@ fn Frame.note_change(edit self, start: Size, end: Size) {
 pub type Cache {
   pub disk: Disk,
   pub readonly capacity: Capacity,
-  max_log_size: Int,
+  // Half as many bytes as the blocks may take. The log has this much, and so does the name cache.
+  pub readonly allowance: Int,
   pub readonly changes: Int = 0,  // Also the last serial number.
   pub readonly rollbacks: Int = 0,
   frames: List<Frame> = [],
@@ -65,9 +66,9 @@ pub type Cache {
   outgoing: List<u8> = [],
 }
 
-// The cache holds up to `capacity` blocks, and as many bytes again of held changes.
+// The cache holds up to `capacity` blocks, and half as many bytes of held changes.
 pub fn Cache.new(take disk: Disk, capacity: Capacity) -> Cache {
-  Cache { capacity, max_log_size: capacity.saturating_mul(disk.block_size), disk }
+  Cache { capacity, allowance: capacity.saturating_mul(disk.block_size / 2), disk }
 }
 
 // Shows `look` a block with all its changes so far.
@@ -177,7 +178,7 @@ inline fn Cache.begin_change(
 // Keeps a change's record. If there's no room, writing everything leaves it nothing to wait for.
 fn Cache.hold(edit self, index: Size, start: Size, end: Size, after: [Mark]) {
   if @frames[index].held.size == max_held_per_block { @clean(index) }
-  if @log.footprint() + held.footprint(after.size, end - start) > @max_log_size {
+  if @log.footprint() + held.footprint(after.size, end - start) > @allowance {
     @clean_all()
   } else {
     edit frame = @frames[index]

@@ -15,7 +15,7 @@ pub fn is_within_bounds(cache: Cache) -> Bool {
   cache.frames.size <= cache.capacity
     and block_count(cache.frame_of) <= cache.capacity
     and cache.touched.size <= cache.capacity
-    and cache.log.footprint() <= cache.capacity * cache.disk.block_size
+    and cache.log.footprint() <= cache.capacity * cache.disk.block_size / 2
 }
 
 fn zeroed_cache(capacity: Capacity) -> Cache {

@@ -7,8 +7,8 @@ import ./directory { Trail }
 import ./disk { Block }
 import ./errors { Error }
 import ./file
-import ./inode { Directory, File, InodeNumber }
-import ./lookup { Place }
+import ./inode { Body, Directory, File, Inode, InodeNumber }
+import ./lookup { Found, Place }
 import ./node { Target }
 import ./reclaim
 import ./volume { Volume }
@@ -20,6 +20,7 @@ pub fn create(edit volume: Volume, path: Str, bytes: [u8]) {
   contents = file.append(edit volume, File {}, bytes, edit after)
   (number, initialised) = volume.new_inode(:file(contents), after)
   _ = link(edit volume, place, Target { number }, [initialised])
+  lookup.remember(edit volume, place.parent, place.name, only_name(number, :file(contents)))
 }
 
 // The empty root node, then the inode, then the name.
@@ -34,8 +35,8 @@ pub fn make_directory(edit volume: Volume, path: Str) {
 
 // The contents, then the inode.
 pub fn append(edit volume: Volume, path: Str, bytes: [u8]) {
-  found = lookup.existing(edit volume, path)
-  :file(contents) = found.body else fail Error.is_a_directory
+  found = lookup.existing_file(edit volume, path)
+  contents = found.contents
   if bytes.is_empty() { return }
   block_size = volume.block_size()
   total = file.blocks_needed(contents.size + bytes.size, block_size)
@@ -44,6 +45,9 @@ pub fn append(edit volume: Volume, path: Str, bytes: [u8]) {
   var after = List<Mark>()
   grown = file.append(edit volume, contents, bytes, edit after)
   _ = volume.edit_inode(found.number, after, (edit inode) => { inode.body = :file(grown) })
+  if found.is_small {
+    lookup.remember(edit volume, found.parent, found.name, only_name(found.number, :file(grown)))
+  }
 }
 
 // The name, then the link count or the inode, then the blocks. The backlog sees to the last two.
@@ -51,7 +55,7 @@ pub fn delete(edit volume: Volume, path: Str) {
   place = lookup.place(edit volume, path) else fail Error.is_root
   found = place.found else fail Error.not_found
   var after = List<Mark>()
-  if found.body is :directory(doomed) {
+  if found.inode.body is :directory(doomed) {
     while directory.first_entry(edit volume, doomed.root) is some(entry) {
       if lookup.follow(edit volume, entry.target) is not none { fail Error.not_empty }
       remove_stale(edit volume, doomed.root, entry.name)
@@ -61,6 +65,7 @@ pub fn delete(edit volume: Volume, path: Str) {
     after.push(volume.cache.latest(doomed.root))
   }
 
+  lookup.forget(edit volume, place.parent, place.name)
   unlink(edit volume, place.trail, after)
 }
 
@@ -70,14 +75,18 @@ pub fn rename(edit volume: Volume, old_path: Str, new_path: Str) {
   moved = source.found else fail Error.not_found
   var destination = lookup.place(edit volume, new_path) else fail Error.is_root
   if destination.parent == source.parent and destination.name == source.name { return }
-  if destination.ancestors.has(moved.number) { fail Error.into_itself }
+  if moved.inode.body is :directory(_)
+      and lookup.passes_through(edit volume, new_path, moved.number) {
+    fail Error.into_itself
+  }
+
   if destination.found is some(taken) {
-    if moved.body is :directory(_) { fail Error.already_exists }
-    if taken.body is :directory(_) { fail Error.is_a_directory }
+    if moved.inode.body is :directory(_) { fail Error.already_exists }
+    if taken.inode.body is :directory(_) { fail Error.is_a_directory }
   }
 
   directory.make_room(edit volume, edit destination.trail, destination.name)
-  arrived = match moved.body {
+  arrived = match moved.inode.body {
     :file(_) => link_file(edit volume, moved.number, destination)
     :directory(before) => move_directory(edit volume, moved.number, before, destination)
   }
@@ -87,6 +96,8 @@ pub fn rename(edit volume: Volume, old_path: Str, new_path: Str) {
   }
 
   unlink(edit volume, source.trail, [arrived])
+  lookup.forget(edit volume, source.parent, source.name)
+  lookup.remember(edit volume, destination.parent, destination.name, moved)
 }
 
 // The link count, then the second name. That waits until its directory can be reached, since the
@@ -143,6 +154,10 @@ fn unlink(edit volume: Volume, trail: Trail, after: [Mark]) {
 pub fn remove_stale(edit volume: Volume, parent: Block, name: [u8]) {
   trail = directory.trail_to(edit volume, parent, name)
   unlink(edit volume, trail, [])
+}
+
+fn only_name(number: InodeNumber, body: Body) -> Found {
+  Found { number, inode: Inode { links: 1, body } }
 }
 
 // Makes sure that a name is free, and that there's room for it, its inode and its blocks.

@@ -70,7 +70,7 @@ fn count_names(edit volume: Volume) -> Census {
     for entry in directory.entries(edit volume, root) {
       if lookup.follow(edit volume, entry.target) is some(found) {
         census.names.get_or_insert(found.number, 0) += 1
-        if found.body is :directory(inner) { unvisited.push(inner.root) }
+        if found.inode.body is :directory(inner) { unvisited.push(inner.root) }
       } else {
         operations.remove_stale(edit volume, root, entry.name)
         census.stale_names += 1

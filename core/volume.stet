@@ -6,10 +6,12 @@ import ./disk { Block, Disk }
 import ./errors { Error }
 import ./inode { Body, Directory, Inode, InodeNumber, decode, encode, root_directory }
 import ./layout { InodeCount, Layout, inode_size, superblock }
+import ./name_cache { NameCache }
 import ./reclaim { Backlog }
 
 pub data Volume {
   cache: Cache,
+  names: NameCache,
   layout: Layout,
   blocks: Bitmap,
   inodes: Bitmap,
@@ -44,7 +46,7 @@ pub fn Volume.mount(take disk: Disk, capacity: Capacity) -> Volume {
   areas = Layout.decode(cache.read(superblock, bytes => copy bytes), block_count, block_size)
   blocks = Bitmap.open(edit cache, areas.block_bitmap, areas.data_start + 1, block_count)
   inodes = Bitmap.open(edit cache, areas.inode_bitmap, root_directory + 1, areas.inode_count)
-  Volume { cache, layout: areas, blocks, inodes }
+  Volume { names: NameCache.new(cache.allowance), cache, layout: areas, blocks, inodes }
 }
 
 pub fn Volume.block_size(self) -> Size { @cache.disk.block_size }

@@ -3,6 +3,7 @@
 
 import ../core/cache { is_within_bounds, write_any }
 import ../core/disk { Disk, replay, start_recording }
+import ../core/name_cache { footprint }
 import ../core/reclaim { is_backlog_bounded }
 import ../spool { CacheBlocks, Error, FileSystem }
 import ./audit { Leaks, audit }
@@ -85,6 +86,7 @@ fn Rig.check_writes(edit self) {
   })
 
   expect is_within_bounds(@fs.volume.cache) and is_backlog_bounded(@fs.volume)
+  expect footprint(@fs.volume.names) <= @fs.volume.cache.capacity * @replica.block_size / 2
 }
 
 // Reads everything through the file system's own calls.
