@@ -2,8 +2,13 @@
 //
 // Each change to a block names the earlier changes that must reach the disk first, and also follows
 // the earlier changes to its own block. So the disk always holds a version that the block once had
-// in memory. Blocks can wait for each other in a cycle, but changes can't, since a change only
-// waits for older ones. A cycle is broken by writing a block with its unsafe changes rolled back.
+// in memory.
+//
+// A change has a rank, which is above those of the changes that it waits for, and no lower than
+// those of its block's earlier ones. So blocks can wait for each other in a cycle, but changes
+// can't. A cycle is broken by writing a block with its unsafe ranks rolled back. A block's changes
+// of one rank are written together, so those of its lowest rank are never rolled back, and need no
+// undo record. Most blocks have just the one rank.
 //
 // Messages are many, and each is seldom used twice in a row. So that they don't push directories
 // and inodes out, they're read past the cache, and a new block leaves it at the next flush.
@@ -11,31 +16,35 @@
 import hint
 import ./disk { Block, Disk, Span, extend_padded }
 import ./frame_table { FrameTable }
-import ./held { Log, Queue, empty_queue }
+import ./held { Held, Log, Wait, no_records }
 
-// Stands for a change, and for all the earlier ones to its block. It stays good after the block has
-// left the cache, since only a clean frame is reused, and serial numbers only grow.
-pub type Mark { frame: Size, serial: Int }
+pub type Rank = Int
+
+// Stands for a block's changes up to a rank. It stays good after the block has left the cache,
+// since only a clean frame is reused, and a frame's ranks only grow.
+pub type Mark { frame: Size, rank: Rank }
 
 // Waiting for this is waiting for nothing.
-pub const nothing = Mark { frame: 0, serial: 0 }
+pub const nothing = Mark { frame: 0, rank: 0 }
 
 pub type Capacity = Size where it >= 1
 
 // A rollback undoes all of a block's held changes, and a long cycle needs a rollback for each. So
 // without this limit, a large cache could take quadratic time to flush.
-const max_held_per_block = 1024
+const max_undos_per_block = 1024
 
 // It's empty, and joining it to another span gives that one.
 const unchanged = Span { start: u16.max_value(), end: 0 }
 
 type Frame {
   block: Block?,
-  bytes: List<u8>,             // A new block's may stop short, and the rest of it is zeros.
-  changed: Span? = unchanged,  // Covers all that differs from the disk, or none if anything may.
-  held: Queue = empty_queue,
-  newest: Int = 0,          // The serial number of the last change.
-  on_disk: Int = 0,         // The changes up to this serial number have been written.
+  bytes: List<u8>,  // A new block's may stop short, and the rest of it is zeros.
+  // Covers all that differs from the disk, or is none if anything may.
+  changed: Span? = unchanged,
+  held: Held = no_records,
+  on_disk: Rank = 0,        // The changes up to this rank have been written.
+  oldest: Rank = 0,         // That of the first change that hasn't, or `newest` if all have.
+  newest: Rank = 0,         // That of the last change.
   was_used: Bool = false,   // Since the clock hand last passed.
   is_new: Bool = false,     // Initialised since the last flush.
   is_listed: Bool = false,  // In `Cache.touched`.
@@ -44,7 +53,7 @@ type Frame {
 
 fn Frame.is_clean(self) -> Bool { @newest <= @on_disk }
 
-fn Frame.note_change(edit self, start: Size, end: Size) {
+inline fn Frame.note_change(edit self, start: Size, end: Size) {
   if edit @changed is some(span) {
     span = Span { start: min(span.start, u16(start)), end: max(span.end, u16(end)) }
   }
@@ -55,13 +64,15 @@ pub type Cache {
   pub readonly capacity: Capacity,
   // Half as many bytes as the blocks may take. The log has this much, and so does the name cache.
   pub readonly allowance: Int,
-  pub readonly changes: Int = 0,  // Also the last serial number.
+  pub readonly changes: Int = 0,
   pub readonly rollbacks: Int = 0,
   frames: List<Frame> = [],
   frame_of: FrameTable = FrameTable(),
   spare: List<Size> = [],    // The frames that have no block.
   touched: List<Size> = [],  // The frames that have been changed since the last flush.
   clock_hand: Size = 0,
+  // Above every rank that has been written. Clean frames all start here, so ranks seldom differ.
+  first_rank: Rank = 1,
   log: Log = Log(),
   outgoing: List<u8> = [],
 }
@@ -99,7 +110,7 @@ pub fn Cache.change(edit self, block: Block, at: Size, bytes: [u8], after: [Mark
     target[at..at + bytes.size].copy_from(bytes)
   }
 
-  @stamp(index)
+  @mark(index)
 }
 
 // Does the same by letting `update` edit the block, but only from `start` up to `end`.
@@ -116,7 +127,7 @@ pub inline fn Cache.edit_block(
   index = @begin_change(block, start, end, after)
   @frames[index].bytes.grow_to(@disk.block_size, 0)
   update(edit @frames[index].bytes)
-  @stamp(index)
+  @mark(index)
 }
 
 // Fills a newly allocated block with `bytes` and then zeros, without reading it first.
@@ -124,22 +135,20 @@ pub fn Cache.initialise(edit self, block: Block, bytes: [u8]) -> Mark {
   require bytes.size <= @disk.block_size
 
   index = @frame_of.find(block) else { @take_frame(block) }
-  if @frames[index].held.size > 0 { panic("a block was reused while it had changes waiting") }
+  if @frames[index].held.waits > 0 { panic("a block was reused while it had changes waiting") }
   @frames[index].bytes.clear()
   @frames[index].bytes.extend(bytes)
   @frames[index].is_new = true
   @frames[index].changed = none
-  @stamp(index)
+  @stamp(index, 0)
+  @mark(index)
 }
 
 // Returns a mark for all the changes to a block so far.
-pub fn Cache.latest(self, block: Block) -> Mark {
-  index = @frame_of.find(block) else return nothing
-  Mark { frame: index, serial: @frames[index].newest }
-}
+pub fn Cache.latest(self, block: Block) -> Mark { @mark(@frame_of.find(block) else return nothing) }
 
 pub fn Cache.is_on_disk(self, mark: Mark) -> Bool {
-  mark.serial == 0 or mark.serial <= @frames[mark.frame].on_disk
+  mark.rank == 0 or mark.rank <= @frames[mark.frame].on_disk
 }
 
 // Writes every change.
@@ -156,9 +165,14 @@ pub fn Cache.flush(edit self) {
 
 fn Cache.clean_all(edit self) {
   for position in 0..@touched.size { @clean(@touched[position]) }
+  @log.clear()
 }
 
-// Returns the frame that's about to be changed, having recorded the change if it has to wait.
+inline fn Cache.mark(self, index: Size) -> Mark {
+  Mark { frame: index, rank: @frames[index].newest }
+}
+
+// Ranks and records a change that's about to be made, and returns its frame.
 inline fn Cache.begin_change(
   edit self,
   block: Block,
@@ -167,31 +181,49 @@ inline fn Cache.begin_change(
   after: [Mark],
 ) -> Size {
   index = @load(block)
-  if @frames[index].held.size > 0 or @blocker(index, after) is not none {
+  if @frames[index].oldest < @frames[index].newest or @blocker(index, after) is not none {
     @hold(index, start, end, after)
+  } else {
+    @stamp(index, 0)
   }
 
   @frames[index].note_change(start, end)
   index
 }
 
-// Keeps a change's record. If there's no room, writing everything leaves it nothing to wait for.
+// Keeps a change's records. If there's no room, writing everything leaves it nothing to wait for.
 fn Cache.hold(edit self, index: Size, start: Size, end: Size, after: [Mark]) {
-  if @frames[index].held.size == max_held_per_block { @clean(index) }
-  if @log.footprint() + held.footprint(after.size, end - start) > @allowance {
-    @clean_all()
-  } else {
-    edit frame = @frames[index]
-    @log.add(edit frame.held, @changes + 1, after, frame.bytes, start, end)
+  if @frames[index].held.undos == max_undos_per_block { @clean(index) }
+  if @log.footprint() + held.footprint(after.size, end - start) > @allowance { @clean_all() }
+
+  var lowest = 0
+  for mark in after {
+    if @is_blocking(index, mark) { lowest = max(lowest, mark.rank + 1) }
+  }
+
+  @stamp(index, lowest)
+  rank = @frames[index].newest
+  for mark in after {
+    if @is_blocking(index, mark) { @log.add_wait(edit @frames[index].held, rank, mark) }
+  }
+
+  edit frame = @frames[index]
+  if frame.oldest < rank {
+    @log.add_undo(edit frame.held, rank, frame.bytes, start, end)
   }
 }
 
-inline fn Cache.stamp(edit self, index: Size) -> Mark {
+// Gives a frame's next change the lowest rank that it can have, but at least `lowest`.
+inline fn Cache.stamp(edit self, index: Size, lowest: Rank) {
   @changes += 1
   edit frame = @frames[index]
-  frame.newest = @changes
-  if not replace(edit frame.is_listed, true) { @touched.push(index) }
-  Mark { frame: index, serial: @changes }
+  if frame.is_clean() {
+    frame.newest = max(@first_rank, lowest)
+    frame.oldest = frame.newest
+    if not replace(edit frame.is_listed, true) { @touched.push(index) }
+  } else {
+    frame.newest = max(frame.newest, lowest)
+  }
 }
 
 inline fn Cache.load(edit self, block: Block) -> Size {
@@ -252,7 +284,7 @@ fn Cache.clean(edit self, target: Size) {
   var stack: List<Size> = [target]
   while stack.last() is some(index) {
     @frames[index].is_being_cleaned = true
-    match @settle(index) {
+    match @settle(index)?.mark {
       none => {
         if not @frames[index].is_clean() { @write(index) }
         @frames[index].is_being_cleaned = false
@@ -267,28 +299,24 @@ fn Cache.clean(edit self, target: Size) {
 // Makes one write that a change needs, by following what it waits for back to a safe change.
 fn Cache.write_toward(edit self, goal: Mark) {
   var wanted = goal
-  while @settle(wanted.frame) is some(older)
-      and @log.first_serial(@frames[wanted.frame].held) <= wanted.serial {
-    wanted = older
+  while @settle(wanted.frame) is some(wait) {
+    if wait.rank > wanted.rank { return @write_below(wanted.frame, wait.rank) }
+    wanted = wait.mark
   }
 
   @write(wanted.frame)
 }
 
-// Drops the records of a frame's changes that have become safe. If any are left, returns something
-// that the first is waiting for.
-fn Cache.settle(edit self, index: Size) -> Mark? {
-  while @frames[index].held.size > 0 {
-    if @blocker(index, @log.first_waits(@frames[index].held)) is some(mark) { return mark }
-    @log.drop_first(edit @frames[index].held)
-  }
-
-  none
+// Drops a frame's waits that are over, and returns the first that isn't.
+inline fn Cache.settle(edit self, index: Size) -> Wait? {
+  var records = @frames[index].held
+  wait = @log.first_wait(edit records, mark => @is_on_disk(mark))
+  @frames[index].held = records
+  wait
 }
 
-// Returns something that a change to a frame is still waiting for, or none if it's safe. It needn't
-// wait for the same frame's earlier changes, since it can't be written without them.
-fn Cache.blocker(self, index: Size, after: [Mark]) -> Mark? {
+// Returns something that a change to a frame has to wait for, or none if it's safe.
+inline fn Cache.blocker(self, index: Size, after: [Mark]) -> Mark? {
   tested claim if result is none {
     every mark in after { mark.frame == index or @has_written(mark) }
   }
@@ -298,31 +326,44 @@ fn Cache.blocker(self, index: Size, after: [Mark]) -> Mark? {
   }
 
   for mark in after {
-    if mark.frame != index and not @is_on_disk(mark) { return mark }
+    if @is_blocking(index, mark) { return mark }
   }
 
   none
 }
 
-spec fn Cache.has_written(self, mark: Mark) -> Bool {
-  mark.serial == 0 or (mark.frame < @frames.size and mark.serial <= @frames[mark.frame].on_disk)
+// A change needn't wait for its own frame's earlier ones, since it can't be written without them.
+inline fn Cache.is_blocking(self, index: Size, mark: Mark) -> Bool {
+  mark.frame != index and not @is_on_disk(mark)
 }
 
-// Writes a frame's safe changes. The held ones are rolled back in the outgoing copy, and kept.
+spec fn Cache.has_written(self, mark: Mark) -> Bool {
+  mark.rank == 0 or (mark.frame < @frames.size and mark.rank <= @frames[mark.frame].on_disk)
+}
+
+// Writes a frame that has nothing left to wait for.
 fn Cache.write(edit self, index: Size) {
   edit frame = @frames[index]
-  block = frame.block else panic("a frame with changes has a block")
-  if frame.held.size == 0 {
-    @disk.write(block, frame.bytes, frame.changed)
-    frame.on_disk = frame.newest
-    frame.changed = unchanged
-    return
-  }
+  @disk.write(
+    frame.block else panic("a frame with changes has a block"),
+    frame.bytes,
+    frame.changed,
+  )
+  (frame.on_disk, frame.oldest) = (frame.newest, frame.newest)
+  (frame.changed, frame.held) = (unchanged, no_records)
+  @first_rank = max(@first_rank, frame.newest + 1)
+}
 
+// Writes a frame's changes below a rank. The others are rolled back in the outgoing copy, and kept.
+fn Cache.write_below(edit self, index: Size, rank: Rank) {
+  require @frames[index].oldest < rank
+
+  edit frame = @frames[index]
   @outgoing.clear()
   @outgoing.extend(frame.bytes)
-  @log.roll_back(frame.held, edit @outgoing)
-  @disk.write(block, @outgoing, frame.changed)
-  frame.on_disk = @log.first_serial(frame.held) - 1
+  @log.roll_back(frame.held, rank, edit @outgoing)
+  @disk.write(frame.block else panic("a frame with changes has a block"), @outgoing, frame.changed)
+  (frame.on_disk, frame.oldest) = (rank - 1, rank)
+  @first_rank = max(@first_rank, rank)
   @rollbacks += 1
 }

@@ -6,8 +6,10 @@ pub fn write_any(edit cache: Cache, pick: Size) {
   if cache.touched.is_empty() { return }
   index = cache.touched[pick % cache.touched.size]
   if cache.frames[index].is_clean() { return }
-  _ = cache.settle(index)
-  cache.write(index)
+  match cache.settle(index) {
+    some(wait) => if cache.frames[index].oldest < wait.rank { cache.write_below(index, wait.rank) }
+    none => cache.write(index)
+  }
 }
 
 // Adds up what the cache really holds, without trusting its own totals.
@@ -72,11 +74,25 @@ test "rolling back leaves the cached block as it was" {
   expect cache.read(1, bytes => copy bytes[..2]) == [1, 3] and not cache.is_on_disk(pointer)
 }
 
+test "changes that share a rank need no undo, and wait for all that any of them does" {
+  var cache = zeroed_cache(8)
+  for block in 2..5 {
+    contents = cache.initialise(u32(block), [9])
+    _ = cache.change(1, 0, [u8(block)], after: [contents])
+  }
+
+  expect cache.frames.all(frame => frame.held.undos == 0)
+  for pick in [0, 1, 2, 1] { write_any(edit cache, pick) }
+  expect writes_of(cache) == [(2, 9, 0), (3, 9, 0)]
+  cache.flush()
+  expect writes_of(cache)[2..] == [(4, 9, 0), (1, 4, 0)]
+}
+
 test "a long cycle is written out as it grows, however large the cache" {
   var cache = zeroed_cache(100_000), mark = nothing
   for n in 0..2100 {
     mark = cache.change(u32(n % 2), 0, [u8(n / 10)], after: [mark])
-    expect cache.frames.all(frame => frame.held.size <= max_held_per_block)
+    expect cache.frames.all(frame => frame.held.undos <= max_undos_per_block)
   }
 
   cache.flush()

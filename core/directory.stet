@@ -88,19 +88,13 @@ pub fn put(edit volume: Volume, trail: Trail, name: [u8], target: Target, after:
   }
 
   (start, end) = volume.cache.read(block, bytes => node.next_record(bytes, name.size))
-  _ = volume.cache.edit_block(block, start, end, [], (edit bytes) => {
+  _ = edit_node(edit volume, trail.branches, block, start, end, after, (edit bytes) => {
     node.put_record(edit bytes, start, name, target)
   })
 
-  edit_node(
-    edit volume,
-    trail.branches,
-    block,
-    0,
-    node.head_size(count + 1),
-    after,
-    (edit bytes) => { node.add_slot(edit bytes, position, start) },
-  )
+  volume.cache.edit_block(block, 0, node.head_size(count + 1), [], (edit bytes) => {
+    node.add_slot(edit bytes, position, start)
+  })
 }
 
 // Removes an entry that's there. This needs no free space.

@@ -1,111 +1,81 @@
-// The records of changes that may have to be rolled back, because they or earlier ones to their
-// block are waiting. Other changes need no record.
+// The records of changes that are held back: what each waits for, and how to undo it.
 //
-// All the cache's frames share one log, so holding a change allocates nothing. Its memory is reused
-// once no change is held, which is so after every flush.
+// All the cache's frames share one log, so holding a change allocates nothing. It's cleared
+// whenever every frame is clean.
 
-import ./cache { Mark }
+import ./cache { Mark, Rank }
 import ./disk { extend_padded }
 
-// Its marks and its old bytes are in the log. `next` is the next record for the same block.
-pub data Held {
-  serial: Int,
-  next: Size,
-  marks_start: Size,
-  marks_end: Size,
-  undo_start: Size,
-  at: u16,
-  size: u16,
+// A block's changes of this rank and above wait for `mark`. `next` is its next Wait.
+pub data Wait { rank: Rank, mark: Mark, next: Size = 0 }
+
+// What a change replaced is in the log's bytes, from `start`. `previous` is its block's last Undo.
+data Undo { rank: Rank, previous: Size, start: Size, at: u16, size: u16 }
+
+const record_footprint = 32
+
+// One block's records. Its waits are a queue, and its undos are a stack.
+pub type Held {
+  pub readonly waits: Size,
+  pub readonly undos: Size,
+  first_wait: Size,
+  last_wait: Size,
+  last_undo: Size,
 }
 
-const record_footprint = 48
-const mark_footprint = 16
+pub const no_records = Held { waits: 0, undos: 0, first_wait: 0, last_wait: 0, last_undo: 0 }
 
-// One block's records, oldest first.
-pub type Queue { first: Size, last: Size, pub readonly size: Size }
+pub type Log { waits: List<Wait>, undos: List<Undo>, bytes: List<u8> }
 
-pub const empty_queue = Queue { first: 0, last: 0, size: 0 }
+pub fn Log.new() -> Log { Log { waits: [], undos: [], bytes: [] } }
 
-pub type Log { records: List<Held>, marks: List<Mark>, undo: List<u8>, held: Size }
-
-pub fn Log.new() -> Log { Log { records: [], marks: [], undo: [], held: 0 } }
+pub fn Log.clear(edit self) {
+  @waits.clear()
+  @undos.clear()
+  @bytes.clear()
+}
 
 // The bytes that it takes up.
-pub fn Log.footprint(self) -> Int {
-  @records.size * record_footprint + @marks.size * mark_footprint + @undo.size
+pub fn Log.footprint(self) -> Int { (@waits.size + @undos.size) * record_footprint + @bytes.size }
+
+// The most that a change of `size` bytes can add to that.
+pub fn footprint(waits: Size, size: Size) -> Int { (waits + 1) * record_footprint + size }
+
+pub inline fn Log.add_wait(edit self, edit held: Held, rank: Rank, mark: Mark) {
+  number = @waits.size
+  @waits.push(Wait { rank, mark })
+  if held.waits == 0 { held.first_wait = number } else { @waits[held.last_wait].next = number }
+  held.last_wait = number
+  held.waits += 1
 }
 
-// What a change of `size` bytes adds to that.
-pub fn footprint(marks: Size, size: Size) -> Int {
-  record_footprint + marks * mark_footprint + size
+// Saves the bytes of `block` from `start` up to `end`, which are about to be changed.
+pub fn Log.add_undo(edit self, edit held: Held, rank: Rank, block: [u8], start: Size, end: Size) {
+  previous = replace(edit held.last_undo, @undos.size)
+  @undos.push(Undo { rank, previous, start: @bytes.size, at: u16(start), size: u16(end - start) })
+  extend_padded(edit @bytes, block, start, end)
+  held.undos += 1
 }
 
-// Records a change that's about to be made to `block`, from `start` up to `end`.
-pub inline fn Log.add(
-  edit self,
-  edit queue: Queue,
-  serial: Int,
-  after: [Mark],
-  block: [u8],
-  start: Size,
-  end: Size,
-) {
-  (number, marks_start) = (@records.size, @marks.size)
-  for mark in after { @marks.push(mark) }
-  @records.push(Held {
-    serial,
-    next: 0,
-    marks_start,
-    marks_end: @marks.size,
-    undo_start: @undo.size,
-    at: u16(start),
-    size: u16(end - start),
-  })
-
-  extend_padded(edit @undo, block, start, end)
-  if queue.size == 0 { queue.first = number } else { @records[queue.last].next = number }
-  queue.last = number
-  queue.size += 1
-  @held += 1
-}
-
-pub fn Log.first_serial(self, queue: Queue) -> Int {
-  require queue.size > 0
-
-  @records[queue.first].serial
-}
-
-// What a block's oldest held change waits for.
-pub fn Log.first_waits(self, queue: Queue) -> [Mark] {
-  from self
-  require queue.size > 0
-
-  change = @records[queue.first]
-  @marks[change.marks_start..change.marks_end]
-}
-
-pub fn Log.drop_first(edit self, edit queue: Queue) {
-  require queue.size > 0
-
-  queue.first = @records[queue.first].next
-  queue.size -= 1
-  @held -= 1
-  if @held == 0 {
-    @records.clear()
-    @marks.clear()
-    @undo.clear()
-  }
-}
-
-// Undoes all of a block's held changes in a copy of it, newest first.
-pub fn Log.roll_back(self, queue: Queue, edit block: [u8]) {
-  var changes = List<Held>(), number = queue.first
-  for _ in 0..queue.size {
-    changes.push(@records[number])
-    number = @records[number].next
+// Drops a block's waits, oldest first, until it finds one that isn't over.
+pub inline fn Log.first_wait(self, edit held: Held, is_over: fn(Mark) -> Bool) -> Wait? {
+  while held.waits > 0 {
+    wait = @waits[held.first_wait]
+    if not is_over(wait.mark) { return wait }
+    held.first_wait = wait.next
+    held.waits -= 1
   }
 
-  for change in reverse changes {
-    block[change.at..][..change.size].copy_from(@undo[change.undo_start..][..change.size])
+  none
+}
+
+// Undoes a block's changes of this rank and above in a copy of it, newest first.
+pub fn Log.roll_back(self, held: Held, rank: Rank, edit block: [u8]) {
+  var number = held.last_undo
+  for _ in 0..held.undos {
+    undo = @undos[number]
+    if undo.rank < rank { return }
+    block[undo.at..][..undo.size].copy_from(@bytes[undo.start..][..undo.size])
+    number = undo.previous
   }
 }
