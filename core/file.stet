@@ -7,6 +7,7 @@
 
 import ./cache { Mark }
 import ./disk { Block }
+import ./errors { Error }
 import ./inode { File, root_count }
 import ./volume { Volume }
 
@@ -14,6 +15,7 @@ const pointer_size = 4
 
 // The number of blocks that a file of this size takes up, counting indirect ones.
 pub fn blocks_needed(size: Size, block_size: Size) -> Size {
+  if size <= block_size { return min(size, 1) }
   var level = size.ceil_div(block_size)
   var total = level
   while level > root_count {
@@ -22,6 +24,25 @@ pub fn blocks_needed(size: Size, block_size: Size) -> Size {
   }
 
   total
+}
+
+// Most appends fit in a file's last block, and then its inode only needs a new size. Returns what
+// that must wait for, or none if they don't fit. The way to that block was already waited for, when
+// the inode took its present size.
+pub inline fn append_in_place(edit volume: Volume, file: File, bytes: [u8]) -> Mark? {
+  (_, used) = volume.cache.disk.divide(file.size)
+  if used == 0 or used + bytes.size > volume.block_size() { return none }
+  block = data_block(edit volume, file, file.size - 1)
+  volume.cache.change(block, used, bytes)
+}
+
+// Returns the contents of a new file, on the same terms as `append`.
+pub inline fn create(edit volume: Volume, bytes: [u8], edit after: List<Mark>) -> File {
+  if not (0 < bytes.size <= volume.block_size()) {
+    return append(edit volume, File {}, bytes, edit after)
+  }
+
+  File { size: bytes.size, roots: [volume.new_block(bytes, edit after), 0, 0, 0] }
 }
 
 // Writes `bytes` past a file's end. Returns what its inode should hold, and adds what the inode
@@ -45,14 +66,13 @@ pub fn append(edit volume: Volume, file: File, bytes: [u8], edit after: List<Mar
 }
 
 // Returns up to `limit` bytes, from `offset` on.
-pub fn read(edit volume: Volume, file: File, offset: Size, limit: Size) -> List<u8> {
-  block_size = volume.block_size()
+pub inline fn read(edit volume: Volume, file: File, offset: Size, limit: Size) -> List<u8> {
   end = min(offset + limit, file.size)
   var out = List<u8>(), at = offset
   out.reserve(max(end - offset, 0))
   while at < end {
-    start = at % block_size
-    count = min(block_size - start, end - at)
+    (_, start) = volume.cache.disk.divide(at)
+    count = min(volume.block_size() - start, end - at)
     block = data_block(edit volume, file, at)
     volume.cache.copy_out(block, start, start + count, edit out)
     at += count
@@ -61,8 +81,25 @@ pub fn read(edit volume: Volume, file: File, offset: Size, limit: Size) -> List<
   out
 }
 
-// Returns every block that a file leads to, even past its end.
-pub fn blocks(edit volume: Volume, file: File) -> List<Block> {
+// Shows `visit` every block that a file leads to, even past its end.
+pub inline fn each_block(
+  edit volume: Volume,
+  file: File,
+  visit: fn(edit Volume, Block) fails Error,
+) {
+  if is_direct(file, volume.block_size()) {
+    for root in file.roots {
+      if root != 0 { visit(edit volume, root) }
+    }
+  } else {
+    for block in blocks(edit volume, file) { visit(edit volume, block) }
+  }
+}
+
+// Whether its roots are its data blocks.
+pub fn is_direct(file: File, block_size: Size) -> Bool { file.size <= root_count * block_size }
+
+fn blocks(edit volume: Volume, file: File) -> List<Block> {
   var level = file.roots.filter(root => root != 0), found = List<Block>()
   var span = root_span(file.size, volume.block_size())
   while span > volume.block_size() {
@@ -106,13 +143,19 @@ fn root_span(size: Size, block_size: Size) -> Size {
   span
 }
 
-fn data_block(edit volume: Volume, file: File, offset: Size) -> Block {
-  var span = root_span(file.size, volume.block_size())
-  var block = file.roots[offset / span]
-  while span > volume.block_size() {
-    within = offset % span
-    span /= volume.block_size() / pointer_size
-    block = pointer_at(edit volume, block, within / span)
+inline fn data_block(edit volume: Volume, file: File, offset: Size) -> Block {
+  (number, _) = volume.cache.disk.divide(offset)
+  if is_direct(file, volume.block_size()) { return file.roots[number] }
+
+  // Each level of indirect blocks takes this many of the bits of a block's number in the file.
+  pointers = volume.block_size() / pointer_size
+  bits = u64(pointers).trailing_zeros()
+  var below =
+    u64(volume.cache.disk.divide(root_span(file.size, volume.block_size())).0).trailing_zeros()
+  var block = file.roots[number >> below]
+  while below > 0 {
+    below -= bits
+    block = pointer_at(edit volume, block, (number >> below) & (pointers - 1))
   }
 
   block

@@ -17,7 +17,14 @@ fn expect_appends_read_back(sizes: [Size]) {
   for size in sizes {
     var after = List<Mark>()
     bytes = rng.bytes(size)
-    file = append(edit volume, file, bytes, edit after)
+    file = if file.size == 0 {
+      create(edit volume, bytes, edit after)
+    } else if append_in_place(edit volume, file, bytes) is not none {
+      File { ..file, size: file.size + size }
+    } else {
+      append(edit volume, file, bytes, edit after)
+    }
+
     model.extend(bytes)
     expect free - volume.blocks.free == blocks_needed(model.size, 128)
   }
@@ -26,7 +33,8 @@ fn expect_appends_read_back(sizes: [Size]) {
   expect read(edit volume, file, model.size / 3, model.size / 2)
     == model[model.size / 3..][..model.size / 2]
   expect read(edit volume, file, model.size + 1, 5) == []
-  owned = blocks(edit volume, file)
+  var owned = List<Block>()
+  each_block(edit volume, file, (edit _volume, block) => owned.push(block))
   expect owned.size == free - volume.blocks.free and Set.of(owned).size == owned.size
 }
 

@@ -45,7 +45,7 @@ pub fn encode(inode: Inode) -> [u8; inode_size] {
 }
 
 // Returns none for a free inode.
-pub fn decode(bytes: [u8]) -> Inode? {
+pub inline fn decode(bytes: [u8]) -> Inode? {
   require bytes.size == inode_size
 
   body: Body = match bytes[4] {
@@ -63,5 +63,12 @@ pub fn decode(bytes: [u8]) -> Inode? {
 
   Inode { links: bytes.load_le32(0), body }
 }
+
+// The commonest changes are made straight to an inode's bytes.
+pub inline fn add_links(edit bytes: [u8], count: Int) {
+  bytes.store_le32(0, u32(Int(bytes.load_le32(0)) + count))
+}
+
+pub inline fn set_file_size(edit bytes: [u8], size: Size) { bytes.store_le64(8, u64(size)) }
 
 pub proof fn reads_back(inode: Inode) { claim decode(encode(inode)) == inode }

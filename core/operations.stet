@@ -17,7 +17,7 @@ import ./volume { Volume }
 pub fn create(edit volume: Volume, path: Str, bytes: [u8]) {
   place = prepare_new(edit volume, path, file.blocks_needed(bytes.size, volume.block_size()))
   var after = List<Mark>()
-  contents = file.append(edit volume, File {}, bytes, edit after)
+  contents = file.create(edit volume, bytes, edit after)
   (number, initialised) = volume.new_inode(:file(contents), after)
   _ = link(edit volume, place, Target { number }, [initialised])
   lookup.remember(edit volume, place.parent, place.name, only_name(number, :file(contents)))
@@ -36,18 +36,28 @@ pub fn make_directory(edit volume: Volume, path: Str) {
 // The contents, then the inode.
 pub fn append(edit volume: Volume, path: Str, bytes: [u8]) {
   found = lookup.existing_file(edit volume, path)
-  contents = found.contents
   if bytes.is_empty() { return }
+  var grown = File { ..found.contents, size: found.contents.size + bytes.size }
+  if file.append_in_place(edit volume, found.contents, bytes) is some(written) {
+    volume.set_file_size(found.number, grown.size, after: written)
+  } else {
+    grown = append_blocks(edit volume, found.number, found.contents, bytes)
+  }
+
+  if found.is_small {
+    lookup.remember(edit volume, found.parent, found.name, only_name(found.number, :file(grown)))
+  }
+}
+
+fn append_blocks(edit volume: Volume, number: InodeNumber, contents: File, bytes: [u8]) -> File {
   block_size = volume.block_size()
   total = file.blocks_needed(contents.size + bytes.size, block_size)
   reclaim.need_blocks(edit volume, total - file.blocks_needed(contents.size, block_size))
 
   var after = List<Mark>()
   grown = file.append(edit volume, contents, bytes, edit after)
-  _ = volume.edit_inode(found.number, after, (edit inode) => { inode.body = :file(grown) })
-  if found.is_small {
-    lookup.remember(edit volume, found.parent, found.name, only_name(found.number, :file(grown)))
-  }
+  _ = volume.edit_inode(number, after, (edit inode) => { inode.body = :file(grown) })
+  grown
 }
 
 // The name, then the link count or the inode, then the blocks. The backlog sees to the last two.
@@ -103,7 +113,7 @@ pub fn rename(edit volume: Volume, old_path: Str, new_path: Str) {
 // The link count, then the second name. That waits until its directory can be reached, since the
 // old name will go once it's there.
 fn link_file(edit volume: Volume, number: InodeNumber, place: Place) -> Mark {
-  counted = volume.edit_inode(number, [], (edit inode) => { inode.links += 1 })
+  counted = volume.add_links(number, 1)
   link(edit volume, place, Target { number }, [counted, volume.last_placement])
 }
 

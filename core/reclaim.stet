@@ -20,7 +20,7 @@ pub fn Backlog.new() -> Backlog { Backlog { jobs: Deque() } }
 pub fn Backlog.add(edit self, job: Job, after: Mark) { @jobs.push_back((after, job)) }
 
 // Runs the jobs that are ready, and keeps the backlog within its bound.
-pub fn catch_up(edit volume: Volume) {
+pub inline fn catch_up(edit volume: Volume) {
   run_ready(edit volume)
   if volume.backlog.jobs.size > jobs_per_frame * volume.cache.capacity { sync(edit volume) }
 }
@@ -36,17 +36,17 @@ pub fn sync(edit volume: Volume) {
 
 // Fails unless this many blocks are free, counting those that the backlog is about to give back.
 // It may change link counts.
-pub fn need_blocks(edit volume: Volume, count: Int) {
+pub inline fn need_blocks(edit volume: Volume, count: Int) {
   if volume.blocks.free < count { sync(edit volume) }
   if volume.blocks.free < count { fail Error.disk_full }
 }
 
-pub fn need_inode(edit volume: Volume) {
+pub inline fn need_inode(edit volume: Volume) {
   if volume.inodes.free == 0 { sync(edit volume) }
   if volume.inodes.free == 0 { fail Error.out_of_inodes }
 }
 
-fn run_ready(edit volume: Volume) {
+inline fn run_ready(edit volume: Volume) {
   while volume.backlog.jobs.first() is some((after, job)) and volume.cache.is_on_disk(after) {
     volume.backlog.jobs.pop_front()
     run(edit volume, job)
@@ -55,25 +55,26 @@ fn run_ready(edit volume: Volume) {
 
 fn run(edit volume: Volume, job: Job) {
   match job {
-    :free_block(block) => volume.blocks.release(edit volume.cache, block)
+    :free_block(block) => free_block(edit volume, block)
     :drop_link(number) => drop_link(edit volume, number)
     :free_inode(number, body) => {
-      owned: List<Block> = match body {
-        :file(contents) => file.blocks(edit volume, contents)
-        :directory(empty) => [empty.root]
+      match body {
+        :file(contents) => file.each_block(edit volume, contents, free_block)
+        :directory(empty) => free_block(edit volume, empty.root)
       }
 
-      for block in owned { volume.blocks.release(edit volume.cache, block) }
       volume.inodes.release(edit volume.cache, number)
     }
   }
 }
 
+fn free_block(edit volume: Volume, block: Block) { volume.blocks.release(edit volume.cache, block) }
+
 // An inode that loses its last link is cleared, and what it owned is freed once that's on the disk.
 fn drop_link(edit volume: Volume, number: InodeNumber) {
   found = volume.inode(number)
   if found.links > 1 {
-    _ = volume.edit_inode(number, [], (edit inode) => { inode.links -= 1 })
+    _ = volume.add_links(number, -1)
   } else {
     cleared = volume.clear_inode(number)
     volume.backlog.add(:free_inode(number, found.body), after: cleared)

@@ -85,15 +85,14 @@ fn count_names(edit volume: Volume) -> Census {
 // that the inode needs to `owned`, after dropping a file's pointers to any others.
 fn repair_inode(edit volume: Volume, number: InodeNumber, names: u32, edit owned: BitSet) -> Bool {
   found = volume.inode(number)
-  blocks = match found.body {
+  match found.body {
     :file(contents) => {
       file.trim(edit volume, contents)
-      file.blocks(edit volume, contents)
+      file.each_block(edit volume, contents, (edit _volume, block) => { owned.add(block) })
     }
-    :directory(inner) => directory.blocks(edit volume, inner.root)
+    :directory(inner) => for block in directory.blocks(edit volume, inner.root) { owned.add(block) }
   }
 
-  for block in blocks { owned.add(block) }
   if found.links == names { return false }
   _ = volume.edit_inode(number, [], (edit inode) => { inode.links = names })
   true

@@ -4,7 +4,9 @@ import ./bitmap { Bitmap }
 import ./cache { Cache, Capacity, Mark, nothing }
 import ./disk { Block, Disk }
 import ./errors { Error }
-import ./inode { Body, Directory, Inode, InodeNumber, decode, encode, root_directory }
+import ./inode {
+  Body, Directory, Inode, InodeNumber, add_links, decode, encode, root_directory, set_file_size,
+}
 import ./layout { InodeCount, Layout, inode_size, superblock }
 import ./name_cache { NameCache }
 import ./reclaim { Backlog }
@@ -60,10 +62,14 @@ pub fn Volume.new_block(edit self, bytes: [u8], edit after: List<Mark>) -> Block
 }
 
 // Returns a new inode with one link, and a mark that its name must wait for.
-pub fn Volume.new_inode(edit self, body: Body, take after: List<Mark>) -> (InodeNumber, Mark) {
+pub inline fn Volume.new_inode(
+  edit self,
+  body: Body,
+  take after: List<Mark>,
+) -> (InodeNumber, Mark) {
   number = @inodes.allocate(edit @cache, edit after)
-  (block, at) = @locate(number)
-  (number, @cache.change(block, at, encode(Inode { links: 1, body }), after))
+  bytes = encode(Inode { links: 1, body })
+  (number, @edit_slot(number, after, (edit slot) => slot.copy_from(bytes)))
 }
 
 // Returns none if the inode is free.
@@ -72,7 +78,7 @@ pub inline fn Volume.find_inode(edit self, number: InodeNumber) -> Inode? {
   @cache.read(block, bytes => decode(bytes[at..at + inode_size]))
 }
 
-pub fn Volume.inode(edit self, number: InodeNumber) -> Inode {
+pub inline fn Volume.inode(edit self, number: InodeNumber) -> Inode {
   @find_inode(number) else panic("an inode that has a name is in use")
 }
 
@@ -84,17 +90,40 @@ pub fn Volume.edit_inode(
 ) -> Mark {
   var changed = @inode(number)
   update(edit changed)
-  (block, at) = @locate(number)
-  @cache.change(block, at, encode(changed), after)
+  @edit_slot(number, after, (edit slot) => slot.copy_from(encode(changed)))
+}
+
+pub fn Volume.add_links(edit self, number: InodeNumber, count: Int) -> Mark {
+  @edit_slot(number, [], (edit slot) => add_links(edit slot, count))
+}
+
+pub inline fn Volume.set_file_size(edit self, number: InodeNumber, size: Size, after: Mark) {
+  _ = @edit_slot(number, [after], (edit slot) => set_file_size(edit slot, size))
 }
 
 pub fn Volume.clear_inode(edit self, number: InodeNumber) -> Mark {
+  @edit_slot(number, [], (edit slot) => slot.fill(0))
+}
+
+// Changes an inode's bytes.
+inline fn Volume.edit_slot(
+  edit self,
+  number: InodeNumber,
+  after: [Mark],
+  update: fn(edit [u8]),
+) -> Mark {
   (block, at) = @locate(number)
-  @cache.change(block, at, [0; inode_size])
+  @cache.edit_block(
+    block,
+    at,
+    at + inode_size,
+    after,
+    (edit bytes) => update(edit bytes[at..][..inode_size]),
+  )
 }
 
 // Returns the block that holds an inode, and its offset there.
-fn Volume.locate(self, number: InodeNumber) -> (Block, Size) {
+inline fn Volume.locate(self, number: InodeNumber) -> (Block, Size) {
   require number < @layout.inode_count
 
   (index, at) = @cache.disk.divide(Int(number) * inode_size)
