@@ -95,11 +95,22 @@ pub fn FileSystem.kind(edit self, path: Str) -> Kind fails Error { kind_of(@body
 // Returns a directory's entries, in the order of their names' bytes.
 pub fn FileSystem.list(edit self, path: Str) -> List<Entry> fails Error {
   :directory(listed) = @body(path) else fail Error.not_a_directory
-  directory.entries(edit @volume, listed.root).filter_map(record => {
-    found = try lookup.follow(edit @volume, record.target)
-    name = record.name.utf8() else panic("a name comes from a path, which is text")
-    Entry { name, kind: kind_of(found.inode.body) }
+  var entries = List<Entry>()
+  directory.each_leaf(edit @volume, listed.root, (edit volume, leaf) => {
+    // A directory's inodes are scattered, so this lets the waits for them overlap.
+    for position in 0..node.count(leaf) {
+      volume.prefetch_inode(node.target_at(leaf, position).number)
+    }
+
+    for position in 0..node.count(leaf) {
+      found = lookup.follow(edit volume, node.target_at(leaf, position)) else continue
+      name =
+        node.name_at(leaf, position).utf8() else panic("a name comes from a path, which is text")
+      entries.push(Entry { name, kind: kind_of(found.inode.body) })
+    }
   })
+
+  entries
 }
 
 // Once this returns, all that was done before it survives a power cut.

@@ -3,6 +3,7 @@
 // A bitmap's changes wait for nothing. Whatever refers to a new number has to wait for its bit, and
 // a number may only be released once nothing on the disk refers to it.
 
+import bitset { BitSet }
 import ./cache { Cache, Mark }
 import ./disk { Block, Disk }
 
@@ -88,12 +89,15 @@ pub fn Bitmap.release(edit self, edit cache: Cache, number: u32) {
 }
 
 // Returns the numbers that have been allocated.
-pub fn Bitmap.in_use(self, edit cache: Cache) -> List<u32> {
-  var numbers = List<u32>()
-  for number in @low..@high {
-    if @is_used(edit cache, number) { numbers.push(number) }
+pub fn Bitmap.in_use(self, edit cache: Cache) -> BitSet {
+  var words = List<u64>()
+  for index in 0..@frontier.ceil_div(cache.disk.block_size * 8) {
+    words.append(cache.read(@start + u32(index), bytes => bytes.load_le64s(word => word)))
   }
 
+  var allowed = BitSet.new(), numbers = BitSet.of_words(words)
+  _ = allowed.add_range(@low, @frontier)
+  numbers.retain_all(allowed)
   numbers
 }
 

@@ -28,6 +28,8 @@ test "numbers that come and go stay near the start, even across a mount" {
     expect number < 5 + 1200 + 1 + 1200 / reuse_share
     used.push_back(number)
   }
+
+  expect bitmap.in_use(edit cache).list() == used.map(number => Size(number)).sorted()
 }
 
 type Number = u32 where it <= 3000
@@ -39,6 +41,7 @@ test "a new bitmap has just its numbers free" (one: Number, other: Number) {
   var cache = Cache.new(disk, 2)
   bitmap = Bitmap.open(edit cache, 1, low, high)
   expect bitmap.free == high - low and bitmap.frontier == low
+  expect bitmap.in_use(edit cache).is_empty()
   for number in 0..high.round_up(1024) {
     expect bitmap.is_used(edit cache, number) == (number < low or number >= high)
   }

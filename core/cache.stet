@@ -97,6 +97,11 @@ pub fn Cache.copy_out(edit self, block: Block, start: Size, end: Size, edit out:
   }
 }
 
+// Says that part of a block will soon be read. It only affects speed.
+pub inline fn Cache.prefetch(self, block: Block, at: Size) {
+  if @frame_of.find(block) is some(index) { @frames[index].bytes.prefetch(at) }
+}
+
 // Puts `bytes` into a block at offset `at`. They won't reach the disk until all of `after` has.
 pub fn Cache.change(edit self, block: Block, at: Size, bytes: [u8], after: [Mark] = []) -> Mark {
   require at + bytes.size <= @disk.block_size

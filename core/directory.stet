@@ -10,6 +10,7 @@
 
 import ./cache { Mark }
 import ./disk { Block }
+import ./errors { Error }
 import ./node { Record, Target }
 import ./reclaim
 import ./volume { Volume }
@@ -30,13 +31,21 @@ pub fn trail_to(edit volume: Volume, root: Block, name: [u8]) -> Trail {
   Trail { branches, leaf, found }
 }
 
-// Returns all the entries, in order of name.
-pub fn entries(edit volume: Volume, root: Block) -> List<Record> {
-  (is_branch, records) = contents(edit volume, root)
-  if not is_branch { return records }
+// Shows `visit` a copy of each leaf, in order of name. It mustn't change this directory.
+pub fn each_leaf(edit volume: Volume, root: Block, visit: fn(edit Volume, [u8]) fails Error) {
+  var unvisited: List<Block> = [root], bytes = List<u8>()
+  while unvisited.pop() is some(block) {
+    bytes.clear()
+    volume.cache.copy_out(block, 0, volume.block_size(), edit bytes)
+    if not node.is_branch(bytes) {
+      visit(edit volume, bytes)
+      continue
+    }
 
-  // allow(may-not-terminate): the nodes form a tree, and each call goes down a level.
-  records.flat_map(child => entries(edit volume, child.target.number))
+    for position in reverse 0..node.count(bytes) {
+      unvisited.push(node.target_at(bytes, position).number)
+    }
+  }
 }
 
 pub fn first_entry(edit volume: Volume, root: Block) -> Record? {
@@ -46,11 +55,14 @@ pub fn first_entry(edit volume: Volume, root: Block) -> Record? {
 }
 
 pub fn blocks(edit volume: Volume, root: Block) -> List<Block> {
-  var found: List<Block> = [root]
-  (is_branch, records) = contents(edit volume, root)
-  if is_branch {
-    // allow(may-not-terminate): the nodes form a tree, and each call goes down a level.
-    for child in records { found.append(blocks(edit volume, child.target.number)) }
+  var found: List<Block> = [root], visited = 0
+  while visited < found.size {
+    block = found[visited]
+    volume.cache.read(block, bytes => if node.is_branch(bytes) {
+      for position in 0..node.count(bytes) { found.push(node.target_at(bytes, position).number) }
+    })
+
+    visited += 1
   }
 
   found

@@ -3,6 +3,12 @@ import ./volume { small_volume }
 
 fn name_for(key: Int) -> List<u8> { copy "{key}".pad_end(1 + key % 19, '-').bytes }
 
+fn entries(edit volume: Volume, root: Block) -> List<Record> {
+  var all = List<Record>()
+  each_leaf(edit volume, root, (edit _volume, leaf) => all.append(node.records(leaf)))
+  all
+}
+
 fn put_name(edit volume: Volume, root: Block, name: [u8], target: Target) {
   var trail = trail_to(edit volume, root, name)
   make_room(edit volume, edit trail, name)

@@ -97,7 +97,7 @@ pub inline fn each_block(
 }
 
 // Whether its roots are its data blocks.
-pub fn is_direct(file: File, block_size: Size) -> Bool { file.size <= root_count * block_size }
+fn is_direct(file: File, block_size: Size) -> Bool { file.size <= root_count * block_size }
 
 fn blocks(edit volume: Volume, file: File) -> List<Block> {
   var level = file.roots.filter(root => root != 0), found = List<Block>()
@@ -114,10 +114,10 @@ fn blocks(edit volume: Volume, file: File) -> List<Block> {
 
 // Clears the pointers that a crash has left past a file's end, without freeing their blocks. They
 // can only be in the indirect blocks above its last byte.
-pub fn trim(edit volume: Volume, file: File) {
+pub inline fn trim(edit volume: Volume, file: File) {
   block_size = volume.block_size()
+  if is_direct(file, block_size) { return }
   var span = root_span(file.size, block_size)
-  if span == block_size { return }
   last = file.size - 1
   var block = file.roots[last / span]
   while span > block_size {

@@ -7,8 +7,8 @@
 import bitset { BitSet }
 import ./directory
 import ./file
-import ./inode { InodeNumber, root_directory }
-import ./lookup
+import ./inode { Directory, InodeNumber, root_directory }
+import ./node
 import ./operations
 import ./reclaim
 import ./volume { Volume }
@@ -20,8 +20,8 @@ pub data Repairs {
   stale_names_removed: Int = 0,
 }
 
-// `names` counts the entries for each inode that a path leads to.
-data Census { names: Map<InodeNumber, u32>, stale_names: Int }
+// The inodes that a path leads to. Few have more than one name, so only those are counted.
+data Census { named: BitSet, extra_names: Map<InodeNumber, u32> = Map(), stale_names: Int = 0 }
 
 pub fn sweep(edit volume: Volume) -> Repairs {
   reclaim.sync(edit volume)
@@ -31,7 +31,9 @@ pub fn sweep(edit volume: Volume) -> Repairs {
   reclaim.sync(edit volume)
 
   // An unreachable directory's entries go before the inodes that they name.
-  orphans = volume.inodes.in_use(edit volume.cache).filter(number => not census.names.has(number))
+  var unnamed = volume.inodes.in_use(edit volume.cache)
+  unnamed.remove_all(census.named)
+  orphans = unnamed.list().map(number => u32(number))
   for number in orphans {
     if volume.find_inode(number)?.body is some(:directory(lost)) {
       directory.abandon_entries(edit volume, lost.root)
@@ -42,16 +44,17 @@ pub fn sweep(edit volume: Volume) -> Repairs {
 
   for number in orphans { _ = volume.clear_inode(number) }
   var link_counts_lowered = 0, owned = BitSet.new()
-  for number, names in census.names {
-    if repair_inode(edit volume, number, names, edit owned) { link_counts_lowered += 1 }
+  for number in census.named.iter() {
+    names = 1 + (census.extra_names.get(u32(number)) else 0)
+    if repair_inode(edit volume, u32(number), names, edit owned) { link_counts_lowered += 1 }
   }
 
   volume.cache.flush()
 
   for number in orphans { volume.inodes.release(edit volume.cache, number) }
-  for block in volume.blocks.in_use(edit volume.cache) {
-    if not owned.has(block) { volume.blocks.release(edit volume.cache, block) }
-  }
+  var leaked = volume.blocks.in_use(edit volume.cache)
+  leaked.remove_all(owned)
+  for block in leaked.iter() { volume.blocks.release(edit volume.cache, u32(block)) }
 
   volume.cache.flush()
   Repairs {
@@ -64,21 +67,49 @@ pub fn sweep(edit volume: Volume) -> Repairs {
 
 // Walks the tree from the root, and removes the stale entries that it meets.
 fn count_names(edit volume: Volume) -> Census {
-  var census = Census { names: Map.of_pairs([(root_directory, u32(1))]), stale_names: 0 }
+  (is_directory, directories) = all_directories(edit volume)
+  var census = Census { named: BitSet.of([Size(root_directory)]) }
   var unvisited = [volume.layout.data_start].list()
   while unvisited.pop() is some(root) {
-    for entry in directory.entries(edit volume, root) {
-      if lookup.follow(edit volume, entry.target) is some(found) {
-        census.names.get_or_insert(found.number, 0) += 1
-        if found.inode.body is :directory(inner) { unvisited.push(inner.root) }
-      } else {
-        operations.remove_stale(edit volume, root, entry.name)
-        census.stale_names += 1
+    var stale = List<List<u8>>()
+    directory.each_leaf(edit volume, root, (edit _volume, leaf) => {
+      for position in 0..node.count(leaf) {
+        entry = node.target_at(leaf, position)
+        if is_directory.has(entry.number) {
+          inner = directories[entry.number]
+          if inner.stamp != entry.stamp {
+            stale.push(node.name_at(leaf, position))
+            continue
+          }
+
+          unvisited.push(inner.root)
+        }
+
+        if not census.named.add(entry.number) {
+          census.extra_names.get_or_insert(entry.number, 0) += 1
+        }
       }
-    }
+    })
+
+    for name in stale { operations.remove_stale(edit volume, root, name) }
+    census.stale_names += stale.size
   }
 
   census
+}
+
+// Reading the inode table once, in order, is much quicker than reading an inode for each name.
+fn all_directories(edit volume: Volume) -> (BitSet, Map<InodeNumber, Directory>) {
+  var numbers = BitSet.new(), directories = Map<InodeNumber, Directory>()
+  in_use = volume.inodes.in_use(edit volume.cache)
+  for number in in_use.iter() {
+    if volume.find_inode(u32(number))?.body is some(:directory(found)) {
+      numbers.add(number)
+      directories[u32(number)] = found
+    }
+  }
+
+  (numbers, directories)
 }
 
 // Makes a reachable inode's link count exact, and returns whether it was too high. Adds the blocks

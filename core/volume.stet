@@ -82,6 +82,11 @@ pub inline fn Volume.inode(edit self, number: InodeNumber) -> Inode {
   @find_inode(number) else panic("an inode that has a name is in use")
 }
 
+pub inline fn Volume.prefetch_inode(self, number: InodeNumber) {
+  (block, at) = @locate(number)
+  @cache.prefetch(block, at)
+}
+
 pub fn Volume.edit_inode(
   edit self,
   number: InodeNumber,
