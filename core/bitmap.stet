@@ -64,11 +64,11 @@ pub fn Bitmap.allocate(edit self, edit cache: Cache, edit after: List<Mark>) -> 
   @cursor = Int(number) / 8
   @frontier = max(@frontier, Int(number) + 1)
   @free -= 1
-  after.push(@flip(edit cache, number))
+  after.push(@set(edit cache, number, is_used: true))
   number
 }
 
-fn Bitmap.next_free(edit self, edit cache: Cache) -> u32 {
+inline fn Bitmap.next_free(edit self, edit cache: Cache) -> u32 {
   size = cache.disk.block_size
   loop {
     (index, at) = cache.disk.divide(@cursor)
@@ -83,8 +83,7 @@ fn Bitmap.next_free(edit self, edit cache: Cache) -> u32 {
 pub fn Bitmap.release(edit self, edit cache: Cache, number: u32) {
   require @low <= number < @high
 
-  if not @is_used(edit cache, number) { panic("a number was released twice") }
-  _ = @flip(edit cache, number)
+  _ = @set(edit cache, number, is_used: false)
   @free += 1
 }
 
@@ -101,14 +100,15 @@ pub fn Bitmap.in_use(self, edit cache: Cache) -> BitSet {
   numbers
 }
 
-fn Bitmap.is_used(self, edit cache: Cache, number: u32) -> Bool {
+inline fn Bitmap.set(self, edit cache: Cache, number: u32, is_used: Bool) -> Mark {
   (block, at) = @locate(number, cache.disk)
-  cache.read(block, bytes => (bytes[at] & mask(number)) != 0)
-}
+  cache.edit_block(block, at, at + 1, [], (edit bytes) => {
+    if ((bytes[at] & mask(number)) != 0) == is_used {
+      panic("a number was taken or released twice")
+    }
 
-fn Bitmap.flip(self, edit cache: Cache, number: u32) -> Mark {
-  (block, at) = @locate(number, cache.disk)
-  cache.edit_block(block, at, at + 1, [], (edit bytes) => { bytes[at] ^= mask(number) })
+    bytes[at] ^= mask(number)
+  })
 }
 
 // Returns the block and the byte that hold a number's bit.

@@ -1,3 +1,8 @@
+fn Bitmap.is_used(self, edit cache: Cache, number: u32) -> Bool {
+  (block, at) = @locate(number, cache.disk)
+  cache.read(block, bytes => (bytes[at] & mask(number)) != 0)
+}
+
 // The numbers span three blocks, of 1024 bits each.
 test "each free number is handed out once, and again only after it's released" {
   var disk = Disk.new(4, 128)

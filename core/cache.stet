@@ -24,7 +24,7 @@ pub type Rank = Int
 // since only a clean frame is reused, and a frame's ranks only grow.
 pub type Mark { frame: Size, rank: Rank }
 
-// Waiting for this is waiting for nothing.
+// Waiting for this is waiting for nothing. A mount loads the superblock, so there is a frame 0.
 pub const nothing = Mark { frame: 0, rank: 0 }
 
 pub type Capacity = Size where it >= 1
@@ -32,6 +32,9 @@ pub type Capacity = Size where it >= 1
 // A rollback undoes all of a block's held changes, and a long cycle needs a rollback for each. So
 // without this limit, a large cache could take quadratic time to flush.
 const max_undos_per_block = 1024
+
+// One undo record in this many saves its whole block, after which its rank needs no more.
+const undos_per_snapshot = 16
 
 // It's empty, and joining it to another span gives that one.
 const unchanged = Span { start: u16.max_value(), end: 0 }
@@ -42,9 +45,13 @@ type Frame {
   // Covers all that differs from the disk, or is none if anything may.
   changed: Span? = unchanged,
   held: Held = no_records,
-  on_disk: Rank = 0,        // The changes up to this rank have been written.
-  oldest: Rank = 0,         // That of the first change that hasn't, or `newest` if all have.
-  newest: Rank = 0,         // That of the last change.
+  on_disk: Rank = 0,  // The changes up to this rank have been written.
+  oldest: Rank = 0,   // That of the first change that hasn't, if there is one.
+  newest: Rank = 0,   // That of the last change.
+  covered: Rank = 0,  // Further changes of this rank need no undo record.
+  // The last wait for this frame that was recorded, which needn't be recorded again.
+  awaited: Rank = 0,
+  awaited_by: Size = 0,
   was_used: Bool = false,   // Since the clock hand last passed.
   is_new: Bool = false,     // Initialised since the last flush.
   is_listed: Bool = false,  // In `Cache.touched`.
@@ -152,9 +159,7 @@ pub fn Cache.initialise(edit self, block: Block, bytes: [u8]) -> Mark {
 // Returns a mark for all the changes to a block so far.
 pub fn Cache.latest(self, block: Block) -> Mark { @mark(@frame_of.find(block) else return nothing) }
 
-pub fn Cache.is_on_disk(self, mark: Mark) -> Bool {
-  mark.rank == 0 or mark.rank <= @frames[mark.frame].on_disk
-}
+pub fn Cache.is_on_disk(self, mark: Mark) -> Bool { mark.rank <= @frames[mark.frame].on_disk }
 
 // Writes every change.
 pub fn Cache.flush(edit self) {
@@ -186,7 +191,7 @@ inline fn Cache.begin_change(
   after: [Mark],
 ) -> Size {
   index = @load(block)
-  if @frames[index].oldest < @frames[index].newest or @blocker(index, after) is not none {
+  if @frames[index].covered < @frames[index].newest or @blocker(index, after) is not none {
     @hold(index, start, end, after)
   } else {
     @stamp(index, 0)
@@ -199,7 +204,9 @@ inline fn Cache.begin_change(
 // Keeps a change's records. If there's no room, writing everything leaves it nothing to wait for.
 fn Cache.hold(edit self, index: Size, start: Size, end: Size, after: [Mark]) {
   if @frames[index].held.undos == max_undos_per_block { @clean(index) }
-  if @log.footprint() + held.footprint(after.size, end - start) > @allowance { @clean_all() }
+  is_snapshot = (@frames[index].held.undos + 1) % undos_per_snapshot == 0
+  (first, last) = if is_snapshot { (0, Int(@disk.block_size)) } else { (start, end) }
+  if @log.footprint() + held.footprint(after.size, last - first) > @allowance { @clean_all() }
 
   var lowest = 0
   for mark in after {
@@ -209,12 +216,15 @@ fn Cache.hold(edit self, index: Size, start: Size, end: Size, after: [Mark]) {
   @stamp(index, lowest)
   rank = @frames[index].newest
   for mark in after {
-    if @is_blocking(index, mark) { @log.add_wait(edit @frames[index].held, rank, mark) }
+    if not @is_blocking(index, mark) { continue }
+    (@frames[mark.frame].awaited, @frames[mark.frame].awaited_by) = (mark.rank, index)
+    @log.add_wait(edit @frames[index].held, rank, mark)
   }
 
   edit frame = @frames[index]
-  if frame.oldest < rank {
-    @log.add_undo(edit frame.held, rank, frame.bytes, start, end)
+  if frame.covered < rank {
+    @log.add_undo(edit frame.held, rank, frame.bytes, first, last)
+    if is_snapshot { frame.covered = rank }
   }
 }
 
@@ -224,7 +234,7 @@ inline fn Cache.stamp(edit self, index: Size, lowest: Rank) {
   edit frame = @frames[index]
   if frame.is_clean() {
     frame.newest = max(@first_rank, lowest)
-    frame.oldest = frame.newest
+    (frame.oldest, frame.covered) = (frame.newest, frame.newest)
     if not replace(edit frame.is_listed, true) { @touched.push(index) }
   } else {
     frame.newest = max(frame.newest, lowest)
@@ -320,15 +330,13 @@ inline fn Cache.settle(edit self, index: Size) -> Wait? {
   wait
 }
 
-// Returns something that a change to a frame has to wait for, or none if it's safe.
+// Returns something new that a change to a frame has to wait for, or none if there's nothing.
 inline fn Cache.blocker(self, index: Size, after: [Mark]) -> Mark? {
   tested claim if result is none {
-    every mark in after { mark.frame == index or @has_written(mark) }
+    every mark in after { @is_seen_to(index, mark) }
   }
 
-  tested claim if result is some(mark) {
-    after.has(mark) and mark.frame != index and not @has_written(mark)
-  }
+  tested claim if result is some(mark) { after.has(mark) and not @is_seen_to(index, mark) }
 
   for mark in after {
     if @is_blocking(index, mark) { return mark }
@@ -337,13 +345,21 @@ inline fn Cache.blocker(self, index: Size, after: [Mark]) -> Mark? {
   none
 }
 
-// A change needn't wait for its own frame's earlier ones, since it can't be written without them.
 inline fn Cache.is_blocking(self, index: Size, mark: Mark) -> Bool {
-  mark.frame != index and not @is_on_disk(mark)
+  other = @frames[mark.frame]
+  mark.rank > other.on_disk
+    and (other.awaited_by != index or mark.rank > other.awaited)
+    and mark.frame != index
 }
 
-spec fn Cache.has_written(self, mark: Mark) -> Bool {
-  mark.rank == 0 or (mark.frame < @frames.size and mark.rank <= @frames[mark.frame].on_disk)
+// A change can't be written without its frame's earlier ones, so it needn't wait for those, or for
+// what they wait for.
+spec fn Cache.is_seen_to(self, index: Size, mark: Mark) -> Bool {
+  mark.frame == index
+    or (mark.frame < @frames.size and mark.rank <= @frames[mark.frame].on_disk)
+    or (mark.frame < @frames.size
+      and @frames[mark.frame].awaited_by == index
+      and mark.rank <= @frames[mark.frame].awaited)
 }
 
 // Writes a frame that has nothing left to wait for.
@@ -354,7 +370,7 @@ fn Cache.write(edit self, index: Size) {
     frame.bytes,
     frame.changed,
   )
-  (frame.on_disk, frame.oldest) = (frame.newest, frame.newest)
+  (frame.on_disk, frame.covered) = (frame.newest, frame.newest)
   (frame.changed, frame.held) = (unchanged, no_records)
   @first_rank = max(@first_rank, frame.newest + 1)
 }
@@ -365,10 +381,10 @@ fn Cache.write_below(edit self, index: Size, rank: Rank) {
 
   edit frame = @frames[index]
   @outgoing.clear()
-  @outgoing.extend(frame.bytes)
+  extend_padded(edit @outgoing, frame.bytes, 0, @disk.block_size)
   @log.roll_back(frame.held, rank, edit @outgoing)
   @disk.write(frame.block else panic("a frame with changes has a block"), @outgoing, frame.changed)
-  (frame.on_disk, frame.oldest) = (rank - 1, rank)
+  (frame.on_disk, frame.oldest, frame.covered) = (rank - 1, rank, max(frame.covered, rank))
   @first_rank = max(@first_rank, rank)
   @rollbacks += 1
 }

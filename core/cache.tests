@@ -88,6 +88,18 @@ test "changes that share a rank need no undo, and wait for all that any of them 
   expect writes_of(cache)[2..] == [(4, 9, 0), (1, 4, 0)]
 }
 
+test "a wait is recorded once, and many changes of one rank share a snapshot" {
+  var cache = zeroed_cache(100)
+  _ = cache.initialise(1, [1])
+  contents = cache.change(2, 0, [2])
+  for n in 0..100 { _ = cache.change(1, n, [9], after: [contents]) }
+  expect cache.frames[0].held.waits == 1 and cache.frames[0].held.undos == undos_per_snapshot
+  write_any(edit cache, 0)
+  expect peek(cache.disk, 1) == concat([[u8(1)], [u8(0); 255]])
+  cache.flush()
+  expect peek(cache.disk, 1) == concat([[u8(9); 100], [u8(0); 156]])
+}
+
 test "a long cycle is written out as it grows, however large the cache" {
   var cache = zeroed_cache(100_000), mark = nothing
   for n in 0..2100 {
