@@ -19,16 +19,53 @@ import ./volume { Volume }
 data Step { block: Block, position: Size, count: Size }
 
 // Where a name is or would go. It's good until the directory next changes.
-pub type Trail { branches: List<Step>, leaf: Step, pub readonly found: Target? }
+pub type Trail {
+  branches: List<Step>,
+  leaf: Step,
+  pub readonly found: Target?,
+  record_start: Size?,  // Where the leaf's gap could take the name.
+}
+
+// Names tend to be added and removed in order, so a search in a leaf starts where the last one
+// there ended. Leaves share these by their blocks' low bits.
+pub type Fingers { positions: [u16; 1024] }
+
+pub fn Fingers.new() -> Fingers { Fingers { positions: [0; 1024] } }
+
+inline fn Fingers.of(self, leaf: Block) -> edit u16 { @positions[leaf % 1024] }
 
 pub fn find(edit volume: Volume, root: Block, name: [u8]) -> Target? {
-  descend(edit volume, root, name, _ => {}).1
+  trail_to(edit volume, root, name).found
 }
 
 pub fn trail_to(edit volume: Volume, root: Block, name: [u8]) -> Trail {
-  var branches = List<Step>()
-  (leaf, found) = descend(edit volume, root, name, step => branches.push(step))
-  Trail { branches, leaf, found }
+  var trail = Trail {
+    branches: [],
+    leaf: Step { block: root, position: 0, count: 0 },
+    found: none,
+    record_start: none,
+  }
+
+  var next: Block? = root
+  while next.take() is some(block) {
+    volume.cache.read(block, bytes => {
+      count = node.count(bytes)
+      if node.is_branch(bytes) {
+        (position, _) = node.search(bytes, name)
+        trail.branches.push(Step { block, position, count })
+        next = node.target_at(bytes, position).number
+      } else {
+        edit finger = volume.fingers.of(block)
+        (position, is_there) = node.search(bytes, name, guess: Size(finger))
+        finger = u16(position)
+        trail.leaf = Step { block, position, count }
+        trail.record_start = node.next_record(bytes, name.size)
+        if is_there { trail.found = node.target_at(bytes, position) }
+      }
+    })
+  }
+
+  trail
 }
 
 // Shows `visit` a copy of each leaf, in order of name. It mustn't change this directory.
@@ -70,7 +107,11 @@ pub fn blocks(edit volume: Volume, root: Block) -> List<Block> {
 
 // Splits nodes until `put` can take this name, and keeps its trail up to date. If the disk is full,
 // the entries are as they were.
-pub fn make_room(edit volume: Volume, edit trail: Trail, name: [u8]) {
+pub inline fn make_room(edit volume: Volume, edit trail: Trail, name: [u8]) {
+  if trail.record_start is none { split_for(edit volume, edit trail, name) }
+}
+
+fn split_for(edit volume: Volume, edit trail: Trail, name: [u8]) {
   longest = node.max_name_size(volume.block_size())
   while trail.found is none and not has_room(edit volume, trail.leaf, name.size) {
     steps = trail.steps()
@@ -92,14 +133,14 @@ pub fn put(edit volume: Volume, trail: Trail, name: [u8], target: Target, after:
     return overwrite(edit volume, trail.branches, block, at, target.encode(), after)
   }
 
-  if not volume.cache.read(block, bytes => node.has_gap(bytes, name.size)) {
+  start = trail.record_start else {
     var all = volume.cache.read(block, node.records)
     all.insert(position, Record { name, target })
     bytes = node.encode(false, all, volume.block_size())
     return overwrite(edit volume, trail.branches, block, 0, bytes, after)
   }
 
-  (start, end) = volume.cache.read(block, bytes => node.next_record(bytes, name.size))
+  end = start + node.record_size(name.size)
   _ = edit_node(edit volume, trail.branches, block, start, end, after, (edit bytes) => {
     node.put_record(edit bytes, start, name, target)
   })
@@ -132,28 +173,6 @@ pub fn abandon_entries(edit volume: Volume, root: Block) {
 }
 
 fn Trail.steps(self) -> List<Step> { @branches + [@leaf] }
-
-// Shows `visit` each branch on the way to a name's leaf. Returns that leaf, and the name's target.
-inline fn descend(
-  edit volume: Volume,
-  root: Block,
-  name: [u8],
-  visit: fn(Step),
-) -> (Step, Target?) {
-  var block = root
-  loop {
-    (step, is_branch, target) = volume.cache.read(block, bytes => {
-      (position, is_there) = node.search(bytes, name)
-      is_branch = node.is_branch(bytes)
-      target = if is_branch or is_there { some(node.target_at(bytes, position)) } else { none }
-      (Step { block, position, count: node.count(bytes) }, is_branch, target)
-    })
-
-    if not is_branch { return (step, target) }
-    visit(step)
-    block = (target else panic("a branch has a child for every name")).number
-  }
-}
 
 fn remove_record(edit volume: Volume, above: [Step], step: Step, after: [Mark]) -> Mark {
   edit_node(edit volume, above, step.block, 0, node.head_size(step.count), after, (edit bytes) => {
@@ -209,7 +228,7 @@ fn overwrite(
 }
 
 // Changes a node from `start` up to `end`, after the changes to the nodes above it.
-fn edit_node(
+inline fn edit_node(
   edit volume: Volume,
   above: [Step],
   block: Block,
@@ -218,12 +237,14 @@ fn edit_node(
   after: [Mark],
   update: fn(edit [u8]),
 ) -> Mark {
-  if above.all(step => volume.cache.is_on_disk(volume.cache.latest(step.block))) {
-    return volume.cache.edit_block(block, start, end, after, update)
+  var waits = List<Mark>()
+  for step in above {
+    latest = volume.cache.latest(step.block)
+    if not volume.cache.is_on_disk(latest) { waits.push(latest) }
   }
 
-  waits = after + above.map(step => volume.cache.latest(step.block))
-  volume.cache.edit_block(block, start, end, waits, update)
+  if not waits.is_empty() { waits.extend(after) }
+  volume.cache.edit_block(block, start, end, if waits.is_empty() { after } else { waits }, update)
 }
 
 fn contents(edit volume: Volume, block: Block) -> (Bool, List<Record>) {

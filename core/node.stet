@@ -45,12 +45,21 @@ pub fn records(node: [u8]) -> List<Record> {
 
 // In a leaf, returns where a name is or would go, and whether it's there. In a branch, returns the
 // child that covers it, and whether that starts with it.
-pub fn search(node: [u8], name: [u8]) -> (Size, Bool) {
+//
+// It first tries `guess` and the record beside that. A wrong guess only costs time.
+pub inline fn search(node: [u8], name: [u8], guess: Size? = none) -> (Size, Bool) {
   prefix = name.load_le64_padded().swap_bytes()
   first = Int(is_branch(node))
   var low = first, high = count(node)
+  var guesses = 2
   while low < high {
-    middle = (low + high) >> 1
+    middle = if guesses > 0 and guess is some(near) {
+      Int(near).clamp(low, high - 1)
+    } else {
+      (low + high) >> 1
+    }
+
+    guesses -= 1
     other = prefix_at(node, middle)
     if prefix == other and name == name_at(node, middle) { return (middle, true) }
     if prefix < other or (prefix == other and name.less(name_at(node, middle))) {
@@ -73,7 +82,7 @@ inline fn prefix_at(node: [u8], position: Size) -> u64 {
 }
 
 // Whether a record fits without the node being encoded afresh.
-pub fn has_gap(node: [u8], name_size: Size) -> Bool { gap(node) >= footprint(name_size) }
+inline fn has_gap(node: [u8], name_size: Size) -> Bool { gap(node) >= footprint(name_size) }
 
 pub fn has_room(node: [u8], name_size: Size) -> Bool {
   if has_gap(node, name_size) { return true }
@@ -98,10 +107,9 @@ pub fn encode(is_a_branch: Bool, sorted: [Record], block_size: Size) -> List<u8>
   node
 }
 
-// Where a new record would start and end, in a node that has a gap for it.
-pub fn next_record(node: [u8], name_size: Size) -> (Size, Size) {
-  end = node.size - heap_size(node)
-  (end - record_size(name_size), end)
+// Where a new record would start, or none if the node has no gap for it.
+pub inline fn next_record(node: [u8], name_size: Size) -> Size? {
+  if has_gap(node, name_size) { node.size - heap_size(node) - record_size(name_size) } else { none }
 }
 
 // In the gap, this doesn't change how the node reads until `add_slot`. So the disk may have just
@@ -154,7 +162,7 @@ pub fn middle(sorted: [Record]) -> Size {
 
 pub fn Target.encode(self) -> [u8; target_size] { (u64(@number) | (u64(@stamp) << 32)).le_bytes() }
 
-fn record_size(name_size: Size) -> Int { name_offset + name_size }
+pub fn record_size(name_size: Size) -> Int { name_offset + name_size }
 
 fn footprint(name_size: Size) -> Int { slot_size + record_size(name_size) }
 

@@ -41,6 +41,7 @@ test "a search by prefixes agrees with the plain one" (seed: u32) {
   )
   for name in names + List.filled_by(20, _ => similar_name(edit rng)) + [[]] {
     expect search(node, name) == plain_search(names, name)
+    expect search(node, name, guess: rng.below(45)) == plain_search(names, name)
   }
 }
 
@@ -67,7 +68,7 @@ test "a leaf agrees with a sorted list, and a half-made insertion doesn't show" 
         expect has_room(node, name.size) == fits
         if not fits { continue }
         if not has_gap(node, name.size) { node = encode(false, model, 128) }
-        (at, _) = next_record(node, name.size)
+        at = try next_record(node, name.size)
         put_record(edit node, at, name, target)
         expect records(node) == model
         add_slot(edit node, position, at)

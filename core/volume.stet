@@ -2,6 +2,7 @@
 
 import ./bitmap { Bitmap }
 import ./cache { Cache, Capacity, Mark, nothing }
+import ./directory { Fingers }
 import ./disk { Block, Disk }
 import ./errors { Error }
 import ./inode {
@@ -17,6 +18,7 @@ pub data Volume {
   layout: Layout,
   blocks: Bitmap,
   inodes: Bitmap,
+  fingers: Fingers = Fingers(),
   backlog: Backlog = Backlog(),
   // The last change that gave a directory a name. Each waits for the one before, so once this is on
   // the disk, every directory can be reached there.
