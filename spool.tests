@@ -117,6 +117,29 @@ test "a file can be renamed, to itself or over another" {
   expect fs.rename("d/b", "/") fails :is_root
 }
 
+test "the newest file is there for every call, though its name is held back" {
+  var fs = fresh()
+  for path in ["d", "e"] { fs.make_directory(path) }
+  name = each("m", "too-long-for-the-name-cache")
+  fs.create("d/{name}", "Hello")
+  match each(0..9) {
+    0 => expect names(edit fs, "d") == [name]
+    1 => expect fs.create("d/{name}") fails :already_exists
+    2 => expect fs.delete("d") fails :not_empty
+    3 => expect fs.rename("d/{name}", "e") fails :is_a_directory
+    4 => expect fs.rename("d/{name}", "d/{name}/x") fails :not_a_directory
+    5 => fs.rename("d/{name}", "d//{name}")
+    6 => expect fs.sweep() == Repairs {}
+    7 => fs.create("e/other")
+    else => expect fs.rename("d/{name}", "none/x") fails :not_found
+  }
+
+  expect fs.read("d/{name}") == "Hello".bytes
+  fs.sync()
+  fs = mount(fs.pull_plug())
+  expect fs.read("d/{name}") == "Hello".bytes
+}
+
 test "a directory moves with its contents, but not into itself or over anything" {
   var fs = fresh()
   for path in ["a", "a/b", "c"] { fs.make_directory(path) }

@@ -11,6 +11,7 @@
 import ./cache { Mark }
 import ./disk { Block }
 import ./errors { Error }
+import ./newest
 import ./node { Record, Target }
 import ./reclaim
 import ./volume { Volume }
@@ -39,6 +40,7 @@ pub fn find(edit volume: Volume, root: Block, name: [u8]) -> Target? {
 }
 
 pub fn trail_to(edit volume: Volume, root: Block, name: [u8]) -> Trail {
+  newest.list_in(edit volume, root)
   var trail = Trail {
     branches: [],
     leaf: Step { block: root, position: 0, count: 0 },
@@ -70,6 +72,7 @@ pub fn trail_to(edit volume: Volume, root: Block, name: [u8]) -> Trail {
 
 // Shows `visit` a copy of each leaf, in order of name. It mustn't change this directory.
 pub fn each_leaf(edit volume: Volume, root: Block, visit: fn(edit Volume, [u8]) fails Error) {
+  newest.list_in(edit volume, root)
   var unvisited: List<Block> = [root], bytes = List<u8>()
   while unvisited.pop() is some(block) {
     bytes.clear()

@@ -35,7 +35,20 @@ pub data NamedFile {
 pub inline fn place(edit volume: Volume, path: [u8]) -> Place? {
   from path
 
-  (parent, name) = try walk(edit volume, path, _ => {})
+  (parent, name) = try parent_and_name(edit volume, path)
+  place_in(edit volume, parent, name)
+}
+
+// Returns a path's last name and the root of the directory that it's in, or none for the root.
+pub fn parent_and_name(edit volume: Volume, path: [u8]) -> (Block, [u8])? {
+  from path
+
+  walk(edit volume, path, _ => {})
+}
+
+pub fn place_in(edit volume: Volume, parent: Block, name: [u8]) -> Place {
+  from name
+
   trail = directory.trail_to(edit volume, parent, name)
   found = if trail.found is some(target) { follow(edit volume, target) } else { none }
   if found is none { check_name(volume, name) }
@@ -43,7 +56,7 @@ pub inline fn place(edit volume: Volume, path: [u8]) -> Place? {
 }
 
 pub fn existing(edit volume: Volume, path: [u8]) -> Inode {
-  (parent, name) = walk(edit volume, path, _ => {}) else return volume.inode(root_directory)
+  (parent, name) = parent_and_name(edit volume, path) else return volume.inode(root_directory)
   volume.inode(resolve(edit volume, parent, name, path).number)
 }
 

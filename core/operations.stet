@@ -9,6 +9,7 @@ import ./errors { Error }
 import ./file
 import ./inode { Body, Directory, File, Inode, InodeNumber }
 import ./lookup { Found, Place }
+import ./newest
 import ./node { Target }
 import ./reclaim
 import ./volume { Volume }
@@ -19,8 +20,12 @@ pub fn create(edit volume: Volume, path: Str, bytes: [u8]) {
   var after = List<Mark>()
   contents = file.create(edit volume, bytes, edit after)
   (number, initialised) = volume.new_inode(:file(contents), after)
-  _ = link(edit volume, place, Target { number }, [initialised])
   lookup.remember(edit volume, place.parent, place.name, only_name(number, :file(contents)))
+  if place.trail.found is none {
+    newest.hold(edit volume, place.parent, place.name, take place.trail, number, initialised)
+  } else {
+    _ = link(edit volume, place, Target { number }, [initialised])
+  }
 }
 
 // The empty root node, then the inode, then the name.
@@ -81,7 +86,10 @@ pub fn delete(edit volume: Volume, path: Str) {
 
 // The new name, and then the removal of the old one.
 pub fn rename(edit volume: Volume, old_path: Str, new_path: Str) {
-  var source = lookup.place(edit volume, old_path) else fail Error.is_root
+  (parent, name) = lookup.parent_and_name(edit volume, old_path) else fail Error.is_root
+  if rename_newest(edit volume, parent, name, new_path) { return }
+
+  var source = lookup.place_in(edit volume, parent, name)
   moved = source.found else fail Error.not_found
   var destination = lookup.place(edit volume, new_path) else fail Error.is_root
   if destination.parent == source.parent and destination.name == source.name { return }
@@ -108,6 +116,24 @@ pub fn rename(edit volume: Volume, old_path: Str, new_path: Str) {
   unlink(edit volume, source.trail, [arrived])
   lookup.forget(edit volume, source.parent, source.name)
   lookup.remember(edit volume, destination.parent, destination.name, moved)
+}
+
+// Gives a file its first name, once all that's been appended to it is on the disk. Returns false if
+// this isn't the newest file's held name, or if it's no longer held by the time that there's room.
+fn rename_newest(edit volume: Volume, parent: Block, name: [u8], new_path: Str) -> Bool {
+  if volume.newest.named(parent, name) is none { return false }
+  var destination = lookup.place(edit volume, new_path) else fail Error.is_root
+  if destination.found?.inode.body is some(:directory(_)) { fail Error.is_a_directory }
+  directory.make_room(edit volume, edit destination.trail, destination.name)
+  number = volume.newest.named(parent, name) else return false
+
+  volume.newest.cancel()
+  written = volume.latest_of_inode(number)
+  _ = link(edit volume, destination, Target { number }, [written])
+  moved = Found { number, inode: volume.inode(number) }
+  lookup.forget(edit volume, parent, name)
+  lookup.remember(edit volume, destination.parent, destination.name, moved)
+  true
 }
 
 // The link count, then the second name. That waits until its directory can be reached, since the

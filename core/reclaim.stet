@@ -7,6 +7,7 @@ import ./disk { Block }
 import ./errors { Error }
 import ./file
 import ./inode { Body, InodeNumber }
+import ./newest
 import ./volume { Volume }
 
 // The backlog may hold this many jobs for each block that the cache can.
@@ -27,6 +28,7 @@ pub inline fn catch_up(edit volume: Volume) {
 
 // Finishes every job and writes every change.
 pub fn sync(edit volume: Volume) {
+  newest.list(edit volume)
   volume.cache.flush()
   while not volume.backlog.jobs.is_empty() {
     run_ready(edit volume)

@@ -10,6 +10,7 @@ import ./inode {
 }
 import ./layout { InodeCount, Layout, inode_size, superblock }
 import ./name_cache { NameCache }
+import ./newest { Newest }
 import ./reclaim { Backlog }
 
 pub data Volume {
@@ -19,6 +20,7 @@ pub data Volume {
   blocks: Bitmap,
   inodes: Bitmap,
   fingers: Fingers = Fingers(),
+  newest: Newest = Newest(),
   backlog: Backlog = Backlog(),
   // The last change that gave a directory a name. Each waits for the one before, so once this is on
   // the disk, every directory can be reached there.
@@ -87,6 +89,11 @@ pub inline fn Volume.inode(edit self, number: InodeNumber) -> Inode {
 pub inline fn Volume.prefetch_inode(self, number: InodeNumber) {
   (block, at) = @locate(number)
   @cache.prefetch(block, at)
+}
+
+// Returns a mark for all the changes to an inode so far.
+pub fn Volume.latest_of_inode(self, number: InodeNumber) -> Mark {
+  @cache.latest(@locate(number).0)
 }
 
 pub fn Volume.edit_inode(

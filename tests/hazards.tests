@@ -107,6 +107,37 @@ test "a message is archived, and a new version takes its name" {
   )
 }
 
+test "a draft is posted, or used in other ways, before its name is in its directory" {
+  try_every_cut(
+    [:make_directory("/drafts"), :make_directory("/a"), :create("/a/old", text(30))],
+    [
+      :create("/drafts/1", text(20)),
+      :append("/drafts/1", text(200)),
+      :rename("/drafts/1", "/a/old"),
+      :create("/drafts/2", text(21)),
+      :rename("/drafts/2", "/drafts/3"),
+      :create("/drafts/4", text(22)),
+      :rename("/drafts", "/a/drafts"),
+      :create("/a/drafts/5", text(23)),
+      :delete("/a/drafts/5"),
+    ],
+    each(0..2),
+  )
+}
+
+test "a posted message is never seen without what was appended to its draft" {
+  synced: List<Call> = [:make_directory("/drafts"), :create("/m", text(30))]
+  risky: List<Call> = [
+    :create("/drafts/m", text(20)),
+    :append("/drafts/m", text(200)),
+    :rename("/drafts/m", "/m"),
+  ]
+  for wreck in wrecks(synced, risky, each(0..8)) {
+    var fs = spool.mount(wreck)
+    expect fs.kind("m") is :file(30) | :file(220)
+  }
+}
+
 // Four of these fill a node.
 fn long_name(number: Int) -> Text { number.zero_pad(19) }
 

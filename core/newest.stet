@@ -1,0 +1,57 @@
+// The newest file's name, while it isn't yet in its directory.
+//
+// A new file is often a draft that's about to be renamed. Holding its name back until something
+// needs it lets that rename give the file its first name, with no second link to count and no old
+// name to remove. To the disk, it's a file whose entry hasn't been written yet.
+
+import ./cache { Mark }
+import ./directory { Trail }
+import ./disk { Block }
+import ./inode { InodeNumber }
+import ./node { Target }
+import ./volume { Volume }
+
+// `parent` is the root of its directory, and `initialised` is what its entry must wait for.
+data Unlisted { parent: Block, trail: Trail, number: InodeNumber, initialised: Mark }
+
+pub type Newest { file: Unlisted?, name: List<u8> }
+
+pub fn Newest.new() -> Newest { Newest { file: none, name: [] } }
+
+// Returns the newest file, if this is its name and that's still held back.
+pub inline fn Newest.named(self, parent: Block, name: [u8]) -> InodeNumber? {
+  if @file is some(file) and file.parent == parent and @name == name { file.number } else { none }
+}
+
+// Forgets the name without its ever being listed.
+pub fn Newest.cancel(edit self) { @file = none }
+
+// Holds back a name that's free and has room, in place of the one before.
+pub inline fn hold(
+  edit volume: Volume,
+  parent: Block,
+  name: [u8],
+  take trail: Trail,
+  number: InodeNumber,
+  initialised: Mark,
+) {
+  list(edit volume)
+  volume.newest.file = Unlisted { parent, trail, number, initialised }
+  volume.newest.name.clear()
+  volume.newest.name.extend(name)
+}
+
+// This has to come before any search of a directory, which also keeps the held trail good.
+pub inline fn list_in(edit volume: Volume, parent: Block) {
+  if volume.newest.file is some(file) and file.parent == parent { list(edit volume) }
+}
+
+// Puts the name in its directory, if one is held back.
+pub fn list(edit volume: Volume) {
+  file = volume.newest.file.take() else return
+  name = volume.newest.name.take()
+  _ = directory.put(edit volume, file.trail, name, Target { number: file.number }, [
+    file.initialised,
+  ])
+  volume.newest.name = name
+}
