@@ -189,19 +189,15 @@ fn remove_record(edit volume: Volume, above: [Step], step: Step, after: [Mark]) 
 
 // Splits a node. Its parent, if it has one, has room for another child.
 fn split(edit volume: Volume, above: [Step], full: Block) {
-  (is_branch, records) = contents(edit volume, full)
-  middle = node.middle(records)
+  before = volume.cache.read(full, bytes => copy bytes)
+  (middle, size) = (node.middle(before), volume.block_size())
   var after: List<Mark> = [volume.cache.latest(full)]
-  size = volume.block_size()
-  low = Target {
-    number: volume.new_block(node.encode(is_branch, records[..middle], size), edit after),
-  }
-
+  low = Target { number: volume.new_block(node.part(before, 0, middle), edit after) }
   high = Target {
-    number: volume.new_block(node.encode(is_branch, records[middle..], size), edit after),
+    number: volume.new_block(node.part(before, middle, node.count(before)), edit after),
   }
 
-  second = Record { name: records[middle].name, target: high }
+  second = Record { name: node.name_at(before, middle), target: high }
 
   parent = above.last() else {
     bytes = node.encode(true, [Record { name: [], target: low }, second], size)
@@ -248,10 +244,6 @@ inline fn edit_node(
 
   if not waits.is_empty() { waits.extend(after) }
   volume.cache.edit_block(block, start, end, if waits.is_empty() { after } else { waits }, update)
-}
-
-fn contents(edit volume: Volume, block: Block) -> (Bool, List<Record>) {
-  volume.cache.read(block, bytes => (node.is_branch(bytes), node.records(bytes)))
 }
 
 fn has_room(edit volume: Volume, step: Step, name_size: Size) -> Bool {

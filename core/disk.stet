@@ -6,6 +6,8 @@ import ./store { Store }
 pub type Block = u32
 pub type BlockSize = Int where 128 <= it <= 32_768 and it.is_power_of_two()
 
+type Shift = Int where 0 <= it <= 15
+
 // What a block holds until it's first written. It isn't zero, so that following a pointer to an
 // uninitialised block goes visibly wrong.
 const noise = [u8(0xa5); 32_768]
@@ -18,6 +20,7 @@ internal data Write { block: Block, bytes: List<u8> }
 pub type Disk {
   pub readonly block_count: u32,
   pub readonly block_size: BlockSize,
+  block_bits: Shift,  // The block size is two to this power.
   pub readonly reads: Int = 0,
   pub readonly writes: Int = 0,
   pub readonly has_power: Bool = true,
@@ -29,7 +32,8 @@ pub type Disk {
 
 // A block takes up memory only once it has been written.
 pub fn Disk.new(block_count: u32, block_size: BlockSize = 4096) -> Disk {
-  Disk { block_count, block_size, store: Store.new(block_size) }
+  block_bits = u64(block_size).trailing_zeros()
+  Disk { block_count, block_size, block_bits, store: Store.new(block_size) }
 }
 
 // Lets this many more writes through. The power fails during the next, which leaves its block
@@ -45,7 +49,7 @@ pub fn Disk.restore_power(edit self) {
 // Returns the number of whole blocks in `size` bytes, and the bytes left over. It's much quicker
 // than a division.
 internal inline fn Disk.divide(self, size: Size) -> (Size, Size) {
-  (size >> u64(@block_size).trailing_zeros(), size & (@block_size - 1))
+  (size >> @block_bits, size & (@block_size - 1))
 }
 
 // Reads a block, and adds its bytes from `start` up to `end` to `out`.

@@ -9,6 +9,7 @@ import ./cache { Mark }
 import ./disk { Block }
 import ./errors { Error }
 import ./inode { File, root_count }
+import ./store { without_trailing_zeros }
 import ./volume { Volume }
 
 const pointer_size = 4
@@ -124,7 +125,7 @@ pub inline fn trim(edit volume: Volume, file: File) {
     within = last % span
     span /= block_size / pointer_size
     end = (within / span + 1) * pointer_size
-    if volume.cache.read(block, bytes => bytes[end..].any(byte => byte != 0)) {
+    if volume.cache.read(block, bytes => without_trailing_zeros(bytes).size > end) {
       _ = volume.cache.change(block, end, List.filled(block_size - end, u8(0)))
     }
 
@@ -133,7 +134,8 @@ pub inline fn trim(edit volume: Volume, file: File) {
 }
 
 fn pointers_in(bytes: [u8]) -> List<Block> {
-  bytes.load_le32s(pointer => pointer).filter(pointer => pointer != 0)
+  end = without_trailing_zeros(bytes).size.round_up(pointer_size)
+  bytes[..end].load_le32s(pointer => pointer).filter(pointer => pointer != 0)
 }
 
 // The number of bytes that each of a file's roots covers.

@@ -122,11 +122,11 @@ fn NameCache.grow(edit self) {
   }
 }
 
-// Returns the first slot of a name's bucket. The constants are odd and otherwise arbitrary.
+// Returns the first slot of a name's bucket. The constants are arbitrary.
 inline fn NameCache.bucket_of(self, key: Key) -> Size {
-  hash = (key.low +% key.high *% 0xc2b2_ae3d_27d4_eb4f +% u64(key.parent) *% 0x1656_67b1_9e37_79f9)
-  mixed = (hash ^ (hash >> 32)) *% 0x9e37_79b9_7f4a_7c15
-  Size(mixed.mul_high(u64(@slots.size / bucket_size))) * bucket_size
+  (left, right) =
+    (key.low ^ 0xc2b2_ae3d_27d4_eb4f, key.high ^ u64(key.parent) ^ 0x9e37_79b9_7f4a_7c15)
+  Int((left.mul_high(right) ^ (left *% right)) & u64(@slots.size - bucket_size))
 }
 
 inline fn Slot.is_for(self, key: Key) -> Bool {

@@ -85,10 +85,7 @@ inline fn prefix_at(node: [u8], position: Size) -> u64 {
 inline fn has_gap(node: [u8], name_size: Size) -> Bool { gap(node) >= footprint(name_size) }
 
 pub fn has_room(node: [u8], name_size: Size) -> Bool {
-  if has_gap(node, name_size) { return true }
-  var used = header_size
-  for position in 0..count(node) { used += footprint(name_at(node, position).size) }
-  used + footprint(name_size) <= node.size
+  has_gap(node, name_size) or header_size + used(node) + footprint(name_size) <= node.size
 }
 
 pub fn encode(is_a_branch: Bool, sorted: [Record], block_size: Size) -> List<u8> {
@@ -105,6 +102,20 @@ pub fn encode(is_a_branch: Bool, sorted: [Record], block_size: Size) -> List<u8>
   node.store_le16(2, u16(sorted.size))
   node.store_le16(4, u16(block_size - at))
   node
+}
+
+// Returns a new node with this one's records from `start` up to `end`.
+pub fn part(node: [u8], start: Size, end: Size) -> List<u8> {
+  var made = List.filled(node.size, u8(0))
+  made.store_le16(0, node.load_le16(0))
+  for position in start..end {
+    name = name_at(node, position)
+    at = next_record(made, name.size) else panic("a node's records fit in a node")
+    put_record(edit made, at, name, target_at(node, position))
+    add_slot(edit made, position - start, at)
+  }
+
+  made
 }
 
 // Where a new record would start, or none if the node has no gap for it.
@@ -149,15 +160,22 @@ pub fn clear(edit node: [u8]) { node[..header_size].fill(0) }
 pub fn target_offset(node: [u8], position: Size) -> Size { record_offset(node, position) + 1 }
 
 // Returns where to cut a full node's records, so that each half has about as many bytes.
-pub fn middle(sorted: [Record]) -> Size {
-  total = sorted.sum(record => footprint(record.name.size))
+pub fn middle(node: [u8]) -> Size {
+  total = used(node)
   var position = 0, before = 0
   while before * 2 < total {
-    before += footprint(sorted[position].name.size)
+    before += footprint(name_at(node, position).size)
     position += 1
   }
 
   position
+}
+
+// The bytes that a node's slots and records take.
+fn used(node: [u8]) -> Int {
+  var total = 0
+  for position in 0..count(node) { total += footprint(name_at(node, position).size) }
+  total
 }
 
 pub fn Target.encode(self) -> [u8; target_size] { (u64(@number) | (u64(@stamp) << 32)).le_bytes() }

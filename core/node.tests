@@ -67,7 +67,7 @@ test "a leaf agrees with a sorted list, and a half-made insertion doesn't show" 
         fits = 6 + model.sum(record => 11 + record.name.size) + 11 + name.size <= 128
         expect has_room(node, name.size) == fits
         if not fits { continue }
-        if not has_gap(node, name.size) { node = encode(false, model, 128) }
+        if not has_gap(node, name.size) { node = part(node, 0, count(node)) }
         at = try next_record(node, name.size)
         put_record(edit node, at, name, target)
         expect records(node) == model
@@ -81,5 +81,6 @@ test "a leaf agrees with a sorted list, and a half-made insertion doesn't show" 
     }
 
     expect records(node) == model
+    expect part(node, model.size / 2, model.size) == encode(false, model[model.size / 2..], 128)
   }
 }

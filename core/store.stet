@@ -152,7 +152,7 @@ fn Store.has_room(self, size: Size) -> Bool {
 
 fn Store.segment_size(self) -> Size { min(@block_size * blocks_per_segment, max_segment_size) }
 
-fn without_trailing_zeros(bytes: [u8]) -> [u8] {
+pub fn without_trailing_zeros(bytes: [u8]) -> [u8] {
   var end = bytes.size
   while end >= 8 and bytes.load_le64(end - 8) == 0 { end -= 8 }
   while end > 0 and bytes[end - 1] == 0 { end -= 1 }
