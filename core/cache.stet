@@ -31,10 +31,7 @@ pub type Capacity = Size where it >= 1
 
 // A rollback undoes all of a block's held changes, and a long cycle needs a rollback for each. So
 // without this limit, a large cache could take quadratic time to flush.
-const max_undos_per_block = 1024
-
-// One undo record in this many saves its whole block, after which its rank needs no more.
-const undos_per_snapshot = 16
+const max_undos_per_block = 512
 
 // It's empty, and joining it to another span gives that one.
 const unchanged = Span { start: u16.max_value(), end: 0 }
@@ -46,9 +43,8 @@ type Frame {
   changed: Span? = unchanged,
   held: Held = no_records,
   on_disk: Rank = 0,  // The changes up to this rank have been written.
-  oldest: Rank = 0,   // That of the first change that hasn't, if there is one.
+  oldest: Rank = 0,   // That of the first change that hasn't, or `newest` if all have.
   newest: Rank = 0,   // That of the last change.
-  covered: Rank = 0,  // Further changes of this rank need no undo record.
   // The last wait for this frame that was recorded, which needn't be recorded again.
   awaited: Rank = 0,
   awaited_by: Size = 0,
@@ -175,7 +171,6 @@ pub fn Cache.flush(edit self) {
 
 fn Cache.clean_all(edit self) {
   for position in 0..@touched.size { @clean(@touched[position]) }
-  @log.clear()
 }
 
 inline fn Cache.mark(self, index: Size) -> Mark {
@@ -191,7 +186,7 @@ inline fn Cache.begin_change(
   after: [Mark],
 ) -> Size {
   index = @load(block)
-  if @frames[index].covered < @frames[index].newest or @blocker(index, after) is not none {
+  if @frames[index].oldest < @frames[index].newest or @blocker(index, after) is not none {
     @hold(index, start, end, after)
   } else {
     @stamp(index, 0)
@@ -204,9 +199,7 @@ inline fn Cache.begin_change(
 // Keeps a change's records. If there's no room, writing everything leaves it nothing to wait for.
 fn Cache.hold(edit self, index: Size, start: Size, end: Size, after: [Mark]) {
   if @frames[index].held.undos == max_undos_per_block { @clean(index) }
-  is_snapshot = (@frames[index].held.undos + 1) % undos_per_snapshot == 0
-  (first, last) = if is_snapshot { (0, Int(@disk.block_size)) } else { (start, end) }
-  if @log.footprint() + held.footprint(after.size, last - first) > @allowance { @clean_all() }
+  if @log.footprint() + held.footprint(after.size, end - start) > @allowance { @clean_all() }
 
   var lowest = 0
   for mark in after {
@@ -222,9 +215,8 @@ fn Cache.hold(edit self, index: Size, start: Size, end: Size, after: [Mark]) {
   }
 
   edit frame = @frames[index]
-  if frame.covered < rank {
-    @log.add_undo(edit frame.held, rank, frame.bytes, first, last)
-    if is_snapshot { frame.covered = rank }
+  if frame.oldest < rank {
+    @log.add_undo(edit frame.held, rank, frame.bytes, start, end)
   }
 }
 
@@ -234,7 +226,7 @@ inline fn Cache.stamp(edit self, index: Size, lowest: Rank) {
   edit frame = @frames[index]
   if frame.is_clean() {
     frame.newest = max(@first_rank, lowest)
-    (frame.oldest, frame.covered) = (frame.newest, frame.newest)
+    frame.oldest = frame.newest
     if not replace(edit frame.is_listed, true) { @touched.push(index) }
   } else {
     frame.newest = max(frame.newest, lowest)
@@ -322,10 +314,11 @@ fn Cache.write_toward(edit self, goal: Mark) {
   @write(wanted.frame)
 }
 
-// Drops a frame's waits that are over, and returns the first that isn't.
+// Drops a frame's waits that are over, and returns the first that isn't. If there's none, the
+// frame has to be written next, since the log may then forget its undo records.
 inline fn Cache.settle(edit self, index: Size) -> Wait? {
   var records = @frames[index].held
-  wait = @log.first_wait(edit records, mark => @is_on_disk(mark))
+  wait = @log.first_wait(edit records, mark => mark.rank <= @frames[mark.frame].on_disk)
   @frames[index].held = records
   wait
 }
@@ -370,9 +363,10 @@ fn Cache.write(edit self, index: Size) {
     frame.bytes,
     frame.changed,
   )
-  (frame.on_disk, frame.covered) = (frame.newest, frame.newest)
+  (frame.on_disk, frame.oldest) = (frame.newest, frame.newest)
   (frame.changed, frame.held) = (unchanged, no_records)
   @first_rank = max(@first_rank, frame.newest + 1)
+  @log.reuse_if_idle()
 }
 
 // Writes a frame's changes below a rank. The others are rolled back in the outgoing copy, and kept.
@@ -384,7 +378,7 @@ fn Cache.write_below(edit self, index: Size, rank: Rank) {
   extend_padded(edit @outgoing, frame.bytes, 0, @disk.block_size)
   @log.roll_back(frame.held, rank, edit @outgoing)
   @disk.write(frame.block else panic("a frame with changes has a block"), @outgoing, frame.changed)
-  (frame.on_disk, frame.oldest, frame.covered) = (rank - 1, rank, max(frame.covered, rank))
+  (frame.on_disk, frame.oldest) = (rank - 1, rank)
   @first_rank = max(@first_rank, rank)
   @rollbacks += 1
 }

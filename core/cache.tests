@@ -88,12 +88,12 @@ test "changes that share a rank need no undo, and wait for all that any of them 
   expect writes_of(cache)[2..] == [(4, 9, 0), (1, 4, 0)]
 }
 
-test "a wait is recorded once, and many changes of one rank share a snapshot" {
+test "a wait is recorded once, and holds back all the changes that follow it" {
   var cache = zeroed_cache(100)
   _ = cache.initialise(1, [1])
   contents = cache.change(2, 0, [2])
   for n in 0..100 { _ = cache.change(1, n, [9], after: [contents]) }
-  expect cache.frames[0].held.waits == 1 and cache.frames[0].held.undos == undos_per_snapshot
+  expect cache.frames[0].held.waits == 1
   write_any(edit cache, 0)
   expect peek(cache.disk, 1) == concat([[u8(1)], [u8(0); 255]])
   cache.flush()
@@ -106,6 +106,9 @@ test "a long cycle is written out as it grows, however large the cache" {
     mark = cache.change(u32(n % 2), 0, [u8(n / 10)], after: [mark])
     expect cache.frames.all(frame => frame.held.undos <= max_undos_per_block)
   }
+
+  // What has been written takes up no more of the log.
+  expect cache.log.footprint() <= 2 * (2100 - writes_of(cache).size + 1) * held.footprint(1, 1)
 
   cache.flush()
   expect writes_of(cache) == List.filled_by(2100, n => (u32(n % 2), u8(n / 10), u8(0)))

@@ -1,7 +1,7 @@
 // The records of changes that are held back: what each waits for, and how to undo it.
 //
-// All the cache's frames share one log, so holding a change allocates nothing. It's cleared
-// whenever every frame is clean.
+// All the cache's frames share one log, so holding a change allocates nothing. Its memory is reused
+// whenever nothing is waiting, which is so after every flush.
 
 import ./cache { Mark, Rank }
 import ./disk { extend_padded }
@@ -25,11 +25,12 @@ pub type Held {
 
 pub const no_records = Held { waits: 0, undos: 0, first_wait: 0, last_wait: 0, last_undo: 0 }
 
-pub type Log { waits: List<Wait>, undos: List<Undo>, bytes: List<u8> }
+pub type Log { waits: List<Wait>, undos: List<Undo>, bytes: List<u8>, waiting: Size }
 
-pub fn Log.new() -> Log { Log { waits: [], undos: [], bytes: [] } }
+pub fn Log.new() -> Log { Log { waits: [], undos: [], bytes: [], waiting: 0 } }
 
-pub fn Log.clear(edit self) {
+pub fn Log.reuse_if_idle(edit self) {
+  if @waiting > 0 { return }
   @waits.clear()
   @undos.clear()
   @bytes.clear()
@@ -47,6 +48,7 @@ pub inline fn Log.add_wait(edit self, edit held: Held, rank: Rank, mark: Mark) {
   if held.waits == 0 { held.first_wait = number } else { @waits[held.last_wait].next = number }
   held.last_wait = number
   held.waits += 1
+  @waiting += 1
 }
 
 // Saves the bytes of `block` from `start` up to `end`, which are about to be changed.
@@ -58,12 +60,13 @@ pub fn Log.add_undo(edit self, edit held: Held, rank: Rank, block: [u8], start: 
 }
 
 // Drops a block's waits, oldest first, until it finds one that isn't over.
-pub inline fn Log.first_wait(self, edit held: Held, is_over: fn(Mark) -> Bool) -> Wait? {
+pub inline fn Log.first_wait(edit self, edit held: Held, is_over: fn(Mark) -> Bool) -> Wait? {
   while held.waits > 0 {
     wait = @waits[held.first_wait]
     if not is_over(wait.mark) { return wait }
     held.first_wait = wait.next
     held.waits -= 1
+    @waiting -= 1
   }
 
   none
