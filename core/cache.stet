@@ -54,7 +54,9 @@ type Frame {
   is_being_cleaned: Bool = false,
 }
 
-fn Frame.is_clean(self) -> Bool { @newest <= @on_disk }
+fn Frame.has_written(self, rank: Rank) -> Bool { rank <= @on_disk }
+
+fn Frame.is_clean(self) -> Bool { @has_written(@newest) }
 
 inline fn Frame.note_change(edit self, start: Size, end: Size) {
   if edit @changed is some(span) {
@@ -155,7 +157,7 @@ pub fn Cache.initialise(edit self, block: Block, bytes: [u8]) -> Mark {
 // Returns a mark for all the changes to a block so far.
 pub fn Cache.latest(self, block: Block) -> Mark { @mark(@frame_of.find(block) else return nothing) }
 
-pub fn Cache.is_on_disk(self, mark: Mark) -> Bool { mark.rank <= @frames[mark.frame].on_disk }
+pub fn Cache.is_on_disk(self, mark: Mark) -> Bool { @frames[mark.frame].has_written(mark.rank) }
 
 // Writes every change.
 pub fn Cache.flush(edit self) {
@@ -318,18 +320,18 @@ fn Cache.write_toward(edit self, goal: Mark) {
 // frame has to be written next, since the log may then forget its undo records.
 inline fn Cache.settle(edit self, index: Size) -> Wait? {
   var records = @frames[index].held
-  wait = @log.first_wait(edit records, mark => mark.rank <= @frames[mark.frame].on_disk)
+  wait = @log.first_wait(edit records, mark => @frames[mark.frame].has_written(mark.rank))
   @frames[index].held = records
   wait
 }
 
 // Returns something new that a change to a frame has to wait for, or none if there's nothing.
 inline fn Cache.blocker(self, index: Size, after: [Mark]) -> Mark? {
-  tested claim if result is none {
+  claim if result is none {
     every mark in after { @is_seen_to(index, mark) }
   }
 
-  tested claim if result is some(mark) { after.has(mark) and not @is_seen_to(index, mark) }
+  claim if result is some(mark) { after.has(mark) and not @is_seen_to(index, mark) }
 
   for mark in after {
     if @is_blocking(index, mark) { return mark }
@@ -340,7 +342,7 @@ inline fn Cache.blocker(self, index: Size, after: [Mark]) -> Mark? {
 
 inline fn Cache.is_blocking(self, index: Size, mark: Mark) -> Bool {
   other = @frames[mark.frame]
-  mark.rank > other.on_disk
+  not other.has_written(mark.rank)
     and (other.awaited_by != index or mark.rank > other.awaited)
     and mark.frame != index
 }

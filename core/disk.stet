@@ -65,8 +65,8 @@ internal fn Disk.read(edit self, block: Block, start: Size, end: Size, edit out:
 // `changed` may say which, to save the simulation from copying the rest. It's one write either way.
 internal fn Disk.write(edit self, block: Block, bytes: [u8], changed: Span? = none) {
   require block < @block_count, bytes.size <= @block_size
-  tested claim fails == (not old @has_power or old @writes_until_cut == 0)
-  tested claim if fails { not @has_power and @store == old @store }
+  claim fails == (not old @has_power or old @writes_until_cut == 0)
+  claim if fails { not @has_power and @store == old @store }
 
   if @writes_until_cut == 0 { @has_power = false }
   if not @has_power { fail Error.power_cut }
