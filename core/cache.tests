@@ -12,6 +12,8 @@ pub fn write_any(edit cache: Cache, pick: Size) {
   }
 }
 
+pub fn touched_count(cache: Cache) -> Size { cache.touched.size }
+
 // Adds up what the cache really holds, without trusting its own totals.
 pub fn is_within_bounds(cache: Cache) -> Bool {
   cache.frames.size <= cache.capacity

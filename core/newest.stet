@@ -50,8 +50,7 @@ pub inline fn list_in(edit volume: Volume, parent: Block) {
 pub fn list(edit volume: Volume) {
   file = volume.newest.file.take() else return
   name = volume.newest.name.take()
-  _ = directory.put(edit volume, file.trail, name, Target { number: file.number }, [
-    file.initialised,
-  ])
+  target = Target { number: file.number }
+  _ = directory.put(edit volume, file.trail, name, target, [file.initialised])
   volume.newest.name = name
 }

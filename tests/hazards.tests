@@ -25,6 +25,7 @@ fn wrecks(synced: [Call], risky: [Call], seed: Int) -> List<Disk> {
     rig.call(call)
   }
 
+  if seed == 0 { rig.starve_each_block() }
   for _ in 0..40 { rig.write_any(rng.below(1000)) }
   rig.sync()
   rig.wrecks
@@ -149,7 +150,8 @@ test "a leaf is dropped while its messages are still moving out" {
     risky.push(:rename("/a/{long_name(n)}", if n % 2 == 0 { "/b/{n}" } else { "/c/{n}" }))
   }
 
-  _ = wrecks(synced, risky, each(0..12))
+  // With all five moves, the second leaf's drop makes the first wait for both directories anyway.
+  _ = wrecks(synced, risky[..each(2, 5)], each(0..12))
 }
 
 test "a message is deleted from a leaf that has just split, under a branch that has too" {

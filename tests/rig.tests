@@ -1,7 +1,7 @@
 // Runs calls against the model, and audits the disk after every single write, since that's each
 // state that a power cut could leave.
 
-import ../core/cache { is_within_bounds, write_any }
+import ../core/cache { is_within_bounds, touched_count, write_any }
 import ../core/disk { Disk, replay, start_recording }
 import ../core/name_cache { footprint }
 import ../core/reclaim { is_backlog_bounded }
@@ -77,6 +77,21 @@ pub fn Rig.sweep(edit self) {
 pub fn Rig.write_any(edit self, pick: Size) {
   write_any(edit @fs.volume.cache, pick)
   @check_writes()
+}
+
+// For each block in turn, tries writing all that can be written without it. A change that should
+// wait for that block, and doesn't, then reaches the disk first.
+pub fn Rig.starve_each_block(self) {
+  count = touched_count(@fs.volume.cache)
+  for starved in 0..count {
+    var rig = copy self, writes = -1
+    while writes < rig.replica.writes {
+      writes = rig.replica.writes
+      for pick in 0..count {
+        if pick != starved { rig.write_any(pick) }
+      }
+    }
+  }
 }
 
 fn Rig.check_writes(edit self) {
