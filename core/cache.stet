@@ -13,7 +13,6 @@
 // Messages are many, and each is seldom used twice in a row. So that they don't push directories
 // and inodes out, they're read past the cache, and a new block leaves it at the next flush.
 
-import hint
 import ./disk { Block, Disk, Span, extend_padded }
 import ./frame_table { FrameTable }
 import ./held { Held, Log, Wait, no_records }
@@ -242,8 +241,6 @@ inline fn Cache.load(edit self, block: Block) -> Size {
 }
 
 fn Cache.fetch(edit self, block: Block) -> Size {
-  hint.no_inline()
-
   index = @take_frame(block)
   @frames[index].bytes.clear()
   @disk.read(block, 0, @disk.block_size, edit @frames[index].bytes)

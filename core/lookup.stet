@@ -3,7 +3,6 @@
 // Whatever removes a name has to `forget` it, and whatever gives one a new target, or changes a
 // small file, has to `remember` that.
 
-import hint
 import ./directory { Trail }
 import ./disk { Block }
 import ./errors { Error }
@@ -146,8 +145,6 @@ inline fn resolve(edit volume: Volume, parent: Block, name: [u8], path: [u8]) ->
 }
 
 fn search(edit volume: Volume, parent: Block, name: [u8], path: [u8]) -> Known {
-  hint.no_inline()
-
   if directory.find(edit volume, parent, name) is some(entry)
       and follow(edit volume, entry) is some(found) {
     remember(edit volume, parent, name, found)
