@@ -27,4 +27,6 @@ And while the power is on:
 - Work that wasn't synced may survive in any combination, so a later message can outlive an earlier one.
 - `delete` works on a full disk, but `rename` can need blocks for its new name. A call that's short of space syncs before it gives up, so it can use what deletions have freed, but not what crashes have leaked. One that's refused for space may still have made a directory take more blocks.
 - `list` and `sweep` use memory beyond the cache, in proportion to the names and blocks that they cover.
+- `read` doesn't bring a message into the cache, and a newly written one leaves it at the next sync. So reading a message again counts as another disk read.
+- A disk's memory follows the bytes in the blocks that have been written, apart from zeros at their ends. A block that's changed after it was first written, as by an append after a sync, takes its full size.
 - A disk that loses power while it's being formatted can't be mounted until it's formatted again, unless nothing had been written yet.
