@@ -99,5 +99,7 @@ internal fn extend_padded(edit out: List<u8>, kept: [u8], start: Size, end: Size
 }
 
 fn padded(bytes: [u8], size: Size) -> List<u8> {
+  require bytes.size <= size
+
   concat([bytes, [u8(0)].repeat(size - bytes.size)])
 }

@@ -40,7 +40,20 @@ pub fn record_at(node: [u8], position: Size) -> Record {
 }
 
 pub fn records(node: [u8]) -> List<Record> {
+  require is_whole(node)
+
   List.filled_by(count(node), position => record_at(node, position))
+}
+
+// Whether a node's header, slots and records all lie within it, as in any that this module made.
+fn is_whole(node: [u8]) -> Bool {
+  if node.size < header_size or node.size < head_size(count(node)) { return false }
+  for position in 0..count(node) {
+    at = record_offset(node, position)
+    if at >= node.size or at + record_size(node[at]) > node.size { return false }
+  }
+
+  true
 }
 
 // In a leaf, returns where a name is or would go, and whether it's there. In a branch, returns the

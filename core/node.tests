@@ -16,6 +16,14 @@ test "a branch's first child covers every earlier name" (other: List<u8>) {
   expect search(node, other).0 == ["g", "p"].count(start => not other.less(start))
 }
 
+test "a node isn't whole if it's cut short anywhere, or a slot leads out of it" {
+  var node = encode(false, [named("a"), named("bc")], 128)
+  expect is_whole(node) and is_whole([0; 128])
+  for size in 0..128 { expect not is_whole(node[..size]) }
+  node.store_le16(slot_offset(1), 128)
+  expect not is_whole(node)
+}
+
 // The plain version compares whole names, one after another.
 fn plain_search(names: [List<u8>], name: [u8]) -> (Size, Bool) {
   (names.count(other => other.less(name)), names.any(other => other == name))
