@@ -79,6 +79,8 @@ pub type Cache {
   first_rank: Rank = 1,
   log: Log = Log(),
   outgoing: List<u8> = [],
+  // Tests set this, since the usual order hides a flush that's missing between two changes.
+  internal flushes_backward: Bool = false,
 }
 
 // The cache holds up to `capacity` blocks, and half as many bytes of held changes.
@@ -171,6 +173,7 @@ pub fn Cache.flush(edit self) {
 }
 
 fn Cache.clean_all(edit self) {
+  if @flushes_backward { @touched.reverse() }
   for position in 0..@touched.size { @clean(@touched[position]) }
 }
 

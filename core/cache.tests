@@ -12,6 +12,9 @@ pub fn write_any(edit cache: Cache, pick: Size) {
   }
 }
 
+// Makes each flush start with the block that was changed last.
+pub fn flush_backward(edit cache: Cache) { cache.flushes_backward = true }
+
 pub fn touched_count(cache: Cache) -> Size { cache.touched.size }
 
 // Adds up what the cache really holds, without trusting its own totals.

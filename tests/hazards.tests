@@ -2,7 +2,7 @@
 // several orders of writes, and the disk that each write leaves is then put to use with no repair.
 
 import random
-import ../spool { Disk, FreeSpace }
+import ../spool { Disk, FreeSpace, Repairs }
 import ./model { Call }
 import ./rig { Rig }
 
@@ -170,6 +170,45 @@ test "a sweep finds one leaked directory named in another" {
   risky.append(spacer("s"))
   risky.append([:make_directory("/d"), :rename("/c", "/d/c")])
   try_every_cut([], risky, each(0..8))
+}
+
+// A small cache writes some of a sweep's stage before the flush that ends it.
+fn sweep_with_each_cache(synced: [Call], risky: [Call], seed: Int) {
+  for wreck in wrecks(synced, risky, seed) {
+    for cache_blocks in [1, 2, 3, 5, 200] {
+      var rig = Rig.on(wreck, cache_blocks)
+      rig.sweep()
+    }
+  }
+}
+
+test "a sweep is cut short while a leaked directory still names a leaked inode" {
+  var risky: List<Call> = [:make_directory("/c")]
+  risky.append(spacer("s"))
+  risky.append([:make_directory("/d"), :rename("/c", "/d/c")])
+  risky.append(spacer("d/t"))
+  sweep_with_each_cache([:create("/log", text(600))], risky, each(0..4))
+}
+
+test "a sweep is cut short while a stale name or a pointer past a file's end is still there" {
+  var synced: List<Call> = [:make_directory("/a"), :make_directory("/b")]
+  synced.append(spacer("s"))
+  synced.append([:make_directory("/a/d"), :create("/log", text(600))])
+  risky: List<Call> = [:rename("/a/d", "/b/d"), :append("/log", text(500)), :delete("/s0")]
+  sweep_with_each_cache(synced, risky, each(0..4))
+}
+
+test "a sweep starts while deletions and a draft's name are still waiting" {
+  var rig = Rig.new(block_count, 200)
+  for call in spacer("s") { rig.call(call) }
+  rig.call(:make_directory("/d"))
+  rig.call(:create("/d/m", text(200)))
+  rig.sync()
+  for call in [Call.delete("/d/m"), :delete("/s0"), :create("/draft", text(20))] { rig.call(call) }
+  free = rig.fs.free_space()
+  var unsynced = copy rig.fs
+  expect unsynced.sweep() == Repairs {} and unsynced.free_space().inodes == free.inodes + 2
+  rig.sweep()
 }
 
 test "an append is cut short after an indirect block has its pointers" {

@@ -1,7 +1,7 @@
 // Runs calls against the model, and audits the disk after every single write, since that's each
 // state that a power cut could leave.
 
-import ../core/cache { is_within_bounds, touched_count, write_any }
+import ../core/cache { flush_backward, is_within_bounds, touched_count, write_any }
 import ../core/disk { Disk, replay, start_recording }
 import ../core/name_cache { footprint }
 import ../core/reclaim { is_backlog_bounded }
@@ -57,7 +57,13 @@ pub fn Rig.sync(edit self) {
   if not @has_leaked { expect found.leaks == Leaks {} }
 }
 
+// A sweep's stages wait for each other only by its flushes. If one were missing, flushing backward
+// would write the later stage first.
 pub fn Rig.sweep(edit self) {
+  var backward = copy self
+  flush_backward(edit backward.fs.volume.cache)
+  backward.sweep_unsynced()
+
   @sync()
   leaks = audit(@replica).leaks
   repairs = @fs.sweep()
@@ -71,6 +77,16 @@ pub fn Rig.sweep(edit self) {
   expect repairs.blocks_freed >= leaks.blocks
     and repairs.link_counts_lowered >= leaks.high_link_counts
   @has_leaked = false
+}
+
+// Sweeps with work still waiting. That must leave nothing for a sync to do.
+fn Rig.sweep_unsynced(edit self) {
+  _ = @fs.sweep()
+  @check_writes()
+  writes = @replica.writes
+  @has_leaked = false
+  @sync()
+  expect @replica.writes == writes
 }
 
 // Writes the safe part of any block in the cache, so that no rule leans on the flushing policy.
