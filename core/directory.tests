@@ -1,6 +1,12 @@
 import random
 import ./volume { small_volume }
 
+// The number of nodes on the way from the root to the first leaf.
+pub fn height(volume: Volume, root: Block) -> Int {
+  var scratch = copy volume
+  trail_to(edit scratch, root, []).steps().size
+}
+
 fn name_for(key: Int) -> List<u8> { copy "{key}".pad_end(1 + key % 19, '-').bytes }
 
 fn entries(edit volume: Volume, root: Block) -> List<Record> {

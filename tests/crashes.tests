@@ -1,6 +1,7 @@
 // Random calls, writes in random orders, and power cuts.
 
 import random { Rng }
+import ../spool { BlockSize }
 import ./model { Call, Model }
 import ./rig { Rig }
 
@@ -15,14 +16,26 @@ fn random_habits(edit rng: Rng) -> Habits {
   }
 }
 
-fn random_call(edit rng: Rng, model: Model, habits: Habits) -> Call {
+// The sizes of what the calls make. A name has one of three, and a message is under one of five,
+// or now and then is `huge`.
+data Sizes { names: [Size; 3], messages: [Size; 5], huge: Size }
+
+const small = Sizes { names: [19, 12, 5], messages: [1, 130, 130, 700, 5000], huge: 17_000 }
+const large = Sizes { names: [255, 130, 5], messages: [1, 300, 2000, 4200, 20_000], huge: 40_000 }
+
+// Long names differ only after their first eight bytes, which a search compares as one number.
+fn name_of(key: Int, sizes: Sizes) -> Text {
+  size = sizes.names[key % 3]
+  if size > 100 { "{key}".pad_start(size, '-') } else { "{key}".pad_end(size, '-') }
+}
+
+fn random_call(edit rng: Rng, model: Model, habits: Habits, sizes: Sizes) -> Call {
   paths = model.paths.keys()
   parents = paths.filter(path => model.paths[path] == :directory or rng.chance(0.02))
   parent = if rng.chance(habits.in_root) { "" } else { rng.choice(parents) else "" }
-  key = rng.below(habits.names)
-  fresh = "{parent}/" + "{key}".pad_end(19 - key % 3 * 7, '-')
+  fresh = "{parent}/{name_of(rng.below(habits.names), sizes)}"
   known = if rng.chance(0.03) { fresh } else { rng.choice(paths) else fresh }
-  size = if rng.chance(0.01) { 17_000 } else { rng.below([1, 130, 130, 700, 5000][rng.below(5)]) }
+  size = if rng.chance(0.01) { sizes.huge } else { rng.below(sizes.messages[rng.below(5)]) }
   match rng.weighted(habits.calls) else panic("the weights are positive") {
     0 => :create(fresh, rng.bytes(size))
     1 => :make_directory(fresh)
@@ -32,15 +45,15 @@ fn random_call(edit rng: Rng, model: Model, habits: Habits) -> Call {
   }
 }
 
-fn run(seed: u32, rounds: Int) {
-  var rng = random.new(seed)
-  cache_blocks = [1, 3, 8, 30, 200, 200][rng.below(6)]
-  var rig = Rig.new(u32(rng.between(60, 400)), cache_blocks)
+fn random_cache_blocks(edit rng: Rng) -> Int { [1, 3, 8, 30, 200, 200][rng.below(6)] }
+
+fn run(take rig: Rig, edit rng: Rng, sizes: Sizes, rounds: Int) {
+  cache_blocks = rig.fs.volume.cache.capacity
   for _ in 0..rounds {
     habits = random_habits(edit rng)
     eagerness = rng.below(5)
     for _ in 0..40 {
-      rig.call(random_call(edit rng, rig.model, habits))
+      rig.call(random_call(edit rng, rig.model, habits, sizes))
       for _ in 0..rng.below(eagerness + 1) { rig.write_any(rng.below(1000)) }
       if rng.chance(0.05) { rig.sync() }
       if rng.chance(0.01) { rig.sweep() }
@@ -61,5 +74,18 @@ fn run(seed: u32, rounds: Int) {
 
 test "the disk is sound after every write, and keeps what was synced" (seed: u32) {
   set_time_limit(120s)
-  run(seed, 4)
+  var rng = random.new(seed)
+  cache_blocks = random_cache_blocks(edit rng)
+  rig = Rig.new(u32(rng.between(60, 400)), cache_blocks)
+  run(rig, edit rng, small, 4)
+}
+
+// The root starts with enough names for several leaves, and their inodes fill more than a block.
+test "so is a disk with a board's large blocks and long names" (seed: u32) {
+  set_time_limit(120s)
+  var rng = random.new(seed)
+  block_size = [BlockSize(4096), 4096, 4096, 2048, 32_768][rng.below(5)]
+  crowd = List.filled_by(rng.between(100, 140), key => Call.create("/{name_of(key, large)}", []))
+  rig = Rig.after(crowd, block_size, random_cache_blocks(edit rng))
+  run(rig, edit rng, large, 1)
 }

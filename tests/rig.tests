@@ -5,7 +5,7 @@ import ../core/cache { flush_backward, is_within_bounds, touched_count, write_an
 import ../core/disk { Disk, replay, start_recording }
 import ../core/name_cache { footprint }
 import ../core/reclaim { is_backlog_bounded }
-import ../spool { CacheBlocks, Error, FileSystem }
+import ../spool { BlockSize, CacheBlocks, Error, FileSystem }
 import ./audit { Leaks, audit }
 import ./model { Call, Model }
 
@@ -22,6 +22,16 @@ pub fn Rig.new(block_count: u32, cache_blocks: CacheBlocks) -> Rig {
   var blank = Disk.new(block_count, 128)
   spool.format(edit blank, 64)
   Rig.on(blank, cache_blocks)
+}
+
+// Starts from what some calls leave once they're synced. It's quick, since they aren't audited.
+pub fn Rig.after(calls: [Call], block_size: BlockSize, cache_blocks: CacheBlocks) -> Rig {
+  var blank = Disk.new(300, block_size)
+  spool.format(edit blank, 512)
+  var fs = spool.mount(blank)
+  for call in calls { expect attempt(edit fs, call) is none }
+  fs.sync()
+  Rig.on(fs.pull_plug(), cache_blocks)
 }
 
 pub fn Rig.on(start: Disk, cache_blocks: CacheBlocks) -> Rig {
@@ -140,12 +150,12 @@ pub fn Rig.check_reads(edit self) {
   @check_writes()
 }
 
-// Besides its data, a call may need an indirect block for each 32, and up to three more.
+// Besides its data, a call may need the indirect blocks that point to it, and up to three more.
 fn Rig.lacks_space(self, call: Call, error: Error) -> Bool {
-  free = @fs.free_space()
-  blocks = if call is :create(_, bytes) | :append(_, bytes) { bytes.size.ceil_div(128) } else { 0 }
+  (free, size) = (@fs.free_space(), @replica.block_size)
+  blocks = if call is :create(_, bytes) | :append(_, bytes) { bytes.size.ceil_div(size) } else { 0 }
   (error == :out_of_inodes and free.inodes == 0)
-    or (error == :disk_full and free.blocks < blocks + blocks / 32 + 3)
+    or (error == :disk_full and free.blocks < blocks + blocks / (size / 4) + 3)
 }
 
 fn attempt(edit fs: FileSystem, call: Call) -> Error? {
