@@ -1,7 +1,7 @@
 // A simulated disk, which writes each block whole or leaves it alone.
 
 import ./errors { Error }
-import ./store { Store }
+import ./store { Store, byte_at }
 
 pub type Block = u32
 pub type BlockSize = Int where 128 <= it <= 32_768 and it.is_power_of_two()
@@ -29,6 +29,38 @@ pub type Disk {
   // Tests set this to a list, to see every state that the disk passes through.
   internal recording: List<Write>? = none,
 }
+  claim @store.block_size == @block_size
+
+// All the bytes of a block.
+internal spec fn Disk.contents(self, block: Block) -> [u8] {
+  opaque
+
+  claim result.size == @block_size
+
+  with_zeros(@store.kept(block) else noise[..@block_size], @block_size)
+}
+
+// The `size` bytes that are `bytes` and then zeros.
+internal spec fn with_zeros(bytes: [u8], size: Size) -> [u8] {
+  opaque
+
+  claim result.size == size and every at in 0..size { result[at] == byte_at(bytes, at) }
+
+  range_list(0, size).map(at => byte_at(bytes, at))
+}
+
+// Whether two versions of a block differ only within a span. With none, they may differ anywhere.
+internal spec fn covers(changed: Span?, one: [u8], other: [u8]) -> Bool {
+  if changed is some(span) {
+    one.size == other.size
+      and every at in 0..one.size { span.start <= at < span.end or one[at] == other[at] }
+  }
+}
+
+internal spec fn Disk.has_same_blocks(self, other: Disk) -> Bool {
+  @block_size == other.block_size
+    and every block: Block { @contents(block) == other.contents(block) }
+}
 
 // A block takes up memory only once it has been written.
 pub fn Disk.new(block_count: u32, block_size: BlockSize = 4096) -> Disk {
@@ -38,10 +70,16 @@ pub fn Disk.new(block_count: u32, block_size: BlockSize = 4096) -> Disk {
 
 // Lets this many more writes through. The power fails during the next, which leaves its block
 // alone.
-pub fn Disk.cut_power_after(edit self, writes: Size) { @writes_until_cut = writes }
+pub fn Disk.cut_power_after(edit self, writes: Size) {
+  claim @has_same_blocks(old self)
+
+  @writes_until_cut = writes
+}
 
 // Turns the power back on, and calls off any cut that hasn't happened yet.
 pub fn Disk.restore_power(edit self) {
+  claim @has_same_blocks(old self)
+
   @has_power = true
   @writes_until_cut = none
 }
@@ -55,6 +93,9 @@ internal inline fn Disk.divide(self, size: Size) -> (Size, Size) {
 // Reads a block, and adds its bytes from `start` up to `end` to `out`.
 internal fn Disk.read(edit self, block: Block, start: Size, end: Size, edit out: List<u8>) {
   require block < @block_count, start <= end <= @block_size
+  claim fails == not @has_power
+  claim if succeeds { out == old out + @contents(block)[start..end] }
+  claim @has_same_blocks(old self)
 
   if not @has_power { fail Error.power_cut }
   @reads += 1
@@ -66,7 +107,19 @@ internal fn Disk.read(edit self, block: Block, start: Size, end: Size, edit out:
 internal fn Disk.write(edit self, block: Block, bytes: [u8], changed: Span? = none) {
   require block < @block_count, bytes.size <= @block_size
   claim fails == (not old @has_power or old @writes_until_cut == 0)
-  claim if fails { not @has_power and @store == old @store }
+  claim if fails {
+    not @has_power and @store == old @store and @has_same_blocks(old self)
+  }
+
+  // It stores its whole block, and touches no other.
+  spec whole = with_zeros(bytes, old @block_size)
+  claim if succeeds and covers(changed, (old self).contents(block), whole) {
+    @contents(block) == whole
+  }
+
+  claim every other: Block {
+    other == block or @contents(other) == (old self).contents(other)
+  }
 
   if @writes_until_cut == 0 { @has_power = false }
   if not @has_power { fail Error.power_cut }
@@ -90,6 +143,8 @@ fn Disk.kept(self, block: Block) -> [u8] { @store.get(block) else noise[..@block
 
 // Adds a block's bytes from `start` up to `end` to `out`, given those before its trailing zeros.
 internal fn extend_padded(edit out: List<u8>, kept: [u8], start: Size, end: Size) {
+  claim if start <= end { out == old out + with_zeros(kept, end)[start..] }
+
   if end <= kept.size {
     out.extend(kept[start..end])
   } else {
