@@ -82,6 +82,33 @@ pub type Cache {
   // Tests set this, since the usual order hides a flush that's missing between two changes.
   internal flushes_backward: Bool = false,
 }
+  // It never holds more blocks than it may.
+  claim @frames.size <= @capacity
+
+  // The table and the frames agree, so no block is in two frames.
+  claim every block, index in @frame_of.frames {
+    0 <= index < @frames.size and @frames[index].block == block
+  }
+  claim every index, frame in @frames {
+    if frame.block is some(block) { @frame_of.frames.get(block) == index } else { not frame.is_new }
+  }
+  claim every index in @spare { index < @frames.size and @frames[index].block is none }
+  claim every j in 0..@spare.size {
+    every i in 0..j { @spare[i] != @spare[j] }
+  }
+
+// Whether a frame has no block, and has been taken from among the spare ones.
+spec fn Cache.is_taken(self, index: Int) -> Bool {
+  0 <= index < @frames.size and @frames[index].block is none and not @spare.has(index)
+}
+
+// Whether each block is in the frame that it was in before.
+spec fn Cache.keeps_frames(self, before: Cache) -> Bool {
+  @frames.size == before.frames.size
+    and identical(@frame_of, before.frame_of)
+    and @spare == before.spare
+    and every index, frame in @frames { frame.block == before.frames[index].block }
+}
 
 // The cache holds up to `capacity` blocks, and half as many bytes of held changes.
 pub fn Cache.new(take disk: Disk, capacity: Capacity) -> Cache {
@@ -145,7 +172,12 @@ pub inline fn Cache.edit_block(
 pub fn Cache.initialise(edit self, block: Block, bytes: [u8]) -> Mark {
   require bytes.size <= @disk.block_size
 
-  index = @frame_of.find(block) else { @take_frame(block) }
+  index = @frame_of.find(block) else {
+    taken = @take_frame()
+    @assign(taken, block)
+    taken
+  }
+
   if @frames[index].held.waits > 0 { panic("a block was reused while it had changes waiting") }
   @frames[index].bytes.clear()
   @frames[index].bytes.extend(bytes)
@@ -238,28 +270,38 @@ inline fn Cache.stamp(edit self, index: Size, lowest: Rank) {
 }
 
 inline fn Cache.load(edit self, block: Block) -> Size {
+  claim if succeeds { @frame_of.frames.get(block) == result }
+
   index = @frame_of.find(block) else return @fetch(block)
   @frames[index].was_used = true
   index
 }
 
 fn Cache.fetch(edit self, block: Block) -> Size {
-  index = @take_frame(block)
+  proved require not @frame_of.frames.has(block)
+  claim if succeeds { @frame_of.frames.get(block) == result }
+
+  index = @take_frame()
   @frames[index].bytes.clear()
   @disk.read(block, 0, @disk.block_size, edit @frames[index].bytes)
+  @assign(index, block)
   index
 }
 
-// Gives a block a clean frame, whose bytes the caller has to set.
-fn Cache.take_frame(edit self, block: Block) -> Size {
-  index = @spare.pop() else { @make_spare() }
+fn Cache.assign(edit self, index: Size, block: Block) {
+  proved require @is_taken(index) and not @frame_of.frames.has(block)
+  claim @frame_of.frames.get(block) == index
+
   @frames[index].block = block
   @frame_of.add(block, index)
-  index
 }
 
 // Returns a clean frame with no block. Once the cache is full, the clock algorithm picks one.
-fn Cache.make_spare(edit self) -> Size {
+fn Cache.take_frame(edit self) -> Size {
+  claim if succeeds { @is_taken(result) }
+  claim every block, _ in @frame_of.frames { (old @frame_of.frames).has(block) }
+
+  if @spare.pop() is some(index) { return index }
   if @frames.size < @capacity {
     var bytes = List<u8>()
     bytes.reserve_exact(@disk.block_size)
@@ -268,6 +310,8 @@ fn Cache.make_spare(edit self) -> Size {
   }
 
   loop {
+    invariant @keeps_frames(old self)
+
     index = @clock_hand
     @clock_hand = if index + 1 < @frames.size { index + 1 } else { 0 }
     if replace(edit @frames[index].was_used, false) { continue }
@@ -279,19 +323,26 @@ fn Cache.make_spare(edit self) -> Size {
 
 // Takes a clean frame's block away.
 fn Cache.vacate(edit self, index: Size) {
-  @frame_of.remove(index)
+  claim index < @frames.size and @frames[index].block is none and @spare == old @spare
+  claim every block, _ in @frame_of.frames { (old @frame_of.frames).has(block) }
+
   edit frame = @frames[index]
+  if frame.block is some(block) { @frame_of.remove(block, index) }
   (frame.block, frame.is_new, frame.was_used) = (none, false, false)
 }
 
 // Writes all of a frame's changes. It first cleans each frame that they wait for, so a block is
 // written just once unless it's part of a cycle.
 fn Cache.clean(edit self, target: Size) {
+  claim @keeps_frames(old self)
+
   if @frames[target].is_clean() { return }
   if @settle(target) is none { return @write(target) }
 
   var stack: List<Size> = [target]
   while stack.last() is some(index) {
+    invariant @keeps_frames(old self)
+
     @frames[index].is_being_cleaned = true
     match @settle(index)?.mark {
       none => {
@@ -307,8 +358,12 @@ fn Cache.clean(edit self, target: Size) {
 
 // Makes one write that a change needs, by following what it waits for back to a safe change.
 fn Cache.write_toward(edit self, goal: Mark) {
+  claim @keeps_frames(old self)
+
   var wanted = goal
   while @settle(wanted.frame) is some(wait) {
+    invariant @keeps_frames(old self)
+
     if wait.rank > wanted.rank { return @write_below(wanted.frame, wait.rank) }
     wanted = wait.mark
   }
@@ -359,6 +414,8 @@ spec fn Cache.is_seen_to(self, index: Size, mark: Mark) -> Bool {
 
 // Writes a frame that has nothing left to wait for.
 fn Cache.write(edit self, index: Size) {
+  claim @keeps_frames(old self)
+
   edit frame = @frames[index]
   @disk.write(
     frame.block else panic("a frame with changes has a block"),
@@ -374,6 +431,7 @@ fn Cache.write(edit self, index: Size) {
 // Writes a frame's changes below a rank. The others are rolled back in the outgoing copy, and kept.
 fn Cache.write_below(edit self, index: Size, rank: Rank) {
   require @frames[index].oldest < rank
+  claim @keeps_frames(old self)
 
   edit frame = @frames[index]
   @outgoing.clear()

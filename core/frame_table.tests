@@ -12,8 +12,8 @@ type Small = u8 where it < 12
 test "a frame table agrees with a map" (steps: List<(Small, Small)>) {
   var table = FrameTable(), plain = Map<Block, Size>()
   for (frame, key) in steps {
-    if plain.any((_, other) => other == frame) {
-      table.remove(frame)
+    if plain.keys().first_where(block => plain[block] == frame) is some(block) {
+      table.remove(block, frame)
       plain.retain((_, other) => other != frame)
     } else if not plain.has(u32(key) * 24) {
       table.add(u32(key) * 24, frame)
