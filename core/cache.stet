@@ -15,7 +15,7 @@
 
 import ./disk { Block, Disk, Span, extend_padded }
 import ./frame_table { FrameTable }
-import ./held { Held, Log, Wait, no_records }
+import ./held { Log, Wait }
 
 pub type Rank = Int
 
@@ -40,7 +40,6 @@ type Frame {
   bytes: List<u8>,  // A new block's may stop short, and the rest of it is zeros.
   // Covers all that differs from the disk, or is none if anything may.
   changed: Span? = unchanged,
-  held: Held = no_records,
   on_disk: Rank = 0,  // The changes up to this rank have been written.
   oldest: Rank = 0,   // That of the first change that hasn't, or `newest` if all have.
   newest: Rank = 0,   // That of the last change.
@@ -178,7 +177,7 @@ pub fn Cache.initialise(edit self, block: Block, bytes: [u8]) -> Mark {
     taken
   }
 
-  if @frames[index].held.waits > 0 { panic("a block was reused while it had changes waiting") }
+  if @log.first_wait(index) is not none { panic("a block was reused while it had changes waiting") }
   @frames[index].bytes.clear()
   @frames[index].bytes.extend(bytes)
   @frames[index].is_new = true
@@ -234,7 +233,7 @@ inline fn Cache.begin_change(
 
 // Keeps a change's records. If there's no room, writing everything leaves it nothing to wait for.
 fn Cache.hold(edit self, index: Size, start: Size, end: Size, after: [Mark]) {
-  if @frames[index].held.undos == max_undos_per_block { @clean(index) }
+  if @log.undo_count(index) == max_undos_per_block { @clean(index) }
   if @log.footprint() + held.footprint(after.size, end - start) > @allowance { @clean_all() }
 
   var lowest = 0
@@ -247,13 +246,11 @@ fn Cache.hold(edit self, index: Size, start: Size, end: Size, after: [Mark]) {
   for mark in after {
     if not @is_blocking(index, mark) { continue }
     (@frames[mark.frame].awaited, @frames[mark.frame].awaited_by) = (mark.rank, index)
-    @log.add_wait(edit @frames[index].held, rank, mark)
+    @log.add_wait(index, Wait { rank, mark })
   }
 
   edit frame = @frames[index]
-  if frame.oldest < rank {
-    @log.add_undo(edit frame.held, rank, frame.bytes, start, end)
-  }
+  if frame.oldest < rank { @log.add_undo(index, rank, frame.bytes, start, end) }
 }
 
 // Gives a frame's next change the lowest rank that it can have, but at least `lowest`.
@@ -306,6 +303,7 @@ fn Cache.take_frame(edit self) -> Size {
     var bytes = List<u8>()
     bytes.reserve_exact(@disk.block_size)
     @frames.push(Frame { block: none, bytes })
+    @log.add_frame()
     return @frames.size - 1
   }
 
@@ -371,13 +369,16 @@ fn Cache.write_toward(edit self, goal: Mark) {
   @write(wanted.frame)
 }
 
-// Drops a frame's waits that are over, and returns the first that isn't. If there's none, the
-// frame has to be written next, since the log may then forget its undo records.
+// Drops a frame's waits that are over, and returns the first that isn't.
 inline fn Cache.settle(edit self, index: Size) -> Wait? {
-  var records = @frames[index].held
-  wait = @log.first_wait(edit records, mark => @frames[mark.frame].has_written(mark.rank))
-  @frames[index].held = records
-  wait
+  claim @keeps_frames(old self)
+
+  while @log.first_wait(index) is some(wait) {
+    if not @is_on_disk(wait.mark) { return wait }
+    @log.drop_first_wait(index)
+  }
+
+  none
 }
 
 // Returns something new that a change to a frame has to wait for, or none if there's nothing.
@@ -423,9 +424,9 @@ fn Cache.write(edit self, index: Size) {
     frame.changed,
   )
   (frame.on_disk, frame.oldest) = (frame.newest, frame.newest)
-  (frame.changed, frame.held) = (unchanged, no_records)
+  frame.changed = unchanged
   @first_rank = max(@first_rank, frame.newest + 1)
-  @log.reuse_if_idle()
+  @log.drop_undos(index)
 }
 
 // Writes a frame's changes below a rank. The others are rolled back in the outgoing copy, and kept.
@@ -436,7 +437,7 @@ fn Cache.write_below(edit self, index: Size, rank: Rank) {
   edit frame = @frames[index]
   @outgoing.clear()
   extend_padded(edit @outgoing, frame.bytes, 0, @disk.block_size)
-  @log.roll_back(frame.held, rank, edit @outgoing)
+  @log.roll_back(index, rank, edit @outgoing)
   @disk.write(frame.block else panic("a frame with changes has a block"), @outgoing, frame.changed)
   (frame.on_disk, frame.oldest) = (rank - 1, rank)
   @first_rank = max(@first_rank, rank)

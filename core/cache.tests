@@ -1,5 +1,6 @@
 import ./disk { Write, peek }
 import ./frame_table { block_count }
+import ./held { wait_count }
 
 // Writes the safe changes of any one frame, as a flushing policy that's out to do harm might.
 pub fn write_any(edit cache: Cache, pick: Size) {
@@ -30,6 +31,10 @@ fn zeroed_cache(capacity: Capacity) -> Cache {
   for block in 0..8 { disk.write(u32(block), [0; 256]) }
   disk.recording = some([])
   Cache.new(disk, capacity)
+}
+
+fn most_undos(cache: Cache) -> Size {
+  List.filled_by(cache.frames.size, index => cache.log.undo_count(index)).max() else 0
 }
 
 // Each write so far, as its block and that block's first two bytes.
@@ -86,7 +91,7 @@ test "changes that share a rank need no undo, and wait for all that any of them 
     _ = cache.change(1, 0, [u8(block)], after: [contents])
   }
 
-  expect cache.frames.all(frame => frame.held.undos == 0)
+  expect most_undos(cache) == 0
   for pick in [0, 1, 2, 1] { write_any(edit cache, pick) }
   expect writes_of(cache) == [(2, 9, 0), (3, 9, 0)]
   cache.flush()
@@ -98,7 +103,7 @@ test "a wait is recorded once, and holds back all the changes that follow it" {
   _ = cache.initialise(1, [1])
   contents = cache.change(2, 0, [2])
   for n in 0..100 { _ = cache.change(1, n, [9], after: [contents]) }
-  expect cache.frames[0].held.waits == 1
+  expect wait_count(cache.log, 0) == 1
   write_any(edit cache, 0)
   expect peek(cache.disk, 1) == concat([[u8(1)], [u8(0); 255]])
   cache.flush()
@@ -109,7 +114,7 @@ test "a long cycle is written out as it grows, however large the cache" {
   var cache = zeroed_cache(100_000), mark = nothing
   for n in 0..2100 {
     mark = cache.change(u32(n % 2), 0, [u8(n / 10)], after: [mark])
-    expect cache.frames.all(frame => frame.held.undos <= max_undos_per_block)
+    expect most_undos(cache) <= max_undos_per_block
   }
 
   // What has been written takes up no more of the log.
