@@ -126,14 +126,12 @@ pub fn FileSystem.sweep(edit self) -> Repairs fails Error {
 }
 
 // Lets this many more disk writes through, and cuts the power during the next.
-pub fn FileSystem.cut_power_after(edit self, writes: Size) {
-  @volume.cache.disk.cut_power_after(writes)
-}
+pub fn FileSystem.cut_power_after(edit self, writes: Size) { @volume.cache.cut_power_after(writes) }
 
 // Loses all that's only in memory, and returns the disk with its power on, ready to mount. To shut
 // down cleanly, sync first.
 pub fn FileSystem.pull_plug(take self) -> Disk {
-  var disk = take @volume.cache.disk
+  var disk = @volume.cache.into_disk()
   disk.restore_power()
   disk
 }

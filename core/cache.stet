@@ -56,14 +56,22 @@ fn Frame.has_written(self, rank: Rank) -> Bool { rank <= @on_disk }
 
 fn Frame.is_clean(self) -> Bool { @has_written(@newest) }
 
+// Whether another frame is known to wait already for this one's changes up to a rank.
+fn Frame.is_awaited(self, rank: Rank, by_frame: Size) -> Bool {
+  @awaited_by == by_frame and rank <= @awaited
+}
+
 inline fn Frame.note_change(edit self, start: Size, end: Size) {
   if edit @changed is some(span) {
     span = Span { start: min(span.start, u16(start)), end: max(span.end, u16(end)) }
   }
 }
 
+// A change that has been made, and those that its maker said must reach the disk first.
+pub spec data Change { mark: Mark, after: List<Mark> }
+
 pub type Cache {
-  pub disk: Disk,
+  pub readonly disk: Disk,
   pub readonly capacity: Capacity,
   // Half as many bytes as the blocks may take. The log has this much, and so does the name cache.
   pub readonly allowance: Int,
@@ -79,10 +87,55 @@ pub type Cache {
   log: Log = Log(),
   outgoing: List<u8> = [],
   // Tests set this, since the usual order hides a flush that's missing between two changes.
-  internal flushes_backward: Bool = false,
+  flushes_backward: Bool = false,
+  pub readonly history: ProofOnly<List<Change>> = proof_only([]),
 }
+  // No change is written before what it waits for.
+  claim every change in @history {
+    if @has_written(change.mark) {
+      every mark in change.after { @has_written(mark) }
+    }
+  }
+
   // It never holds more blocks than it may.
   claim @frames.size <= @capacity
+
+  // A frame's ranks are in order.
+  claim @first_rank >= 1
+  claim every frame in @frames {
+    frame.on_disk < @first_rank
+      and (frame.on_disk < frame.oldest <= frame.newest
+        or frame.on_disk == frame.oldest == frame.newest)
+  }
+
+  // So are its waits, which hold back only changes that haven't been written. Each is for a lower
+  // rank, so changes never wait in a cycle.
+  claim @log.all_waits().size == @frames.size
+  claim every index, waits in @log.all_waits() {
+    every wait in waits {
+      @frames[index].on_disk < wait.rank <= @frames[index].newest
+        and @has_issued(wait.mark)
+        and wait.mark.rank < wait.rank
+    }
+  }
+  claim every waits in @log.all_waits() {
+    every j in 0..waits.size {
+      every i in 0..j { waits[i].rank <= waits[j].rank }
+    }
+  }
+
+  // The log has each wait that isn't over, and the one that a frame says has been recorded.
+  claim every change in @history {
+    @has_issued(change.mark) and every mark in change.after { @is_seen_to(change.mark, mark) }
+  }
+  claim every index, frame in @frames {
+    frame.has_written(frame.awaited)
+      or (frame.awaited_by < @frames.size
+        and holds_back(@log.all_waits()[frame.awaited_by], @frames[frame.awaited_by].newest, Mark {
+          frame: index,
+          rank: frame.awaited,
+        }))
+  }
 
   // The table and the frames agree, so no block is in two frames.
   claim every block, index in @frame_of.frames {
@@ -96,23 +149,71 @@ pub type Cache {
     every i in 0..j { @spare[i] != @spare[j] }
   }
 
+pub spec fn Cache.has_written(self, mark: Mark) -> Bool {
+  mark.frame < @frames.size and mark.rank <= @frames[mark.frame].on_disk
+}
+
+spec fn Cache.has_issued(self, mark: Mark) -> Bool {
+  mark.frame < @frames.size and mark.rank <= @frames[mark.frame].newest
+}
+
+// Whether a change can't reach the disk before `mark` does. It can't be written without its frame's
+// earlier changes, so it needn't wait for those, or again for what they wait for.
+spec fn Cache.is_seen_to(self, change: Mark, mark: Mark) -> Bool {
+  @has_written(mark)
+    or (mark.frame == change.frame and mark.rank <= change.rank)
+    or (change.frame < @log.all_waits().size
+      and holds_back(@log.all_waits()[change.frame], change.rank, mark))
+}
+
+// Whether one of a frame's waits holds back its changes of this rank until `mark` is written.
+spec fn holds_back(waits: [Wait], rank: Rank, mark: Mark) -> Bool {
+  any wait in waits {
+    wait.rank <= rank and wait.mark.frame == mark.frame and mark.rank <= wait.mark.rank
+  }
+}
+
 // Whether a frame has no block, and has been taken from among the spare ones.
 spec fn Cache.is_taken(self, index: Int) -> Bool {
   0 <= index < @frames.size and @frames[index].block is none and not @spare.has(index)
 }
 
-// Whether each block is in the frame that it was in before.
-spec fn Cache.keeps_frames(self, before: Cache) -> Bool {
-  @frames.size == before.frames.size
+// Whether the same changes have been made, and any that had been written still are.
+pub spec fn Cache.has_same_changes(self, before: Cache) -> Bool {
+  @history == before.history and @has_gone_on_from(before)
+}
+
+pub spec fn Cache.has_gone_on_from(self, before: Cache) -> Bool {
+  @frames.size >= before.frames.size and every index, frame in before.frames {
+    frame.on_disk <= @frames[index].on_disk and frame.newest <= @frames[index].newest
+  }
+}
+
+// Whether nothing has happened but writes.
+spec fn Cache.has_only_written(self, before: Cache) -> Bool {
+  @has_same_changes(before)
+    and @frames.size == before.frames.size
     and identical(@frame_of, before.frame_of)
     and @spare == before.spare
-    and every index, frame in @frames { frame.block == before.frames[index].block }
+    and every index, frame in @frames {
+      frame.block == before.frames[index].block and frame.newest == before.frames[index].newest
+    }
+}
+
+// Whether one change has been made, which `mark` stands for.
+pub spec fn Cache.has_made(self, before: Cache, mark: Mark, after: [Mark]) -> Bool {
+  @history == before.history + [Change { mark, after }] and not @has_written(mark)
 }
 
 // The cache holds up to `capacity` blocks, and half as many bytes of held changes.
 pub fn Cache.new(take disk: Disk, capacity: Capacity) -> Cache {
   Cache { capacity, allowance: capacity.saturating_mul(disk.block_size / 2), disk }
 }
+
+pub fn Cache.cut_power_after(edit self, writes: Size) { @disk.cut_power_after(writes) }
+
+// Loses all that hasn't been written.
+pub fn Cache.into_disk(take self) -> Disk { take @disk }
 
 // Shows `look` a block with all its changes so far.
 pub inline fn Cache.read<R: Owned>(edit self, block: Block, look: fn([u8]) -> R) -> R {
@@ -137,6 +238,7 @@ pub inline fn Cache.prefetch(self, block: Block, at: Size) {
 // Puts `bytes` into a block at offset `at`. They won't reach the disk until all of `after` has.
 pub fn Cache.change(edit self, block: Block, at: Size, bytes: [u8], after: [Mark] = []) -> Mark {
   require at + bytes.size <= @disk.block_size
+  claim if succeeds { @has_made(old self, result, after) }
 
   index = @begin_change(block, at, at + bytes.size, after)
   edit target = @frames[index].bytes
@@ -147,6 +249,7 @@ pub fn Cache.change(edit self, block: Block, at: Size, bytes: [u8], after: [Mark
     target[at..at + bytes.size].copy_from(bytes)
   }
 
+  @history = proof_only(@history + [Change { mark: @mark(index), after }])
   @mark(index)
 }
 
@@ -160,16 +263,19 @@ pub inline fn Cache.edit_block(
   update: fn(edit [u8]),
 ) -> Mark {
   require start <= end <= @disk.block_size
+  claim if succeeds { @has_made(old self, result, after) }
 
   index = @begin_change(block, start, end, after)
   @frames[index].bytes.grow_to(@disk.block_size, 0)
   update(edit @frames[index].bytes)
+  @history = proof_only(@history + [Change { mark: @mark(index), after }])
   @mark(index)
 }
 
 // Fills a newly allocated block with `bytes` and then zeros, without reading it first.
 pub fn Cache.initialise(edit self, block: Block, bytes: [u8]) -> Mark {
   require bytes.size <= @disk.block_size
+  claim if succeeds { @has_made(old self, result, []) }
 
   index = @frame_of.find(block) else {
     taken = @take_frame()
@@ -183,13 +289,18 @@ pub fn Cache.initialise(edit self, block: Block, bytes: [u8]) -> Mark {
   @frames[index].is_new = true
   @frames[index].changed = none
   @stamp(index, 0)
+  @history = proof_only(@history + [Change { mark: @mark(index), after: [] }])
   @mark(index)
 }
 
 // Returns a mark for all the changes to a block so far.
 pub fn Cache.latest(self, block: Block) -> Mark { @mark(@frame_of.find(block) else return nothing) }
 
-pub fn Cache.is_on_disk(self, mark: Mark) -> Bool { @frames[mark.frame].has_written(mark.rank) }
+pub fn Cache.is_on_disk(self, mark: Mark) -> Bool {
+  claim result == @has_written(mark)
+
+  @frames[mark.frame].has_written(mark.rank)
+}
 
 // Writes every change.
 pub fn Cache.flush(edit self) {
@@ -204,8 +315,14 @@ pub fn Cache.flush(edit self) {
 }
 
 fn Cache.clean_all(edit self) {
+  claim @has_only_written(old self)
+
   if @flushes_backward { @touched.reverse() }
-  for position in 0..@touched.size { @clean(@touched[position]) }
+  for position in 0..@touched.size {
+    invariant @has_only_written(old self)
+
+    @clean(@touched[position])
+  }
 }
 
 inline fn Cache.mark(self, index: Size) -> Mark {
@@ -220,8 +337,13 @@ inline fn Cache.begin_change(
   end: Size,
   after: [Mark],
 ) -> Size {
+  claim @has_same_changes(old self)
+  claim if succeeds {
+    @frame_of.frames.get(block) == result and @is_ready(result, after)
+  }
+
   index = @load(block)
-  if @frames[index].oldest < @frames[index].newest or @blocker(index, after) is not none {
+  if @blocker(index, after) is not none or @frames[index].oldest < @frames[index].newest {
     @hold(index, start, end, after)
   } else {
     @stamp(index, 0)
@@ -231,26 +353,51 @@ inline fn Cache.begin_change(
   index
 }
 
+// Whether a frame's next change has a rank, and can't be written before any of `after`.
+spec fn Cache.is_ready(self, index: Size, after: [Mark]) -> Bool {
+  index < @frames.size
+    and not @frames[index].is_clean()
+    and every mark in after { @is_seen_to(@mark(index), mark) }
+}
+
 // Keeps a change's records. If there's no room, writing everything leaves it nothing to wait for.
 fn Cache.hold(edit self, index: Size, start: Size, end: Size, after: [Mark]) {
+  claim @has_same_changes(old self) and identical(@frame_of, old @frame_of)
+  claim if succeeds { @is_ready(index, after) }
+
   if @log.undo_count(index) == max_undos_per_block { @clean(index) }
   if @log.footprint() + held.footprint(after.size, end - start) > @allowance { @clean_all() }
 
   var lowest = 0
-  for mark in after {
+  for done, mark in after {
+    invariant every other in after[..done] {
+      @has_issued(other) and (other.rank < lowest or not @is_blocking(index, other))
+    }
+
     if @is_blocking(index, mark) { lowest = max(lowest, mark.rank + 1) }
   }
 
   @stamp(index, lowest)
   rank = @frames[index].newest
-  for mark in after {
-    if not @is_blocking(index, mark) { continue }
-    (@frames[mark.frame].awaited, @frames[mark.frame].awaited_by) = (mark.rank, index)
-    @log.add_wait(index, Wait { rank, mark })
+  spec stamped = self
+  for done, mark in after {
+    invariant @has_only_written(stamped) and @is_ready(index, after[..done])
+    invariant every other in after { other.rank < rank or not @is_blocking(index, other) }
+
+    if @is_blocking(index, mark) { @wait_for(index, mark) }
   }
 
   edit frame = @frames[index]
   if frame.oldest < rank { @log.add_undo(index, rank, frame.bytes, start, end) }
+}
+
+// Holds back a frame's newest changes, and all that follow them, until `mark` has been written.
+inline fn Cache.wait_for(edit self, index: Size, mark: Mark) {
+  proved require index < @frames.size and not @frames[index].is_clean()
+  proved require @has_issued(mark) and mark.rank < @frames[index].newest
+
+  @log.add_wait(index, Wait { rank: @frames[index].newest, mark })
+  (@frames[mark.frame].awaited, @frames[mark.frame].awaited_by) = (mark.rank, index)
 }
 
 // Gives a frame's next change the lowest rank that it can have, but at least `lowest`.
@@ -267,6 +414,7 @@ inline fn Cache.stamp(edit self, index: Size, lowest: Rank) {
 }
 
 inline fn Cache.load(edit self, block: Block) -> Size {
+  claim @has_same_changes(old self)
   claim if succeeds { @frame_of.frames.get(block) == result }
 
   index = @frame_of.find(block) else return @fetch(block)
@@ -276,6 +424,7 @@ inline fn Cache.load(edit self, block: Block) -> Size {
 
 fn Cache.fetch(edit self, block: Block) -> Size {
   proved require not @frame_of.frames.has(block)
+  claim @has_same_changes(old self)
   claim if succeeds { @frame_of.frames.get(block) == result }
 
   index = @take_frame()
@@ -287,7 +436,7 @@ fn Cache.fetch(edit self, block: Block) -> Size {
 
 fn Cache.assign(edit self, index: Size, block: Block) {
   proved require @is_taken(index) and not @frame_of.frames.has(block)
-  claim @frame_of.frames.get(block) == index
+  claim @has_same_changes(old self) and @frame_of.frames.get(block) == index
 
   @frames[index].block = block
   @frame_of.add(block, index)
@@ -295,6 +444,7 @@ fn Cache.assign(edit self, index: Size, block: Block) {
 
 // Returns a clean frame with no block. Once the cache is full, the clock algorithm picks one.
 fn Cache.take_frame(edit self) -> Size {
+  claim @has_same_changes(old self)
   claim if succeeds { @is_taken(result) }
   claim every block, _ in @frame_of.frames { (old @frame_of.frames).has(block) }
 
@@ -308,7 +458,7 @@ fn Cache.take_frame(edit self) -> Size {
   }
 
   loop {
-    invariant @keeps_frames(old self)
+    invariant @has_only_written(old self)
 
     index = @clock_hand
     @clock_hand = if index + 1 < @frames.size { index + 1 } else { 0 }
@@ -321,6 +471,7 @@ fn Cache.take_frame(edit self) -> Size {
 
 // Takes a clean frame's block away.
 fn Cache.vacate(edit self, index: Size) {
+  claim @has_same_changes(old self)
   claim index < @frames.size and @frames[index].block is none and @spare == old @spare
   claim every block, _ in @frame_of.frames { (old @frame_of.frames).has(block) }
 
@@ -332,14 +483,14 @@ fn Cache.vacate(edit self, index: Size) {
 // Writes all of a frame's changes. It first cleans each frame that they wait for, so a block is
 // written just once unless it's part of a cycle.
 fn Cache.clean(edit self, target: Size) {
-  claim @keeps_frames(old self)
+  claim @has_only_written(old self)
 
   if @frames[target].is_clean() { return }
   if @settle(target) is none { return @write(target) }
 
   var stack: List<Size> = [target]
   while stack.last() is some(index) {
-    invariant @keeps_frames(old self)
+    invariant @has_only_written(old self)
 
     @frames[index].is_being_cleaned = true
     match @settle(index)?.mark {
@@ -356,11 +507,11 @@ fn Cache.clean(edit self, target: Size) {
 
 // Makes one write that a change needs, by following what it waits for back to a safe change.
 fn Cache.write_toward(edit self, goal: Mark) {
-  claim @keeps_frames(old self)
+  claim @has_only_written(old self)
 
   var wanted = goal
   while @settle(wanted.frame) is some(wait) {
-    invariant @keeps_frames(old self)
+    invariant @has_only_written(old self)
 
     if wait.rank > wanted.rank { return @write_below(wanted.frame, wait.rank) }
     wanted = wait.mark
@@ -371,9 +522,13 @@ fn Cache.write_toward(edit self, goal: Mark) {
 
 // Drops a frame's waits that are over, and returns the first that isn't.
 inline fn Cache.settle(edit self, index: Size) -> Wait? {
-  claim @keeps_frames(old self)
+  claim @has_only_written(old self) and @frames == old @frames
+  claim index < @frames.size and result == @log.all_waits()[index].first()
+  claim if result is some(wait) { not @has_written(wait.mark) }
 
   while @log.first_wait(index) is some(wait) {
+    invariant @has_only_written(old self) and @frames == old @frames
+
     if not @is_on_disk(wait.mark) { return wait }
     @log.drop_first_wait(index)
   }
@@ -383,11 +538,17 @@ inline fn Cache.settle(edit self, index: Size) -> Wait? {
 
 // Returns something new that a change to a frame has to wait for, or none if there's nothing.
 inline fn Cache.blocker(self, index: Size, after: [Mark]) -> Mark? {
+  proved require index < @frames.size
   claim if result is none {
-    every mark in after { @is_seen_to(index, mark) }
+    every mark in after { @is_seen_to(@mark(index), mark) }
   }
 
-  claim if result is some(mark) { after.has(mark) and not @is_seen_to(index, mark) }
+  claim if result is some(mark) {
+    after.has(mark)
+      and mark.frame != index
+      and not @has_written(mark)
+      and not @frames[mark.frame].is_awaited(mark.rank, index)
+  }
 
   for mark in after {
     if @is_blocking(index, mark) { return mark }
@@ -398,24 +559,16 @@ inline fn Cache.blocker(self, index: Size, after: [Mark]) -> Mark? {
 
 inline fn Cache.is_blocking(self, index: Size, mark: Mark) -> Bool {
   other = @frames[mark.frame]
+  if mark.rank > other.newest { panic("a mark stands for changes that this cache has made") }
   not other.has_written(mark.rank)
-    and (other.awaited_by != index or mark.rank > other.awaited)
+    and not other.is_awaited(mark.rank, index)
     and mark.frame != index
-}
-
-// A change can't be written without its frame's earlier ones, so it needn't wait for those, or for
-// what they wait for.
-spec fn Cache.is_seen_to(self, index: Size, mark: Mark) -> Bool {
-  mark.frame == index
-    or (mark.frame < @frames.size and mark.rank <= @frames[mark.frame].on_disk)
-    or (mark.frame < @frames.size
-      and @frames[mark.frame].awaited_by == index
-      and mark.rank <= @frames[mark.frame].awaited)
 }
 
 // Writes a frame that has nothing left to wait for.
 fn Cache.write(edit self, index: Size) {
-  claim @keeps_frames(old self)
+  proved require index < @frames.size and @log.all_waits()[index].is_empty()
+  claim @has_only_written(old self)
 
   edit frame = @frames[index]
   @disk.write(
@@ -432,7 +585,8 @@ fn Cache.write(edit self, index: Size) {
 // Writes a frame's changes below a rank. The others are rolled back in the outgoing copy, and kept.
 fn Cache.write_below(edit self, index: Size, rank: Rank) {
   require @frames[index].oldest < rank
-  claim @keeps_frames(old self)
+  proved require index < @frames.size and @log.all_waits()[index].first()?.rank == rank
+  claim @has_only_written(old self)
 
   edit frame = @frames[index]
   @outgoing.clear()

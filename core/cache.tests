@@ -1,4 +1,4 @@
-import ./disk { Write, peek }
+import ./disk { Write, peek, replay }
 import ./frame_table { block_count }
 import ./held { wait_count }
 
@@ -15,6 +15,11 @@ pub fn write_any(edit cache: Cache, pick: Size) {
 
 // Makes each flush start with the block that was changed last.
 pub fn flush_backward(edit cache: Cache) { cache.flushes_backward = true }
+
+// Shows `visit` the disk after each write since the last call.
+pub fn replay_writes<E>(edit cache: Cache, edit replica: Disk, visit: fn(Disk) fails E) {
+  replay(edit cache.disk, edit replica, visit)
+}
 
 pub fn touched_count(cache: Cache) -> Size { cache.touched.size }
 

@@ -1,8 +1,8 @@
 // Runs calls against the model, and audits the disk after every single write, since that's each
 // state that a power cut could leave.
 
-import ../core/cache { flush_backward, is_within_bounds, touched_count, write_any }
-import ../core/disk { Disk, replay, start_recording }
+import ../core/cache { flush_backward, is_within_bounds, replay_writes, touched_count, write_any }
+import ../core/disk { Disk, start_recording }
 import ../core/name_cache { footprint }
 import ../core/reclaim { is_backlog_bounded }
 import ../spool { BlockSize, CacheBlocks, Error, FileSystem }
@@ -121,7 +121,7 @@ pub fn Rig.starve_each_block(self) {
 }
 
 fn Rig.check_writes(edit self) {
-  replay(edit @fs.volume.cache.disk, edit @replica, state => {
+  replay_writes(edit @fs.volume.cache, edit @replica, state => {
     @model.expect_after_crash(audit(state))
     @wrecks.push(state)
   })
