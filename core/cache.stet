@@ -97,8 +97,9 @@ pub type Cache {
     }
   }
 
-  // It never holds more blocks than it may.
-  claim @frames.size <= @capacity
+  // It never holds more blocks than it may, nor half as many bytes of records.
+  claim @frames.size <= @capacity and @touched.size <= @capacity
+  claim @log.footprint() <= @allowance and 2 * @allowance <= @capacity * @disk.block_size
 
   // A frame's ranks are in order.
   claim @first_rank >= 1
@@ -137,12 +138,26 @@ pub type Cache {
         }))
   }
 
+  // A flush will find each frame that has changes, just once.
+  claim every index, frame in @frames {
+    (frame.is_listed or frame.is_clean()) and frame.is_listed == @touched.has(index)
+  }
+  claim every index in @touched { index < @frames.size }
+  claim every j in 0..@touched.size {
+    every i in 0..j { @touched[i] != @touched[j] }
+  }
+  claim @touched.size == @frames.count(frame => frame.is_listed)
+
   // The table and the frames agree, so no block is in two frames.
   claim every block, index in @frame_of.frames {
     0 <= index < @frames.size and @frames[index].block == block
   }
   claim every index, frame in @frames {
-    if frame.block is some(block) { @frame_of.frames.get(block) == index } else { not frame.is_new }
+    if frame.block is some(block) {
+      @frame_of.frames.get(block) == index
+    } else {
+      frame.is_clean() and not frame.is_new
+    }
   }
   claim every index in @spare { index < @frames.size and @frames[index].block is none }
   claim every j in 0..@spare.size {
@@ -166,11 +181,23 @@ spec fn Cache.is_seen_to(self, change: Mark, mark: Mark) -> Bool {
       and holds_back(@log.all_waits()[change.frame], change.rank, mark))
 }
 
+// Whether a change to a frame needs a record of its own to wait for `mark`.
+spec fn Cache.is_new_wait(self, index: Size, mark: Mark) -> Bool {
+  mark.frame != index
+    and mark.frame < @frames.size
+    and not @has_written(mark)
+    and not @frames[mark.frame].is_awaited(mark.rank, index)
+}
+
 // Whether one of a frame's waits holds back its changes of this rank until `mark` is written.
 spec fn holds_back(waits: [Wait], rank: Rank, mark: Mark) -> Bool {
   any wait in waits {
     wait.rank <= rank and wait.mark.frame == mark.frame and mark.rank <= wait.mark.rank
   }
+}
+
+spec fn Cache.has_block(self, index: Size) -> Bool {
+  index < @frames.size and @frames[index].block is not none
 }
 
 // Whether a frame has no block, and has been taken from among the spare ones.
@@ -198,6 +225,10 @@ spec fn Cache.has_only_written(self, before: Cache) -> Bool {
     and every index, frame in @frames {
       frame.block == before.frames[index].block and frame.newest == before.frames[index].newest
     }
+}
+
+spec fn Cache.is_all_clean(self) -> Bool {
+  every frame in @frames { frame.is_clean() }
 }
 
 // Whether one change has been made, which `mark` stands for.
@@ -304,8 +335,15 @@ pub fn Cache.is_on_disk(self, mark: Mark) -> Bool {
 
 // Writes every change.
 pub fn Cache.flush(edit self) {
+  claim @has_same_changes(old self)
+  claim if succeeds {
+    every change in @history { @has_written(change.mark) }
+  }
+
   @clean_all()
   while @touched.pop() is some(index) {
+    invariant @has_same_changes(old self) and @is_all_clean()
+
     @frames[index].is_listed = false
     if @frames[index].is_new {
       @vacate(index)
@@ -316,10 +354,13 @@ pub fn Cache.flush(edit self) {
 
 fn Cache.clean_all(edit self) {
   claim @has_only_written(old self)
+  claim if succeeds { @is_all_clean() }
 
   if @flushes_backward { @touched.reverse() }
+  spec listed = @touched
   for position in 0..@touched.size {
-    invariant @has_only_written(old self)
+    invariant @has_only_written(old self) and @touched == listed
+    invariant every index in listed[..position] { @frames[index].is_clean() }
 
     @clean(@touched[position])
   }
@@ -337,6 +378,7 @@ inline fn Cache.begin_change(
   end: Size,
   after: [Mark],
 ) -> Size {
+  proved require start <= end
   claim @has_same_changes(old self)
   claim if succeeds {
     @frame_of.frames.get(block) == result and @is_ready(result, after)
@@ -362,39 +404,76 @@ spec fn Cache.is_ready(self, index: Size, after: [Mark]) -> Bool {
 
 // Keeps a change's records. If there's no room, writing everything leaves it nothing to wait for.
 fn Cache.hold(edit self, index: Size, start: Size, end: Size, after: [Mark]) {
+  proved require @has_block(index) and start <= end
   claim @has_same_changes(old self) and identical(@frame_of, old @frame_of)
   claim if succeeds { @is_ready(index, after) }
 
   if @log.undo_count(index) == max_undos_per_block { @clean(index) }
   if @log.footprint() + held.footprint(after.size, end - start) > @allowance { @clean_all() }
 
-  var lowest = 0
-  for done, mark in after {
-    invariant every other in after[..done] {
-      @has_issued(other) and (other.rank < lowest or not @is_blocking(index, other))
-    }
+  @stamp(index, @rank_above(index, after))
+  @record_waits(index, after)
+  frame = @frames[index]
+  if frame.oldest < frame.newest { @log.add_undo(index, frame.newest, frame.bytes, start, end) }
+}
 
+// Returns a rank that's above all those that a change to a frame has to wait for.
+inline fn Cache.rank_above(self, index: Size, after: [Mark]) -> Rank {
+  claim every mark in after {
+    @has_issued(mark) and (mark.rank < result or not @is_new_wait(index, mark))
+  }
+
+  var lowest = 0
+  for mark in after {
     if @is_blocking(index, mark) { lowest = max(lowest, mark.rank + 1) }
   }
 
-  @stamp(index, lowest)
-  rank = @frames[index].newest
-  spec stamped = self
-  for done, mark in after {
-    invariant @has_only_written(stamped) and @is_ready(index, after[..done])
-    invariant every other in after { other.rank < rank or not @is_blocking(index, other) }
-
-    if @is_blocking(index, mark) { @wait_for(index, mark) }
-  }
-
-  edit frame = @frames[index]
-  if frame.oldest < rank { @log.add_undo(index, rank, frame.bytes, start, end) }
+  lowest
 }
 
-// Holds back a frame's newest changes, and all that follow them, until `mark` has been written.
-inline fn Cache.wait_for(edit self, index: Size, mark: Mark) {
-  proved require index < @frames.size and not @frames[index].is_clean()
-  proved require @has_issued(mark) and mark.rank < @frames[index].newest
+// Holds back a frame's newest changes, and all that follow them, until `after` has been written.
+inline fn Cache.record_waits(edit self, index: Size, after: [Mark]) {
+  spec has_nothing_to_add = every mark in after { not (old self).is_new_wait(index, mark) }
+  spec most = (old @log).footprint()
+    + if has_nothing_to_add { 0 } else { after.size * held.record_footprint }
+  proved require @is_ready(index, []) and most <= @allowance
+  proved require every mark in after {
+    @has_issued(mark) and (mark.rank < @frames[index].newest or not @is_new_wait(index, mark))
+  }
+
+  claim @has_only_written(old self) and @frames[index].oldest == (old @frames)[index].oldest
+  claim @is_ready(index, after) and @log.footprint() <= most
+
+  for done, mark in after {
+    invariant @has_only_written(old self) and @frames[index].oldest == (old @frames)[index].oldest
+    invariant @is_ready(index, after[..done])
+    invariant every other in after {
+      (old self).is_new_wait(index, other) or not @is_new_wait(index, other)
+    }
+
+    invariant @log.footprint()
+      <= (old @log).footprint() + if has_nothing_to_add { 0 } else { done * held.record_footprint }
+
+    if @is_blocking(index, mark) { @record_wait(index, mark) }
+  }
+}
+
+inline fn Cache.record_wait(edit self, index: Size, mark: Mark) {
+  proved require @is_ready(index, []) and @log.footprint() + held.record_footprint <= @allowance
+  proved require @has_issued(mark)
+    and mark.rank < @frames[index].newest
+    and @is_new_wait(index, mark)
+  spec before = (old @frames)[mark.frame]
+  spec wait = Wait { rank: (old @frames)[index].newest, mark }
+  claim @has_only_written(old self)
+    and @log.footprint() == (old @log).footprint() + held.record_footprint
+  claim @frames == (old @frames).with_item_at(mark.frame, Frame {
+    ..before,
+    awaited: mark.rank,
+    awaited_by: index,
+  })
+
+  claim @log.all_waits()[index] == (old @log).all_waits()[index] + [wait]
 
   @log.add_wait(index, Wait { rank: @frames[index].newest, mark })
   (@frames[mark.frame].awaited, @frames[mark.frame].awaited_by) = (mark.rank, index)
@@ -402,6 +481,23 @@ inline fn Cache.wait_for(edit self, index: Size, mark: Mark) {
 
 // Gives a frame's next change the lowest rank that it can have, but at least `lowest`.
 inline fn Cache.stamp(edit self, index: Size, lowest: Rank) {
+  proved require @has_block(index)
+  spec before = (old @frames)[index]
+  claim @has_same_changes(old self)
+    and identical(@frame_of, old @frame_of)
+    and identical(@log, old @log)
+  claim @frames.size == old @frames.size
+    and @is_ready(index, [])
+    and @frames[index].newest >= lowest
+  claim @frames[index].oldest
+    == if before.is_clean() { @frames[index].newest } else { before.oldest }
+  claim @frames == (old @frames).with_item_at(index, Frame {
+    ..before,
+    oldest: @frames[index].oldest,
+    newest: @frames[index].newest,
+    is_listed: true,
+  })
+
   @changes += 1
   edit frame = @frames[index]
   if frame.is_clean() {
@@ -471,6 +567,8 @@ fn Cache.take_frame(edit self) -> Size {
 
 // Takes a clean frame's block away.
 fn Cache.vacate(edit self, index: Size) {
+  proved require index < @frames.size and @frames[index].is_clean()
+  claim if (old self).is_all_clean() { @is_all_clean() }
   claim @has_same_changes(old self)
   claim index < @frames.size and @frames[index].block is none and @spare == old @spare
   claim every block, _ in @frame_of.frames { (old @frame_of.frames).has(block) }
@@ -483,14 +581,16 @@ fn Cache.vacate(edit self, index: Size) {
 // Writes all of a frame's changes. It first cleans each frame that they wait for, so a block is
 // written just once unless it's part of a cycle.
 fn Cache.clean(edit self, target: Size) {
-  claim @has_only_written(old self)
+  claim @has_only_written(old self) and @touched == old @touched
+  claim if succeeds { target < @frames.size and @frames[target].is_clean() }
 
   if @frames[target].is_clean() { return }
   if @settle(target) is none { return @write(target) }
 
   var stack: List<Size> = [target]
   while stack.last() is some(index) {
-    invariant @has_only_written(old self)
+    invariant @has_only_written(old self) and @touched == old @touched
+    invariant stack.first() == target or @frames[target].is_clean()
 
     @frames[index].is_being_cleaned = true
     match @settle(index)?.mark {
@@ -507,11 +607,11 @@ fn Cache.clean(edit self, target: Size) {
 
 // Makes one write that a change needs, by following what it waits for back to a safe change.
 fn Cache.write_toward(edit self, goal: Mark) {
-  claim @has_only_written(old self)
+  claim @has_only_written(old self) and @touched == old @touched
 
   var wanted = goal
   while @settle(wanted.frame) is some(wait) {
-    invariant @has_only_written(old self)
+    invariant @has_only_written(old self) and @touched == old @touched
 
     if wait.rank > wanted.rank { return @write_below(wanted.frame, wait.rank) }
     wanted = wait.mark
@@ -543,12 +643,7 @@ inline fn Cache.blocker(self, index: Size, after: [Mark]) -> Mark? {
     every mark in after { @is_seen_to(@mark(index), mark) }
   }
 
-  claim if result is some(mark) {
-    after.has(mark)
-      and mark.frame != index
-      and not @has_written(mark)
-      and not @frames[mark.frame].is_awaited(mark.rank, index)
-  }
+  claim if result is some(mark) { after.has(mark) and @is_new_wait(index, mark) }
 
   for mark in after {
     if @is_blocking(index, mark) { return mark }
@@ -558,6 +653,8 @@ inline fn Cache.blocker(self, index: Size, after: [Mark]) -> Mark? {
 }
 
 inline fn Cache.is_blocking(self, index: Size, mark: Mark) -> Bool {
+  claim @has_issued(mark) and result == @is_new_wait(index, mark)
+
   other = @frames[mark.frame]
   if mark.rank > other.newest { panic("a mark stands for changes that this cache has made") }
   not other.has_written(mark.rank)
@@ -569,6 +666,7 @@ inline fn Cache.is_blocking(self, index: Size, mark: Mark) -> Bool {
 fn Cache.write(edit self, index: Size) {
   proved require index < @frames.size and @log.all_waits()[index].is_empty()
   claim @has_only_written(old self)
+  claim if succeeds { @frames[index].is_clean() }
 
   edit frame = @frames[index]
   @disk.write(

@@ -18,7 +18,7 @@ pub spec data Undo { rank: Rank, at: Int, bytes: List<u8> }
 // Its bytes are in the log's, from `start`. `previous` is its block's last one before it.
 data UndoRecord { rank: Rank, previous: Size, start: Size, at: u16, size: u16 }
 
-const record_footprint = 32
+pub const record_footprint = 32
 
 // One frame's records.
 data Held {
