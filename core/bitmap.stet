@@ -103,11 +103,9 @@ pub fn Bitmap.in_use(self, edit cache: Cache) -> BitSet {
 inline fn Bitmap.set(self, edit cache: Cache, number: u32, is_used: Bool) -> Mark {
   (block, at) = @locate(number, cache.disk)
   cache.edit_block(block, at, at + 1, [], (edit bytes) => {
-    if ((bytes[at] & mask(number)) != 0) == is_used {
-      panic("a number was taken or released twice")
-    }
+    if ((bytes[0] & mask(number)) != 0) == is_used { panic("a number was taken or released twice") }
 
-    bytes[at] ^= mask(number)
+    bytes[0] ^= mask(number)
   })
 }
 

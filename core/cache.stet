@@ -284,7 +284,8 @@ pub fn Cache.change(edit self, block: Block, at: Size, bytes: [u8], after: [Mark
   @mark(index)
 }
 
-// Does the same by letting `update` edit the block, but only from `start` up to `end`.
+// Does the same by letting `update` edit the block's bytes from `start` up to `end`. It's given no
+// others, since only those are saved for a rollback and copied by a write.
 pub inline fn Cache.edit_block(
   edit self,
   block: Block,
@@ -298,7 +299,7 @@ pub inline fn Cache.edit_block(
 
   index = @begin_change(block, start, end, after)
   @frames[index].bytes.grow_to(@disk.block_size, 0)
-  update(edit @frames[index].bytes)
+  update(edit @frames[index].bytes[start..end])
   @history = proof_only(@history + [Change { mark: @mark(index), after }])
   @mark(index)
 }

@@ -69,6 +69,17 @@ test "a block is written after the blocks that it waits for" {
   expect writes_of(cache) == [(2, 2, 0), (1, 1, 3)] and cache.rollbacks == 0
 }
 
+test "an edit is given just its span, so a rollback undoes all that it did" {
+  var cache = zeroed_cache(4)
+  _ = cache.change(1, 0, [1])
+  contents = cache.change(2, 0, [2])
+  _ = cache.edit_block(1, 1, 3, [contents], (edit bytes) => bytes.fill(9))
+  write_any(edit cache, 0)
+  expect peek(cache.disk, 1)[..4] == [1, 0, 0, 0]
+  cache.flush()
+  expect peek(cache.disk, 1)[..4] == [1, 9, 9, 0]
+}
+
 test "a cycle is broken by rolling a change back, and writing it later" {
   var cache = zeroed_cache(4)
   first = cache.change(1, 0, [1])

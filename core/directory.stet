@@ -143,13 +143,13 @@ pub fn put(edit volume: Volume, trail: Trail, name: [u8], target: Target, after:
     return overwrite(edit volume, trail.branches, block, 0, bytes, after)
   }
 
-  end = start + node.record_size(name.size)
-  _ = edit_node(edit volume, trail.branches, block, start, end, after, (edit bytes) => {
-    node.put_record(edit bytes, start, name, target)
+  (end, size) = (start + node.record_size(name.size), volume.block_size())
+  _ = edit_node(edit volume, trail.branches, block, start, end, after, (edit record) => {
+    node.put_record(edit record, name, target)
   })
 
-  volume.cache.edit_block(block, 0, node.head_size(count + 1), [], (edit bytes) => {
-    node.add_slot(edit bytes, position, start)
+  volume.cache.edit_block(block, 0, node.head_size(count + 1), [], (edit head) => {
+    node.add_slot(edit head, position, start, size)
   })
 }
 
@@ -178,12 +178,8 @@ pub fn abandon_entries(edit volume: Volume, root: Block) {
 fn Trail.steps(self) -> List<Step> { @branches + [@leaf] }
 
 fn remove_record(edit volume: Volume, above: [Step], step: Step, after: [Mark]) -> Mark {
-  edit_node(edit volume, above, step.block, 0, node.head_size(step.count), after, (edit bytes) => {
-    if step.count == 1 {
-      node.clear(edit bytes)
-    } else {
-      node.remove_slot(edit bytes, step.position)
-    }
+  edit_node(edit volume, above, step.block, 0, node.head_size(step.count), after, (edit head) => {
+    if step.count == 1 { node.clear(edit head) } else { node.remove_slot(edit head, step.position) }
   })
 }
 
@@ -221,9 +217,15 @@ fn overwrite(
   bytes: [u8],
   after: [Mark],
 ) -> Mark {
-  edit_node(edit volume, above, block, at, at + bytes.size, after, (edit all) => {
-    all[at..at + bytes.size].copy_from(bytes)
-  })
+  edit_node(
+    edit volume,
+    above,
+    block,
+    at,
+    at + bytes.size,
+    after,
+    (edit part) => part.copy_from(bytes),
+  )
 }
 
 // Changes a node from `start` up to `end`, after the changes to the nodes above it.

@@ -107,7 +107,7 @@ pub fn encode(is_a_branch: Bool, sorted: [Record], block_size: Size) -> List<u8>
   var node = List.filled(block_size, u8(0)), at = block_size
   for position, record in sorted {
     at -= record_size(record.name.size)
-    put_record(edit node, at, record.name, record.target)
+    put_record(edit node[at..][..record_size(record.name.size)], record.name, record.target)
     node.store_le16(slot_offset(position), u16(at))
   }
 
@@ -124,8 +124,8 @@ pub fn part(node: [u8], start: Size, end: Size) -> List<u8> {
   for position in start..end {
     name = name_at(node, position)
     at = next_record(made, name.size) else panic("a node's records fit in a node")
-    put_record(edit made, at, name, target_at(node, position))
-    add_slot(edit made, position - start, at)
+    put_record(edit made[at..][..record_size(name.size)], name, target_at(node, position))
+    add_slot(edit made[..head_size(position - start + 1)], position - start, at, node.size)
   }
 
   made
@@ -138,37 +138,38 @@ pub inline fn next_record(node: [u8], name_size: Size) -> Size? {
 
 // In the gap, this doesn't change how the node reads until `add_slot`. So the disk may have just
 // the record.
-pub inline fn put_record(edit node: [u8], at: Size, name: [u8], target: Target) {
-  node[at] = u8(name.size)
-  node[at + 1..at + name_offset].copy_from(target.encode())
-  node[at + name_offset..][..name.size].copy_from(name)
+pub inline fn put_record(edit record: [u8], name: [u8], target: Target) {
+  record[0] = u8(name.size)
+  record[1..name_offset].copy_from(target.encode())
+  record[name_offset..].copy_from(name)
 }
 
-// The size of a node's header and slots, which are all that the next two functions change.
+// The size of a node's head, which is its header and slots.
 pub fn head_size(records: Size) -> Size { slot_offset(records) }
 
-// Makes the record that has been put at the end of the gap one of the node's.
-pub fn add_slot(edit node: [u8], position: Size, at: Size) {
-  records = count(node)
-  node.copy_items(
+// Makes the record that has been put at the end of the gap one of the node's. `head` has room for
+// another slot.
+pub fn add_slot(edit head: [u8], position: Size, at: Size, node_size: Size) {
+  records = count(head)
+  head.copy_items(
     slot_offset(position),
     slot_offset(position + 1),
     slot_size * (records - position),
   )
-  node.store_le16(slot_offset(position), u16(at))
-  node.store_le16(2, u16(records + 1))
-  node.store_le16(4, u16(node.size - at))
+  head.store_le16(slot_offset(position), u16(at))
+  head.store_le16(2, u16(records + 1))
+  head.store_le16(4, u16(node_size - at))
 }
 
 // The record's bytes stay in the heap, until an insertion needs the room.
-pub fn remove_slot(edit node: [u8], position: Size) {
-  left = count(node) - 1
-  node.copy_items(slot_offset(position + 1), slot_offset(position), slot_size * (left - position))
-  node.store_le16(2, u16(left))
+pub fn remove_slot(edit head: [u8], position: Size) {
+  left = count(head) - 1
+  head.copy_items(slot_offset(position + 1), slot_offset(position), slot_size * (left - position))
+  head.store_le16(2, u16(left))
 }
 
 // Turns any node into an empty leaf, by changing only its header.
-pub fn clear(edit node: [u8]) { node[..header_size].fill(0) }
+pub fn clear(edit head: [u8]) { head[..header_size].fill(0) }
 
 pub fn target_offset(node: [u8], position: Size) -> Size { record_offset(node, position) + 1 }
 

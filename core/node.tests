@@ -77,13 +77,13 @@ test "a leaf agrees with a sorted list, and a half-made insertion doesn't show" 
         if not fits { continue }
         if not has_gap(node, name.size) { node = part(node, 0, count(node)) }
         at = try next_record(node, name.size)
-        put_record(edit node, at, name, target)
+        put_record(edit node[at..][..record_size(name.size)], name, target)
         expect records(node) == model
-        add_slot(edit node, position, at)
+        add_slot(edit node[..head_size(model.size + 1)], position, at, 128)
         model.insert(position, Record { name, target })
       }
       :remove(_) => if is_there {
-        remove_slot(edit node, position)
+        remove_slot(edit node[..head_size(model.size)], position)
         _ = model.remove(position)
       }
     }

@@ -127,13 +127,7 @@ inline fn Volume.edit_slot(
   update: fn(edit [u8]),
 ) -> Mark {
   (block, at) = @locate(number)
-  @cache.edit_block(
-    block,
-    at,
-    at + inode_size,
-    after,
-    (edit bytes) => update(edit bytes[at..][..inode_size]),
-  )
+  @cache.edit_block(block, at, at + inode_size, after, update)
 }
 
 // Returns the block that holds an inode, and its offset there.
