@@ -13,9 +13,10 @@
 // Messages are many, and each is seldom used twice in a row. So that they don't push directories
 // and inodes out, they're read past the cache, and a new block leaves it at the next flush.
 
-import ./disk { Block, Disk, Span, extend_padded }
+import ./disk { Block, Disk, Span, covers, extend_padded, with_zeros }
 import ./frame_table { FrameTable }
-import ./held { Log, Wait }
+import ./held { Log, Wait, patched }
+import ./versions { Trace, Versions }
 
 pub type Rank = Int
 
@@ -61,14 +62,11 @@ fn Frame.is_awaited(self, rank: Rank, by_frame: Size) -> Bool {
   @awaited_by == by_frame and rank <= @awaited
 }
 
-inline fn Frame.note_change(edit self, start: Size, end: Size) {
-  if edit @changed is some(span) {
-    span = Span { start: min(span.start, u16(start)), end: max(span.end, u16(end)) }
-  }
-}
+// A change that has been made, with the whole block as it left it, and the changes that its maker
+// said must reach the disk first.
+pub spec data Change { block: Block, contents: List<u8>, mark: Mark, after: List<Mark> }
 
-// A change that has been made, and those that its maker said must reach the disk first.
-pub spec data Change { mark: Mark, after: List<Mark> }
+pub spec fn Change.rank(self) -> Rank { @mark.rank }
 
 pub type Cache {
   pub readonly disk: Disk,
@@ -89,11 +87,20 @@ pub type Cache {
   // Tests set this, since the usual order hides a flush that's missing between two changes.
   flushes_backward: Bool = false,
   pub readonly history: ProofOnly<List<Change>> = proof_only([]),
+  pub readonly original: ProofOnly<Disk>,  // As it was before the first change.
 }
   // No change is written before what it waits for.
   claim every change in @history {
     if @has_written(change.mark) {
       every mark in change.after { @has_written(mark) }
+    }
+  }
+
+  // A block's changes are written in the order that they were made.
+  claim every j, later in @history {
+    every i in 0..j {
+      earlier = @history[i]
+      earlier.block != later.block or @is_written_by(earlier.mark, later.mark)
     }
   }
 
@@ -104,7 +111,7 @@ pub type Cache {
   // A frame's ranks are in order.
   claim @first_rank >= 1
   claim every frame in @frames {
-    frame.on_disk < @first_rank
+    0 <= frame.on_disk < @first_rank
       and (frame.on_disk < frame.oldest <= frame.newest
         or frame.on_disk == frame.oldest == frame.newest)
   }
@@ -153,16 +160,98 @@ pub type Cache {
     0 <= index < @frames.size and @frames[index].block == block
   }
   claim every index, frame in @frames {
-    if frame.block is some(block) {
-      @frame_of.frames.get(block) == index
-    } else {
-      frame.is_clean() and not frame.is_new
-    }
+    if frame.block is some(block) { @frame_of.frames.get(block) == index } else { not frame.is_new }
   }
-  claim every index in @spare { index < @frames.size and @frames[index].block is none }
+  claim every index in @spare { @is_empty(index) }
   claim every j in 0..@spare.size {
     every i in 0..j { @spare[i] != @spare[j] }
   }
+
+  // A change that hasn't been written is in its block's frame, and ranks above those that have.
+  claim every change in @history {
+    @has_written(change.mark)
+      or (change.mark.frame < @frames.size
+        and @frames[change.mark.frame].block == change.block
+        and @frames[change.mark.frame].oldest <= change.mark.rank)
+  }
+  claim every change in @history {
+    if @has_written(change.mark) and @frame_of.frames.get(change.block) is some(index) {
+      @frames[index].is_clean() or change.mark.rank < @frames[index].oldest
+    }
+  }
+
+  // A block's last version is in its frame, or else on the disk.
+  claim every block: Block {
+    @frame_of.frames.has(block) or @disk.contents(block) == @contents(block)
+  }
+  claim every frame in @frames {
+    if frame.block is some(block) {
+      frame.bytes.size <= @disk.block_size
+        and with_zeros(frame.bytes, @disk.block_size) == @contents(block)
+    }
+  }
+
+  // The disk has the version before a frame's oldest change, and a frame's span covers all that
+  // differs.
+  claim every frame in @frames {
+    if frame.block is some(block) {
+      @disk.contents(block)
+        == if frame.is_clean() { @contents(block) } else { @versions(block).below(frame.oldest) }
+    }
+  }
+  claim every frame in @frames {
+    if frame.block is some(block) {
+      covers(frame.changed, @disk.contents(block), @contents(block))
+    }
+  }
+
+  // Its undos lead back to each version in between, which the span covers too.
+  claim @log.all_undos().size == @frames.size
+  claim every index, undos in @log.all_undos() {
+    every undo in undos { undo.rank <= @frames[index].newest }
+  }
+  claim every index, frame in @frames {
+    if frame.block is some(block) { @trace(index).leads_back(@versions(block)) }
+  }
+
+// The disk always has a version that a block once had: the one that its last written change left.
+pub proof fn Cache.disk_has_a_version(self, block: Block) {
+  spec changes = @history.filter(change => change.block == block)
+  spec written = changes.filter(change => @has_written(change.mark))
+  claim @disk.contents(block) == (written.last()?.contents else @original.contents(block))
+
+  if @frame_of.frames.get(block) is some(index) and not @frames[index].is_clean() {
+    spec oldest = @frames[index].oldest
+    filter_same(changes, change => @has_written(change.mark), change => change.rank() < oldest)
+    versions.below_is_last_of_those(@versions(block), oldest)
+  } else {
+    prove written == changes
+  }
+}
+
+// A block with all its changes so far.
+pub spec fn Cache.contents(self, block: Block) -> [u8] { @versions(block).last() }
+
+pub spec fn Cache.versions(self, block: Block) -> Versions {
+  Versions.of(block, @original, @history)
+}
+
+spec fn Cache.trace(self, index: Size) -> Trace {
+  require index < @frames.size, index < @log.all_undos().size
+
+  frame = @frames[index]
+  Trace {
+    undos: @log.all_undos()[index],
+    changed: frame.changed,
+    oldest: frame.oldest,
+    newest: frame.newest,
+  }
+}
+
+// Whether one change is on the disk by the time that another is.
+pub spec fn Cache.is_written_by(self, mark: Mark, other: Mark) -> Bool {
+  @has_written(mark) or (mark.frame == other.frame and mark.rank <= other.rank)
+}
 
 pub spec fn Cache.has_written(self, mark: Mark) -> Bool {
   mark.frame < @frames.size and mark.rank <= @frames[mark.frame].on_disk
@@ -175,8 +264,7 @@ spec fn Cache.has_issued(self, mark: Mark) -> Bool {
 // Whether a change can't reach the disk before `mark` does. It can't be written without its frame's
 // earlier changes, so it needn't wait for those, or again for what they wait for.
 spec fn Cache.is_seen_to(self, change: Mark, mark: Mark) -> Bool {
-  @has_written(mark)
-    or (mark.frame == change.frame and mark.rank <= change.rank)
+  @is_written_by(mark, change)
     or (change.frame < @log.all_waits().size
       and holds_back(@log.all_waits()[change.frame], change.rank, mark))
 }
@@ -200,9 +288,8 @@ spec fn Cache.has_block(self, index: Size) -> Bool {
   index < @frames.size and @frames[index].block is not none
 }
 
-// Whether a frame has no block, and has been taken from among the spare ones.
-spec fn Cache.is_taken(self, index: Int) -> Bool {
-  0 <= index < @frames.size and @frames[index].block is none and not @spare.has(index)
+spec fn Cache.is_empty(self, index: Size) -> Bool {
+  index < @frames.size and @frames[index].block is none and @frames[index].is_clean()
 }
 
 // Whether the same changes have been made, and any that had been written still are.
@@ -211,9 +298,12 @@ pub spec fn Cache.has_same_changes(self, before: Cache) -> Bool {
 }
 
 pub spec fn Cache.has_gone_on_from(self, before: Cache) -> Bool {
-  @frames.size >= before.frames.size and every index, frame in before.frames {
-    frame.on_disk <= @frames[index].on_disk and frame.newest <= @frames[index].newest
-  }
+  identical(@original, before.original)
+    and @disk.block_size == before.disk.block_size
+    and @frames.size >= before.frames.size
+    and every index, frame in before.frames {
+      frame.on_disk <= @frames[index].on_disk and frame.newest <= @frames[index].newest
+    }
 }
 
 // Whether nothing has happened but writes.
@@ -231,14 +321,19 @@ spec fn Cache.is_all_clean(self) -> Bool {
   every frame in @frames { frame.is_clean() }
 }
 
-// Whether one change has been made, which `mark` stands for.
-pub spec fn Cache.has_made(self, before: Cache, mark: Mark, after: [Mark]) -> Bool {
-  @history == before.history + [Change { mark, after }] and not @has_written(mark)
+// Whether just this change has been made.
+pub spec fn Cache.has_made(self, before: Cache, change: Change) -> Bool {
+  @history == before.history + [change]
+    and @has_gone_on_from(before)
+    and not @has_written(change.mark)
 }
 
 // The cache holds up to `capacity` blocks, and half as many bytes of held changes.
 pub fn Cache.new(take disk: Disk, capacity: Capacity) -> Cache {
-  Cache { capacity, allowance: capacity.saturating_mul(disk.block_size / 2), disk }
+  claim result.history == [] and identical(result.original, disk)
+
+  allowance = capacity.saturating_mul(disk.block_size / 2)
+  Cache { capacity, allowance, original: proof_only(disk), disk }
 }
 
 pub fn Cache.cut_power_after(edit self, writes: Size) { @disk.cut_power_after(writes) }
@@ -248,13 +343,34 @@ pub fn Cache.into_disk(take self) -> Disk { take @disk }
 
 // Shows `look` a block with all its changes so far.
 pub inline fn Cache.read<R: Owned>(edit self, block: Block, look: fn([u8]) -> R) -> R {
+  claim @has_same_changes(old self)
+
   index = @load(block)
-  @frames[index].bytes.grow_to(@disk.block_size, 0)
+  @fill_out(index)
+  prove @frames[index].bytes == @contents(block)
   look(@frames[index].bytes)
+}
+
+// Gives a frame the zeros that a new block may have left off.
+inline fn Cache.fill_out(edit self, index: Size) {
+  spec before = (old @frames)[index]
+  proved require @has_block(index)
+  claim @has_same_changes(old self)
+    and identical(@frame_of, old @frame_of)
+    and identical(@log, old @log)
+  claim @frames
+    == (old @frames).with_item_at(index, Frame { ..before, bytes: @frames[index].bytes })
+  claim if before.block is some(block) { @frames[index].bytes == @contents(block) }
+
+  @frames[index].bytes.grow_to(@disk.block_size, 0)
 }
 
 // Adds a block's bytes from `start` up to `end` to `out`, without bringing it into the cache.
 pub fn Cache.copy_out(edit self, block: Block, start: Size, end: Size, edit out: List<u8>) {
+  require start <= end <= @disk.block_size
+  claim @has_same_changes(old self)
+  claim if succeeds { out == old out + @contents(block)[start..end] }
+
   match @frame_of.find(block) {
     some(index) => extend_padded(edit out, @frames[index].bytes, start, end)
     none => @disk.read(block, start, end, edit out)
@@ -269,9 +385,15 @@ pub inline fn Cache.prefetch(self, block: Block, at: Size) {
 // Puts `bytes` into a block at offset `at`. They won't reach the disk until all of `after` has.
 pub fn Cache.change(edit self, block: Block, at: Size, bytes: [u8], after: [Mark] = []) -> Mark {
   require at + bytes.size <= @disk.block_size
-  claim if succeeds { @has_made(old self, result, after) }
+  spec contents = patched((old self).contents(block), at, bytes)
+  claim if succeeds {
+    @has_made(old self, Change { block, contents, mark: result, after })
+  }
 
   index = @begin_change(block, at, at + bytes.size, after)
+  mark = @mark(index)
+  spec change = Change { block, contents, mark, after }
+  proof @may_change(index, at, bytes, change)
   edit target = @frames[index].bytes
   if at == target.size {
     target.extend(bytes)
@@ -280,8 +402,10 @@ pub fn Cache.change(edit self, block: Block, at: Size, bytes: [u8], after: [Mark
     target[at..at + bytes.size].copy_from(bytes)
   }
 
-  @history = proof_only(@history + [Change { mark: @mark(index), after }])
-  @mark(index)
+  prove with_zeros(target, @disk.block_size) == contents
+  proof versions.one_block_has_a_new_version(@original, @history, change)
+  @history = proof_only(@history + [change])
+  mark
 }
 
 // Does the same by letting `update` edit the block's bytes from `start` up to `end`. It's given no
@@ -295,38 +419,75 @@ pub inline fn Cache.edit_block(
   update: fn(edit [u8]),
 ) -> Mark {
   require start <= end <= @disk.block_size
-  claim if succeeds { @has_made(old self, result, after) }
+  claim if succeeds {
+    contents = @contents(block)
+    @has_made(old self, Change { block, contents, mark: result, after })
+      and contents.size == @disk.block_size
+      and contents == patched((old self).contents(block), start, contents[start..end])
+  }
 
   index = @begin_change(block, start, end, after)
-  @frames[index].bytes.grow_to(@disk.block_size, 0)
+  @fill_out(index)
+  mark = @mark(index)
+  spec before = self
   update(edit @frames[index].bytes[start..end])
-  @history = proof_only(@history + [Change { mark: @mark(index), after }])
-  @mark(index)
+  spec change = Change { block, contents: @frames[index].bytes, mark, after }
+  prove change.contents == patched(before.contents(block), start, change.contents[start..end])
+  prove with_zeros(change.contents, @disk.block_size) == change.contents
+  proof before.may_change(index, start, change.contents[start..end], change)
+  proof versions.one_block_has_a_new_version(@original, @history, change)
+  @history = proof_only(@history + [change])
+  mark
 }
 
 // Fills a newly allocated block with `bytes` and then zeros, without reading it first.
 pub fn Cache.initialise(edit self, block: Block, bytes: [u8]) -> Mark {
   require bytes.size <= @disk.block_size
-  claim if succeeds { @has_made(old self, result, []) }
-
-  index = @frame_of.find(block) else {
-    taken = @take_frame()
-    @assign(taken, block)
-    taken
+  spec contents = with_zeros(bytes, old @disk.block_size)
+  claim if succeeds {
+    @has_made(old self, Change { block, contents, mark: result, after: [] })
   }
 
-  if @log.first_wait(index) is not none { panic("a block was reused while it had changes waiting") }
-  @frames[index].bytes.clear()
-  @frames[index].bytes.extend(bytes)
-  @frames[index].is_new = true
-  @frames[index].changed = none
+  index = @frame_of.find(block) else { @take_frame() }
+  if @log.first_wait(index) is not none or @frames[index].oldest < @frames[index].newest {
+    panic("a block was reused while it had changes waiting")
+  }
+
   @stamp(index, 0)
-  @history = proof_only(@history + [Change { mark: @mark(index), after: [] }])
-  @mark(index)
+  @refill(index, block, bytes)
+}
+
+// Puts a whole block in its own frame, or in one that has just been taken.
+inline fn Cache.refill(edit self, index: Size, block: Block, bytes: [u8]) -> Mark {
+  spec contents = with_zeros(bytes, old @disk.block_size)
+  proved require @is_ready(index, []) and @frames[index].oldest == @frames[index].newest
+  proved require bytes.size <= @disk.block_size and not @spare.has(index)
+  proved require @frames[index].block == block
+    or (@frames[index].block is none
+      and not @frame_of.frames.has(block)
+      and @frames[index].oldest >= @first_rank)
+  claim @has_made(old self, Change { block, contents, mark: result, after: [] })
+
+  mark = @mark(index)
+  spec change = Change { block, contents, mark, after: [] }
+  prove @frames[index].block == block or @disk.contents(block) == @versions(block).below(mark.rank)
+  proof versions.earlier_versions_stay(@versions(block), change, mark.rank)
+  edit frame = @frames[index]
+  if frame.block is none { @frame_of.add(block, index) }
+  frame.bytes.clear()
+  frame.bytes.extend(bytes)
+  (frame.block, frame.is_new, frame.changed) = (block, true, none)
+  proof versions.one_block_has_a_new_version(@original, @history, change)
+  @history = proof_only(@history + [change])
+  mark
 }
 
 // Returns a mark for all the changes to a block so far.
-pub fn Cache.latest(self, block: Block) -> Mark { @mark(@frame_of.find(block) else return nothing) }
+pub fn Cache.latest(self, block: Block) -> Mark {
+  claim every change in @history { change.block != block or @is_written_by(change.mark, result) }
+
+  @mark(@frame_of.find(block) else return nothing)
+}
 
 pub fn Cache.is_on_disk(self, mark: Mark) -> Bool {
   claim result == @has_written(mark)
@@ -339,6 +500,10 @@ pub fn Cache.flush(edit self) {
   claim @has_same_changes(old self)
   claim if succeeds {
     every change in @history { @has_written(change.mark) }
+  }
+
+  claim if succeeds {
+    every block: Block { @disk.contents(block) == @contents(block) }
   }
 
   @clean_all()
@@ -379,10 +544,14 @@ inline fn Cache.begin_change(
   end: Size,
   after: [Mark],
 ) -> Size {
-  proved require start <= end
+  proved require start <= end <= @disk.block_size
   claim @has_same_changes(old self)
   claim if succeeds {
     @frame_of.frames.get(block) == result and @is_ready(result, after)
+  }
+
+  claim if succeeds {
+    @can_undo(result, start, end) and versions.includes(@frames[result].changed, start, end)
   }
 
   index = @load(block)
@@ -392,8 +561,28 @@ inline fn Cache.begin_change(
     @stamp(index, 0)
   }
 
-  @frames[index].note_change(start, end)
+  @note_change(index, start, end)
   index
+}
+
+inline fn Cache.note_change(edit self, index: Size, start: Size, end: Size) {
+  spec before = (old @frames)[index]
+  proved require index < @frames.size
+  claim @has_same_changes(old self)
+    and identical(@frame_of, old @frame_of)
+    and identical(@log, old @log)
+  claim @frames
+    == (old @frames).with_item_at(index, Frame { ..before, changed: @frames[index].changed })
+  claim versions.includes(@frames[index].changed, start, end)
+
+  spec earlier = self
+  if edit @frames[index].changed is some(span) {
+    span = Span { start: min(span.start, u16(start)), end: max(span.end, u16(end)) }
+  }
+
+  proof if before.block is some(block) {
+    versions.span_may_widen(earlier.trace(index), earlier.versions(block), @frames[index].changed)
+  }
 }
 
 // Whether a frame's next change has a rank, and can't be written before any of `after`.
@@ -403,19 +592,58 @@ spec fn Cache.is_ready(self, index: Size, after: [Mark]) -> Bool {
     and every mark in after { @is_seen_to(@mark(index), mark) }
 }
 
+// Whether a frame's next change, to these bytes, has the undo that it needs.
+spec fn Cache.can_undo(self, index: Size, start: Size, end: Size) -> Bool {
+  index < @frames.size
+    and @frames[index].block is some(block)
+    and @trace(index).can_undo(@contents(block), start, end)
+}
+
+// A change that has begun may be made, and then only its own block has a new version.
+proof fn Cache.may_change(self, index: Size, start: Size, bytes: [u8], change: Change) {
+  spec (block, end) = (change.block, start + bytes.size)
+  spec next = @versions(block).followed_by(change)
+
+  require @frame_of.frames.get(block) == index, end <= @disk.block_size
+  require @can_undo(index, start, end), versions.includes(@frames[index].changed, start, end)
+  require change.mark == @mark(index), change.contents == patched(@contents(block), start, bytes)
+
+  claim @trace(index).leads_back(next)
+  claim next.below(@frames[index].oldest) == @versions(block).below(@frames[index].oldest)
+  claim covers(@frames[index].changed, @disk.contents(block), change.contents)
+
+  versions.change_may_be_made(@trace(index), @versions(block), start, bytes, change)
+  versions.earlier_versions_stay(@versions(block), change, @frames[index].oldest)
+}
+
 // Keeps a change's records. If there's no room, writing everything leaves it nothing to wait for.
 fn Cache.hold(edit self, index: Size, start: Size, end: Size, after: [Mark]) {
-  proved require @has_block(index) and start <= end
+  proved require @has_block(index) and start <= end <= @disk.block_size
   claim @has_same_changes(old self) and identical(@frame_of, old @frame_of)
-  claim if succeeds { @is_ready(index, after) }
+  claim if succeeds { @is_ready(index, after) and @can_undo(index, start, end) }
 
   if @log.undo_count(index) == max_undos_per_block { @clean(index) }
   if @log.footprint() + held.footprint(after.size, end - start) > @allowance { @clean_all() }
 
   @stamp(index, @rank_above(index, after))
   @record_waits(index, after)
+  if @frames[index].oldest < @frames[index].newest { @save_undo(index, start, end) }
+}
+
+inline fn Cache.save_undo(edit self, index: Size, start: Size, end: Size) {
+  proved require @has_block(index) and start <= end <= @disk.block_size
+  proved require @log.footprint() + held.footprint(0, end - start) <= @allowance
+  claim @has_same_changes(old self) and identical(@frame_of, old @frame_of)
+  claim @frames == old @frames and @log.all_waits() == (old @log).all_waits()
+  claim @can_undo(index, start, end)
+
   frame = @frames[index]
-  if frame.oldest < frame.newest { @log.add_undo(index, frame.newest, frame.bytes, start, end) }
+  proof if frame.block is some(block) {
+    versions.undo_may_be_saved(@trace(index), @versions(block), start, end)
+    prove with_zeros(frame.bytes, end)[start..] == @contents(block)[start..end]
+  }
+
+  @log.add_undo(index, frame.newest, frame.bytes, start, end)
 }
 
 // Returns a rank that's above all those that a change to a frame has to wait for.
@@ -482,14 +710,12 @@ inline fn Cache.record_wait(edit self, index: Size, mark: Mark) {
 
 // Gives a frame's next change the lowest rank that it can have, but at least `lowest`.
 inline fn Cache.stamp(edit self, index: Size, lowest: Rank) {
-  proved require @has_block(index)
+  proved require index < @frames.size and not @spare.has(index)
   spec before = (old @frames)[index]
   claim @has_same_changes(old self)
     and identical(@frame_of, old @frame_of)
     and identical(@log, old @log)
-  claim @frames.size == old @frames.size
-    and @is_ready(index, [])
-    and @frames[index].newest >= lowest
+  claim @frames.size == old @frames.size and @is_ready(index, [])
   claim @frames[index].oldest
     == if before.is_clean() { @frames[index].newest } else { before.oldest }
   claim @frames == (old @frames).with_item_at(index, Frame {
@@ -498,6 +724,18 @@ inline fn Cache.stamp(edit self, index: Size, lowest: Rank) {
     newest: @frames[index].newest,
     is_listed: true,
   })
+
+  claim @frames[index].newest
+    == max(if before.is_clean() { old @first_rank } else { before.newest }, lowest)
+  claim @spare == old @spare and @first_rank == old @first_rank
+
+  proof if before.block is some(block) {
+    if before.is_clean() {
+      prove @versions(block).below(max(@first_rank, lowest)) == @contents(block)
+    } else {
+      versions.rank_may_rise(@trace(index), @versions(block), max(before.newest, lowest))
+    }
+  }
 
   @changes += 1
   edit frame = @frames[index]
@@ -527,22 +765,15 @@ fn Cache.fetch(edit self, block: Block) -> Size {
   index = @take_frame()
   @frames[index].bytes.clear()
   @disk.read(block, 0, @disk.block_size, edit @frames[index].bytes)
-  @assign(index, block)
-  index
-}
-
-fn Cache.assign(edit self, index: Size, block: Block) {
-  proved require @is_taken(index) and not @frame_of.frames.has(block)
-  claim @has_same_changes(old self) and @frame_of.frames.get(block) == index
-
   @frames[index].block = block
   @frame_of.add(block, index)
+  index
 }
 
 // Returns a clean frame with no block. Once the cache is full, the clock algorithm picks one.
 fn Cache.take_frame(edit self) -> Size {
   claim @has_same_changes(old self)
-  claim if succeeds { @is_taken(result) }
+  claim if succeeds { @is_empty(result) and not @spare.has(result) }
   claim every block, _ in @frame_of.frames { (old @frame_of.frames).has(block) }
 
   if @spare.pop() is some(index) { return index }
@@ -571,7 +802,7 @@ fn Cache.vacate(edit self, index: Size) {
   proved require index < @frames.size and @frames[index].is_clean()
   claim if (old self).is_all_clean() { @is_all_clean() }
   claim @has_same_changes(old self)
-  claim index < @frames.size and @frames[index].block is none and @spare == old @spare
+  claim @is_empty(index) and @spare == old @spare
   claim every block, _ in @frame_of.frames { (old @frame_of.frames).has(block) }
 
   edit frame = @frames[index]
@@ -593,17 +824,23 @@ fn Cache.clean(edit self, target: Size) {
     invariant @has_only_written(old self) and @touched == old @touched
     invariant stack.first() == target or @frames[target].is_clean()
 
-    @frames[index].is_being_cleaned = true
+    @set_being_cleaned(index, true)
     match @settle(index)?.mark {
       none => {
         if not @frames[index].is_clean() { @write(index) }
-        @frames[index].is_being_cleaned = false
+        @set_being_cleaned(index, false)
         _ = stack.pop()
       }
       some(mark) if @frames[mark.frame].is_being_cleaned => @write_toward(mark)
       some(mark) => stack.push(mark.frame)
     }
   }
+}
+
+inline fn Cache.set_being_cleaned(edit self, index: Size, is_being_cleaned: Bool) {
+  claim @has_only_written(old self) and @touched == old @touched
+
+  @frames[index].is_being_cleaned = is_being_cleaned
 }
 
 // Makes one write that a change needs, by following what it waits for back to a safe change.
@@ -686,6 +923,10 @@ fn Cache.write_below(edit self, index: Size, rank: Rank) {
   require @frames[index].oldest < rank
   proved require index < @frames.size and @log.all_waits()[index].first()?.rank == rank
   claim @has_only_written(old self)
+
+  proof if @frames[index].block is some(block) {
+    versions.rollback_gives_a_version(@trace(index), @versions(block), rank)
+  }
 
   edit frame = @frames[index]
   @outgoing.clear()

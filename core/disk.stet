@@ -51,6 +51,8 @@ internal spec fn with_zeros(bytes: [u8], size: Size) -> [u8] {
 
 // Whether two versions of a block differ only within a span. With none, they may differ anywhere.
 internal spec fn covers(changed: Span?, one: [u8], other: [u8]) -> Bool {
+  opaque
+
   if changed is some(span) {
     one.size == other.size
       and every at in 0..one.size { span.start <= at < span.end or one[at] == other[at] }
@@ -106,17 +108,15 @@ internal fn Disk.read(edit self, block: Block, start: Size, end: Size, edit out:
 // `changed` may say which, to save the simulation from copying the rest. It's one write either way.
 internal fn Disk.write(edit self, block: Block, bytes: [u8], changed: Span? = none) {
   require block < @block_count, bytes.size <= @block_size
+  spec whole = with_zeros(bytes, old @block_size)
+  proved require covers(changed, @contents(block), whole)
   claim fails == (not old @has_power or old @writes_until_cut == 0)
   claim if fails {
     not @has_power and @store == old @store and @has_same_blocks(old self)
   }
 
   // It stores its whole block, and touches no other.
-  spec whole = with_zeros(bytes, old @block_size)
-  claim if succeeds and covers(changed, (old self).contents(block), whole) {
-    @contents(block) == whole
-  }
-
+  claim if succeeds { @contents(block) == whole }
   claim every other: Block {
     other == block or @contents(other) == (old self).contents(other)
   }

@@ -80,7 +80,9 @@ pub inline fn FrameTable.find(self, block: Block) -> Size? {
 pub fn FrameTable.add(edit self, block: Block, frame: Size) {
   require frame < end
   proved require not @frames.has(block) and every _, other in @frames { other != frame }
-  claim @frames == (old @frames).with_entry(block, frame)
+  claim every other: Block {
+    @frames.get(other) == if other == block { some(frame) } else { (old @frames).get(other) }
+  }
 
   @links.grow_to(frame + 1, Link { block: 0, next: end })
   if @buckets.size < @links.size * buckets_per_frame { @grow() }
