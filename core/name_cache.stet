@@ -44,10 +44,39 @@ pub type NameCache {
   max_size: Int,
   // The last change isn't made until the next, by when its bucket has arrived from memory.
   latest: Slot,
+  // The last that it was told of each name.
+  pub readonly told: ProofOnly<SpecMap<Key, Known>> = proof_only(SpecMap()),
+}
+  claim @slots.size * slot_footprint <= max(@max_size, bucket_size * slot_footprint)
+  claim @slots.size >= bucket_size and @slots.size % bucket_size == 0
+
+  // Only a slot that `latest` hides may be out of date.
+  claim @latest.agrees_with(@told)
+  claim every slot in @slots { @latest.is_for(slot.key()) or slot.agrees_with(@told) }
+
+  // A name is in its own bucket, just once, so a change to it leaves no older slot behind.
+  claim every at, slot in @slots {
+    slot.kind == :unknown or at - at % bucket_size == first_slot(slot.key(), @slots.size)
+  }
+  claim every at, slot in @slots {
+    slot.kind == :unknown or at % bucket_size == 0 or not @slots[at - 1].is_for(slot.key())
+  }
+
+spec fn Slot.agrees_with(self, told: SpecMap<Key, Known>) -> Bool {
+  @kind == :unknown or told.get(@key()) == @known()
+}
+
+// Whether the buckets know nothing of a slot's name but what that slot says.
+spec fn NameCache.has_stored(self, slot: Slot) -> Bool {
+  every other in @slots {
+    other.kind == :unknown or not other.is_for(slot.key()) or other == slot
+  }
 }
 
 // It starts small, and grows to at most `max_size` bytes, or one bucket if that's more.
 pub fn NameCache.new(max_size: Int) -> NameCache {
+  claim result.told == SpecMap()
+
   slots = List.filled(bucket_size, Slot {})
   NameCache { slots, used: 0, max_size, latest: Slot {} }
 }
@@ -59,7 +88,21 @@ pub inline fn Key.of(parent: Block, name: [u8]) -> Key? {
   Key { low: name.load_le64_padded(), high, parent, size: u8(name.size) }
 }
 
+// No two names share a key.
+pub proof fn keys_differ(parent: Block, name: [u8], other_parent: Block, other_name: [u8]) {
+  require name.size <= max_name_size, Key.of(parent, name) == Key.of(other_parent, other_name)
+  claim parent == other_parent and name == other_name
+
+  prove name.size == other_name.size
+  prove every at in 0..min(name.size, 8) { name[at] == other_name[at] }
+
+  if name.size > 8 { loads_same(name, name.size - 8, other_name, name.size - 8) }
+}
+
 pub inline fn NameCache.get(self, key: Key) -> Known {
+  claim result.kind == :unknown or @told.get(key) == result
+  claim if @latest.is_for(key) { result == @latest.known() }
+
   if @latest.is_for(key) { return @latest.known() }
   first = @bucket_of(key)
   for slot in @slots[first..first + bucket_size] {
@@ -71,6 +114,8 @@ pub inline fn NameCache.get(self, key: Key) -> Known {
 
 // To forget a name, put `unknown`.
 pub inline fn NameCache.put(edit self, key: Key, known: Known) {
+  claim @told == (old @told).with_entry(key, known) and @get(key) == known
+
   if not @latest.is_for(key) {
     @store(@latest)
     first = @bucket_of(key)
@@ -88,14 +133,22 @@ pub inline fn NameCache.put(edit self, key: Key, known: Known) {
     block: known.block,
     size: known.size,
   }
+
+  @told = proof_only(@told.with_entry(key, known))
 }
 
 fn NameCache.store(edit self, slot: Slot) {
+  proved require slot == @latest
+  claim @has_stored(slot)
+
   if @used * 4 >= @slots.size and @slots.size * 2 * slot_footprint <= @max_size { @grow() }
   @put_in_bucket(slot)
 }
 
 fn NameCache.put_in_bucket(edit self, slot: Slot) {
+  proved require @latest.is_for(slot.key()) or slot.agrees_with(@told)
+  claim @has_stored(slot) and @slots.size == old @slots.size
+
   first = @bucket_of(slot.key())
   edit bucket = @slots[first..first + bucket_size]
   if bucket.find_where(other => other.is_for(slot.key())) is some(same) {
@@ -115,6 +168,8 @@ fn NameCache.put_in_bucket(edit self, slot: Slot) {
 }
 
 fn NameCache.grow(edit self) {
+  proved require @slots.size * 2 * slot_footprint <= @max_size
+
   before = replace(edit @slots, List.filled(@slots.size * 2, Slot {}))
   @used = 0
   for slot in reverse before {
@@ -122,11 +177,17 @@ fn NameCache.grow(edit self) {
   }
 }
 
+inline fn NameCache.bucket_of(self, key: Key) -> Size { first_slot(key, @slots.size) }
+
 // Returns the first slot of a name's bucket. The constants are arbitrary.
-inline fn NameCache.bucket_of(self, key: Key) -> Size {
+inline fn first_slot(key: Key, slot_count: Size) -> Size {
+  require slot_count >= bucket_size
+  claim result + bucket_size <= slot_count
+  claim if slot_count % bucket_size == 0 { result % bucket_size == 0 }
+
   (left, right) =
     (key.low ^ 0xc2b2_ae3d_27d4_eb4f, key.high ^ u64(key.parent) ^ 0x9e37_79b9_7f4a_7c15)
-  Int((left.mul_high(right) ^ (left *% right)) & u64(@slots.size - bucket_size))
+  Int((left.mul_high(right) ^ (left *% right)) & u64(slot_count - bucket_size))
 }
 
 inline fn Slot.is_for(self, key: Key) -> Bool {
