@@ -5,6 +5,11 @@
 // Those first three take two bytes each, and so does a slot, which is the offset of a record. A
 // block of zeros is an empty leaf. A record is its name's size, its target and its name.
 
+import ./node_format {
+  belongs_at, count_of, first_named, is_ordered, is_sound, name_of, prefix_of,
+  prefixes_sort_as_names_do,
+}
+
 pub const header_size = 6
 const slot_size = 2
 const name_offset = 9
@@ -31,6 +36,8 @@ pub fn target_at(node: [u8], position: Size) -> Target {
 }
 
 pub fn name_at(node: [u8], position: Size) -> [u8] {
+  claim result == name_of(node, position)
+
   at = record_offset(node, position)
   node[at + name_offset..at + name_offset + Int(node[at])]
 }
@@ -61,11 +68,21 @@ fn is_whole(node: [u8]) -> Bool {
 //
 // It first tries `guess` and the record beside that. A wrong guess only costs time.
 pub inline fn search(node: [u8], name: [u8], guess: Size? = none) -> (Size, Bool) {
-  prefix = name.load_le64_padded().swap_bytes()
+  spec is_searchable = is_sound(node) and is_ordered(node) and first_named(node) <= count_of(node)
+  claim if is_searchable { belongs_at(node, name, result.0, result.1) }
+
+  prefix = prefix_from(name)
   first = Int(is_branch(node))
   var low = first, high = count(node)
   var guesses = 2
   while low < high {
+    invariant first <= low and high <= count_of(node)
+    invariant if is_searchable {
+      low <= high
+        and every position in first..low { name_of(node, position).less(name) }
+        and every position in high..count_of(node) { name.less(name_of(node, position)) }
+    }
+
     middle = if guesses > 0 and guess is some(near) {
       Int(near).clamp(low, high - 1)
     } else {
@@ -74,6 +91,8 @@ pub inline fn search(node: [u8], name: [u8], guess: Size? = none) -> (Size, Bool
 
     guesses -= 1
     other = prefix_at(node, middle)
+    proof prefixes_sort_as_names_do(name, name_of(node, middle))
+    proof prefixes_sort_as_names_do(name_of(node, middle), name)
     if prefix == other and name == name_at(node, middle) { return (middle, true) }
     if prefix < other or (prefix == other and name.less(name_at(node, middle))) {
       high = middle
@@ -86,9 +105,17 @@ pub inline fn search(node: [u8], name: [u8], guess: Size? = none) -> (Size, Bool
   (low - first, false)
 }
 
+inline fn prefix_from(name: [u8]) -> u64 {
+  claim result == prefix_of(name)
+
+  name.load_le64_padded().swap_bytes()
+}
+
 // The first eight bytes of a name that isn't empty, padded with zeros, as a number that sorts as
 // they do. For a shorter name the load starts in its target, so it never leaves the block.
 inline fn prefix_at(node: [u8], position: Size) -> u64 {
+  claim if name_of(node, position).size > 0 { result == prefix_of(name_of(node, position)) }
+
   at = record_offset(node, position)
   missing = max(8 - Int(node[at]), 0)
   node.load_be64(at + name_offset - missing) <<% (8 * missing)
