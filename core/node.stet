@@ -5,9 +5,10 @@
 // Those first three take two bytes each, and so does a slot, which is the offset of a record. A
 // block of zeros is an empty leaf. A record is its name's size, its target and its name.
 
-import ./node_format {
-  belongs_at, count_of, first_named, is_ordered, is_sound, name_of, prefix_of,
-  prefixes_sort_as_names_do,
+import ./held { patched }
+import ./node_format as format {
+  Entry, count_of, entries_of, entry_of, first_named, heap_of, is_ordered, is_sound, name_of,
+  prefix_of,
 }
 
 pub const header_size = 6
@@ -21,6 +22,10 @@ const target_size = 8
 pub data Target { number: u32, stamp: u32 = 0 }
 pub data Record { name: List<u8>, target: Target }
 
+pub spec fn as_entries(records: [Record]) -> [Entry] {
+  records.map(record => Entry.of(record.name, record.target))
+}
+
 // A node has room for at least four records, so that both halves of a split can take another.
 pub fn max_name_size(block_size: Size) -> Size {
   min(255, (block_size - header_size) / 4 - slot_size - name_offset)
@@ -31,6 +36,10 @@ pub fn is_branch(node: [u8]) -> Bool { node.load_le16(0) != 0 }
 pub fn count(node: [u8]) -> Size { node.load_le16(2) }
 
 pub fn target_at(node: [u8], position: Size) -> Target {
+  claim if is_sound(node) and position < count_of(node) {
+    Entry.of(name_of(node, position), result) == entry_of(node, position)
+  }
+
   at = record_offset(node, position)
   Target { number: node.load_le32(at + 1), stamp: node.load_le32(at + 5) }
 }
@@ -48,6 +57,7 @@ pub fn record_at(node: [u8], position: Size) -> Record {
 
 pub fn records(node: [u8]) -> List<Record> {
   require is_whole(node)
+  claim if is_sound(node) { as_entries(result) == entries_of(node) }
 
   List.filled_by(count(node), position => record_at(node, position))
 }
@@ -69,7 +79,7 @@ fn is_whole(node: [u8]) -> Bool {
 // It first tries `guess` and the record beside that. A wrong guess only costs time.
 pub inline fn search(node: [u8], name: [u8], guess: Size? = none) -> (Size, Bool) {
   spec is_searchable = is_sound(node) and is_ordered(node) and first_named(node) <= count_of(node)
-  claim if is_searchable { belongs_at(node, name, result.0, result.1) }
+  claim if is_searchable { format.belongs_at(node, name, result.0, result.1) }
 
   prefix = prefix_from(name)
   first = Int(is_branch(node))
@@ -91,8 +101,8 @@ pub inline fn search(node: [u8], name: [u8], guess: Size? = none) -> (Size, Bool
 
     guesses -= 1
     other = prefix_at(node, middle)
-    proof prefixes_sort_as_names_do(name, name_of(node, middle))
-    proof prefixes_sort_as_names_do(name_of(node, middle), name)
+    proof format.prefixes_sort_as_names_do(name, name_of(node, middle))
+    proof format.prefixes_sort_as_names_do(name_of(node, middle), name)
     if prefix == other and name == name_at(node, middle) { return (middle, true) }
     if prefix < other or (prefix == other and name.less(name_at(node, middle))) {
       high = middle
@@ -130,42 +140,90 @@ pub fn has_room(node: [u8], name_size: Size) -> Bool {
 
 pub fn encode(is_a_branch: Bool, sorted: [Record], block_size: Size) -> List<u8> {
   require header_size + sorted.sum(record => footprint(record.name.size)) <= block_size
-
-  var node = List.filled(block_size, u8(0)), at = block_size
-  for position, record in sorted {
-    at -= record_size(record.name.size)
-    put_record(edit node[at..][..record_size(record.name.size)], record.name, record.target)
-    node.store_le16(slot_offset(position), u16(at))
+  claim if block_size <= 32_768 {
+    result.size == block_size
+      and is_sound(result)
+      and first_named(result) == Int(is_a_branch)
+      and entries_of(result) == as_entries(sorted)
   }
 
-  node.store_le16(0, u16(is_a_branch))
-  node.store_le16(2, u16(sorted.size))
-  node.store_le16(4, u16(block_size - at))
+  var node = empty(is_a_branch, block_size)
+  for done, record in sorted {
+    invariant if block_size <= 32_768 {
+      node.size == block_size
+        and is_sound(node)
+        and first_named(node) == Int(is_a_branch)
+        and entries_of(node) == as_entries(sorted[..done])
+    }
+
+    push(edit node, record.name, record.target)
+  }
+
   node
 }
 
 // Returns a new node with this one's records from `start` up to `end`.
 pub fn part(node: [u8], start: Size, end: Size) -> List<u8> {
-  var made = List.filled(node.size, u8(0))
-  made.store_le16(0, node.load_le16(0))
+  spec is_inside = is_sound(node) and start <= end <= count_of(node)
+  claim if is_inside {
+    format.has_become(result, node, entries_of(node)[start..end])
+  }
+
+  var made = empty(is_branch(node), node.size)
   for position in start..end {
-    name = name_at(node, position)
-    at = next_record(made, name.size) else panic("a node's records fit in a node")
-    put_record(edit made[at..][..record_size(name.size)], name, target_at(node, position))
-    add_slot(edit made[..head_size(position - start + 1)], position - start, at, node.size)
+    invariant if is_inside {
+      format.has_become(made, node, entries_of(node)[start..position])
+    }
+
+    push(edit made, name_at(node, position), target_at(node, position))
   }
 
   made
 }
 
+fn empty(is_a_branch: Bool, size: Size) -> List<u8> {
+  require size >= header_size
+  claim result.size == size and first_named(result) == Int(is_a_branch) and entries_of(result) == []
+  claim size > 32_768 or is_sound(result)
+
+  var node = List.filled(size, u8(0))
+  node.store_le16(0, u16(is_a_branch))
+  node
+}
+
+// Adds a record after all the others.
+inline fn push(edit node: [u8], name: [u8], target: Target) {
+  claim if is_sound(old node) {
+    format.has_become(node, old node, entries_of(old node) + [Entry.of(name, target)])
+  }
+
+  at = next_record(node, name.size) else panic("a node's records fit in a node")
+  (end, records, size) = (at + record_size(name.size), count(node), node.size)
+  put_record(edit node[at..end], name, target)
+  spec with_record = node
+  add_slot(edit node[..head_size(records + 1)], records, at, size)
+  proof if is_sound(old node) {
+    prove with_record == patched(old node, at, with_record[at..end])
+    format.the_gap_does_not_show(old node, at, with_record[at..end])
+    prove format.bytes_from(with_record, at) == with_record[at..end]
+    prove node == patched(with_record, 0, node[..head_size(records + 1)])
+    format.a_new_slot_adds_its_record(with_record, node[..head_size(records + 1)], records, at)
+  }
+}
+
 // Where a new record would start, or none if the node has no gap for it.
 pub inline fn next_record(node: [u8], name_size: Size) -> Size? {
+  spec at = heap_of(node) - (9 + name_size)
+  claim result == if at >= 6 + 2 * (count_of(node) + 1) { some(at) } else { none }
+
   if has_gap(node, name_size) { node.size - heap_size(node) - record_size(name_size) } else { none }
 }
 
 // In the gap, this doesn't change how the node reads until `add_slot`. So the disk may have just
 // the record.
 pub inline fn put_record(edit record: [u8], name: [u8], target: Target) {
+  claim format.is_record(record, Entry.of(name, target))
+
   record[0] = u8(name.size)
   record[1..name_offset].copy_from(target.encode())
   record[name_offset..].copy_from(name)
@@ -177,6 +235,8 @@ pub fn head_size(records: Size) -> Size { slot_offset(records) }
 // Makes the record that has been put at the end of the gap one of the node's. `head` has room for
 // another slot.
 pub fn add_slot(edit head: [u8], position: Size, at: Size, node_size: Size) {
+  claim format.gains_slot(head, old head, position, at, node_size)
+
   records = count(head)
   head.copy_items(
     slot_offset(position),
@@ -190,6 +250,8 @@ pub fn add_slot(edit head: [u8], position: Size, at: Size, node_size: Size) {
 
 // The record's bytes stay in the heap, until an insertion needs the room.
 pub fn remove_slot(edit head: [u8], position: Size) {
+  claim format.loses_slot(head, old head, position)
+
   left = count(head) - 1
   head.copy_items(slot_offset(position + 1), slot_offset(position), slot_size * (left - position))
   head.store_le16(2, u16(left))

@@ -1,8 +1,12 @@
 // What a node's bytes mean, in the words that the claims in node.stet use. None of it runs.
 
+import ./held { patched }
+import ./node { Target }
 import ./store { byte_at }
 
 pub spec fn u16_at(node: [u8], at: Int) -> Int { byte_at(node, at) + 256 * byte_at(node, at + 1) }
+
+spec fn u32_at(node: [u8], at: Int) -> Int { u16_at(node, at) + 65_536 * u16_at(node, at + 2) }
 
 pub spec fn count_of(node: [u8]) -> Int { u16_at(node, 2) }
 
@@ -18,9 +22,30 @@ pub spec fn bytes_from(node: [u8], at: Int) -> [u8] {
   if 0 <= at and end <= node.size { node[at..end] } else { [] }
 }
 
-pub spec fn name_of(node: [u8], position: Int) -> [u8] {
-  record = bytes_from(node, slot_of(node, position))
-  record[min(9, record.size)..]
+// What a record says.
+pub spec data Entry { name: List<u8>, number: Int, stamp: Int }
+
+pub spec fn Entry.of(name: [u8], target: Target) -> Entry {
+  Entry { name, number: target.number, stamp: target.stamp }
+}
+
+pub spec fn Entry.decode(record: [u8]) -> Entry {
+  Entry { name: record[min(9, record.size)..], number: u32_at(record, 1), stamp: u32_at(record, 5) }
+}
+
+pub spec fn entry_of(node: [u8], position: Int) -> Entry {
+  Entry.decode(bytes_from(node, slot_of(node, position)))
+}
+
+pub spec fn name_of(node: [u8], position: Int) -> [u8] { entry_of(node, position).name }
+
+pub spec fn entries_of(node: [u8]) -> [Entry] {
+  opaque
+
+  claim result.size == count_of(node)
+    and every position, entry in result { entry == entry_of(node, position) }
+
+  range_list(0, count_of(node)).map(position => entry_of(node, position))
 }
 
 // Whether the slots stop before the heap, and each leads to a record that's in it.
@@ -83,5 +108,110 @@ pub proof fn prefixes_sort_as_names_do(a: [u8], b: [u8]) {
       prove byte_at(a, first) < byte_at(b, first) by { cases first }
       less_past(a, b, min(first, a.size))
     }
+  }
+}
+
+// Whether a node has been edited, and is still sound and of the same kind, with these entries.
+pub spec fn has_become(node: [u8], before: [u8], entries: [Entry]) -> Bool {
+  node.size == before.size
+    and is_sound(node)
+    and first_named(node) == first_named(before)
+    and entries_of(node) == entries
+}
+
+pub spec fn is_record(record: [u8], entry: Entry) -> Bool {
+  record.size == 9 + byte_at(record, 0) and Entry.decode(record) == entry
+}
+
+// Whether a node's head has gained a slot that leads to `at`, where its heap now starts.
+pub spec fn gains_slot(head: [u8], before: [u8], position: Int, at: Int, node_size: Int) -> Bool {
+  head.size == before.size
+    and u16_at(head, 0) == u16_at(before, 0)
+    and count_of(head) == count_of(before) + 1
+    and u16_at(head, 4) == node_size - at
+    and slot_of(head, position) == at
+    and every other in 0..position { slot_of(head, other) == slot_of(before, other) }
+    and every other in position + 1..count_of(head) {
+      slot_of(head, other) == slot_of(before, other - 1)
+    }
+}
+
+pub spec fn loses_slot(head: [u8], before: [u8], position: Int) -> Bool {
+  head.size == before.size
+    and u16_at(head, 0) == u16_at(before, 0)
+    and count_of(head) == count_of(before) - 1
+    and u16_at(head, 4) == u16_at(before, 4)
+    and every other in 0..position { slot_of(head, other) == slot_of(before, other) }
+    and every other in position..count_of(head) {
+      slot_of(head, other) == slot_of(before, other + 1)
+    }
+}
+
+// A record reads the same in two nodes that have the same heap.
+proof fn heap_is_kept(node: [u8], before: [u8], heap: Int) {
+  require node.size == before.size, 0 <= heap
+  require every at in heap..node.size { node[at] == before[at] }
+  claim every at in heap..node.size { bytes_from(node, at) == bytes_from(before, at) }
+}
+
+// The disk may have an insertion's first change without its second.
+pub proof fn the_gap_does_not_show(node: [u8], at: Int, record: [u8]) {
+  spec next = patched(node, at, record)
+
+  require is_sound(node), 6 + 2 * count_of(node) <= at, at + record.size <= heap_of(node)
+
+  claim has_become(next, node, entries_of(node))
+  claim next[..at] == node[..at] and heap_of(next) == heap_of(node)
+
+  prove every position in 0..count_of(node) { slot_of(next, position) == slot_of(node, position) }
+  heap_is_kept(next, node, heap_of(node))
+  prove every position in 0..count_of(node) { entry_of(next, position) == entry_of(node, position) }
+}
+
+pub proof fn a_new_slot_adds_its_record(node: [u8], head: [u8], position: Int, at: Int) {
+  spec (next, entries) = (patched(node, 0, head), entries_of(node))
+
+  require is_sound(node), 0 <= position <= count_of(node)
+  require head.size == 6 + 2 * (count_of(node) + 1),
+    head.size <= at,
+    at + 9 + byte_at(node, at) == heap_of(node)
+  require gains_slot(head, node[..head.size], position, at, node.size)
+
+  claim has_become(
+    next,
+    node,
+    entries[..position] + [Entry.decode(bytes_from(node, at))] + entries[position..],
+  )
+
+  prove count_of(next) == count_of(node) + 1
+    and heap_of(next) == at
+    and slot_of(next, position) == at
+  prove every other in 0..position { slot_of(next, other) == slot_of(node, other) }
+  prove every other in position + 1..count_of(next) {
+    slot_of(next, other) == slot_of(node, other - 1)
+  }
+
+  heap_is_kept(next, node, at)
+  prove every other in 0..position { entry_of(next, other) == entry_of(node, other) }
+  prove every other in position + 1..count_of(next) {
+    entry_of(next, other) == entry_of(node, other - 1)
+  }
+}
+
+pub proof fn a_lost_slot_removes_its_record(node: [u8], head: [u8], position: Int) {
+  spec next = patched(node, 0, head)
+
+  require is_sound(node), 0 <= position < count_of(node), head.size == 6 + 2 * count_of(node)
+  require loses_slot(head, node[..head.size], position)
+
+  claim has_become(next, node, entries_of(node).without(position))
+
+  prove count_of(next) == count_of(node) - 1 and heap_of(next) == heap_of(node)
+  prove every other in 0..position { slot_of(next, other) == slot_of(node, other) }
+  prove every other in position..count_of(next) { slot_of(next, other) == slot_of(node, other + 1) }
+  heap_is_kept(next, node, heap_of(node))
+  prove every other in 0..position { entry_of(next, other) == entry_of(node, other) }
+  prove every other in position..count_of(next) {
+    entry_of(next, other) == entry_of(node, other + 1)
   }
 }
