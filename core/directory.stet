@@ -13,7 +13,11 @@ import ./disk { Block }
 import ./errors { Error }
 import ./newest
 import ./node { Record, Target }
+import ./node_format {
+  Entry, belongs_at, count_of, entries_of, entry_of, first_named, is_ordered, is_sound,
+}
 import ./reclaim
+import ./tree_format { Blocks }
 import ./volume { Volume }
 
 // A node on the way from the root to a leaf, and where a name belongs among its `count` records.
@@ -27,6 +31,14 @@ pub type Trail {
   record_start: Size?,  // Where the leaf's gap could take the name.
 }
 
+// Whether it says what its leaf now has of a name.
+pub spec fn Trail.is_good(self, blocks: Blocks, name: [u8]) -> Bool {
+  leaf = blocks.get(@leaf.block)
+  tree_format.is_leaf_for(leaf, name, @leaf.position, @found)
+    and @leaf.count == count_of(leaf)
+    and @record_start == node_format.room_for(leaf, name.size)
+}
+
 // Names tend to be added and removed in order, so a search in a leaf starts where the last one
 // there ended. Leaves share these by their blocks' low bits.
 pub type Fingers { positions: [u16; 1024] }
@@ -36,11 +48,29 @@ pub fn Fingers.new() -> Fingers { Fingers { positions: [0; 1024] } }
 inline fn Fingers.of(self, leaf: Block) -> edit u16 { @positions[leaf % 1024] }
 
 pub fn find(edit volume: Volume, root: Block, name: [u8]) -> Target? {
+  // In a tree that's in order, it finds a name in whichever leaf has it, and only if one does.
+  claim if succeeds {
+    blocks = Blocks.of(volume.cache)
+    every height: Size {
+      if blocks.is_tree(root, height) { blocks.has_just(root, height, name, result) }
+    }
+  }
+
   trail_to(edit volume, root, name).found
 }
 
 pub fn trail_to(edit volume: Volume, root: Block, name: [u8]) -> Trail {
+  claim if succeeds {
+    blocks = Blocks.of(volume.cache)
+    every height: Size {
+      if blocks.is_tree(root, height) {
+        result.is_good(blocks, name) and blocks.has_just(root, height, name, result.found)
+      }
+    }
+  }
+
   newest.list_in(edit volume, root)
+  spec blocks = Blocks.of(volume.cache)
   var trail = Trail {
     branches: [],
     leaf: Step { block: root, position: 0, count: 0 },
@@ -49,25 +79,81 @@ pub fn trail_to(edit volume: Volume, root: Block, name: [u8]) -> Trail {
   }
 
   var next: Block? = root
-  while next.take() is some(block) {
-    volume.cache.read(block, bytes => {
-      count = node.count(bytes)
-      if node.is_branch(bytes) {
-        (position, _) = node.search(bytes, name)
-        trail.branches.push(Step { block, position, count })
-        next = node.target_at(bytes, position).number
-      } else {
-        edit finger = volume.fingers.of(block)
-        (position, is_there) = node.search(bytes, name, guess: Size(finger))
-        finger = u16(position)
-        trail.leaf = Step { block, position, count }
-        trail.record_start = node.next_record(bytes, name.size)
-        if is_there { trail.found = node.target_at(bytes, position) }
+  while next is some(block) {
+    invariant identical(Blocks.of(volume.cache), blocks) and (next is none or trail.found is none)
+    invariant every height: Size {
+      if blocks.is_tree(root, height) {
+        reached = next else trail.leaf.block
+        blocks.has_the_name_in(reached, height - trail.branches.size, name, root, height)
+          and (next is not none or trail.is_good(blocks, name))
       }
-    })
+    }
+
+    next = follow(edit volume, block, name, edit trail)
+  }
+
+  prove every height: Size {
+    if blocks.is_tree(root, height) { blocks.has_just(root, height, name, trail.found) }
+  } by {
+    tree_format.a_leaf_has_just_what_is_found(
+      blocks,
+      trail.leaf.block,
+      height - trail.branches.size,
+      name,
+      trail.leaf.position,
+      trail.found,
+    )
   }
 
   trail
+}
+
+// Adds a node to a trail, and returns the next, or none if this is its leaf.
+inline fn follow(edit volume: Volume, block: Block, name: [u8], edit trail: Trail) -> Block? {
+  spec blocks = Blocks.of(old volume.cache)
+  proved require trail.found is none
+  claim identical(Blocks.of(volume.cache), blocks)
+  claim if succeeds and result is some(child) {
+    trail.branches.size == old trail.branches.size + 1
+      and trail.found is none
+      and every height: Int {
+        if blocks.is_tree(block, height) {
+          blocks.has_the_name_in(child, height - 1, name, block, height)
+        }
+      }
+  }
+
+  claim if succeeds and result is none {
+    trail.branches == old trail.branches and trail.leaf.block == block and every height: Int {
+      if blocks.is_tree(block, height) { trail.is_good(blocks, name) }
+    }
+  }
+
+  volume.cache.read(block, bytes => {
+    prove bytes == blocks.get(block)
+    count = node.count(bytes)
+    if node.is_branch(bytes) {
+      (position, _is_there) = node.search(bytes, name)
+      trail.branches.push(Step { block, position, count })
+      prove every height: Int {
+        if blocks.is_tree(block, height) {
+          blocks.has_the_name_in(blocks.child(block, position), height - 1, name, block, height)
+        }
+      } by {
+        tree_format.one_child_has_the_name(blocks, block, height, name, position, _is_there)
+      }
+
+      return some(node.target_at(bytes, position).number)
+    }
+
+    edit finger = volume.fingers.of(block)
+    (position, is_there) = node.search(bytes, name, guess: Size(finger))
+    finger = u16(position)
+    trail.leaf = Step { block, position, count }
+    trail.record_start = node.next_record(bytes, name.size)
+    if is_there { trail.found = node.target_at(bytes, position) }
+    none
+  })
 }
 
 // Shows `visit` a copy of each leaf, in order of name. It mustn't change this directory.

@@ -213,8 +213,7 @@ inline fn push(edit node: [u8], name: [u8], target: Target) {
 
 // Where a new record would start, or none if the node has no gap for it.
 pub inline fn next_record(node: [u8], name_size: Size) -> Size? {
-  spec at = heap_of(node) - (9 + name_size)
-  claim result == if at >= 6 + 2 * (count_of(node) + 1) { some(at) } else { none }
+  claim result == format.room_for(node, name_size)
 
   if has_gap(node, name_size) { node.size - heap_size(node) - record_size(name_size) } else { none }
 }

@@ -48,6 +48,12 @@ pub spec fn entries_of(node: [u8]) -> [Entry] {
   range_list(0, count_of(node)).map(position => entry_of(node, position))
 }
 
+// Where a record for a name of this size would start, if the gap has room for it and its slot.
+pub spec fn room_for(node: [u8], name_size: Int) -> Int? {
+  at = heap_of(node) - (9 + name_size)
+  if at >= 6 + 2 * (count_of(node) + 1) { at } else { none }
+}
+
 // Whether the slots stop before the heap, and each leads to a record that's in it.
 pub spec fn is_sound(node: [u8]) -> Bool {
   node.size <= 32_768
