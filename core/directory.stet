@@ -216,31 +216,125 @@ fn split_for(edit volume: Volume, edit trail: Trail, name: [u8]) {
 pub fn put(edit volume: Volume, trail: Trail, name: [u8], target: Target, after: [Mark]) -> Mark {
   require name.size <= node.max_name_size(volume.block_size())
 
-  Step { block, position, count } = trail.leaf
-  if trail.found is not none {
-    at = volume.cache.read(block, bytes => node.target_offset(bytes, position))
-    return overwrite(edit volume, trail.branches, block, at, target.encode(), after)
+  // Its leaf has this entry in its place and all its others, and no other block changes.
+  spec before = Blocks.of(old volume.cache)
+  spec block = trail.leaf.block
+  spec position = trail.leaf.position
+  claim if succeeds and trail.is_good(before, name) {
+    entries = entries_of(before.get(block))
+    later = entries[position + Int(trail.found is not none)..]
+    Blocks.of(volume.cache)
+      .has_edited(before, block, entries[..position] + [Entry.of(name, target)] + later)
   }
 
-  start = trail.record_start else {
-    var all = volume.cache.read(block, node.records)
-    all.insert(position, Record { name, target })
-    bytes = node.encode(false, all, volume.block_size())
-    return overwrite(edit volume, trail.branches, block, 0, bytes, after)
+  if trail.found is not none { return retarget(edit volume, trail, target, after) }
+  start = trail.record_start else return repack(edit volume, trail, name, target, after)
+  put_record(edit volume, trail, start, name, target, after)
+  spec with_record = Blocks.of(volume.cache).get(block)
+  added = add_slot(edit volume, trail.leaf, start)
+  proof if trail.is_good(before, name) {
+    record = with_record[start..start + node.record_size(name.size)]
+    node_format.the_gap_does_not_show(before.get(block), start, record)
+    prove node_format.bytes_from(with_record, start) == record
+    head = Blocks.of(volume.cache).get(block)[..node.head_size(trail.leaf.count + 1)]
+    node_format.a_new_slot_adds_its_record(with_record, head, position, start)
   }
 
-  (end, size) = (start + node.record_size(name.size), volume.block_size())
-  _ = edit_node(edit volume, trail.branches, block, start, end, after, (edit record) => {
+  added
+}
+
+fn retarget(edit volume: Volume, trail: Trail, target: Target, after: [Mark]) -> Mark {
+  spec before = Blocks.of(old volume.cache)
+  spec position = trail.leaf.position
+  spec leaf = before.get(trail.leaf.block)
+  claim if succeeds and is_sound(leaf) and position < count_of(leaf) {
+    entry = Entry.of(entry_of(leaf, position).name, target)
+    Blocks.of(volume.cache)
+      .has_edited(before, trail.leaf.block, entries_of(leaf).with_item_at(position, entry))
+  }
+
+  at = volume.cache.read(trail.leaf.block, bytes => node.target_offset(bytes, trail.leaf.position))
+  encoded = target.encode()
+  proof if is_sound(leaf) and position < count_of(leaf) {
+    node_format.a_new_target_changes_one_record(leaf, position, encoded, target)
+  }
+
+  overwrite(edit volume, trail.branches, trail.leaf.block, at, encoded, after)
+}
+
+// Encodes a leaf afresh with one more record, to use the room that removed ones have left.
+fn repack(edit volume: Volume, trail: Trail, name: [u8], target: Target, after: [Mark]) -> Mark {
+  spec before = Blocks.of(old volume.cache)
+  spec position = trail.leaf.position
+  spec leaf = before.get(trail.leaf.block)
+  claim if succeeds and is_sound(leaf) and first_named(leaf) == 0 {
+    entries = entries_of(leaf)
+    position <= entries.size
+      and Blocks.of(volume.cache).has_edited(
+        before,
+        trail.leaf.block,
+        entries[..position] + [Entry.of(name, target)] + entries[position..],
+      )
+  }
+
+  var all = volume.cache.read(trail.leaf.block, node.records)
+  all.insert(trail.leaf.position, Record { name, target })
+  bytes = node.encode(false, all, volume.block_size())
+  overwrite(edit volume, trail.branches, trail.leaf.block, 0, bytes, after)
+}
+
+inline fn put_record(
+  edit volume: Volume,
+  trail: Trail,
+  start: Size,
+  name: [u8],
+  target: Target,
+  after: [Mark],
+) {
+  claim if succeeds {
+    (now, block, end) = (Blocks.of(volume.cache), trail.leaf.block, start + 9 + name.size)
+    now.has_changed_only(Blocks.of(old volume.cache), block, start, end)
+      and node_format.is_record(now.get(block)[start..end], Entry.of(name, target))
+  }
+
+  end = start + node.record_size(name.size)
+  _ = edit_node(edit volume, trail.branches, trail.leaf.block, start, end, after, (edit record) => {
     node.put_record(edit record, name, target)
   })
+}
 
-  volume.cache.edit_block(block, 0, node.head_size(count + 1), [], (edit head) => {
-    node.add_slot(edit head, position, start, size)
+// This needn't wait for anything, since it follows the record in the same block.
+inline fn add_slot(edit volume: Volume, leaf: Step, start: Size) -> Mark {
+  spec before = Blocks.of(old volume.cache)
+  claim if succeeds {
+    (now, earlier, end) =
+      (Blocks.of(volume.cache), before.get(leaf.block), 6 + 2 * (leaf.count + 1))
+    now.has_changed_only(before, leaf.block, 0, end)
+      and node_format.gains_slot(
+        now.get(leaf.block)[..end],
+        earlier[..end],
+        leaf.position,
+        start,
+        earlier.size,
+      )
+  }
+
+  size = volume.block_size()
+  volume.cache.edit_block(leaf.block, 0, node.head_size(leaf.count + 1), [], (edit head) => {
+    node.add_slot(edit head, leaf.position, start, size)
   })
 }
 
 // Removes an entry that's there. This needs no free space.
 pub fn remove(edit volume: Volume, trail: Trail, after: [Mark]) -> Mark {
+  // A leaf that has other entries keeps them all, and no other block changes.
+  spec before = Blocks.of(old volume.cache)
+  claim if succeeds and trail.leaf.count > 1 and trail.leaf.is_at_a_record(before) {
+    entries = entries_of(before.get(trail.leaf.block))
+    Blocks.of(volume.cache)
+      .has_edited(before, trail.leaf.block, entries.without(trail.leaf.position))
+  }
+
   if trail.found is none { panic("only an entry that was found is removed") }
   if trail.leaf.count > 1 or trail.branches.is_empty() {
     return remove_record(edit volume, trail.branches, trail.leaf, after)
@@ -263,10 +357,38 @@ pub fn abandon_entries(edit volume: Volume, root: Block) {
 
 fn Trail.steps(self) -> List<Step> { @branches + [@leaf] }
 
+spec fn Step.is_at_a_record(self, blocks: Blocks) -> Bool {
+  is_sound(blocks.get(@block)) and @position < @count and @count == count_of(blocks.get(@block))
+}
+
+// Removes a leaf's entry or a branch's child. A node that loses its last becomes an empty leaf.
 fn remove_record(edit volume: Volume, above: [Step], step: Step, after: [Mark]) -> Mark {
-  edit_node(edit volume, above, step.block, 0, node.head_size(step.count), after, (edit head) => {
-    if step.count == 1 { node.clear(edit head) } else { node.remove_slot(edit head, step.position) }
+  spec before = Blocks.of(old volume.cache)
+  claim if succeeds and step.count > 1 and step.is_at_a_record(before) {
+    Blocks.of(volume.cache)
+      .has_edited(before, step.block, entries_of(before.get(step.block)).without(step.position))
+  }
+
+  end = node.head_size(step.count)
+  if step.count == 1 {
+    return edit_node(edit volume, above, step.block, 0, end, after, node.clear)
+  }
+
+  removed = edit_node(edit volume, above, step.block, 0, end, after, (edit head) => {
+    node.remove_slot(edit head, step.position)
   })
+
+  proof if step.is_at_a_record(before) {
+    now = Blocks.of(volume.cache)
+    prove now.has_changed_only(before, step.block, 0, end)
+    node_format.a_lost_slot_removes_its_record(
+      before.get(step.block),
+      now.get(step.block)[..end],
+      step.position,
+    )
+  }
+
+  removed
 }
 
 // Splits a node. Its parent, if it has one, has room for another child.
@@ -303,6 +425,12 @@ fn overwrite(
   bytes: [u8],
   after: [Mark],
 ) -> Mark {
+  claim if succeeds {
+    (now, end) = (Blocks.of(volume.cache), at + bytes.size)
+    now.has_changed_only(Blocks.of(old volume.cache), block, at, end)
+      and now.get(block)[at..end] == bytes
+  }
+
   edit_node(
     edit volume,
     above,

@@ -280,7 +280,11 @@ fn used(node: [u8]) -> Int {
   total
 }
 
-pub fn Target.encode(self) -> [u8; target_size] { (u64(@number) | (u64(@stamp) << 32)).le_bytes() }
+pub fn Target.encode(self) -> [u8; target_size] {
+  claim format.is_target(result, self)
+
+  (u64(@number) | (u64(@stamp) << 32)).le_bytes()
+}
 
 pub fn record_size(name_size: Size) -> Int { name_offset + name_size }
 

@@ -16,6 +16,11 @@ pub spec fn heap_of(node: [u8]) -> Int { node.size - u16_at(node, 4) }
 // Where a slot's record starts.
 pub spec fn slot_of(node: [u8], position: Int) -> Int { u16_at(node, 6 + 2 * position) }
 
+// Where it ends.
+spec fn end_of(node: [u8], position: Int) -> Int {
+  slot_of(node, position) + 9 + byte_at(node, slot_of(node, position))
+}
+
 // The bytes of the record that starts at `at`.
 pub spec fn bytes_from(node: [u8], at: Int) -> [u8] {
   end = at + 9 + byte_at(node, at)
@@ -54,13 +59,17 @@ pub spec fn room_for(node: [u8], name_size: Int) -> Int? {
   if at >= 6 + 2 * (count_of(node) + 1) { at } else { none }
 }
 
-// Whether the slots stop before the heap, and each leads to a record that's in it.
+// Whether the slots stop before the heap, and each leads to a record of its own that's in it.
 pub spec fn is_sound(node: [u8]) -> Bool {
   node.size <= 32_768
     and 6 + 2 * count_of(node) <= heap_of(node)
     and every position in 0..count_of(node) {
-      at = slot_of(node, position)
-      heap_of(node) <= at and at + 9 + byte_at(node, at) <= node.size
+      heap_of(node) <= slot_of(node, position) and end_of(node, position) <= node.size
+    }
+    and every j in 0..count_of(node) {
+      every i in 0..j {
+        end_of(node, i) <= slot_of(node, j) or end_of(node, j) <= slot_of(node, i)
+      }
     }
 }
 
@@ -220,4 +229,69 @@ pub proof fn a_lost_slot_removes_its_record(node: [u8], head: [u8], position: In
   prove every other in position..count_of(next) {
     entry_of(next, other) == entry_of(node, other + 1)
   }
+}
+
+pub spec fn is_target(bytes: [u8], target: Target) -> Bool {
+  bytes.size == 8 and u32_at(bytes, 0) == target.number and u32_at(bytes, 4) == target.stamp
+}
+
+pub proof fn a_new_target_changes_one_record(
+  node: [u8],
+  position: Int,
+  bytes: [u8],
+  target: Target,
+) {
+  spec next = patched(node, slot_of(node, position) + 1, bytes)
+  spec entry = Entry.of(name_of(node, position), target)
+
+  require is_sound(node), 0 <= position < count_of(node), is_target(bytes, target)
+
+  claim has_become(next, node, entries_of(node).with_item_at(position, entry))
+
+  prove count_of(next) == count_of(node) and heap_of(next) == heap_of(node)
+  prove every other in 0..count_of(node) { slot_of(next, other) == slot_of(node, other) }
+  prove every other in 0..count_of(node) { end_of(next, other) == end_of(node, other) }
+  prove every other in 0..count_of(node) {
+    other == position
+      or bytes_from(next, slot_of(node, other)) == bytes_from(node, slot_of(node, other))
+  }
+
+  prove entry_of(next, position) == entry
+}
+
+// An entry that's put where the search says leaves a leaf in order.
+pub proof fn a_put_keeps_the_order(
+  next: [u8],
+  leaf: [u8],
+  entry: Entry,
+  position: Int,
+  is_there: Bool,
+) {
+  spec entries = entries_of(leaf)
+
+  require is_ordered(leaf), first_named(leaf) == 0, entry.name.size > 0
+  require belongs_at(leaf, entry.name, position, is_there)
+  require has_become(
+    next,
+    leaf,
+    entries[..position] + [entry] + entries[position + Int(is_there)..],
+  )
+
+  claim is_ordered(next)
+
+  prove name_of(next, position) == entry.name
+  prove every other in 0..position { name_of(next, other) == name_of(leaf, other) }
+  prove every other in position + 1..count_of(next) {
+    name_of(next, other) == name_of(leaf, other - 1 + Int(is_there))
+  }
+}
+
+// So does any record's removal, from a leaf or a branch.
+pub proof fn a_removal_keeps_the_order(next: [u8], node: [u8], position: Int) {
+  require is_ordered(node), 0 <= position < count_of(node)
+  require has_become(next, node, entries_of(node).without(position))
+  claim is_ordered(next)
+
+  prove every other in 0..position { name_of(next, other) == name_of(node, other) }
+  prove every other in position..count_of(next) { name_of(next, other) == name_of(node, other + 1) }
 }

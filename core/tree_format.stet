@@ -3,6 +3,7 @@
 
 import ./cache { Cache, Change }
 import ./disk { Block, Disk }
+import ./held { patched }
 import ./node { Target }
 import ./node_format {
   Entry, belongs_at, count_of, entries_of, entry_of, first_named, is_ordered, is_sound, name_of,
@@ -18,6 +19,29 @@ pub spec fn Blocks.of(cache: Cache) -> Blocks {
 
 pub spec fn Blocks.get(self, block: Block) -> [u8] {
   Versions.of(block, @original, @history).last()
+}
+
+// Whether just one block has changed.
+pub spec fn Blocks.keeps_all_but(self, before: Blocks, block: Block) -> Bool {
+  every other: Block { other == block or @get(other) == before.get(other) }
+}
+
+// Whether just one block has changed, and only from `start` up to `end`.
+pub spec fn Blocks.has_changed_only(
+  self,
+  before: Blocks,
+  block: Block,
+  start: Int,
+  end: Int,
+) -> Bool {
+  @keeps_all_but(before, block)
+    and 0 <= start <= end <= @get(block).size
+    and @get(block) == patched(before.get(block), start, @get(block)[start..end])
+}
+
+// Whether just one node has changed, to have these entries.
+pub spec fn Blocks.has_edited(self, before: Blocks, block: Block, entries: [Entry]) -> Bool {
+  @keeps_all_but(before, block) and node_format.has_become(@get(block), before.get(block), entries)
 }
 
 pub spec fn Blocks.child(self, block: Block, position: Int) -> Block {
