@@ -393,26 +393,28 @@ fn remove_record(edit volume: Volume, above: [Step], step: Step, after: [Mark]) 
 
 // Splits a node. Its parent, if it has one, has room for another child.
 fn split(edit volume: Volume, above: [Step], full: Block) {
-  before = volume.cache.read(full, bytes => copy bytes)
-  (middle, size) = (node.middle(before), volume.block_size())
+  halves = volume.cache.read(full, node.halves)
   var after: List<Mark> = [volume.cache.latest(full)]
-  low = Target { number: volume.new_block(node.part(before, 0, middle), edit after) }
-  high = Target {
-    number: volume.new_block(node.part(before, middle, node.count(before)), edit after),
-  }
-
-  second = Record { name: node.name_at(before, middle), target: high }
+  low = Target { number: volume.new_block(halves.low, edit after) }
+  high = Target { number: volume.new_block(halves.high, edit after) }
 
   parent = above.last() else {
-    bytes = node.encode(true, [Record { name: [], target: low }, second], size)
-    _ = overwrite(edit volume, above, full, 0, bytes, after)
+    children = [Record { name: [], target: low }, Record { name: halves.separator, target: high }]
+    _ = overwrite(
+      edit volume,
+      above,
+      full,
+      0,
+      node.encode(true, children, volume.block_size()),
+      after,
+    )
     return
   }
 
-  var children = volume.cache.read(parent.block, node.records)
-  children[parent.position].target = low
-  children.insert(parent.position + 1, second)
-  bytes = node.encode(true, children, size)
+  bytes = volume.cache.read(
+    parent.block,
+    branch => node.with_split_child(branch, parent.position, low, halves.separator, high),
+  )
   replaced = overwrite(edit volume, above[..above.size - 1], parent.block, 0, bytes, after)
   volume.backlog.add(:free_block(full), after: replaced)
 }

@@ -163,7 +163,7 @@ pub fn encode(is_a_branch: Bool, sorted: [Record], block_size: Size) -> List<u8>
 }
 
 // Returns a new node with this one's records from `start` up to `end`.
-pub fn part(node: [u8], start: Size, end: Size) -> List<u8> {
+fn part(node: [u8], start: Size, end: Size) -> List<u8> {
   spec is_inside = is_sound(node) and start <= end <= count_of(node)
   claim if is_inside {
     format.has_become(result, node, entries_of(node)[start..end])
@@ -261,11 +261,72 @@ pub fn clear(edit head: [u8]) { head[..header_size].fill(0) }
 
 pub fn target_offset(node: [u8], position: Size) -> Size { record_offset(node, position) + 1 }
 
+// A full node's records in two new nodes. `separator` is the first name in `high`.
+pub data Halves { low: List<u8>, high: List<u8>, separator: List<u8> }
+
+pub fn halves(node: [u8]) -> Halves {
+  // No record is lost, repeated or moved.
+  claim if is_sound(node) {
+    (entries, cut) = (entries_of(node), count_of(result.low))
+    cut <= entries.size
+      and format.has_become(result.low, node, entries[..cut])
+      and format.has_become(result.high, node, entries[cut..])
+      and result.separator == name_of(node, cut)
+  }
+
+  // Neither half is empty, unless one record takes more than half of the bytes.
+  claim if is_sound(node) and count_of(node) > 0 and every entry in entries_of(node) {
+    2 * entry.footprint() <= format.used_by(entries_of(node))
+  } {
+    count_of(result.low) > 0 and count_of(result.high) > 0
+  }
+
+  cut = middle(node)
+  Halves {
+    low: part(node, 0, cut),
+    high: part(node, cut, count(node)),
+    separator: name_at(node, cut),
+  }
+}
+
+// Returns a branch with two children in place of one. The second has the names from `separator` on.
+pub fn with_split_child(
+  branch: [u8],
+  position: Size,
+  low: Target,
+  separator: [u8],
+  high: Target,
+) -> List<u8> {
+  claim if is_sound(branch) and first_named(branch) == 1 {
+    entries = entries_of(branch)
+    position < entries.size
+      and format.has_become(
+        result,
+        branch,
+        entries[..position]
+          + [Entry.of(entries[position].name, low), Entry.of(separator, high)]
+          + entries[position + 1..],
+      )
+  }
+
+  var children = records(branch)
+  children[position].target = low
+  children.insert(position + 1, Record { name: separator, target: high })
+  encode(true, children, branch.size)
+}
+
 // Returns where to cut a full node's records, so that each half has about as many bytes.
-pub fn middle(node: [u8]) -> Size {
+fn middle(node: [u8]) -> Size {
+  spec entries = entries_of(node)
+  claim result <= entries.size and 2 * format.used_by(entries[..result]) >= format.used_by(entries)
+  claim result == 0 or 2 * format.used_by(entries[..result - 1]) < format.used_by(entries)
+
   total = used(node)
   var position = 0, before = 0
   while before * 2 < total {
+    invariant position <= entries.size and before == format.used_by(entries[..position])
+    invariant position == 0 or 2 * format.used_by(entries[..position - 1]) < total
+
     before += footprint(name_at(node, position).size)
     position += 1
   }
@@ -275,8 +336,15 @@ pub fn middle(node: [u8]) -> Size {
 
 // The bytes that a node's slots and records take.
 fn used(node: [u8]) -> Int {
+  claim result == format.used_by(entries_of(node))
+
   var total = 0
-  for position in 0..count(node) { total += footprint(name_at(node, position).size) }
+  for position in 0..count(node) {
+    invariant total == format.used_by(entries_of(node)[..position])
+
+    total += footprint(name_at(node, position).size)
+  }
+
   total
 }
 

@@ -53,6 +53,19 @@ test "a search by prefixes agrees with the plain one" (seed: u32) {
   }
 }
 
+test "each half of a full node has room for the longest name" (seed: u32) {
+  var rng = random.new(seed), all = List<Record>()
+  size = [128, 512, 4096][rng.below(3)]
+  longest = max_name_size(size)
+  while has_room(encode(false, all, size), longest) {
+    all.push(named("x".repeat(if rng.chance(0.5) { longest } else { rng.between(1, longest) })))
+  }
+
+  Halves { low, high, .. } = halves(encode(false, all, size))
+  expect records(low) + records(high) == all and count(low) > 0 and count(high) > 0
+  expect has_room(low, longest) and has_room(high, longest)
+}
+
 type Key = u8 where it < 10
 type Step = put(Key, Target) | remove(Key)
 

@@ -53,6 +53,11 @@ pub spec fn entries_of(node: [u8]) -> [Entry] {
   range_list(0, count_of(node)).map(position => entry_of(node, position))
 }
 
+// The bytes that its slot and its record take.
+pub spec fn Entry.footprint(self) -> Int { 2 + 9 + @name.size }
+
+pub spec fn used_by(entries: [Entry]) -> Int { entries.sum(entry => entry.footprint()) }
+
 // Where a record for a name of this size would start, if the gap has room for it and its slot.
 pub spec fn room_for(node: [u8], name_size: Int) -> Int? {
   at = heap_of(node) - (9 + name_size)
