@@ -115,7 +115,10 @@ pub fn FileSystem.list(edit self, path: Str) -> List<Entry> fails Error {
 
 // Once this returns, all that was done before it survives a power cut.
 pub fn FileSystem.sync(edit self) fails Error {
-  @change((edit volume) => reclaim.sync(edit volume))
+  claim if succeeds { @volume.cache.is_all_written() }
+
+  @check_power()
+  reclaim.sync(edit @volume)
 }
 
 // Gets back the space that crashes have leaked, makes every link count exact, and syncs. It reads

@@ -317,6 +317,12 @@ spec fn Cache.has_only_written(self, before: Cache) -> Bool {
     }
 }
 
+// Whether every change has been written, so that the disk has each block as the cache shows it.
+pub spec fn Cache.is_all_written(self) -> Bool {
+  every change in @history { @has_written(change.mark) }
+    and every block: Block { @disk.contents(block) == @contents(block) }
+}
+
 spec fn Cache.is_all_clean(self) -> Bool {
   every frame in @frames { frame.is_clean() }
 }
@@ -498,13 +504,7 @@ pub fn Cache.is_on_disk(self, mark: Mark) -> Bool {
 // Writes every change.
 pub fn Cache.flush(edit self) {
   claim @has_same_changes(old self)
-  claim if succeeds {
-    every change in @history { @has_written(change.mark) }
-  }
-
-  claim if succeeds {
-    every block: Block { @disk.contents(block) == @contents(block) }
-  }
+  claim if succeeds { @is_all_written() }
 
   @clean_all()
   while @touched.pop() is some(index) {

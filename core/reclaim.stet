@@ -28,9 +28,15 @@ pub inline fn catch_up(edit volume: Volume) {
 
 // Finishes every job and writes every change.
 pub fn sync(edit volume: Volume) {
+  claim if succeeds {
+    volume.backlog.jobs.is_empty() and volume.cache.is_all_written()
+  }
+
   newest.list(edit volume)
   volume.cache.flush()
   while not volume.backlog.jobs.is_empty() {
+    invariant volume.cache.is_all_written()
+
     run_ready(edit volume)
     volume.cache.flush()
   }

@@ -5,6 +5,7 @@
 // nothing there refers to any more. So a power cut during a sweep does no more harm than any other.
 
 import bitset { BitSet }
+import ./cache { Cache }
 import ./directory
 import ./file
 import ./inode { Directory, InodeNumber, root_directory }
@@ -24,6 +25,13 @@ pub data Repairs {
 data Census { named: BitSet, extra_names: Map<InodeNumber, u32> = Map(), stale_names: Int = 0 }
 
 pub fn sweep(edit volume: Volume) -> Repairs {
+  // No inode is cleared while a leaked directory on the disk may still name it.
+  claim before Volume.clear_inode {
+    after directory.abandon_entries returned _ { Cache.flush returned _ }
+  }
+
+  claim if succeeds { volume.cache.is_all_written() }
+
   reclaim.sync(edit volume)
   (free_blocks, free_inodes) = (volume.blocks.free, volume.inodes.free)
 
