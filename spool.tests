@@ -140,6 +140,16 @@ test "the newest file is there for every call, though its name is held back" {
   expect fs.read("d/{name}") == "Hello".bytes
 }
 
+test "a draft's name is gone as soon as it's renamed, though it was never in its directory" {
+  var fs = fresh()
+  fs.make_directory("d")
+  fs.create("d/draft", "Hello")
+  fs.rename("d/draft", "m")
+  expect fs.read("d/draft") fails :not_found
+  expect fs.append("d/draft", "!") fails :not_found
+  expect fs.read("m") == "Hello".bytes
+}
+
 test "a directory moves with its contents, but not into itself or over anything" {
   var fs = fresh()
   for path in ["a", "a/b", "c"] { fs.make_directory(path) }

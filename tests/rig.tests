@@ -52,6 +52,12 @@ pub fn Rig.call(edit self, call: Call) {
   }
 
   if outcome is none { @model.apply(call) }
+
+  // A name that has gone mustn't linger in the name cache.
+  if outcome is none and call is :delete(path) | :rename(path, _) and not @model.paths.has(path) {
+    expect @fs.kind(path) fails :not_found
+  }
+
   @check_writes()
 }
 
