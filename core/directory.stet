@@ -13,11 +13,11 @@ import ./disk { Block }
 import ./errors { Error }
 import ./newest
 import ./node { Record, Target }
-import ./node_format {
+import ./specs/node_format {
   Entry, belongs_at, count_of, entries_of, entry_of, first_named, is_ordered, is_sound,
 }
 import ./reclaim
-import ./tree_format { Blocks }
+import ./specs/tree_format { Blocks }
 import ./volume { Volume }
 
 // A node on the way from the root to a leaf, and where a name belongs among its `count` records.

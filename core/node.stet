@@ -6,7 +6,7 @@
 // block of zeros is an empty leaf. A record is its name's size, its target and its name.
 
 import ./held { patched }
-import ./node_format as format {
+import ./specs/node_format as format {
   Entry, count_of, entries_of, entry_of, first_named, heap_of, is_ordered, is_sound, name_of,
   prefix_of,
 }

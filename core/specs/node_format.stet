@@ -1,8 +1,8 @@
 // What a node's bytes mean, in the words that the claims in node.stet use. None of it runs.
 
-import ./held { patched }
-import ./node { Target }
-import ./store { byte_at }
+import ../held { patched }
+import ../node { Target }
+import ../store { byte_at }
 
 pub spec fn u16_at(node: [u8], at: Int) -> Int { byte_at(node, at) + 256 * byte_at(node, at + 1) }
 

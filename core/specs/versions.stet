@@ -2,9 +2,9 @@
 //
 // It's all for the cache's proofs, and none of it runs.
 
-import ./cache { Change, Rank }
-import ./disk { Block, Disk, Span, covers }
-import ./held { Undo, patched, rolled_back }
+import ../cache { Change, Rank }
+import ../disk { Block, Disk, Span, covers }
+import ../held { Undo, patched, rolled_back }
 
 // A block as it was before its first change, and its changes in order.
 pub spec data Versions { original: List<u8>, changes: List<Change> }

@@ -1,10 +1,10 @@
 // What a directory's blocks mean, in the words that the claims in directory.stet use. None of it
 // runs.
 
-import ./cache { Cache, Change }
-import ./disk { Block, Disk }
-import ./held { patched }
-import ./node { Target }
+import ../cache { Cache, Change }
+import ../disk { Block, Disk }
+import ../held { patched }
+import ../node { Target }
 import ./node_format {
   Entry, belongs_at, count_of, entries_of, entry_of, first_named, is_ordered, is_sound, name_of,
 }
