@@ -57,6 +57,9 @@ Read core/ in this order. Each file begins with what it's responsible for.
 | lookup, name_cache | Paths, and what recent names lead to |
 | operations, newest | The order of each call's changes |
 | sweep | The repair |
+| specs/ | The words that claims use, and their lemmas. None of it runs |
+
+`stet doc FILE --code` prints a file without its proofs.
 
 ## Speed
 test/busy_board.stet posts a million messages across 50 boards, each by a create, an append, a rename and a line in an index. It reads three million, keeps the last 100,000, syncs every 100 posts, and loses power ten times. That takes about 4 seconds and 181 MB, nearly all of which is the simulated disk's messages and indexes. Time it with `stet build test/busy_board.stet -o tmp/busy`. package.counts is a profile of that load, worth about 2%. After a large change, take it again by adding `--profile --for-package -- tmp/busy` to that command.
@@ -71,13 +74,44 @@ test/hundred_thousand.stet posts (a create and an append), reads back and delete
 | The same, with random names | 159,675 | 1,104,730 |
 
 ## What's proved, and what's tested
-**Crash safety is tested, and not proved.** The tests in tests/ run random calls, and known hazards, against a plain model, while cached blocks are written in random orders, or with one held back. After every single write, an auditor that shares no code with the file system checks that no name or pointer leads to something uninitialised or freed, that no block has two owners and that no link count is too low, and the model checks that every synced message is intact. They then carry on from such disks with no repair, and check that a sweep leaves no leak. They use blocks of 128 bytes, so that trees are deep. The cache's bounds and its rollback are tested too. The disk's storage, the search of a directory's node and the lookup of a path are each tested against a plain version, and two disks that the first version wrote are tested to open.
+**The cache is proved to keep the order that it's given. That each call gives it the right order is only tested, so crash safety as a whole is tested, and not proved.**
 
-These parts are proved:
-- A disk write fails exactly when the power is off or due to be cut, and then changes no block. That one which succeeds stores its whole block, and touches no other, is only tested.
-- The cache finds that a new change has nothing more to wait for exactly when each thing that it names is in its own block, is recorded as written, or is recorded as one that its block already waits for. Keeping those records, and holding a change back until its waits are over, are only tested.
+### Proved
+Each of these is about calls that return or fail. None says that a call ends, or that it doesn't panic.
+
+**The disk**
+- A write fails exactly when the power is off or due to be cut, and then changes no block. One that succeeds stores its whole block, and touches no other. A read returns what its block holds.
+- A write may copy just a span of its block. Every caller in the package is proved to give a span that covers all that differs.
+
+**The cache,** after every write that it makes, in whatever order it picks blocks:
+- No change is written before the changes that it was told to wait for, or before an earlier change to its own block. The changes that are waiting never form a cycle.
+- The disk has each block as its last written change left it, or as it was at the mount if there's none. So a rollback gives a version that the block once had.
+- A read sees every change so far. After a `sync` or a `sweep` that succeeds, the disk has them all.
+- It holds at most `cache_blocks` blocks, and half as many bytes of dependency records. Those count records, and not the spare room in the lists that hold them.
+- Its frame table answers as a plain map would, and no block is in two frames.
+
+**Directories**
+- In a tree whose nodes are sound and in order, a search finds a name if and only if a leaf has it, and returns that entry.
+- Given the place that such a search found, putting an entry adds or replaces just that entry. Removing one from a leaf that has others removes just that one. Both leave the leaf sound and in order, and change no other block.
+- A record that has been put in a node's gap doesn't show until its slot is added.
+- A node's two halves have all its records, in order, and its parent's new contents have the two in place of the one.
+- That a whole tree stays in order is only tested. So are storing a split's three nodes, dropping an empty leaf, listing a directory, and that a place is still good when it's used.
+
+**The name cache**
+- It returns the last that it was told of a name, or nothing. No two names share a key, and it stays within its size. That each call tells it of every change is only tested.
+
+**The rest**
+- A sweep flushes between emptying leaked directories and clearing any inode. Its other flushes, and what it repairs, are only tested.
 - The search of a bitmap's block returns only a clear bit, and finds one if there is one from where it starts.
 - The disk's areas don't overlap and are large enough. Five or more blocks always have room for a layout with fewer inodes than blocks.
 - An inode that's encoded decodes to the same inode.
 
-Indexes and arithmetic that aren't proved are checked at run time. Only this package can write to a `Disk`, so it trusts what a formatted one holds.
+### Tested
+The tests in tests/ run random calls, and known hazards, against a plain model, while cached blocks are written in random orders, or with one held back. After every single write, an auditor that shares no code with the file system checks that no name or pointer leads to something uninitialised or freed, that no block has two owners and that no link count is too low, and the model checks that every synced message is intact. They then carry on from such disks with no repair, and check that a sweep leaves no leak. Each sweep is also run with its flushes in reverse, which shows up one that's missing.
+
+Most use blocks of 128 bytes, so that trees are deep. Others use blocks of 2048, 4096 and 32,768 bytes and names of up to 255. At 4096 they split a leaf of 292 names, grow a tree of the longest names to three levels, and fill a block of inodes. No audited test has a bitmap of more than one block, or a file with two levels of indirect blocks of more than 128 bytes.
+
+The bound on frees that are waiting is tested, and the scripts in test/ check the speed and the number of writes. The lookup of a path is tested against a plain version, and two disks that the first version wrote are tested to open.
+
+### Checked at run time
+These panic if they fail: that a number isn't allocated or released twice, that a block isn't reused while it has changes waiting, that a change waits only for changes that have been made, that an edit stays within the span that it named, and all indexes and arithmetic that aren't proved. Only this package can write to a `Disk`, so it trusts what a formatted one holds.
