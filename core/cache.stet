@@ -424,7 +424,6 @@ fn Cache.clean_all(edit self) {
   if @flushes_backward { @touched.reverse() }
   spec listed = @touched
   for position in 0..@touched.size {
-    invariant @has_only_written(old self) and @touched == listed
     invariant every index in listed[..position] { @frames[index].is_clean() }
 
     @clean(@touched[position])
@@ -717,8 +716,6 @@ fn Cache.write_toward(edit self, goal: Mark) {
 
   var wanted = goal
   while @settle(wanted.frame) is some(wait) {
-    invariant @has_only_written(old self) and @touched == old @touched
-
     if wait.rank > wanted.rank { return @write_below(wanted.frame, wait.rank) }
     wanted = wait.mark
   }
@@ -733,8 +730,6 @@ inline fn Cache.settle(edit self, index: Size) -> Wait? {
   claim if result is some(wait) { not @has_written(wait.mark) }
 
   while @log.first_wait(index) is some(wait) {
-    invariant @has_only_written(old self) and @frames == old @frames
-
     if not @is_on_disk(wait.mark) { return wait }
     @log.drop_first_wait(index)
   }

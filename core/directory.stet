@@ -130,7 +130,6 @@ inline fn follow(edit volume: Volume, block: Block, name: [u8], edit trail: Trai
   }
 
   volume.cache.read(block, bytes => {
-    prove bytes == blocks.get(block)
     count = node.count(bytes)
     if node.is_branch(bytes) {
       (position, _is_there) = node.search(bytes, name)

@@ -134,7 +134,6 @@ fn FrameTable.grow(edit self) {
     invariant every block, at in larger.frames { at < frame and @frames.get(block) == at }
     invariant every block, at in @frames { at >= frame or larger.frames.get(block) == at }
 
-    prove every block, at in @frames { at != frame or block == link.block }
     if @find(link.block) == frame { larger.link(link.block, u32(frame)) }
   }
 

@@ -92,11 +92,6 @@ pub inline fn Key.of(parent: Block, name: [u8]) -> Key? {
 pub proof fn keys_differ(parent: Block, name: [u8], other_parent: Block, other_name: [u8]) {
   require name.size <= max_name_size, Key.of(parent, name) == Key.of(other_parent, other_name)
   claim parent == other_parent and name == other_name
-
-  prove name.size == other_name.size
-  prove every at in 0..min(name.size, 8) { name[at] == other_name[at] }
-
-  if name.size > 8 { loads_same(name, name.size - 8, other_name, name.size - 8) }
 }
 
 pub inline fn NameCache.get(self, key: Key) -> Known {

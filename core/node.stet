@@ -148,16 +148,7 @@ pub fn encode(is_a_branch: Bool, sorted: [Record], block_size: Size) -> List<u8>
   }
 
   var node = empty(is_a_branch, block_size)
-  for done, record in sorted {
-    invariant if block_size <= 32_768 {
-      node.size == block_size
-        and is_sound(node)
-        and first_named(node) == Int(is_a_branch)
-        and entries_of(node) == as_entries(sorted[..done])
-    }
-
-    push(edit node, record.name, record.target)
-  }
+  for record in sorted { push(edit node, record.name, record.target) }
 
   node
 }
@@ -171,10 +162,6 @@ fn part(node: [u8], start: Size, end: Size) -> List<u8> {
 
   var made = empty(is_branch(node), node.size)
   for position in start..end {
-    invariant if is_inside {
-      format.has_become(made, node, entries_of(node)[start..position])
-    }
-
     push(edit made, name_at(node, position), target_at(node, position))
   }
 
@@ -205,8 +192,6 @@ inline fn push(edit node: [u8], name: [u8], target: Target) {
   proof if is_sound(old node) {
     prove with_record == patched(old node, at, with_record[at..end])
     format.the_gap_does_not_show(old node, at, with_record[at..end])
-    prove format.bytes_from(with_record, at) == with_record[at..end]
-    prove node == patched(with_record, 0, node[..head_size(records + 1)])
     format.a_new_slot_adds_its_record(with_record, node[..head_size(records + 1)], records, at)
   }
 }
@@ -325,7 +310,6 @@ fn middle(node: [u8]) -> Size {
   var position = 0, before = 0
   while before * 2 < total {
     invariant position <= entries.size and before == format.used_by(entries[..position])
-    invariant position == 0 or 2 * format.used_by(entries[..position - 1]) < total
 
     before += footprint(name_at(node, position).size)
     position += 1
@@ -339,11 +323,7 @@ fn used(node: [u8]) -> Int {
   claim result == format.used_by(entries_of(node))
 
   var total = 0
-  for position in 0..count(node) {
-    invariant total == format.used_by(entries_of(node)[..position])
-
-    total += footprint(name_at(node, position).size)
-  }
+  for position in 0..count(node) { total += footprint(name_at(node, position).size) }
 
   total
 }

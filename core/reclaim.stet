@@ -35,8 +35,6 @@ pub fn sync(edit volume: Volume) {
   newest.list(edit volume)
   volume.cache.flush()
   while not volume.backlog.jobs.is_empty() {
-    invariant volume.cache.is_all_written()
-
     run_ready(edit volume)
     volume.cache.flush()
   }

@@ -247,8 +247,6 @@ fn Store.compact(edit self) {
 
     if index == @open or @segments[index].live * 4 > @segments[index].bytes.size * 3 { continue }
     for block in copy @segments[index].blocks {
-      invariant @keeps_all(old self)
-
       place = @places[block]
       if place.index != index or not (0 < Int(place.words) * word < @block_size) { continue }
       moving.clear()

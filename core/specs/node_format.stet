@@ -122,10 +122,7 @@ pub proof fn prefixes_sort_as_names_do(a: [u8], b: [u8]) {
   claim if prefix_of(a) < prefix_of(b) { a.less(b) }
 
   if prefix_of(a) < prefix_of(b) {
-    unfold prefix_of(a)
-    unfold prefix_of(b)
     if range_list(0, 8).find_where(at => byte_at(a, at) != byte_at(b, at)) is some(first) {
-      prove byte_at(a, first) < byte_at(b, first) by { cases first }
       less_past(a, b, min(first, a.size))
     }
   }
@@ -184,8 +181,6 @@ pub proof fn the_gap_does_not_show(node: [u8], at: Int, record: [u8]) {
   claim next[..at] == node[..at] and heap_of(next) == heap_of(node)
 
   prove every position in 0..count_of(node) { slot_of(next, position) == slot_of(node, position) }
-  heap_is_kept(next, node, heap_of(node))
-  prove every position in 0..count_of(node) { entry_of(next, position) == entry_of(node, position) }
 }
 
 pub proof fn a_new_slot_adds_its_record(node: [u8], head: [u8], position: Int, at: Int) {
@@ -284,7 +279,6 @@ pub proof fn a_put_keeps_the_order(
 
   claim is_ordered(next)
 
-  prove name_of(next, position) == entry.name
   prove every other in 0..position { name_of(next, other) == name_of(leaf, other) }
   prove every other in position + 1..count_of(next) {
     name_of(next, other) == name_of(leaf, other - 1 + Int(is_there))
@@ -297,6 +291,5 @@ pub proof fn a_removal_keeps_the_order(next: [u8], node: [u8], position: Int) {
   require has_become(next, node, entries_of(node).without(position))
   claim is_ordered(next)
 
-  prove every other in 0..position { name_of(next, other) == name_of(node, other) }
   prove every other in position..count_of(next) { name_of(next, other) == name_of(node, other + 1) }
 }

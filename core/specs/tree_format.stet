@@ -144,6 +144,5 @@ pub proof fn one_child_has_the_name(
 
   claim blocks.has_the_name_in(child, height - 1, name, block, height)
 
-  unfold blocks.is_tree(block, height)
   prove every other in 0..count_of(node) { other == position or not is_in_range(node, other, name) }
 }

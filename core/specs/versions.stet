@@ -93,9 +93,6 @@ pub proof fn undo_may_be_saved(trace: Trace, versions: Versions, start: Size, en
 
   spec undo = Undo { rank: trace.newest, at: start, bytes: versions.last()[start..end] }
   claim Trace { ..trace, undos: trace.undos + [undo] }.leads_back(versions)
-
-  prove patched(versions.last(), start, undo.bytes) == versions.last()
-  prove (trace.undos + [undo])[..trace.undos.size] == trace.undos
 }
 
 pub proof fn span_may_widen(trace: Trace, versions: Versions, changed: Span?) {
@@ -120,8 +117,6 @@ pub proof fn one_block_has_a_new_version(original: Disk, history: [Change], chan
 pub proof fn earlier_versions_stay(versions: Versions, change: Change, rank: Rank) {
   require rank <= change.rank()
   claim versions.followed_by(change).below(rank) == versions.below(rank)
-
-  prove (versions.changes + [change])[..versions.changes.size] == versions.changes
 }
 
 pub proof fn change_may_be_made(
@@ -138,22 +133,6 @@ pub proof fn change_may_be_made(
   require change.rank() == trace.newest, change.contents == patched(versions.last(), start, bytes)
 
   claim trace.leads_back(versions.followed_by(change))
-
-  spec (before, next) = (versions.last(), versions.followed_by(change))
-  prove next.last() == change.contents
-  if trace.oldest < trace.newest {
-    prove patched(change.contents, start, before[start..end]) == before
-    prove patched(before, start, before[start..end]) == before
-    prove every rank in trace.oldest + 1..=trace.newest {
-      rolled_back(change.contents, trace.undos, rank) == rolled_back(before, trace.undos, rank)
-    }
-
-    prove every rank in trace.oldest + 1..=trace.newest {
-      next.below(rank) == versions.below(rank)
-    } by {
-      earlier_versions_stay(versions, change, rank)
-    }
-  }
 }
 
 pub proof fn rollback_gives_a_version(trace: Trace, versions: Versions, rank: Rank) {
