@@ -86,7 +86,7 @@ Each of these is about calls that return or fail. None says that a call ends, or
 **The cache,** after every write that it makes, in whatever order it picks blocks:
 - No change is written before the changes that it was told to wait for, or before an earlier change to its own block. The changes that are waiting never form a cycle.
 - The disk has each block as its last written change left it, or as it was at the mount if there's none. So a rollback gives a version that the block once had.
-- A read sees every change so far. After a `sync` or a `sweep` that succeeds, the disk has them all.
+- A read of a block sees every change to it so far. After a `sync` or a `sweep` that succeeds, the disk has every change.
 - It holds at most `cache_blocks` blocks, and half as many bytes of dependency records. Those count records, and not the spare room in the lists that hold them.
 - Its frame table answers as a plain map would, and no block is in two frames.
 
@@ -109,7 +109,7 @@ Each of these is about calls that return or fail. None says that a call ends, or
 ### Tested
 The tests in tests/ run random calls, and known hazards, against a plain model, while cached blocks are written in random orders, or with one held back. After every single write, an auditor that shares no code with the file system checks that no name or pointer leads to something uninitialised or freed, that no block has two owners and that no link count is too low, and the model checks that every synced message is intact. They then carry on from such disks with no repair, and check that a sweep leaves no leak. Each sweep is also run with its flushes in reverse, which shows up one that's missing.
 
-Most use blocks of 128 bytes, so that trees are deep. Others use blocks of 2048, 4096 and 32,768 bytes and names of up to 255. At 4096 they split a leaf of 292 names, grow a tree of the longest names to three levels, and fill a block of inodes. No audited test has a bitmap of more than one block, or a file with two levels of indirect blocks of more than 128 bytes.
+Most use blocks of 128 bytes, so that trees are deep. Others use blocks of 2048, 4096 and 32,768 bytes and names of up to 255. At 4096 they split a leaf of 292 names, grow a tree of the longest names to three levels, and fill a block of inodes. Only with blocks of 128 bytes is a file audited with two levels of indirect blocks, or with its bits in two blocks of the bitmap.
 
 The bound on frees that are waiting is tested, and the scripts in test/ check the speed and the number of writes. The lookup of a path is tested against a plain version, and two disks that the first version wrote are tested to open.
 

@@ -224,6 +224,23 @@ test "an append is cut short under two levels of indirect blocks" {
   try_every_cut([:create("/log", text(20_400))], [:append("/log", text(300))], 0)
 }
 
+// A block of the bitmap has 1024 bits, and the first message leaves just a few of them clear.
+test "a message's blocks have their bits in two blocks of the bitmap" {
+  set_time_limit(120s)
+  var rig = Rig.after([:create("/filler", text(110_000))], 128, 200, block_count: 1100)
+  expect 1100 - rig.fs.free_space().blocks is 1019..=1022
+  for call in [Call.create("/m", text(1000)), :delete("/m")] {
+    rig.call(call)
+    rig.starve_each_block()
+    rig.sync()
+  }
+
+  for wreck in rig.wrecks {
+    var swept = Rig.on(wreck, 200)
+    swept.sweep()
+  }
+}
+
 test "renaming back and forth with no sync keeps the cache within its bounds" {
   var rig = Rig.new(block_count, 4)
   rig.call(:create("/a", []))

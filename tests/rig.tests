@@ -25,8 +25,13 @@ pub fn Rig.new(block_count: u32, cache_blocks: CacheBlocks) -> Rig {
 }
 
 // Starts from what some calls leave once they're synced. It's quick, since they aren't audited.
-pub fn Rig.after(calls: [Call], block_size: BlockSize, cache_blocks: CacheBlocks) -> Rig {
-  var blank = Disk.new(300, block_size)
+pub fn Rig.after(
+  calls: [Call],
+  block_size: BlockSize,
+  cache_blocks: CacheBlocks,
+  block_count: u32 = 300,
+) -> Rig {
+  var blank = Disk.new(block_count, block_size)
   spool.format(edit blank, 512)
   var fs = spool.mount(blank)
   for call in calls { expect attempt(edit fs, call) is none }
