@@ -226,6 +226,18 @@ pub fn put(edit volume: Volume, trail: Trail, name: [u8], target: Target, after:
       .has_edited(before, block, entries[..position] + [Entry.of(name, target)] + later)
   }
 
+  claim if succeeds and trail.is_good(before, name) and name.size > 0 {
+    is_ordered(Blocks.of(volume.cache).get(block))
+  } by {
+    node_format.a_put_keeps_the_order(
+      Blocks.of(volume.cache).get(block),
+      before.get(block),
+      Entry.of(name, target),
+      position,
+      trail.found is not none,
+    )
+  }
+
   if trail.found is not none { return retarget(edit volume, trail, target, after) }
   start = trail.record_start else return repack(edit volume, trail, name, target, after)
   put_record(edit volume, trail, start, name, target, after)
@@ -332,6 +344,20 @@ pub fn remove(edit volume: Volume, trail: Trail, after: [Mark]) -> Mark {
     entries = entries_of(before.get(trail.leaf.block))
     Blocks.of(volume.cache)
       .has_edited(before, trail.leaf.block, entries.without(trail.leaf.position))
+  }
+
+  spec leaf = before.get(trail.leaf.block)
+  claim if succeeds
+      and trail.leaf.count > 1
+      and trail.leaf.is_at_a_record(before)
+      and is_ordered(leaf) {
+    is_ordered(Blocks.of(volume.cache).get(trail.leaf.block))
+  } by {
+    node_format.a_removal_keeps_the_order(
+      Blocks.of(volume.cache).get(trail.leaf.block),
+      leaf,
+      trail.leaf.position,
+    )
   }
 
   if trail.found is none { panic("only an entry that was found is removed") }
