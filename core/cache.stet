@@ -77,6 +77,7 @@ pub type Cache {
   pub readonly allowance: Int,
   pub readonly changes: Int = 0,
   pub readonly rollbacks: Int = 0,
+  looks: Int = 0,  // At what a frame waits for. This is the work of choosing what to write.
   frames: List<Frame> = [],
   frame_of: FrameTable = FrameTable(),
   spare: List<Size> = [],    // The frames that have no block.
@@ -729,6 +730,7 @@ inline fn Cache.settle(edit self, index: Size) -> Wait? {
   claim index < @frames.size and result == @log.all_waits()[index].first()
   claim if result is some(wait) { not @has_written(wait.mark) }
 
+  @looks += 1
   while @log.first_wait(index) is some(wait) {
     if not @is_on_disk(wait.mark) { return wait }
     @log.drop_first_wait(index)

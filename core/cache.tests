@@ -1,3 +1,4 @@
+import random
 import ./disk { Write, peek, replay }
 import ./frame_table { block_count }
 import ./held { wait_count }
@@ -138,6 +139,27 @@ test "a long cycle is written out as it grows, however large the cache" {
 
   cache.flush()
   expect writes_of(cache) == List.filled_by(2100, n => (u32(n % 2), u8(n / 10), u8(0)))
+}
+
+// The changes go round the blocks or jump about, and each waits for one of the last few. That makes
+// chains and cycles of every length, which a flush, an eviction or a full log then has to write.
+test "the work of choosing what to write is in proportion to the changes" (seed: u32) {
+  var rng = random.new(seed), marks = [nothing].list()
+  block_count = rng.between(2, 300)
+  var cache = Cache.new(Disk.new(u32(block_count), 512), rng.between(1, 2 * block_count))
+  (jumpiness, reach) = ([0.0, 0.02, 1.0][rng.below(3)], [1, 3, 100][rng.below(3)])
+  var block = 0
+  for _ in 0..rng.below(5 * block_count) {
+    block = if rng.chance(jumpiness) { rng.below(block_count) } else { (block + 1) % block_count }
+    awaited = rng.choice(marks.last_items(reach)) else panic("there's always a mark")
+    marks.push(cache.change(u32(block), 0, [1], after: [awaited]))
+  }
+
+  cache.flush()
+  expect marks.all(mark => cache.is_on_disk(mark))
+
+  // A change may cost two looks for its wait, one for its write and two for its block's turn.
+  expect cache.looks <= 5 * cache.changes
 }
 
 test "a new block leaves the cache at a flush, and copying it out doesn't bring it back" {
