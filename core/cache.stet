@@ -711,17 +711,26 @@ inline fn Cache.set_being_cleaned(edit self, index: Size, is_being_cleaned: Bool
   @frames[index].is_being_cleaned = is_being_cleaned
 }
 
-// Makes one write that a change needs, by following what it waits for back to a safe change.
+// Writes a change, by following what it waits for back to safe changes. It keeps the way there,
+// since finding that again for each write would take quadratic time in a cycle of many blocks.
 fn Cache.write_toward(edit self, goal: Mark) {
   claim @has_only_written(old self) and @touched == old @touched
 
-  var wanted = goal
-  while @settle(wanted.frame) is some(wait) {
-    if wait.rank > wanted.rank { return @write_below(wanted.frame, wait.rank) }
-    wanted = wait.mark
-  }
+  var way: List<Mark> = [goal]
+  while way.last() is some(wanted) {
+    invariant @has_only_written(old self) and @touched == old @touched
 
-  @write(wanted.frame)
+    if @is_on_disk(wanted) {
+      _ = way.pop()
+      continue
+    }
+
+    match @settle(wanted.frame) {
+      none => @write(wanted.frame)
+      some(wait) if wait.rank > wanted.rank => @write_below(wanted.frame, wait.rank)
+      some(wait) => way.push(wait.mark)
+    }
+  }
 }
 
 // Drops a frame's waits that are over, and returns the first that isn't.
