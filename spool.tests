@@ -101,6 +101,23 @@ test "the backlog stays bounded when deletions alone would never fill the cache"
   expect fs.free_space().inodes > 49 - 36
 }
 
+test "it stays bounded when a refused delete clears out the names that a crash left stale" {
+  var fs = fresh()
+  for path in ["old", "new"] { fs.make_directory(path) }
+  for n in 0..20 { fs.make_directory("old/{n}") }
+  fs.create("old/notice")
+  fs.sync()
+  for n in 0..20 { fs.rename("old/{n}", "new/{n}") }
+
+  // The power fails once many of them have moved, and before their old names have been removed.
+  fs.cut_power_after(40)
+  expect fs.sync() fails :power_cut
+
+  fs = mount(fs.pull_plug(), cache_blocks: 2)
+  expect fs.delete("old") fails :not_empty
+  expect is_backlog_bounded(fs.volume)
+}
+
 test "a file can be renamed, to itself or over another" {
   var fs = fresh()
   fs.make_directory("d")
