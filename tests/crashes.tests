@@ -89,3 +89,32 @@ test "so is a disk with a board's large blocks and long names" (seed: u32) {
   rig = Rig.after(crowd, block_size, random_cache_blocks(edit rng))
   run(rig, edit rng, large, 1)
 }
+
+// A power cut among calls of one kind leaves much the same damage many times over, which one later
+// call may meet all at once. Mixed calls hardly ever do that.
+test "any call keeps the rules after a crash in a batch, even if it's refused" (seed: u32) {
+  set_time_limit(120s)
+  var rng = random.new(seed), batch = List<Call>()
+  var synced: List<Call> = [:make_directory("/old"), :make_directory("/new")]
+  (has_directories, is_moved) = (rng.chance(0.5), rng.chance(0.7))
+  for key in 0..rng.below(16) {
+    (source, destination) = ("/old/{name_of(key, small)}", "/new/{name_of(key, small)}")
+    synced.push(if has_directories { :make_directory(source) } else { :create(source, [1]) })
+    if rng.chance(0.9) {
+      batch.push(if is_moved { :rename(source, destination) } else { :delete(source) })
+    }
+  }
+
+  var rig = Rig.after(synced, 128, 200)
+  for call in batch { rig.call(call) }
+  rig.sync()
+
+  crashed = Rig.on(rng.choice(rig.wrecks) else rig.replica, rng.between(1, 3))
+  for path in ["/old", "/new"] {
+    for call in [Call.delete(path), :rename(path, "/other"), :create("{path}/m", [1])] {
+      var tried = copy crashed
+      tried.call(call)
+      tried.check_reads()
+    }
+  }
+}
