@@ -187,9 +187,12 @@ fn unlink(edit volume: Volume, trail: Trail, after: [Mark]) {
   volume.backlog.add(:drop_link(entry.number), after: removed)
 }
 
+// One call may remove any number of these, so the backlog can't wait until it ends. Catching up may
+// change link counts, but no directory that the call has searched.
 pub fn remove_stale(edit volume: Volume, parent: Block, name: [u8]) {
   trail = directory.trail_to(edit volume, parent, name)
   unlink(edit volume, trail, [])
+  reclaim.catch_up(edit volume)
 }
 
 fn only_name(number: InodeNumber, body: Body) -> Found {
