@@ -52,6 +52,8 @@ pub fn format(edit disk: Disk, inodes: InodeCount? = none) fails Error {
 // Opens a formatted disk, whether or not it lost power. The cache holds up to `cache_blocks`
 // blocks, and as many bytes again of names and of records about the changes that are waiting.
 pub fn mount(take disk: Disk, cache_blocks: CacheBlocks = 1024) -> FileSystem fails Error {
+  claim if succeeds { result.volume.cache.capacity == cache_blocks }
+
   FileSystem { volume: Volume.mount(disk, cache_blocks) }
 }
 
@@ -115,7 +117,7 @@ pub fn FileSystem.list(edit self, path: Str) -> List<Entry> fails Error {
 
 // Once this returns, all that was done before it survives a power cut.
 pub fn FileSystem.sync(edit self) fails Error {
-  claim if succeeds { @volume.cache.is_all_written() }
+  claim if succeeds { @volume.newest.is_empty() and @volume.cache.is_all_written() }
 
   @check_power()
   reclaim.sync(edit @volume)
@@ -124,6 +126,8 @@ pub fn FileSystem.sync(edit self) fails Error {
 // Gets back the space that crashes have leaked, makes every link count exact, and syncs. It reads
 // all the directories, and no message. Run it whenever it suits, since nothing else depends on it.
 pub fn FileSystem.sweep(edit self) -> Repairs fails Error {
+  claim if succeeds { @volume.cache.is_all_written() }
+
   @check_power()
   sweeps.sweep(edit @volume)
 }

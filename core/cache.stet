@@ -234,7 +234,7 @@ pub proof fn Cache.disk_has_a_version(self, block: Block) {
 
 // The cache holds up to `capacity` blocks, and half as many bytes of held changes.
 pub fn Cache.new(take disk: Disk, capacity: Capacity) -> Cache {
-  claim result.history == [] and identical(result.original, disk)
+  claim result.history == [] and identical(result.original, disk) and result.capacity == capacity
 
   allowance = capacity.saturating_mul(disk.block_size / 2)
   Cache { capacity, allowance, original: proof_only(disk), disk }

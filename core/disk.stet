@@ -73,6 +73,7 @@ pub fn Disk.new(block_count: u32, block_size: BlockSize = 4096) -> Disk {
 // Lets this many more writes through. The power fails during the next, which leaves its block
 // alone.
 pub fn Disk.cut_power_after(edit self, writes: Size) {
+  claim @writes_until_cut == writes and @has_power == old @has_power
   claim @has_same_blocks(old self)
 
   @writes_until_cut = writes
@@ -80,6 +81,7 @@ pub fn Disk.cut_power_after(edit self, writes: Size) {
 
 // Turns the power back on, and calls off any cut that hasn't happened yet.
 pub fn Disk.restore_power(edit self) {
+  claim @has_power and @writes_until_cut is none
   claim @has_same_blocks(old self)
 
   @has_power = true
@@ -113,6 +115,14 @@ internal fn Disk.write(edit self, block: Block, bytes: [u8], changed: Span? = no
   claim fails == (not old @has_power or old @writes_until_cut == 0)
   claim if fails {
     not @has_power and @store == old @store and @has_same_blocks(old self)
+  }
+
+  // Each that succeeds is counted, and brings a cut one write nearer.
+  claim if succeeds {
+    @has_power and @writes == old @writes + 1 and match old @writes_until_cut {
+      some(left) => @writes_until_cut == left - 1
+      none => @writes_until_cut is none
+    }
   }
 
   // It stores its whole block, and touches no other.

@@ -75,7 +75,7 @@ spec fn NameCache.has_stored(self, slot: Slot) -> Bool {
 
 // It starts small, and grows to at most `max_size` bytes, or one bucket if that's more.
 pub fn NameCache.new(max_size: Int) -> NameCache {
-  claim result.told == SpecMap()
+  claim result.told == SpecMap() and result.max_size == max_size
 
   slots = List.filled(bucket_size, Slot {})
   NameCache { slots, used: 0, max_size, latest: Slot {} }

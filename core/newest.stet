@@ -18,6 +18,8 @@ pub type Newest { file: Unlisted?, name: List<u8> }
 
 pub fn Newest.new() -> Newest { Newest { file: none, name: [] } }
 
+pub spec fn Newest.is_empty(self) -> Bool { @file is none }
+
 // Returns the newest file, if this is its name and that's still held back.
 pub inline fn Newest.named(self, parent: Block, name: [u8]) -> InodeNumber? {
   if @file is some(file) and file.parent == parent and @name == name { file.number } else { none }
@@ -48,6 +50,8 @@ pub inline fn list_in(edit volume: Volume, parent: Block) {
 
 // Puts the name in its directory, if one is held back.
 pub fn list(edit volume: Volume) {
+  claim volume.newest.is_empty()
+
   file = volume.newest.file.take() else return
   name = volume.newest.name.take()
   target = Target { number: file.number }

@@ -26,10 +26,10 @@ pub inline fn catch_up(edit volume: Volume) {
   if volume.backlog.jobs.size > jobs_per_frame * volume.cache.capacity { sync(edit volume) }
 }
 
-// Finishes every job and writes every change.
+// Lists the newest name, finishes every job and writes every change.
 pub fn sync(edit volume: Volume) {
   claim if succeeds {
-    volume.backlog.jobs.is_empty() and volume.cache.is_all_written()
+    volume.newest.is_empty() and volume.backlog.jobs.is_empty() and volume.cache.is_all_written()
   }
 
   newest.list(edit volume)

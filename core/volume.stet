@@ -46,6 +46,8 @@ pub fn format(edit disk: Disk, inode_count: InodeCount) {
 
 // Reads the superblock and counts the free bits. There's nothing to replay or repair.
 pub fn Volume.mount(take disk: Disk, capacity: Capacity) -> Volume {
+  claim if succeeds { result.cache.capacity == capacity }
+
   (block_count, block_size) = (disk.block_count, disk.block_size)
   if block_count == 0 { fail Error.not_formatted }
   var cache = Cache.new(disk, capacity)
