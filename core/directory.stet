@@ -175,7 +175,11 @@ pub fn each_leaf(edit volume: Volume, root: Block, visit: fn(edit Volume, [u8]) 
 
 pub fn first_entry(edit volume: Volume, root: Block) -> Record? {
   leaf = trail_to(edit volume, root, []).leaf
-  if leaf.count == 0 { return none }
+  if leaf.count == 0 {
+    if leaf.block != root { panic("only a root is ever empty") }
+    return none
+  }
+
   volume.cache.read(leaf.block, bytes => node.record_at(bytes, 0))
 }
 

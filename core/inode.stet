@@ -21,6 +21,7 @@ pub data File { size: Size = 0, roots: [Block; root_count] = [0; root_count] }
 // one write that changes that. `last_stamp` is the last that was given to an entry.
 pub data Directory { root: Block, stamp: u32 = 0, last_stamp: u32 = 0 }
 
+const free_kind = 0
 const file_kind = 1
 const directory_kind = 2
 
@@ -58,7 +59,8 @@ pub inline fn decode(bytes: [u8]) -> Inode? {
       stamp: bytes.load_le32(12),
       last_stamp: bytes.load_le32(16),
     })
-    else => return none
+    inode.free_kind => return none
+    else => panic("an inode is free, a file or a directory")
   }
 
   Inode { links: bytes.load_le32(0), body }
