@@ -3,6 +3,7 @@
 ## Open questions
 - **Is a message "deleted" once `delete` is called, or once that is synced?** Taken as the first: from the call on, a power cut may leave the message there, intact, or gone. Renaming another file over it counts as deleting it.
 - **Where is a synced message after a rename that wasn't synced?** Under its old name, its new name or both, but never neither. A sweep keeps both names, since it can't know which one the board has come to rely on.
+- **Must "far fewer writes" hold for a board that makes a directory for each message?** Taken as no. Each new or moved directory waits for the one before, wherever it is, so that load saves a factor of about 3.5, where plain messages save 7 or more. Waiting only for its own ancestors would save more, but needs a record for each directory that isn't yet on the disk.
 
 ## Rules that must always hold
 Wherever the power fails:
@@ -26,7 +27,8 @@ And while the power is on:
 - If a crash leaves a file with two names, they're the same file: an append shows through both, and it stays until both are deleted.
 - Work that wasn't synced may survive in any combination, so a later message can outlive an earlier one.
 - `delete` works on a full disk, but `rename` can need blocks for its new name. A call that's short of space syncs before it gives up, so it can use what deletions have freed, but not what crashes have leaked. One that's refused for space may still have made a directory take more blocks.
-- `list` and `sweep` use memory beyond the cache, in proportion to the names and blocks that they cover.
+- `list`, `sweep` and freeing a large file use memory beyond the cache, in proportion to the names and blocks that they cover. So do the frees that are waiting, of which a call leaves at most four for each of `cache_blocks`.
+- A `Disk` and a `FileSystem` are values. One that's used again after it was given to `mount` or `pull_plug` is a separate copy, so what's synced there isn't on the other disk.
 - `read` doesn't bring a message into the cache, and a newly written one leaves it at the next sync. So reading a message again counts as another disk read.
 - A disk's memory follows the bytes in the blocks that have been written, apart from zeros at their ends. A block that's changed after it was first written, as by an append after a sync, takes its full size.
 - A disk that loses power while it's being formatted can't be mounted until it's formatted again, unless nothing had been written yet.

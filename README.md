@@ -80,13 +80,13 @@ test/hundred_thousand.stet posts (a create and an append), reads back and delete
 Each of these is about calls that return or fail. None says that a call ends, or that it doesn't panic.
 
 **The disk**
-- A write fails exactly when the power is off or due to be cut, and then changes no block. One that succeeds stores its whole block, and touches no other. A read returns what its block holds.
+- A write fails exactly when the power is off or due to be cut, and then changes no block. One that succeeds stores its whole block, touches no other, and brings a cut that was asked for one write nearer. A read returns what its block holds.
 - A write may copy just a span of its block. Every caller in the package is proved to give a span that covers all that differs.
 
 **The cache,** after every write that it makes, in whatever order it picks blocks:
 - No change is written before the changes that it was told to wait for, or before an earlier change to its own block. The changes that are waiting never form a cycle.
 - The disk has each block as its last written change left it, or as it was at the mount if there's none. So a rollback gives a version that the block once had.
-- A read of a block sees every change to it so far. After a `sync` or a `sweep` that succeeds, the disk has every change.
+- A read of a block sees every change to it so far. After a `sync` or a `sweep` that succeeds, the disk has every change. After a `sync`, no new file's name is still held back.
 - It holds at most `cache_blocks` blocks, and half as many bytes of dependency records. Those count records, and not the spare room in the lists that hold them.
 - Its frame table answers as a plain map would, and no block is in two frames.
 
@@ -109,9 +109,9 @@ Each of these is about calls that return or fail. None says that a call ends, or
 ### Tested
 The tests in tests/ run random calls, and known hazards, against a plain model, while cached blocks are written in random orders, or with one held back. After every single write, an auditor that shares no code with the file system checks that no name or pointer leads to something uninitialised or freed, that no block has two owners and that no link count is too low, and the model checks that every synced message is intact. They then carry on from such disks with no repair, and check that a sweep leaves no leak. Each sweep is also run with its flushes in reverse, which shows up one that's missing.
 
-Most use blocks of 128 bytes, so that trees are deep. Others use blocks of 2048, 4096 and 32,768 bytes and names of up to 255. At 4096 they split a leaf of 292 names, grow a tree of the longest names to three levels, and fill a block of inodes. Only with blocks of 128 bytes is a file audited with two levels of indirect blocks, or with its bits in two blocks of the bitmap.
+Most use blocks of 128 bytes, so that trees are deep. Others use blocks of 2048, 4096 and 32,768 bytes and names of up to 255. At 4096 they split a leaf of 292 names, grow a tree of the longest names to three levels, and fill a block of inodes. Only with blocks of 128 bytes is a file audited with two levels of indirect blocks, or with its bits in two blocks of the bitmap. test/large_file.stet cuts the power in appends to larger files, and checks what reads back and that a sweep leaves no leak, without the auditor.
 
-The bound on frees that are waiting is tested, and the scripts in test/ check the speed and the number of writes. The lookup of a path is tested against a plain version, and two disks that the first version wrote are tested to open.
+The bound on frees that are waiting is tested. So is that a flush ends, and that choosing what to write takes work in proportion to the changes. The other scripts in test/ check the speed and the number of writes. The lookup of a path is tested against a plain version, and two disks that the first version wrote are tested to open.
 
 ### Checked at run time
-These panic if they fail: that a number isn't allocated or released twice, that a block isn't reused while it has changes waiting, that a change waits only for changes that have been made, that an edit stays within the span that it named, and all indexes and arithmetic that aren't proved. Only this package can write to a `Disk`, so it trusts what a formatted one holds.
+These panic if they fail: that a number isn't allocated or released twice, that a block isn't reused while it has changes waiting, that a change waits only for changes that have been made, that an edit stays within the span that it named, that an inode is of a known kind, and all indexes and arithmetic that aren't proved. Only this package can write to a `Disk`, so it trusts what a formatted one holds.
