@@ -80,6 +80,7 @@ pub fn trail_to(edit volume: Volume, root: Block, name: [u8]) -> Trail {
 
   var next: Block? = root
   while next is some(block) {
+    // The search changes no block, and finds nothing before its leaf.
     invariant identical(Blocks.of(volume.cache), blocks) and (next is none or trail.found is none)
     invariant every height: Size {
       if blocks.is_tree(root, height) {

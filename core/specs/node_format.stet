@@ -121,6 +121,7 @@ pub spec fn prefix_of(name: [u8]) -> Int {
 pub proof fn prefixes_sort_as_names_do(a: [u8], b: [u8]) {
   claim if prefix_of(a) < prefix_of(b) { a.less(b) }
 
+  // The first byte in which they differ decides both orders.
   if prefix_of(a) < prefix_of(b) {
     if range_list(0, 8).find_where(at => byte_at(a, at) != byte_at(b, at)) is some(first) {
       less_past(a, b, min(first, a.size))
@@ -279,6 +280,7 @@ pub proof fn a_put_keeps_the_order(
 
   claim is_ordered(next)
 
+  // The names on either side of the entry are the leaf's own.
   prove every other in 0..position { name_of(next, other) == name_of(leaf, other) }
   prove every other in position + 1..count_of(next) {
     name_of(next, other) == name_of(leaf, other - 1 + Int(is_there))
