@@ -73,4 +73,9 @@ pub inline fn add_links(edit bytes: [u8], count: Int) {
 
 pub inline fn set_file_size(edit bytes: [u8], size: Size) { bytes.store_le64(8, u64(size)) }
 
-pub proof fn reads_back(inode: Inode) { claim decode(encode(inode)) == inode }
+pub proof fn reads_back(inode: Inode) {
+  claim decode(encode(inode)) == inode
+
+  // That says nothing of a kind that `decode` panics on.
+  claim encode(inode)[4] == file_kind or encode(inode)[4] == directory_kind
+}
