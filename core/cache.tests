@@ -147,6 +147,7 @@ test "the work of choosing what to write is in proportion to the changes" (seed:
   var rng = random.new(seed), marks = [nothing].list()
   block_count = rng.between(2, 300)
   var cache = Cache.new(Disk.new(u32(block_count), 512), rng.between(1, 2 * block_count))
+  _ = cache.read(0, bytes => bytes.size)  // As a mount does, which gives `nothing` its frame.
   (jumpiness, reach) = ([0.0, 0.02, 1.0][rng.below(3)], [1, 3, 100][rng.below(3)])
   var block = 0
   for _ in 0..rng.below(5 * block_count) {
