@@ -1,22 +1,24 @@
 # Notes
 
 ## Open questions
-- **Is a message "deleted" once `delete` is called, or once that is synced?** Taken as the first: from the call on, a power cut may leave the message there, intact, or gone. Renaming another file over it counts as deleting it.
-- **Where is a synced message after a rename that wasn't synced?** Under its old name, its new name or both, but never neither. A sweep keeps both names, since it can't know which one the board has come to rely on.
-- **Must "far fewer writes" hold for a board that makes a directory for each message?** Taken as no. Each new or moved directory waits for the one before, wherever it is, so that load saves a factor of about 3.5, where plain messages save 7 or more. Waiting only for its own ancestors would save more, but needs a record for each directory that isn't yet on the disk.
+- **What if one of a cross-post's paths goes through an earlier one, as with `b/7` and `b/7/x`?** Taken as "not found": apart from a name that's there twice, each path is checked against what was there before the call. Two creates would say "not a directory". It's refused either way.
 
 ## Rules that must always hold
 Wherever the power fails:
-1. A message that I synced and never deleted reads back intact.
-2. No name or pointer on the disk leads to something uninitialised or freed, and no link count is too low.
-3. No block belongs to two files.
-4. I can use the disk straight away, with no repair first.
-5. A sweep gets back all leaked space and makes every link count exact, and harms no message, even if it's cut short itself.
+1. A message that I synced, and that has had a name ever since, reads back intact under at least one name that it's had since the last sync. That's so even if I've deleted or replaced all its synced names, and none of the others was synced.
+2. A synced name that I haven't deleted, moved or replaced still leads to its message, whatever I did with its other names.
+3. No name or pointer on the disk leads to something uninitialised or freed, and no link count is too low.
+4. No block belongs to two files.
+5. I can use the disk straight away, with no repair first.
+6. A sweep gets back all leaked space and makes every link count exact, and harms no message, even if it's cut short itself.
 
 And while the power is on:
 
-6. The cache stays within its bound, and never writes a change before what that change waits for.
-7. Posting and expiring a hundred thousand messages takes seconds, and far fewer writes than flushing every change would.
+7. The cache stays within its bound, and never writes a change before what that change waits for.
+8. Posting and expiring a hundred thousand messages takes seconds, and far fewer writes than flushing every change would. No call on a message's names costs a sync each. "Far fewer writes" isn't promised to a board that makes a directory for each message.
+9. With no power cut, nothing leaks: once a message's last name has gone and I've synced, its space is free without a sweep.
+10. A cross-post adds all its names, or is refused and adds none.
+11. A message's count of names is never too low. It's exact after every call, except between a power cut and the next sweep. Finding all its names is exact even then.
 
 ## Other rules
 - A path starts at the root, with or without a slash, and extra slashes mean nothing. A name is any text without a slash, apart from `.` and `..`, and is compared by its bytes.
@@ -24,9 +26,14 @@ And while the power is on:
 - The number of files and directories is fixed by `format`, at one for each block by default. A file that isn't empty takes at least a block, and so does a directory.
 - `create` refuses a name that's taken, and makes no missing directories.
 - A directory can't be renamed over anything, even an empty directory. Renaming something to its own name does nothing.
-- If a crash leaves a file with two names, they're the same file: an append shows through both, and it stays until both are deleted.
+- All of a message's names are equal, and so are two that a crash left. An append shows at once through all of them. Deleting a name, or renaming another file over it, removes that name alone. Renaming one onto another of the same message removes the first and keeps the second.
+- A message counts as deleted from the call that removes its last name. From then on, a power cut may leave it there, intact, or gone.
+- A rename that wasn't synced may leave the old name, the new one or both. A sweep keeps both, since it can't know which one the board has come to rely on.
+- Cross-posting, identifying, finding all names and withdrawing first refuse whatever a read would. A cross-post then checks its new paths in order, as `create` does, and the first bad one gives the error. A name that's in the list twice is taken, and lack of space comes last.
+- A power cut after a cross-post was refused leaves none of its names. One during the call may leave any, even if it would have gone on to run out of space.
+- A message's number lasts through appends, renames, sweeps and mounts, and may be used again once the message is gone.
 - Work that wasn't synced may survive in any combination, so a later message can outlive an earlier one.
-- `delete` works on a full disk, but `rename` can need blocks for its new name. A call that's short of space syncs before it gives up, so it can use what deletions have freed, but not what crashes have leaked. One that's refused for space may still have made a directory take more blocks.
+- `delete` and `withdraw` work on a full disk, but `rename` and `cross_post` can need blocks for their new names. A call that's short of space syncs before it gives up, so it can use what deletions have freed, but not what crashes have leaked. One that's refused for space may still have made a directory take more blocks.
 - `list`, `sweep` and freeing a large file use memory beyond the cache, in proportion to the names and blocks that they cover. So do the frees that are waiting, of which a call leaves at most four for each of `cache_blocks`.
 - A `Disk` and a `FileSystem` are values. One that's used again after it was given to `mount` or `pull_plug` is a separate copy, so what's synced there isn't on the other disk.
 - `read` doesn't bring a message into the cache, and a newly written one leaves it at the next sync. So reading a message again counts as another disk read.
