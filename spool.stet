@@ -36,6 +36,10 @@ pub type FileSystem { internal volume: Volume }
 pub type Kind = file(Size) | directory
 pub data Entry { name: Text, kind: Kind }
 
+// Two paths have the same `number` exactly when they lead to the same file. It may be used again
+// once that's gone. `names` is exact, but may be too high between a power cut and the next sweep.
+pub data Identity { number: Int, names: Size }
+
 // Space that a deletion frees is counted once the deletion is on the disk.
 pub data FreeSpace { blocks: Size, inodes: Size }
 
@@ -93,6 +97,14 @@ pub fn FileSystem.read(edit self, path: Str, offset: Size = 0, limit: Size? = no
 }
 
 pub fn FileSystem.kind(edit self, path: Str) -> Kind fails Error { kind_of(@body(path)) }
+
+// Says which file a path leads to, and how many names that has.
+pub fn FileSystem.identify(edit self, path: Str) -> Identity fails Error {
+  @check_power()
+  number = lookup.existing_file(edit @volume, path).number
+  links = Int(@volume.inode(number).links)
+  Identity { number, names: links - @volume.backlog.links_to_drop(number) }
+}
 
 // Returns a directory's entries, in the order of their names' bytes.
 pub fn FileSystem.list(edit self, path: Str) -> List<Entry> fails Error {

@@ -14,11 +14,38 @@ import ./volume { Volume }
 const jobs_per_frame = 4
 
 pub type Job = free_block(Block) | drop_link(InodeNumber) | free_inode(InodeNumber, Body)
-pub type Backlog { jobs: Deque<(Mark, Job)> }
+
+pub type Backlog {
+  jobs: Deque<(Mark, Job)>,
+  // The links that the first `tallied` jobs will drop. A job is only tallied once someone asks, so
+  // a board that never does pays nothing.
+  drops: Map<InodeNumber, Int> = Map(),
+  tallied: Size = 0,
+}
 
 pub fn Backlog.new() -> Backlog { Backlog { jobs: Deque() } }
 
 pub fn Backlog.add(edit self, job: Job, after: Mark) { @jobs.push_back((after, job)) }
+
+// The number of an inode's links whose names have already gone.
+pub fn Backlog.links_to_drop(edit self, number: InodeNumber) -> Int {
+  while @tallied < @jobs.size {
+    if @jobs[@tallied].1 is :drop_link(dropped) { @drops.increment(dropped) }
+    @tallied += 1
+  }
+
+  @drops.get(number) else 0
+}
+
+inline fn Backlog.remove_first(edit self) {
+  (_, job) = @jobs.pop_front() else panic("only a job that's there is removed")
+  if @tallied == 0 { return }
+  @tallied -= 1
+  if job is :drop_link(number) {
+    @drops[number] -= 1
+    if @drops[number] == 0 { @drops.swap_remove(number) }
+  }
+}
 
 // Runs the jobs that are ready, and keeps the backlog within its bound.
 pub inline fn catch_up(edit volume: Volume) {
@@ -54,7 +81,7 @@ pub inline fn need_inode(edit volume: Volume) {
 
 inline fn run_ready(edit volume: Volume) {
   while volume.backlog.jobs.first() is some((after, job)) and volume.cache.is_on_disk(after) {
-    volume.backlog.jobs.pop_front()
+    volume.backlog.remove_first()
     run(edit volume, job)
   }
 }

@@ -29,6 +29,10 @@ fn name_of(key: Int, sizes: Sizes) -> Text {
   if size > 100 { "{key}".pad_start(size, '-') } else { "{key}".pad_end(size, '-') }
 }
 
+fn random_file(edit rng: Rng, model: Model) -> Text? {
+  rng.choice(model.paths.keys().filter(path => model.paths[path] != :directory))
+}
+
 fn random_call(edit rng: Rng, model: Model, habits: Habits, sizes: Sizes) -> Call {
   paths = model.paths.keys()
   parents = paths.filter(path => model.paths[path] == :directory or rng.chance(0.02))
@@ -54,6 +58,10 @@ fn run(take rig: Rig, edit rng: Rng, sizes: Sizes, rounds: Int) {
     eagerness = rng.below(5)
     for _ in 0..40 {
       rig.call(random_call(edit rng, rig.model, habits, sizes))
+      if rng.chance(0.3) and random_file(edit rng, rig.model) is some(path) {
+        rig.check_identity(path)
+      }
+
       for _ in 0..rng.below(eagerness + 1) { rig.write_any(rng.below(1000)) }
       if rng.chance(0.05) { rig.sync() }
       if rng.chance(0.01) { rig.sweep() }

@@ -40,6 +40,12 @@ pub fn Model.contents(self, path: Str) -> List<u8>? {
   if @paths.get(path) is some(:file(id)) { @files[id].contents } else { none }
 }
 
+// All the paths that lead to the same file as this one, in order.
+pub fn Model.all_names(self, path: Str) -> List<Text> {
+  file = @paths[path]
+  @paths.filter_map((other, node) => if node == file { some(other) } else { none }).sorted()
+}
+
 // Why a call should be refused, apart from a lack of space.
 pub fn Model.refusal(self, call: Call) -> Error? {
   match call {

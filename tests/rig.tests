@@ -7,7 +7,7 @@ import ../core/name_cache { footprint }
 import ../core/reclaim { is_backlog_bounded }
 import ../spool { BlockSize, CacheBlocks, Error, FileSystem }
 import ./audit { Leaks, audit }
-import ./model { Call, Model }
+import ./model { Call, Model, Node }
 
 // `replica` follows the file system's disk one write at a time.
 pub data Rig {
@@ -16,6 +16,7 @@ pub data Rig {
   model: Model,
   has_leaked: Bool,
   wrecks: List<Disk> = [],  // The disk after each write, since the caller last cleared this.
+  numbers: Map<Node, Int> = Map(),  // What each file was first identified as.
 }
 
 pub fn Rig.new(block_count: u32, cache_blocks: CacheBlocks) -> Rig {
@@ -72,6 +73,9 @@ pub fn Rig.sync(edit self) {
   @model.sync()
   found = audit(@replica)
   @model.expect_exactly(found)
+  for path, item in found.items {
+    if @numbers.get(@model.paths[path]) is some(number) { expect item.inode == number }
+  }
 
   // Only a crash leaks. Its leaks can change later, as when a file with too high a count is
   // deleted.
@@ -151,6 +155,7 @@ pub fn Rig.check_reads(edit self) {
       expect @model.paths.has(path)
       if @model.contents(path) is some(contents) {
         expect entry.kind == :file(contents.size) and @fs.read(path) == contents
+        @check_identity(path)
       } else {
         unlisted.push(path)
       }
@@ -158,6 +163,13 @@ pub fn Rig.check_reads(edit self) {
   }
 
   expect count == @model.paths.size
+  @check_writes()
+}
+
+pub fn Rig.check_identity(edit self, path: Str) {
+  (identity, names) = (@fs.identify(path), @model.all_names(path).size)
+  expect identity.names == names or (@has_leaked and identity.names > names)
+  expect identity.number == @numbers.get_or_insert(@model.paths[path], identity.number)
   @check_writes()
 }
 
