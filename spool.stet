@@ -75,15 +75,23 @@ pub fn FileSystem.append(edit self, path: Str, bytes: [u8]) fails Error {
   @change((edit volume) => operations.append(edit volume, path, bytes))
 }
 
-// Moves a file, replacing any file at `new_path`. After a power cut it has its old name, its new
-// one or both, and `new_path` leads to the file that it did before or to this one.
+// Moves a file, taking `new_path` from any file that has it. After a power cut it has its old name,
+// its new one or both, and `new_path` leads to the file that it did before or to this one.
 //
 // It also moves a directory, to a name that's free. After a power cut that has exactly one name.
 pub fn FileSystem.rename(edit self, old_path: Str, new_path: Str) fails Error {
   @change((edit volume) => operations.rename(edit volume, old_path, new_path))
 }
 
-// Deletes a file, or a directory that's empty. This works even on a full disk.
+// Gives a file all these names as well, or is refused and gives it none. They're checked in order,
+// as `create` checks its path. After a power cut it may have any of them.
+//
+// All of a file's names are equal, and it stays until the last has gone.
+pub fn FileSystem.cross_post(edit self, path: Str, new_paths: [Text]) fails Error {
+  @change((edit volume) => operations.cross_post(edit volume, path, new_paths))
+}
+
+// Deletes one of a file's names, or a directory that's empty. This works even on a full disk.
 pub fn FileSystem.delete(edit self, path: Str) fails Error {
   @change((edit volume) => operations.delete(edit volume, path))
 }

@@ -100,8 +100,8 @@ pub inline fn forget(edit volume: Volume, parent: Block, name: [u8]) {
   if Key.of(parent, name) is some(key) { volume.names.put(key, unknown) }
 }
 
-// A file with one link has one name, and only a crash can give it another that lasts. So nothing
-// changes it except by that name.
+// A file with one link has one name, which a cross-post forgets before it adds another. So nothing
+// changes a small file except by that name.
 inline fn summarise(found: Found, block_size: Size) -> Known {
   number = found.number
   match found.inode.body {

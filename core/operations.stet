@@ -1,6 +1,7 @@
 // The calls that change a volume, and the order in which their changes must reach the disk.
 //
-// Each checks all that could refuse it before it changes anything that a caller can see.
+// Each checks all that could refuse it before it changes anything that a caller can see. The
+// exception is a cross-post that runs out of space, which takes back the names that it has added.
 
 import ./cache { Mark }
 import ./directory { Trail }
@@ -65,15 +66,52 @@ fn append_blocks(edit volume: Volume, number: InodeNumber, contents: File, bytes
   grown
 }
 
-// The name, then the link count or the inode, then the blocks. The backlog sees to the last two.
+// Each new name is added as a rename adds one, and waits for none of the others.
+pub fn cross_post(edit volume: Volume, path: Str, new_paths: [Text]) {
+  source = lookup.existing_file(edit volume, path)
+  names = free_names(edit volume, new_paths)
+  lookup.forget(edit volume, source.parent, source.name)
+  for added, (parent, name) in names {
+    var place = lookup.place_in(edit volume, parent, name)
+    directory.make_room(edit volume, edit place.trail, name) catch :disk_full {
+      take_back(edit volume, names[..added])
+      fail Error.disk_full
+    }
+
+    linked = link_file(edit volume, source.number, place)
+    volume.arrivals.add(source.number, linked)
+  }
+}
+
+// Returns each path's last name and the root of its directory, if they're all free and different.
+fn free_names(edit volume: Volume, paths: [Text]) -> List<(Block, List<u8>)> {
+  var names = Set<(Block, List<u8>)>()
+  for path in paths {
+    place = free_place(edit volume, path)
+    if not names.add((place.parent, copy place.name)) { fail Error.already_exists }
+  }
+
+  names.keys()
+}
+
+// The blocks that a name needs depend on how the names before it split the nodes, so a lack of them
+// only shows partway. By then the search for space has synced those names. So their removal is
+// synced too, or a power cut could bring back names that were refused.
+fn take_back(edit volume: Volume, names: [(Block, List<u8>)]) {
+  for (parent, name) in names { discard(edit volume, parent, name) }
+  reclaim.sync(edit volume)
+}
+
+// A file's cross-posted names, then the removal of this one, then the link count or the inode, then
+// the blocks. The backlog sees to the last two.
 pub fn delete(edit volume: Volume, path: Str) {
   place = lookup.place(edit volume, path) else fail Error.is_root
   found = place.found else fail Error.not_found
-  var after = List<Mark>()
+  var after = volume.arrivals.of(found.number)
   if found.inode.body is :directory(doomed) {
     while directory.first_entry(edit volume, doomed.root) is some(entry) {
       if lookup.follow(edit volume, entry.target) is not none { fail Error.not_empty }
-      remove_stale(edit volume, doomed.root, entry.name)
+      discard(edit volume, doomed.root, entry.name)
     }
 
     // It has to be empty on the disk too, or it could take with it a file that's moving out.
@@ -81,7 +119,8 @@ pub fn delete(edit volume: Volume, path: Str) {
   }
 
   lookup.forget(edit volume, place.parent, place.name)
-  unlink(edit volume, place.trail, after)
+  removed = unlink(edit volume, place.trail, after)
+  volume.arrivals.note_removal(found.number, removed)
 }
 
 // The new name, and then the removal of the old one.
@@ -113,7 +152,7 @@ pub fn rename(edit volume: Volume, old_path: Str, new_path: Str) {
     source.trail = directory.trail_to(edit volume, source.parent, source.name)
   }
 
-  unlink(edit volume, source.trail, [arrived])
+  _ = unlink(edit volume, source.trail, [arrived])
   lookup.forget(edit volume, source.parent, source.name)
   lookup.remember(edit volume, destination.parent, destination.name, moved)
 }
@@ -170,28 +209,35 @@ fn move_directory(
   volume.last_placement
 }
 
-// Points a name at an inode that already counts it. Any entry that was there is replaced.
+// Points a name at an inode that already counts it. Any entry that was there is replaced, which
+// waits as deleting it would.
 fn link(edit volume: Volume, place: Place, target: Target, after: [Mark]) -> Mark {
-  linked = directory.put(edit volume, place.trail, place.name, target, after)
-  if place.trail.found is some(replaced) {
-    volume.backlog.add(:drop_link(replaced.number), after: linked)
-  }
+  replaced =
+    place.trail.found else return directory.put(edit volume, place.trail, place.name, target, after)
 
+  waits = after + volume.arrivals.of(replaced.number)
+  linked = directory.put(edit volume, place.trail, place.name, target, waits)
+  volume.arrivals.note_removal(replaced.number, linked)
+  volume.backlog.add(:drop_link(replaced.number), after: linked)
   linked
 }
 
 // Removes an entry, and drops its link once that's on the disk.
-fn unlink(edit volume: Volume, trail: Trail, after: [Mark]) {
+fn unlink(edit volume: Volume, trail: Trail, after: [Mark]) -> Mark {
   entry = trail.found else panic("only an entry that was found is removed")
   removed = directory.remove(edit volume, trail, after)
   volume.backlog.add(:drop_link(entry.number), after: removed)
+  removed
 }
 
+// Removes an entry that no message depends on, such as a stale one, and so waits for nothing.
+//
 // One call may remove any number of these, so the backlog can't wait until it ends. Catching up may
 // change link counts, but no directory that the call has searched.
-pub fn remove_stale(edit volume: Volume, parent: Block, name: [u8]) {
+pub fn discard(edit volume: Volume, parent: Block, name: [u8]) {
   trail = directory.trail_to(edit volume, parent, name)
-  unlink(edit volume, trail, [])
+  lookup.forget(edit volume, parent, name)
+  _ = unlink(edit volume, trail, [])
   reclaim.catch_up(edit volume)
 }
 
@@ -203,10 +249,17 @@ fn only_name(number: InodeNumber, body: Body) -> Found {
 fn prepare_new(edit volume: Volume, path: Str, blocks: Size) -> Place {
   from path
 
-  var place = lookup.place(edit volume, path) else fail Error.already_exists
-  if place.found is not none { fail Error.already_exists }
+  var place = free_place(edit volume, path)
   reclaim.need_inode(edit volume)
   directory.make_room(edit volume, edit place.trail, place.name)
   reclaim.need_blocks(edit volume, blocks)
+  place
+}
+
+inline fn free_place(edit volume: Volume, path: Str) -> Place {
+  from path
+
+  place = lookup.place(edit volume, path) else fail Error.already_exists
+  if place.found is not none { fail Error.already_exists }
   place
 }

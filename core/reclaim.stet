@@ -2,6 +2,7 @@
 // So nothing is reused while the disk still refers to it. A crash forgets the jobs that are waiting
 // here, which is how space leaks and link counts stay too high.
 
+import ./arrivals { Arrivals }
 import ./cache { Mark }
 import ./disk { Block }
 import ./errors { Error }
@@ -10,8 +11,9 @@ import ./inode { Body, InodeNumber }
 import ./newest
 import ./volume { Volume }
 
-// The backlog may hold this many jobs for each block that the cache can.
+// For each block that the cache can hold, there may be this many jobs, and this many arrivals.
 const jobs_per_frame = 4
+const arrivals_per_frame = 4
 
 pub type Job = free_block(Block) | drop_link(InodeNumber) | free_inode(InodeNumber, Body)
 
@@ -47,10 +49,13 @@ inline fn Backlog.remove_first(edit self) {
   }
 }
 
-// Runs the jobs that are ready, and keeps the backlog within its bound.
+// Runs the jobs that are ready, and keeps the backlog and the arrivals within their bounds.
 pub inline fn catch_up(edit volume: Volume) {
   run_ready(edit volume)
-  if volume.backlog.jobs.size > jobs_per_frame * volume.cache.capacity { sync(edit volume) }
+  if volume.backlog.jobs.size > jobs_per_frame * volume.cache.capacity
+      or volume.arrivals.count > arrivals_per_frame * volume.cache.capacity {
+    sync(edit volume)
+  }
 }
 
 // Lists the newest name, finishes every job and writes every change.
@@ -65,6 +70,8 @@ pub fn sync(edit volume: Volume) {
     run_ready(edit volume)
     volume.cache.flush()
   }
+
+  volume.arrivals = Arrivals()
 }
 
 // Fails unless this many blocks are free, counting those that the backlog is about to give back.

@@ -21,7 +21,7 @@ pub data Repairs {
   stale_names_removed: Int = 0,
 }
 
-// The inodes that a path leads to. Few have more than one name, so only those are counted.
+// The inodes that a path leads to. Only those with more than one name are counted.
 data Census { named: BitSet, extra_names: Map<InodeNumber, u32> = Map(), stale_names: Int = 0 }
 
 pub fn sweep(edit volume: Volume) -> Repairs {
@@ -99,7 +99,7 @@ fn count_names(edit volume: Volume) -> Census {
       }
     })
 
-    for name in stale { operations.remove_stale(edit volume, root, name) }
+    for name in stale { operations.discard(edit volume, root, name) }
     census.stale_names += stale.size
   }
 

@@ -1,5 +1,6 @@
 // A mounted disk: its cache, its allocators and its inode table.
 
+import ./arrivals { Arrivals }
 import ./bitmap { Bitmap }
 import ./cache { Cache, Capacity, Mark, nothing }
 import ./directory { Fingers }
@@ -22,6 +23,7 @@ pub data Volume {
   fingers: Fingers = Fingers(),
   newest: Newest = Newest(),
   backlog: Backlog = Backlog(),
+  arrivals: Arrivals = Arrivals(),
   // The last change that gave a directory a name. Each waits for the one before, so once this is on
   // the disk, every directory can be reached there.
   last_placement: Mark = nothing,

@@ -10,7 +10,7 @@ data Habits { calls: List<F64>, names: Int, in_root: F64 }
 
 fn random_habits(edit rng: Rng) -> Habits {
   Habits {
-    calls: List.filled_by(5, _ => F64(rng.below(4).pow(2)) + 0.3),
+    calls: List.filled_by(6, _ => F64(rng.below(4).pow(2)) + 0.3),
     names: [3, 12, 60][rng.below(3)],
     in_root: [0.2, 0.9][rng.below(2)],
   }
@@ -33,11 +33,15 @@ fn random_file(edit rng: Rng, model: Model) -> Text? {
   rng.choice(model.paths.keys().filter(path => model.paths[path] != :directory))
 }
 
+fn fresh_path(edit rng: Rng, model: Model, habits: Habits, sizes: Sizes) -> Text {
+  parents = model.paths.keys().filter(path => model.paths[path] == :directory or rng.chance(0.02))
+  parent = if rng.chance(habits.in_root) { "" } else { rng.choice(parents) else "" }
+  "{parent}/{name_of(rng.below(habits.names), sizes)}"
+}
+
 fn random_call(edit rng: Rng, model: Model, habits: Habits, sizes: Sizes) -> Call {
   paths = model.paths.keys()
-  parents = paths.filter(path => model.paths[path] == :directory or rng.chance(0.02))
-  parent = if rng.chance(habits.in_root) { "" } else { rng.choice(parents) else "" }
-  fresh = "{parent}/{name_of(rng.below(habits.names), sizes)}"
+  fresh = fresh_path(edit rng, model, habits, sizes)
   known = if rng.chance(0.03) { fresh } else { rng.choice(paths) else fresh }
   size = if rng.chance(0.01) { sizes.huge } else { rng.below(sizes.messages[rng.below(5)]) }
   match rng.weighted(habits.calls) else panic("the weights are positive") {
@@ -45,6 +49,10 @@ fn random_call(edit rng: Rng, model: Model, habits: Habits, sizes: Sizes) -> Cal
     1 => :make_directory(fresh)
     2 => :append(known, rng.bytes(size))
     3 => :rename(known, if rng.chance(0.2) { rng.choice(paths) else fresh } else { fresh })
+    4 => :cross_post(
+      known,
+      List.filled_by(rng.below(4), _ => fresh_path(edit rng, model, habits, sizes)),
+    )
     else => :delete(known)
   }
 }

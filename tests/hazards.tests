@@ -165,6 +165,52 @@ test "a message is deleted from a leaf that has just split, under a branch that 
   _ = wrecks(creates[..14], risky, each(0..12))
 }
 
+test "a message loses its only synced name, while its others are in new directories" {
+  var synced: List<Call> = [:make_directory("/a"), :create("/a/m", text(10))]
+  synced.append(spacer("s"))
+  synced.push(:create("/a/other", text(20)))
+  var risky: List<Call> = [
+    :make_directory("/new"),
+    :make_directory("/new/deep"),
+    :cross_post("/a/m", ["/new/deep/m"]),
+  ]
+  risky.append(match each(0..6) {
+    0 => [:delete("/a/m")]
+    1 => [:rename("/a/other", "/a/m")]
+    2 => [:create("/a/draft", text(30)), :rename("/a/draft", "/a/m")]
+    3 => [:rename("/a/m", "/new/deep/m")]
+    4 => [:rename("/a/m", "/a/n"), :rename("/new/deep/m", "/new/m"), :delete("/a/n")]
+    else => [:cross_post("/a/m", ["/a/n"]), :delete("/a/n"), :delete("/a/m")]
+  })
+
+  try_every_cut(synced, risky, each(0..2))
+}
+
+test "a message loses all but one of many names, none of which was synced" {
+  var synced: List<Call> = [:create("/m", text(10))]
+  for n in 0..10 { synced.push(:make_directory("/{n}")) }
+  paths = List.filled_by(10, n => "/{n}/m")
+  (kept, is_replaced) = (paths[each(0, 9)], each(false, true))
+  var risky: List<Call> = [:cross_post("/m", paths)]
+  for path in paths.filter(path => path != kept) + ["/m"] {
+    if is_replaced { risky.push(:create("{path}-draft", [])) }
+    risky.push(if is_replaced { :rename("{path}-draft", path) } else { :delete(path) })
+  }
+
+  _ = wrecks(synced, risky, each(0..2))
+}
+
+test "a cross-post runs out of space after it has split some nodes" {
+  var rig = Rig.new(each(25, 26, 28, 31), each(1, 200))
+  for call in [Call.make_directory("/a"), :create("/m", text(10))] { rig.call(call) }
+  rig.sync()
+  free = rig.fs.free_space()
+  rig.call(:cross_post("/m", ["/n"] + List.filled_by(40, n => "/a/{long_name(n)}")))
+  expect rig.fs.list("a") == [] and rig.fs.free_space() == free
+  rig.check_reads()
+  rig.sync()
+}
+
 test "a sweep finds one leaked directory named in another" {
   var risky: List<Call> = [:make_directory("/c")]
   risky.append(spacer("s"))

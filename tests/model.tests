@@ -9,6 +9,7 @@ pub type Call =
   | append(Text, List<u8>)
   | delete(Text)
   | rename(Text, Text)
+  | cross_post(Text, List<Text>)
 
 // `sizes` and `names` are all that the file has had since the last sync.
 data File { contents: List<u8>, sizes: List<Int>, names: Set<Text>, was_synced: Bool }
@@ -52,11 +53,8 @@ pub fn Model.refusal(self, call: Call) -> Error? {
     :create(path, _) | :make_directory(path) => {
       if @paths.has(path) { :already_exists } else { @bad_parent(path) }
     }
-    :append(path, _) => if @paths.get(path) == :directory {
-      :is_a_directory
-    } else {
-      @missing(path)
-    }
+    :append(path, _) => @unreadable(path)
+    :cross_post(path, new_paths) => @unreadable(path) else @first_bad_path(new_paths)
     :rename(source, destination) => @rename_refusal(source, destination)
     :delete(path) => {
       if @paths.any((other, _) => other.starts_with("{path}/")) {
@@ -76,6 +74,7 @@ pub fn Model.apply(edit self, call: Call) {
       @files[id].contents.extend(bytes)
       @files[id].sizes.push(@files[id].contents.size)
     }
+    :cross_post(path, new_paths) => for new_path in new_paths { @bind(new_path, @paths[path]) }
     :delete(path) => @unbind(path)
     :rename(source, destination) => if source != destination { @rename(source, destination) }
   }
@@ -104,7 +103,7 @@ pub fn Model.expect_after_crash(self, found: Audit) {
     expect item.contents is none or @files.any(file => file.could_be(path, item.contents))
   }
 
-  // What was synced and never deleted is somewhere.
+  // What was synced, and has had a name ever since, is somewhere.
   for _, node in @paths {
     if node is :file(id) and @files[id].was_synced {
       expect found.items.any((path, item) => @files[id].could_be(path, item.contents))
@@ -126,6 +125,19 @@ fn File.could_be(self, path: Str, contents: List<u8>?) -> Bool {
     and @sizes.has(bytes.size)
     and @contents.starts_with(bytes)
     and @names.has(last_name(path))
+}
+
+fn Model.unreadable(self, path: Str) -> Error? {
+  if @paths.get(path) == :directory { :is_a_directory } else { @missing(path) }
+}
+
+fn Model.first_bad_path(self, new_paths: [Text]) -> Error? {
+  for at, path in new_paths {
+    if @paths.has(path) or new_paths[..at].has(path) { return :already_exists }
+    if @bad_parent(path) is some(error) { return error }
+  }
+
+  none
 }
 
 fn Model.rename_refusal(self, source: Str, destination: Str) -> Error? {

@@ -1,6 +1,6 @@
 // Messages with several names, through the public calls.
 
-import ../spool { Disk, Error, FileSystem, Identity }
+import ../spool { Disk, Entry, Error, FileSystem, FreeSpace, Identity, Repairs }
 
 // Three boards and a message, all synced.
 fn boards() -> FileSystem {
@@ -11,6 +11,12 @@ fn boards() -> FileSystem {
   fs.create("a/1", "Hello")
   fs.sync()
   fs
+}
+
+fn listed(edit fs: FileSystem, path: Str) -> List<Text> { fs.list(path).map(entry => entry.name) }
+
+fn one_more(free: FreeSpace) -> FreeSpace {
+  FreeSpace { blocks: free.blocks + 1, inodes: free.inodes + 1 }
 }
 
 // Cuts the power at each write of `work` in turn, and then after it. Returns what each leaves.
@@ -53,6 +59,107 @@ test "a message keeps its number and its one name through appends, renames, swee
   expect fs.identify("b/2") == first
 }
 
+test "a cross-posted message takes no space, and is the same under every name" {
+  var fs = boards()
+  (free, number) = (fs.free_space(), fs.identify("a/1").number)
+  fs.cross_post("a/1", ["b/7", "/a-z//3"])
+  expect fs.free_space() == free
+  for path in ["a/1", "b/7", "/a-z//3"] {
+    expect fs.identify(path) == Identity { number, names: 3 }
+    expect fs.read(path) == "Hello".bytes
+  }
+
+  fs.append("b/7", ", world")
+  for (board, name) in [("a", "1"), ("b", "7"), ("a-z", "3")] {
+    expect fs.read("{board}/{name}") == "Hello, world".bytes
+    expect fs.list(board) == [Entry { name, kind: :file(12) }]
+  }
+
+  fs.create("a/2", "Hello, world")
+  expect fs.identify("a/2").number != number and fs.identify("a/2").names == 1
+}
+
+test "a cross-post's first bad path gives the error, and it adds no name" {
+  var fs = boards()
+  fs.create("b/9")
+  match each(0..10) {
+    0 => expect fs.cross_post("a/1", ["b/7", each("b/9", "a/1", "a", "/")]) fails :already_exists
+    1 => expect fs.cross_post("a/1", ["b/7", "/b//7/"]) fails :already_exists
+    2 => expect fs.cross_post("a/1", ["b/7", "b/7", "c/1"]) fails :already_exists
+    3 => expect fs.cross_post("a/1", ["b/7", "c/1", "b/9"]) fails :not_found
+    4 => expect fs.cross_post("a/1", ["b/7", "b/9/x"]) fails :not_a_directory
+    5 => expect fs.cross_post("a/1", ["b/7", "b/7/x"]) fails :not_found
+    6 => expect fs.cross_post("a/1", ["b/7", "b/..", "b/9"]) fails :bad_name
+    7 => expect fs.cross_post("a", ["b/7"]) fails :is_a_directory
+    8 => expect fs.cross_post("a/5", []) fails :not_found
+    else => {
+      before = fs.activity()
+      fs.cross_post("a/1", [])
+      expect fs.activity() == before
+    }
+  }
+
+  expect fs.identify("a/1").names == 1 and listed(edit fs, "b") == ["9"]
+}
+
+test "names go one at a time, and the space comes back with the last" {
+  var fs = boards()
+  (free, number) = (fs.free_space(), fs.identify("a/1").number)
+  fs.cross_post("a/1", ["b/1", "b/2", "b/3"])
+  fs.delete("a/1")
+  expect fs.identify("b/1").names == 3
+  fs.rename("b/2", "b/1")
+  expect fs.read("b/2") fails :not_found
+  expect fs.identify("b/1").names == 2
+  fs.create("a/2", "Other")
+  fs.rename("a/2", "b/3")
+  expect fs.identify("b/1") == Identity { number, names: 1 } and fs.read("b/1") == "Hello".bytes
+
+  for path in ["b/1", "b/3"] { fs.delete(path) }
+  fs.sync()
+  expect fs.free_space() == one_more(free) and fs.sweep() == Repairs {}
+}
+
+test "a synced message survives on a name that wasn't synced, wherever the power fails" {
+  is_replaced = each(false, true)
+  var wrecks = after_each_cut(boards(), (edit fs) => {
+    for path in ["new", "new/deep"] { fs.make_directory(path) }
+    fs.cross_post("a/1", ["new/deep/1"])
+    if is_replaced {
+      fs.create("a/2", "Other")
+      fs.rename("a/2", "a/1")
+    } else {
+      fs.delete("a/1")
+    }
+
+    fs.sync()
+  })
+
+  for edit fs in wrecks {
+    left = greeting(edit fs, ["a/1", "new/deep/1"])
+    expect not left.is_empty() and fs.identify(left[0]).names >= left.size
+    _ = fs.sweep()
+    expect fs.identify(left[0]).names == left.size
+  }
+}
+
+test "a full disk takes the names that its directories have room for" {
+  var fs = boards()
+  fs.make_directory("filler")
+  for n in 0..fs.free_space().inodes {
+    fs.create("filler/{n}", if fs.free_space().blocks > 0 { "x" } else { "" })
+  }
+
+  fs.sync()
+  expect fs.free_space() == FreeSpace { blocks: 0, inodes: 0 }
+  fs.cross_post("a/1", ["b/1"])
+  too_many = ["a-z/1"] + List.filled_by(100, n => "b/{n.zero_pad(200)}")
+  expect fs.cross_post("a/1", too_many + ["c/1"]) fails :not_found
+  expect fs.cross_post("a/1", too_many) fails :disk_full
+  if each(false, true) { fs = spool.mount(fs.pull_plug()) }
+  expect fs.list("a-z") == [] and listed(edit fs, "b") == ["1"] and fs.identify("a/1").names == 2
+}
+
 test "two names that a crash left are one message" {
   var start = boards(), with_both = 0
   number = start.identify("a/1").number
@@ -79,6 +186,8 @@ test "a call on a message's names refuses whatever a read would" {
   expected = refusal(() => { _ = fs.read(path) })
   expect expected is not none
   expect refusal(() => { _ = fs.identify(path) }) == expected
+  expect refusal(() => fs.cross_post(path, [])) == expected
+  expect refusal(() => fs.cross_post(path, ["b/7", "a"])) == expected
 }
 
 fn refusal(call: fn() fails Error) -> Error? {

@@ -49,7 +49,7 @@ pub fn Rig.on(start: Disk, cache_blocks: CacheBlocks) -> Rig {
 }
 
 pub fn Rig.call(edit self, call: Call) {
-  refusal = @model.refusal(call)
+  refusal = @model.refusal(call) else @shortage(call)
   outcome = attempt(edit @fs, call)
   if refusal is none and outcome is some(error) {
     expect @lacks_space(call, error)
@@ -58,6 +58,7 @@ pub fn Rig.call(edit self, call: Call) {
   }
 
   if outcome is none { @model.apply(call) }
+  if outcome == :disk_full and call is :cross_post(_, _) { @check_taken_back(call) }
 
   // A name that has gone mustn't linger in the name cache.
   if outcome is none and call is :delete(path) | :rename(path, _) and not @model.paths.has(path) {
@@ -65,6 +66,15 @@ pub fn Rig.call(edit self, call: Call) {
   }
 
   @check_writes()
+}
+
+// A power cut during a cross-post may leave its names, but one after its refusal may not.
+fn Rig.check_taken_back(edit self, call: Call) {
+  before = copy @model
+  @model.apply(call)
+  @check_writes()
+  @model = before
+  @model.expect_exactly(audit(@replica))
 }
 
 pub fn Rig.sync(edit self) {
@@ -173,8 +183,24 @@ pub fn Rig.check_identity(edit self, path: Str) {
   @check_writes()
 }
 
+// A cross-post gives back the blocks that it took if it runs short. So whether it will is found
+// beforehand, by adding its names one at a time to a copy.
+fn Rig.shortage(self, call: Call) -> Error? {
+  :cross_post(path, new_paths) = call else return none
+  var fs = copy @fs
+  for new_path in new_paths {
+    fs.cross_post(path, [new_path]) catch :disk_full {
+      expect fs.free_space().blocks < 2  // A node splits into two new ones.
+      return :disk_full
+    }
+  }
+
+  none
+}
+
 // Besides its data, a call may need the indirect blocks that point to it, and up to three more.
 fn Rig.lacks_space(self, call: Call, error: Error) -> Bool {
+  if call is :cross_post(_, _) { return false }
   (free, size) = (@fs.free_space(), @replica.block_size)
   blocks = if call is :create(_, bytes) | :append(_, bytes) { bytes.size.ceil_div(size) } else { 0 }
   (error == :out_of_inodes and free.inodes == 0)
@@ -187,6 +213,7 @@ fn attempt(edit fs: FileSystem, call: Call) -> Error? {
       :create(path, contents) => fs.create(path, contents)
       :make_directory(path) => fs.make_directory(path)
       :append(path, bytes) => fs.append(path, bytes)
+      :cross_post(path, new_paths) => fs.cross_post(path, new_paths)
       :delete(path) => fs.delete(path)
       :rename(source, destination) => fs.rename(source, destination)
     }
