@@ -9,6 +9,7 @@
 
 pub module
 
+import ./core/all_names
 import ./core/cache
 import ./core/directory
 import ./core/disk as disks
@@ -112,6 +113,14 @@ pub fn FileSystem.identify(edit self, path: Str) -> Identity fails Error {
   number = lookup.existing_file(edit @volume, path).number
   links = Int(@volume.inode(number).links)
   Identity { number, names: links - @volume.backlog.links_to_drop(number) }
+}
+
+// Returns every path of a file, in the order of their bytes, with single slashes and none at either
+// end. It's exact even straight after a power cut. It reads all the directories, and no message.
+pub fn FileSystem.find_all_names(edit self, path: Str) -> List<Text> fails Error {
+  @check_power()
+  number = lookup.existing_file(edit @volume, path).number
+  all_names.of(edit @volume, number).map(found => found.path)
 }
 
 // Returns a directory's entries, in the order of their names' bytes.

@@ -18,7 +18,7 @@ pub type Bitmap {
   high: u32,
   pub readonly free: Size,
   // All the numbers from here on are free.
-  frontier: Size,
+  pub readonly frontier: Size,
   // A search starts in the byte where the last one ended, so new numbers tend to be neighbours.
   cursor: Size = 0,
 }

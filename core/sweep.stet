@@ -8,7 +8,7 @@ import bitset { BitSet }
 import ./cache { Cache }
 import ./directory
 import ./file
-import ./inode { Directory, InodeNumber, root_directory }
+import ./inode { InodeNumber, root_directory }
 import ./node
 import ./operations
 import ./reclaim
@@ -75,7 +75,7 @@ pub fn sweep(edit volume: Volume) -> Repairs {
 
 // Walks the tree from the root, and removes the stale entries that it meets.
 fn count_names(edit volume: Volume) -> Census {
-  (is_directory, directories) = all_directories(edit volume)
+  (is_directory, directories) = volume.directories()
   var census = Census { named: BitSet.of([Size(root_directory)]) }
   var unvisited = [volume.layout.data_start].list()
   while unvisited.pop() is some(root) {
@@ -104,20 +104,6 @@ fn count_names(edit volume: Volume) -> Census {
   }
 
   census
-}
-
-// Reading the inode table once, in order, is much quicker than reading an inode for each name.
-fn all_directories(edit volume: Volume) -> (BitSet, Map<InodeNumber, Directory>) {
-  var numbers = BitSet.new(), directories = Map<InodeNumber, Directory>()
-  in_use = volume.inodes.in_use(edit volume.cache)
-  for number in in_use.iter() {
-    if volume.find_inode(u32(number))?.body is some(:directory(found)) {
-      numbers.add(number)
-      directories[u32(number)] = found
-    }
-  }
-
-  (numbers, directories)
 }
 
 // Makes a reachable inode's link count exact, and returns whether it was too high. Adds the blocks

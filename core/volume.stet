@@ -1,5 +1,6 @@
 // A mounted disk: its cache, its allocators and its inode table.
 
+import bitset { BitSet }
 import ./arrivals { Arrivals }
 import ./bitmap { Bitmap }
 import ./cache { Cache, Capacity, Mark, nothing }
@@ -88,6 +89,27 @@ pub inline fn Volume.find_inode(edit self, number: InodeNumber) -> Inode? {
 
 pub inline fn Volume.inode(edit self, number: InodeNumber) -> Inode {
   @find_inode(number) else panic("an inode that has a name is in use")
+}
+
+// Returns the directories among the inodes, and their numbers as a set that's quicker to test. It
+// reads the inode table once, in order and past the cache, which is much quicker than reading an
+// inode for each name.
+pub fn Volume.directories(edit self) -> (BitSet, Map<InodeNumber, Directory>) {
+  var numbers = BitSet.new(), directories = Map<InodeNumber, Directory>(), bytes = List<u8>()
+  per_block = @block_size() / inode_size
+  for index in 0..@inodes.frontier.ceil_div(per_block) {
+    bytes.clear()
+    @cache.copy_out(@layout.inode_table + u32(index), 0, @block_size(), edit bytes)
+    for slot in 0..per_block {
+      if decode(bytes[slot * inode_size..][..inode_size])?.body is some(:directory(found)) {
+        number = u32(index * per_block + slot)
+        numbers.add(number)
+        directories[number] = found
+      }
+    }
+  }
+
+  (numbers, directories)
 }
 
 pub inline fn Volume.prefetch_inode(self, number: InodeNumber) {

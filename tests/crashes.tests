@@ -67,7 +67,7 @@ fn run(take rig: Rig, edit rng: Rng, sizes: Sizes, rounds: Int) {
     for _ in 0..40 {
       rig.call(random_call(edit rng, rig.model, habits, sizes))
       if rng.chance(0.3) and random_file(edit rng, rig.model) is some(path) {
-        rig.check_identity(path)
+        if rng.chance(0.7) { rig.check_identity(path) } else { rig.check_all_names(path) }
       }
 
       for _ in 0..rng.below(eagerness + 1) { rig.write_any(rng.below(1000)) }

@@ -66,6 +66,7 @@ test "a cross-posted message takes no space, and is the same under every name" {
   expect fs.free_space() == free
   for path in ["a/1", "b/7", "/a-z//3"] {
     expect fs.identify(path) == Identity { number, names: 3 }
+    expect fs.find_all_names(path) == ["a-z/3", "a/1", "b/7"]
     expect fs.read(path) == "Hello".bytes
   }
 
@@ -138,6 +139,7 @@ test "a synced message survives on a name that wasn't synced, wherever the power
   for edit fs in wrecks {
     left = greeting(edit fs, ["a/1", "new/deep/1"])
     expect not left.is_empty() and fs.identify(left[0]).names >= left.size
+    expect fs.find_all_names(left[0]) == left
     _ = fs.sweep()
     expect fs.identify(left[0]).names == left.size
   }
@@ -169,9 +171,23 @@ test "two names that a crash left are one message" {
     if greeting(edit fs, ["a/1", "b/1"]).size < 2 { continue }
     with_both += 1
     for path in ["a/1", "b/1"] { expect fs.identify(path) == Identity { number, names: 2 } }
+    expect fs.find_all_names("b/1") == ["a/1", "b/1"]
   }
 
   expect with_both > 0
+}
+
+test "finding all names reads no message, and pushes no change out of a small cache" {
+  var disk = Disk.new(2000, 512)
+  spool.format(edit disk)
+  var fs = spool.mount(disk, cache_blocks: 16)
+  fs.make_directory("a")
+  for n in 0..1000 { fs.create("a/{n}", "Hello") }
+  fs.sync()
+  fs.cross_post("a/1", ["1"])
+  (reads, writes) = (fs.disk().reads, fs.disk().writes)
+  expect fs.find_all_names("1") == ["1", "a/1"]
+  expect fs.disk().reads < reads + 150 and fs.disk().writes == writes
 }
 
 test "a call on a message's names refuses whatever a read would" {
@@ -186,6 +202,7 @@ test "a call on a message's names refuses whatever a read would" {
   expected = refusal(() => { _ = fs.read(path) })
   expect expected is not none
   expect refusal(() => { _ = fs.identify(path) }) == expected
+  expect refusal(() => { _ = fs.find_all_names(path) }) == expected
   expect refusal(() => fs.cross_post(path, [])) == expected
   expect refusal(() => fs.cross_post(path, ["b/7", "a"])) == expected
 }

@@ -20,6 +20,8 @@ test "an old disk with half an append reads back, and can be added to" {
 test "an old disk's file with two names is one file" {
   var fs = spool.mount(disk_of(two_names, 128))
   for path in ["drafts/14", "general/14"] { expect fs.read(path) == "Message 14".bytes }
+  expect fs.identify("drafts/14") == fs.identify("general/14")
+  expect fs.find_all_names("general/14") == ["drafts/14", "general/14"]
   fs.append("drafts/14", "!")
   expect fs.read("general/14") == "Message 14!".bytes
   fs.rename("general/14", "moved")

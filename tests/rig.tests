@@ -166,6 +166,7 @@ pub fn Rig.check_reads(edit self) {
       if @model.contents(path) is some(contents) {
         expect entry.kind == :file(contents.size) and @fs.read(path) == contents
         @check_identity(path)
+        @check_all_names(path)
       } else {
         unlisted.push(path)
       }
@@ -180,6 +181,11 @@ pub fn Rig.check_identity(edit self, path: Str) {
   (identity, names) = (@fs.identify(path), @model.all_names(path).size)
   expect identity.names == names or (@has_leaked and identity.names > names)
   expect identity.number == @numbers.get_or_insert(@model.paths[path], identity.number)
+  @check_writes()
+}
+
+pub fn Rig.check_all_names(edit self, path: Str) {
+  expect @fs.find_all_names(path).map(found => "/{found}") == @model.all_names(path)
   @check_writes()
 }
 
