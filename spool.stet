@@ -97,6 +97,13 @@ pub fn FileSystem.delete(edit self, path: Str) fails Error {
   @change((edit volume) => operations.delete(edit volume, path))
 }
 
+// Deletes all of a file's names, and returns how many there were. It works even on a full disk, and
+// reads all the directories. After a power cut the file may have any of them, and is then intact.
+pub fn FileSystem.withdraw(edit self, path: Str) -> Size fails Error {
+  @check_power()
+  operations.withdraw(edit @volume, path)
+}
+
 // Returns a file's bytes from `offset` on, or at most `limit` of them.
 pub fn FileSystem.read(edit self, path: Str, offset: Size = 0, limit: Size? = none) -> List<u8>
     fails Error {

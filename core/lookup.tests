@@ -40,13 +40,14 @@ fn any_path(edit rng: Rng) -> Text {
 
 fn change_anything(edit volume: Volume, edit rng: Rng) {
   path = any_path(edit rng)
-  match rng.below(7) {
+  match rng.below(8) {
     0 => operations.create(edit volume, path, rng.bytes(rng.below(150)))
     1 => operations.make_directory(edit volume, path)
     2 => operations.append(edit volume, path, rng.bytes(rng.below(60)))
     3 => operations.rename(edit volume, path, any_path(edit rng))
     4 => operations.delete(edit volume, path)
     5 => operations.cross_post(edit volume, path, [any_path(edit rng)])
+    6 => { _ = operations.withdraw(edit volume, path) }
     else => reclaim.sync(edit volume)
   }
 }

@@ -3,6 +3,7 @@
 // Each checks all that could refuse it before it changes anything that a caller can see. The
 // exception is a cross-post that runs out of space, which takes back the names that it has added.
 
+import ./all_names
 import ./cache { Mark }
 import ./directory { Trail }
 import ./disk { Block }
@@ -121,6 +122,14 @@ pub fn delete(edit volume: Volume, path: Str) {
   lookup.forget(edit volume, place.parent, place.name)
   removed = unlink(edit volume, place.trail, after)
   volume.arrivals.note_removal(found.number, removed)
+}
+
+// The file is deleted from here on, so its names may go in any order.
+pub fn withdraw(edit volume: Volume, path: Str) -> Size {
+  number = lookup.existing_file(edit volume, path).number
+  names = all_names.of(edit volume, number)
+  for found in names { discard(edit volume, found.parent, found.name) }
+  names.size
 }
 
 // The new name, and then the removal of the old one.

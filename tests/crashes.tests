@@ -53,7 +53,7 @@ fn random_call(edit rng: Rng, model: Model, habits: Habits, sizes: Sizes) -> Cal
       known,
       List.filled_by(rng.below(4), _ => fresh_path(edit rng, model, habits, sizes)),
     )
-    else => :delete(known)
+    else => if rng.chance(0.2) { :withdraw(known) } else { :delete(known) }
   }
 }
 

@@ -200,6 +200,25 @@ test "a message loses all but one of many names, none of which was synced" {
   _ = wrecks(synced, risky, each(0..2))
 }
 
+test "a message is withdrawn while its names are arriving, and one's directory is moving" {
+  try_every_cut(
+    [:make_directory("/a"), :make_directory("/b"), :create("/a/m", text(200))],
+    [
+      :cross_post("/a/m", ["/b/m", "/m"]),
+      :rename("/b", "/a/old"),
+      :withdraw("/a/old/m"),
+      :create("/m", text(30)),
+    ],
+    each(0..4),
+  )
+}
+
+test "a draft is cross-posted before its own name is in its directory" {
+  risky: List<Call> = [:create("/draft", text(20)), :cross_post("/draft", ["/a/1", "/a/2"])]
+  next = each(Call.rename("/draft", "/a/1"), :rename("/a/1", "/draft"), :withdraw("/a/1"))
+  try_every_cut([:make_directory("/a")], risky + [:append("/a/2", text(5)), next], each(0..2))
+}
+
 test "a cross-post runs out of space after it has split some nodes" {
   var rig = Rig.new(each(25, 26, 28, 31), each(1, 200))
   for call in [Call.make_directory("/a"), :create("/m", text(10))] { rig.call(call) }

@@ -10,6 +10,7 @@ pub type Call =
   | delete(Text)
   | rename(Text, Text)
   | cross_post(Text, List<Text>)
+  | withdraw(Text)
 
 // `sizes` and `names` are all that the file has had since the last sync.
 data File { contents: List<u8>, sizes: List<Int>, names: Set<Text>, was_synced: Bool }
@@ -53,7 +54,7 @@ pub fn Model.refusal(self, call: Call) -> Error? {
     :create(path, _) | :make_directory(path) => {
       if @paths.has(path) { :already_exists } else { @bad_parent(path) }
     }
-    :append(path, _) => @unreadable(path)
+    :append(path, _) | :withdraw(path) => @unreadable(path)
     :cross_post(path, new_paths) => @unreadable(path) else @first_bad_path(new_paths)
     :rename(source, destination) => @rename_refusal(source, destination)
     :delete(path) => {
@@ -76,6 +77,7 @@ pub fn Model.apply(edit self, call: Call) {
     }
     :cross_post(path, new_paths) => for new_path in new_paths { @bind(new_path, @paths[path]) }
     :delete(path) => @unbind(path)
+    :withdraw(path) => for name in @all_names(path) { @unbind(name) }
     :rename(source, destination) => if source != destination { @rename(source, destination) }
   }
 }

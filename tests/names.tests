@@ -145,7 +145,34 @@ test "a synced message survives on a name that wasn't synced, wherever the power
   }
 }
 
-test "a full disk takes the names that its directories have room for" {
+test "withdrawing a message removes every name that it has, even after a power cut" {
+  var start = boards()
+  free = start.free_space()
+  paths: List<Text> = ["a-z/1", "a/1", "a/old/1"]
+  start.cross_post("a/1", ["b/1", "a-z/1"])
+  start.rename("b", "a/old")
+  expect start.find_all_names("a/1") == paths
+  start.sync()
+
+  var wrecks = after_each_cut(start, (edit fs) => {
+    expect fs.withdraw("a/old/1") == 3
+    fs.sync()
+    for path in paths { expect fs.read(path) fails :not_found }
+    expect fs.free_space() == one_more(free)
+  })
+
+  for edit fs in wrecks {
+    left = greeting(edit fs, paths)
+    for path in paths.filter(path => not left.has(path)) { expect fs.read(path) fails :not_found }
+    for chosen in left {
+      var tried = copy fs
+      expect tried.withdraw(chosen) == left.size
+      for path in paths { expect tried.read(path) fails :not_found }
+    }
+  }
+}
+
+test "a full disk takes the names that its directories have room for, and can withdraw them" {
   var fs = boards()
   fs.make_directory("filler")
   for n in 0..fs.free_space().inodes {
@@ -160,6 +187,10 @@ test "a full disk takes the names that its directories have room for" {
   expect fs.cross_post("a/1", too_many) fails :disk_full
   if each(false, true) { fs = spool.mount(fs.pull_plug()) }
   expect fs.list("a-z") == [] and listed(edit fs, "b") == ["1"] and fs.identify("a/1").names == 2
+
+  expect fs.withdraw("a/1") == 2
+  fs.sync()
+  expect fs.free_space() == FreeSpace { blocks: 1, inodes: 1 }
 }
 
 test "two names that a crash left are one message" {
@@ -172,6 +203,8 @@ test "two names that a crash left are one message" {
     with_both += 1
     for path in ["a/1", "b/1"] { expect fs.identify(path) == Identity { number, names: 2 } }
     expect fs.find_all_names("b/1") == ["a/1", "b/1"]
+    expect fs.withdraw("b/1") == 2
+    for path in ["a/1", "b/1"] { expect fs.read(path) fails :not_found }
   }
 
   expect with_both > 0
@@ -202,6 +235,7 @@ test "a call on a message's names refuses whatever a read would" {
   expected = refusal(() => { _ = fs.read(path) })
   expect expected is not none
   expect refusal(() => { _ = fs.identify(path) }) == expected
+  expect refusal(() => { _ = fs.withdraw(path) }) == expected
   expect refusal(() => { _ = fs.find_all_names(path) }) == expected
   expect refusal(() => fs.cross_post(path, [])) == expected
   expect refusal(() => fs.cross_post(path, ["b/7", "a"])) == expected

@@ -50,6 +50,12 @@ pub fn Rig.on(start: Disk, cache_blocks: CacheBlocks) -> Rig {
 
 pub fn Rig.call(edit self, call: Call) {
   refusal = @model.refusal(call) else @shortage(call)
+  withdrawn: List<Text> = if refusal is none and call is :withdraw(path) {
+    @model.all_names(path)
+  } else {
+    []
+  }
+
   outcome = attempt(edit @fs, call)
   if refusal is none and outcome is some(error) {
     expect @lacks_space(call, error)
@@ -65,6 +71,7 @@ pub fn Rig.call(edit self, call: Call) {
     expect @fs.kind(path) fails :not_found
   }
 
+  for path in withdrawn { expect @fs.kind(path) fails :not_found }
   @check_writes()
 }
 
@@ -221,6 +228,11 @@ fn attempt(edit fs: FileSystem, call: Call) -> Error? {
       :append(path, bytes) => fs.append(path, bytes)
       :cross_post(path, new_paths) => fs.cross_post(path, new_paths)
       :delete(path) => fs.delete(path)
+      :withdraw(path) => {
+        var before = copy fs
+        count = fs.withdraw(path)
+        expect count == before.find_all_names(path).size
+      }
       :rename(source, destination) => fs.rename(source, destination)
     }
   } catch error {
