@@ -69,6 +69,11 @@ fn append_blocks(edit volume: Volume, number: InodeNumber, contents: File, bytes
 
 // Each new name is added as a rename adds one, and waits for none of the others.
 pub fn cross_post(edit volume: Volume, path: Str, new_paths: [Text]) {
+  // It takes no inode, and neither splits a node nor adds a name until every path has been checked.
+  claim Volume.new_inode never called
+  claim before directory.make_room { free_names(paths: new_paths) returned _ }
+  claim before link { free_names(paths: new_paths) returned _ }
+
   source = lookup.existing_file(edit volume, path)
   names = free_names(edit volume, new_paths)
   lookup.forget(edit volume, source.parent, source.name)

@@ -24,6 +24,14 @@ pub type Backlog {
   drops: Map<InodeNumber, Int> = Map(),
   tallied: Size = 0,
 }
+  claim @tallied <= @jobs.size
+  claim every number: InodeNumber {
+    (@drops.get(number) else 0) == drops_among(@jobs.into_list()[..@tallied], number)
+  }
+
+spec fn drops_among(jobs: [(Mark, Job)], number: InodeNumber) -> Int {
+  jobs.count(((_, job)) => job == :drop_link(number))
+}
 
 pub fn Backlog.new() -> Backlog { Backlog { jobs: Deque() } }
 
@@ -31,6 +39,8 @@ pub fn Backlog.add(edit self, job: Job, after: Mark) { @jobs.push_back((after, j
 
 // The number of an inode's links whose names have already gone.
 pub fn Backlog.links_to_drop(edit self, number: InodeNumber) -> Int {
+  claim @jobs == old @jobs and result == drops_among(@jobs.into_list(), number)
+
   while @tallied < @jobs.size {
     if @jobs[@tallied].1 is :drop_link(dropped) { @drops.increment(dropped) }
     @tallied += 1
@@ -40,9 +50,13 @@ pub fn Backlog.links_to_drop(edit self, number: InodeNumber) -> Int {
 }
 
 inline fn Backlog.remove_first(edit self) {
+  spec before = (old @jobs).into_list()
+  claim @jobs.into_list() == before[1..]
+
   (_, job) = @jobs.pop_front() else panic("only a job that's there is removed")
   if @tallied == 0 { return }
   @tallied -= 1
+  prove before[..@tallied + 1] == [before[0]] + @jobs.into_list()[..@tallied]
   if job is :drop_link(number) {
     @drops[number] -= 1
     if @drops[number] == 0 { @drops.swap_remove(number) }
