@@ -34,7 +34,7 @@ And while the power is on:
 - A message's number lasts through appends, renames, sweeps and mounts, and may be used again once the message is gone.
 - Work that wasn't synced may survive in any combination, so a later message can outlive an earlier one.
 - `delete` and `withdraw` work on a full disk, but `rename` and `cross_post` can need blocks for their new names. A call that's short of space syncs before it gives up, so it can use what deletions have freed, but not what crashes have leaked. One that's refused for space may still have made a directory take more blocks.
-- `list`, `sweep` and freeing a large file use memory beyond the cache, in proportion to the names and blocks that they cover. So do the frees that are waiting, of which a call leaves at most four for each of `cache_blocks`.
+- `list`, `sweep`, `cross_post`, `find_all_names`, `withdraw` and freeing a large file use memory beyond the cache, in proportion to the names and blocks that they cover. So do the frees that are waiting, and the names cross-posted since the last sync. A call syncs if it would leave more than four of either for each of `cache_blocks`.
 - A `Disk` and a `FileSystem` are values. One that's used again after it was given to `mount` or `pull_plug` is a separate copy, so what's synced there isn't on the other disk.
 - `read` doesn't bring a message into the cache, and a newly written one leaves it at the next sync. So reading a message again counts as another disk read.
 - A disk's memory follows the bytes in the blocks that have been written, apart from zeros at their ends. A block that's changed after it was first written, as by an append after a sync, takes its full size.
