@@ -66,6 +66,28 @@ pub fn append(edit volume: Volume, file: File, bytes: [u8], edit after: List<Mar
   grown
 }
 
+// Returns what a file's inode should hold to keep just its first `size` bytes, and the blocks that
+// it would then no longer lead to. It changes nothing, and leaves the rest of the cut to `trim`.
+pub fn shortened(edit volume: Volume, file: File, size: Size) -> (File, List<Block>) {
+  require size <= file.size
+
+  block_size = volume.block_size()
+  var tops = file.roots.list(), span = root_span(file.size, block_size), dropped = List<Block>()
+  loop {
+    dropped.append(blocks(edit volume, tops.split_off(size.ceil_div(span)), span))
+    if size == 0 or span == root_span(size, block_size) { break }
+
+    // All that's kept is under the first root, whose children take its place.
+    dropped.push(tops[0])
+    tops = volume.cache.read(tops[0], pointers_in)
+    span /= block_size / pointer_size
+  }
+
+  var kept = File { size }
+  kept.roots[..tops.size].copy_from(tops)
+  (kept, dropped)
+}
+
 // Returns up to `limit` bytes, from `offset` on.
 pub inline fn read(edit volume: Volume, file: File, offset: Size, limit: Size) -> List<u8> {
   end = min(offset + limit, file.size)
@@ -93,16 +115,17 @@ pub inline fn each_block(
       if root != 0 { visit(edit volume, root) }
     }
   } else {
-    for block in blocks(edit volume, file) { visit(edit volume, block) }
+    span = root_span(file.size, volume.block_size())
+    for block in blocks(edit volume, file.roots, span) { visit(edit volume, block) }
   }
 }
 
 // Whether its roots are its data blocks.
 fn is_direct(file: File, block_size: Size) -> Bool { file.size <= root_count * block_size }
 
-fn blocks(edit volume: Volume, file: File) -> List<Block> {
-  var level = file.roots.filter(root => root != 0), found = List<Block>()
-  var span = root_span(file.size, volume.block_size())
+// Returns all the blocks of some trees that each cover `top_span` bytes.
+pub fn blocks(edit volume: Volume, tops: [Block], top_span: Size) -> List<Block> {
+  var level = tops.filter(top => top != 0), span = top_span, found = List<Block>()
   while span > volume.block_size() {
     found.extend(level)
     level = level.flat_map(block => volume.cache.read(block, pointers_in))
@@ -113,9 +136,18 @@ fn blocks(edit volume: Volume, file: File) -> List<Block> {
   found
 }
 
-// Clears the pointers that a crash has left past a file's end, without freeing their blocks. They
-// can only be in the indirect blocks above its last byte.
-pub inline fn trim(edit volume: Volume, file: File) {
+// Trees that each cover `span` bytes, and the change that cleared the pointers to them.
+pub data Trimmed { tops: List<Block>, span: Size, cleared: Mark }
+
+// Clears the pointers that a crash or a shortening has left past a file's end, and shows `visit`
+// what they led to, without freeing it. They can only be in the indirect blocks above its last
+// byte. `after` is the change that gave the inode this size, if that may not be on the disk.
+pub inline fn trim(
+  edit volume: Volume,
+  file: File,
+  after: [Mark],
+  visit: fn(edit Volume, Trimmed) fails Error,
+) {
   block_size = volume.block_size()
   if is_direct(file, block_size) { return }
   var span = root_span(file.size, block_size)
@@ -125,8 +157,10 @@ pub inline fn trim(edit volume: Volume, file: File) {
     within = last % span
     span /= block_size / pointer_size
     end = (within / span + 1) * pointer_size
-    if volume.cache.read(block, bytes => without_trailing_zeros(bytes).size > end) {
-      _ = volume.cache.change(block, end, List.filled(block_size - end, u8(0)))
+    tops = volume.cache.read(block, bytes => pointers_in(bytes[end..]))
+    if not tops.is_empty() {
+      cleared = volume.cache.change(block, end, List.filled(block_size - end, u8(0)), after)
+      visit(edit volume, Trimmed { tops, span, cleared })
     }
 
     block = pointer_at(edit volume, block, within / span)

@@ -11,6 +11,12 @@ test blocks_needed {
   16_385, 128 => 135
 }
 
+fn owned_by(edit volume: Volume, file: File) -> List<Block> {
+  var owned = List<Block>()
+  each_block(edit volume, file, (edit _volume, block) => owned.push(block))
+  owned
+}
+
 fn expect_appends_read_back(sizes: [Size]) {
   var volume = small_volume(4500), rng = random.new(1), file = File {}, model = List<u8>()
   free = volume.blocks.free
@@ -33,8 +39,7 @@ fn expect_appends_read_back(sizes: [Size]) {
   expect read(edit volume, file, model.size / 3, model.size / 2)
     == model[model.size / 3..][..model.size / 2]
   expect read(edit volume, file, model.size + 1, 5) == []
-  var owned = List<Block>()
-  each_block(edit volume, file, (edit _volume, block) => owned.push(block))
+  owned = owned_by(edit volume, file)
   expect owned.size == free - volume.blocks.free and Set.of(owned).size == owned.size
 }
 
@@ -51,4 +56,34 @@ type Pieces = List<Piece> where it.size <= 20
 
 test "any appends read back, and take the blocks that were forecast" (sizes: Pieces) {
   expect_appends_read_back(sizes.map(size => Size(size)))
+}
+
+fn expect_shortenings_read_back(full_size: Size, sizes: [Size]) {
+  var volume = small_volume(4500), after = List<Mark>(), dropped = List<Block>()
+  bytes = random.new(1).bytes(full_size)
+  var file = create(edit volume, bytes, edit after)
+  all_blocks = owned_by(edit volume, file).sorted()
+  for size in sizes {
+    (kept, unrooted) = shortened(edit volume, file, size)
+    file = kept
+    dropped.extend(unrooted)
+    trim(edit volume, file, [], (edit same, trimmed) => {
+      dropped.append(blocks(edit same, trimmed.tops, trimmed.span))
+    })
+
+    owned = owned_by(edit volume, file)
+    expect read(edit volume, file, 0, full_size) == bytes[..size]
+    expect owned.size == blocks_needed(size, 128) and (owned + dropped).sorted() == all_blocks
+  }
+}
+
+test "a file is shortened from each height to each other, and every block is kept or dropped" {
+  edges: List<Size> = [0, 1, 128, 129, 512, 513, 4096, 4097, 16_384, 16_385, 524_288, 524_289]
+  longer = each(0..12)
+  for size in edges[..=longer] { expect_shortenings_read_back(edges[longer], [size]) }
+}
+
+test "any shortenings read back, and leave the blocks that a new file would take" (cuts: Pieces) {
+  sizes = List.filled_by(cuts.size, done => Size(30_000 - cuts[..=done].sum(cut => Int(cut))))
+  expect_shortenings_read_back(30_000, sizes)
 }

@@ -112,7 +112,7 @@ fn repair_inode(edit volume: Volume, number: InodeNumber, names: u32, edit owned
   found = volume.inode(number)
   match found.body {
     :file(contents) => {
-      file.trim(edit volume, contents)
+      file.trim(edit volume, contents, [], (edit _volume, _trimmed) => {})
       file.each_block(edit volume, contents, (edit _volume, block) => { owned.add(block) })
     }
     :directory(inner) => for block in directory.blocks(edit volume, inner.root) { owned.add(block) }
