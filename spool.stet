@@ -41,7 +41,7 @@ pub data Entry { name: Text, kind: Kind }
 // once that's gone. `names` is exact, but may be too high between a power cut and the next sweep.
 pub data Identity { number: Int, names: Size }
 
-// Space that a deletion frees is counted once the deletion is on the disk.
+// Space that a deletion or a shortening frees is counted once that's on the disk.
 pub data FreeSpace { blocks: Size, inodes: Size }
 
 // Counted since the mount. A rollback is a write that left out changes that weren't yet safe.
@@ -74,6 +74,13 @@ pub fn FileSystem.make_directory(edit self, path: Str) fails Error {
 // Adds to the end of a file. After a power cut the file has all of `bytes`, or none.
 pub fn FileSystem.append(edit self, path: Str, bytes: [u8]) fails Error {
   @change((edit volume) => operations.append(edit volume, path, bytes))
+}
+
+// Keeps just a file's first `size` bytes, under all its names, and does nothing if it has no more
+// than that. It works even on a full disk. After a power cut the file has lost all the rest, or
+// none of it.
+pub fn FileSystem.shorten(edit self, path: Str, size: Size) fails Error {
+  @change((edit volume) => operations.shorten(edit volume, path, size))
 }
 
 // Moves a file, taking `new_path` from any file that has it. After a power cut it has its old name,

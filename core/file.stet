@@ -4,6 +4,9 @@
 // and takes its new size and roots in one change, so a crash keeps an append whole or not at all.
 // It can leave an indirect block with sound pointers past the file's end, which the next append
 // reuses.
+//
+// A shortening goes the other way. The inode changes first, and then the pointers past its new end
+// are cleared, so a crash in between leaves the same.
 
 import ./cache { Mark }
 import ./disk { Block }
@@ -34,7 +37,11 @@ pub inline fn append_in_place(edit volume: Volume, file: File, bytes: [u8]) -> M
   (_, used) = volume.cache.disk.divide(file.size)
   if used == 0 or used + bytes.size > volume.block_size() { return none }
   block = data_block(edit volume, file, file.size - 1)
-  volume.cache.change(block, used, bytes)
+  append_to_block(edit volume, block, used, bytes)
+}
+
+inline fn append_to_block(edit volume: Volume, block: Block, used: Size, bytes: [u8]) -> Mark {
+  volume.cache.change(block, used, bytes, [volume.tails.of(block)])
 }
 
 // Returns the contents of a new file, on the same terms as `append`.
@@ -86,6 +93,13 @@ pub fn shortened(edit volume: Volume, file: File, size: Size) -> (File, List<Blo
   var kept = File { size }
   kept.roots[..tops.size].copy_from(tops)
   (kept, dropped)
+}
+
+// Makes appends to the rest of a file's last block wait for the change that shortened it.
+pub fn protect_tail(edit volume: Volume, file: File, after: Mark) {
+  if file.size % volume.block_size() == 0 { return }
+  block = data_block(edit volume, file, file.size - 1)
+  volume.tails.add(block, after)
 }
 
 // Returns up to `limit` bytes, from `offset` on.
@@ -214,7 +228,7 @@ fn fill(
 ) -> Block {
   if span == volume.block_size() {
     if top == 0 { return volume.new_block(bytes, edit after) }
-    after.push(volume.cache.change(top, offset, bytes))
+    after.push(append_to_block(edit volume, top, offset, bytes))
     return top
   }
 

@@ -67,6 +67,26 @@ fn append_blocks(edit volume: Volume, number: InodeNumber, contents: File, bytes
   grown
 }
 
+// The inode, then the pointers past its new end, then the blocks. The backlog runs its jobs in
+// order, so an indirect block that's trimmed here is written before a later call can free it.
+pub fn shorten(edit volume: Volume, path: Str, size: Size) {
+  found = lookup.existing_file(edit volume, path)
+  if size >= found.contents.size { return }
+  (kept, dropped) = file.shortened(edit volume, found.contents, size)
+  shortened = volume.edit_inode(found.number, [], (edit inode) => { inode.body = :file(kept) })
+  file.protect_tail(edit volume, kept, after: shortened)
+  if not dropped.is_empty() { volume.backlog.add(:free_blocks(dropped), after: shortened) }
+  file.trim(edit volume, kept, [shortened], free_trimmed)
+  if found.is_small {
+    lookup.remember(edit volume, found.parent, found.name, only_name(found.number, :file(kept)))
+  }
+}
+
+fn free_trimmed(edit volume: Volume, trimmed: file.Trimmed) {
+  blocks = file.blocks(edit volume, trimmed.tops, trimmed.span)
+  volume.backlog.add(:free_blocks(blocks), after: trimmed.cleared)
+}
+
 // Each new name is added as a rename adds one, and waits for none of the others.
 pub fn cross_post(edit volume: Volume, path: Str, new_paths: [Text]) {
   // It takes no inode, and neither splits a node nor adds a name until every path has been checked.

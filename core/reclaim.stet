@@ -9,13 +9,19 @@ import ./errors { Error }
 import ./file
 import ./inode { Body, InodeNumber }
 import ./newest
+import ./tails { Tails }
 import ./volume { Volume }
 
-// For each block that the cache can hold, there may be this many jobs, and this many arrivals.
+// For each block that the cache can hold, there may be this many jobs, arrivals and tails.
 const jobs_per_frame = 4
 const arrivals_per_frame = 4
+const tails_per_frame = 4
 
-pub type Job = free_block(Block) | drop_link(InodeNumber) | free_inode(InodeNumber, Body)
+pub type Job =
+  | free_block(Block)
+  | free_blocks(List<Block>)  // As one job, so that shortening a large file doesn't force a sync.
+  | drop_link(InodeNumber)
+  | free_inode(InodeNumber, Body)
 
 pub type Backlog {
   jobs: Deque<(Mark, Job)>,
@@ -49,25 +55,29 @@ pub fn Backlog.links_to_drop(edit self, number: InodeNumber) -> Int {
   @drops.get(number) else 0
 }
 
-inline fn Backlog.remove_first(edit self) {
+inline fn Backlog.remove_first(edit self) -> Job {
   spec before = (old @jobs).into_list()
   claim @jobs.into_list() == before[1..]
 
   (_, job) = @jobs.pop_front() else panic("only a job that's there is removed")
-  if @tallied == 0 { return }
+  if @tallied == 0 { return job }
   @tallied -= 1
   prove before[..@tallied + 1] == [before[0]] + @jobs.into_list()[..@tallied]
   if job is :drop_link(number) {
     @drops[number] -= 1
     if @drops[number] == 0 { @drops.swap_remove(number) }
   }
+
+  job
 }
 
-// Runs the jobs that are ready, and keeps the backlog and the arrivals within their bounds.
+// Runs the jobs that are ready, and keeps the backlog, the arrivals and the tails within their
+// bounds.
 pub inline fn catch_up(edit volume: Volume) {
   run_ready(edit volume)
   if volume.backlog.jobs.size > jobs_per_frame * volume.cache.capacity
-      or volume.arrivals.count > arrivals_per_frame * volume.cache.capacity {
+      or volume.arrivals.count > arrivals_per_frame * volume.cache.capacity
+      or volume.tails.count() > tails_per_frame * volume.cache.capacity {
     sync(edit volume)
   }
 }
@@ -86,6 +96,7 @@ pub fn sync(edit volume: Volume) {
   }
 
   volume.arrivals = Arrivals()
+  volume.tails = Tails()
 }
 
 // Fails unless this many blocks are free, counting those that the backlog is about to give back.
@@ -101,8 +112,8 @@ pub inline fn need_inode(edit volume: Volume) {
 }
 
 inline fn run_ready(edit volume: Volume) {
-  while volume.backlog.jobs.first() is some((after, job)) and volume.cache.is_on_disk(after) {
-    volume.backlog.remove_first()
+  while volume.backlog.jobs.first() is some((after, _)) and volume.cache.is_on_disk(after) {
+    job = volume.backlog.remove_first()
     run(edit volume, job)
   }
 }
@@ -110,6 +121,7 @@ inline fn run_ready(edit volume: Volume) {
 fn run(edit volume: Volume, job: Job) {
   match job {
     :free_block(block) => free_block(edit volume, block)
+    :free_blocks(blocks) => for block in blocks { free_block(edit volume, block) }
     :drop_link(number) => drop_link(edit volume, number)
     :free_inode(number, body) => {
       match body {

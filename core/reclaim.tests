@@ -5,6 +5,7 @@ import ./volume { small_volume }
 pub fn is_backlog_bounded(volume: Volume) -> Bool {
   volume.backlog.jobs.size <= jobs_per_frame * volume.cache.capacity
     and volume.arrivals.count <= arrivals_per_frame * volume.cache.capacity
+    and volume.tails.count() <= tails_per_frame * volume.cache.capacity
 }
 
 fn add_file(edit volume: Volume, size: Size) -> InodeNumber {

@@ -14,6 +14,7 @@ import ./layout { InodeCount, Layout, inode_size, superblock }
 import ./name_cache { NameCache }
 import ./newest { Newest }
 import ./reclaim { Backlog }
+import ./tails { Tails }
 
 pub data Volume {
   cache: Cache,
@@ -25,6 +26,7 @@ pub data Volume {
   newest: Newest = Newest(),
   backlog: Backlog = Backlog(),
   arrivals: Arrivals = Arrivals(),
+  tails: Tails = Tails(),
   // The last change that gave a directory a name. Each waits for the one before, so once this is on
   // the disk, every directory can be reached there.
   last_placement: Mark = nothing,

@@ -223,7 +223,7 @@ test "finding all names reads no message, and pushes no change out of a small ca
   expect fs.disk().reads < reads + 150 and fs.disk().writes == writes
 }
 
-test "a call on a message's names refuses whatever a read would" {
+test "shortening a message, or a call on its names, refuses whatever a read would" {
   var fs = boards()
   path = each("a", "/", "a/5", "c/1", "a/1/x", "a/..", "x".repeat(256))
   if each(false, true) {
@@ -237,6 +237,7 @@ test "a call on a message's names refuses whatever a read would" {
   expect refusal(() => { _ = fs.identify(path) }) == expected
   expect refusal(() => { _ = fs.withdraw(path) }) == expected
   expect refusal(() => { _ = fs.find_all_names(path) }) == expected
+  for size in [0, 1000] { expect refusal(() => fs.shorten(path, size)) == expected }
   expect refusal(() => fs.cross_post(path, [])) == expected
   expect refusal(() => fs.cross_post(path, ["b/7", "a"])) == expected
 }
