@@ -10,7 +10,7 @@ data Habits { calls: List<F64>, names: Int, in_root: F64 }
 
 fn random_habits(edit rng: Rng) -> Habits {
   Habits {
-    calls: List.filled_by(6, _ => F64(rng.below(4).pow(2)) + 0.3),
+    calls: List.filled_by(7, _ => F64(rng.below(4).pow(2)) + 0.3),
     names: [3, 12, 60][rng.below(3)],
     in_root: [0.2, 0.9][rng.below(2)],
   }
@@ -39,6 +39,15 @@ fn fresh_path(edit rng: Rng, model: Model, habits: Habits, sizes: Sizes) -> Text
   "{parent}/{name_of(rng.below(habits.names), sizes)}"
 }
 
+// A size to shorten a message to: anywhere, near its end on either side, or at a block's edge.
+fn random_cut(edit rng: Rng, size: Size) -> Size {
+  match rng.below(4) {
+    0 => max(0, size + 2 - rng.below(150))
+    1 => rng.below(size / 128 + 1) * 128
+    else => rng.below(size + 1)
+  }
+}
+
 fn random_call(edit rng: Rng, model: Model, habits: Habits, sizes: Sizes) -> Call {
   paths = model.paths.keys()
   fresh = fresh_path(edit rng, model, habits, sizes)
@@ -53,6 +62,7 @@ fn random_call(edit rng: Rng, model: Model, habits: Habits, sizes: Sizes) -> Cal
       known,
       List.filled_by(rng.below(4), _ => fresh_path(edit rng, model, habits, sizes)),
     )
+    5 => :shorten(known, random_cut(edit rng, model.contents(known)?.size else 0))
     else => if rng.chance(0.2) { :withdraw(known) } else { :delete(known) }
   }
 }
@@ -104,6 +114,39 @@ test "so is a disk with a board's large blocks and long names" (seed: u32) {
   crowd = List.filled_by(rng.between(100, 140), key => Call.create("/{name_of(key, large)}", []))
   rig = Rig.after(crowd, block_size, random_cache_blocks(edit rng))
   run(rig, edit rng, large, 1)
+}
+
+// Mixed calls seldom come back to a message before its last change is on the disk.
+test "messages that are shortened and added to in turn are never a mix of two versions" (
+  seed: u32,
+) {
+  set_time_limit(120s)
+  var rng = random.new(seed)
+  (paths, cache_blocks) = (["/a", "/b"], random_cache_blocks(edit rng))
+  creates = paths.map(path => Call.create(path, rng.bytes([100, 700, 5000, 17_000][rng.below(4)])))
+  var rig = Rig.after(creates, 128, cache_blocks, block_count: 450)
+  for _ in 0..20 {
+    path = paths[rng.below(2)]
+    size = rig.model.contents(path)?.size else panic("neither is deleted")
+    rig.call(
+      if rng.chance(0.5) {
+        :shorten(path, random_cut(edit rng, size))
+      } else {
+        :append(path, rng.bytes(rng.below(small.messages[rng.below(5)])))
+      }
+    )
+
+    for _ in 0..rng.below(6) { rig.write_any(rng.below(1000)) }
+    if rng.chance(0.1) { rig.sync() }
+    if rng.chance(0.1) {
+      rig = Rig.on(rng.choice(rig.wrecks) else rig.replica, cache_blocks)
+    }
+
+    rig.wrecks.clear()
+  }
+
+  rig.check_reads()
+  rig.sweep()
 }
 
 // A power cut among calls of one kind leaves much the same damage many times over, which one later

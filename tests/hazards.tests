@@ -289,6 +289,58 @@ test "an append is cut short under two levels of indirect blocks" {
   try_every_cut([:create("/log", text(20_400))], [:append("/log", text(300))], 0)
 }
 
+// The sizes end partway through a block and at its edge, with an indirect block kept or dropped.
+test "an append follows a shortening, while the disk still has the long message" {
+  set_time_limit(120s)
+  (size, added) = (each(0, 100, 512, 600, 640, 990), each(5, 300))
+  try_every_cut([:create("/m", text(1000))], [:shorten("/m", size), :append("/m", text(added))], 0)
+}
+
+test "a message is shortened and added to twice in one block" {
+  risky: List<Call> = [
+    :shorten("/m", 50),
+    :append("/m", text(40)),
+    :shorten("/m", each(30, 70)),
+    :append("/m", text(41)),
+  ]
+  try_every_cut([:create("/m", text(100))], risky, each(0..2))
+}
+
+// The disk has few free blocks, so the new message takes the old one's.
+test "what a shortening cuts off is reused, and so is an indirect block that it has trimmed" {
+  var rig = Rig.new(34, each(2, 200)), rng = random.new(each(0..6))
+  rig.call(:create("/m", text(1200)))
+  rig.sync()
+  for call in [Call.shorten("/m", 700), each(Call.shorten("/m", 100), :delete("/m"))] {
+    rig.call(call)
+  }
+
+  rig.starve_each_block()
+  for n in 0..10 {
+    rig.write_any(rng.below(1000))
+    rig.call(:create("/{n}", text(n + 1)))
+  }
+
+  rig.sync()
+  expect rig.fs.list("/").size >= 10
+}
+
+test "a shortening is cut short under two levels of indirect blocks" {
+  set_time_limit(120s)
+  risky: List<Call> = [:shorten("/log", each(16_400, 5000)), :append("/log", text(300))]
+  try_every_cut([:create("/log", text(20_600))], risky, 0)
+}
+
+test "a draft that's shortened and then posted is never seen with what was cut off" {
+  var risky: List<Call> = [:create("/draft", text(700)), :shorten("/draft", 20)]
+  if each(false, true) { risky.push(:create("/newer", [])) }
+  risky.push(:rename("/draft", "/m"))
+  for wreck in wrecks([:create("/m", text(30))], risky, each(0..4)) {
+    var fs = spool.mount(wreck)
+    expect fs.kind("m") is :file(30) | :file(20)
+  }
+}
+
 // A block of the bitmap has 1024 bits, and the first message leaves just a few of them clear.
 test "a message's blocks have their bits in two blocks of the bitmap" {
   set_time_limit(120s)

@@ -7,13 +7,14 @@ pub type Call =
   | create(Text, List<u8>)
   | make_directory(Text)
   | append(Text, List<u8>)
+  | shorten(Text, Size)
   | delete(Text)
   | rename(Text, Text)
   | cross_post(Text, List<Text>)
   | withdraw(Text)
 
-// `sizes` and `names` are all that the file has had since the last sync.
-data File { contents: List<u8>, sizes: List<Int>, names: Set<Text>, was_synced: Bool }
+// `versions` and `names` are all that the file has had since the last sync.
+data File { contents: List<u8>, versions: List<List<u8>>, names: Set<Text>, was_synced: Bool }
 
 pub type Node = file(Int) | directory
 
@@ -54,7 +55,7 @@ pub fn Model.refusal(self, call: Call) -> Error? {
     :create(path, _) | :make_directory(path) => {
       if @paths.has(path) { :already_exists } else { @bad_parent(path) }
     }
-    :append(path, _) | :withdraw(path) => @unreadable(path)
+    :append(path, _) | :shorten(path, _) | :withdraw(path) => @unreadable(path)
     :cross_post(path, new_paths) => @unreadable(path) else @first_bad_path(new_paths)
     :rename(source, destination) => @rename_refusal(source, destination)
     :delete(path) => {
@@ -73,7 +74,11 @@ pub fn Model.apply(edit self, call: Call) {
     :make_directory(path) => @bind(path, :directory)
     :append(path, bytes) => if @paths[path] is :file(id) {
       @files[id].contents.extend(bytes)
-      @files[id].sizes.push(@files[id].contents.size)
+      @files[id].versions.push(@files[id].contents)
+    }
+    :shorten(path, size) => if @paths[path] is :file(id) {
+      @files[id].contents.truncate(size)
+      @files[id].versions.push(@files[id].contents)
     }
     :cross_post(path, new_paths) => for new_path in new_paths { @bind(new_path, @paths[path]) }
     :delete(path) => @unbind(path)
@@ -84,7 +89,7 @@ pub fn Model.apply(edit self, call: Call) {
 
 pub fn Model.sync(edit self) {
   for edit file in @files {
-    file = File { ..file, sizes: [file.contents.size], names: Set(), was_synced: true }
+    file = File { ..file, versions: [file.contents], names: Set(), was_synced: true }
   }
 
   @steady.clear()
@@ -123,10 +128,7 @@ pub fn Model.expect_after_crash(self, found: Audit) {
 }
 
 fn File.could_be(self, path: Str, contents: List<u8>?) -> Bool {
-  contents is some(bytes)
-    and @sizes.has(bytes.size)
-    and @contents.starts_with(bytes)
-    and @names.has(last_name(path))
+  contents is some(bytes) and @versions.has(bytes) and @names.has(last_name(path))
 }
 
 fn Model.unreadable(self, path: Str) -> Error? {
@@ -161,7 +163,7 @@ fn Model.rename(edit self, source: Str, destination: Str) {
 }
 
 fn Model.add_file(edit self, contents: [u8]) -> Int {
-  @files.push(File { contents, sizes: [contents.size], names: Set(), was_synced: false })
+  @files.push(File { contents, versions: [contents], names: Set(), was_synced: false })
   @files.size - 1
 }
 

@@ -71,6 +71,11 @@ pub fn Rig.call(edit self, call: Call) {
     expect @fs.kind(path) fails :not_found
   }
 
+  // Nor may a size that has gone, under any name.
+  if outcome is none and call is :shorten(path, _) {
+    for name in @model.all_names(path) { expect @fs.read(name) == @model.contents(name) }
+  }
+
   for path in withdrawn { expect @fs.kind(path) fails :not_found }
   @check_writes()
 }
@@ -213,7 +218,7 @@ fn Rig.shortage(self, call: Call) -> Error? {
 
 // Besides its data, a call may need the indirect blocks that point to it, and up to three more.
 fn Rig.lacks_space(self, call: Call, error: Error) -> Bool {
-  if call is :cross_post(_, _) { return false }
+  if call is :cross_post(_, _) | :shorten(_, _) { return false }
   (free, size) = (@fs.free_space(), @replica.block_size)
   blocks = if call is :create(_, bytes) | :append(_, bytes) { bytes.size.ceil_div(size) } else { 0 }
   (error == :out_of_inodes and free.inodes == 0)
@@ -226,6 +231,7 @@ fn attempt(edit fs: FileSystem, call: Call) -> Error? {
       :create(path, contents) => fs.create(path, contents)
       :make_directory(path) => fs.make_directory(path)
       :append(path, bytes) => fs.append(path, bytes)
+      :shorten(path, size) => fs.shorten(path, size)
       :cross_post(path, new_paths) => fs.cross_post(path, new_paths)
       :delete(path) => fs.delete(path)
       :withdraw(path) => {
