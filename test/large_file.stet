@@ -1,43 +1,60 @@
 // Cuts the power at each write of an append that takes a large file into another indirect block, or
-// gives it another level of them. These files are too large for the tests' auditor.
+// gives it another level of them, and of a shortening that takes it back. These files are too large
+// for the tests' auditor.
 
 import random
-import spool { BlockSize, Disk }
+import spool { BlockSize, Disk, FileSystem }
 
-// The append starts a little before `size`, and ends a little after it.
+// The append starts a little before `size`, and ends a little after it. The shortening undoes that.
 data Edge { block_size: BlockSize, size: Size }
 
 data Failed { why: Text }
 
-fn try_every_cut(edge: Edge) {
+fn cross_both_ways(edge: Edge) {
+  (start, end) = (edge.size - edge.block_size - 5, edge.size + edge.block_size + 5)
+  long = random.new(edge.size).bytes(end)
+  short = copy long[..start]
+  try_every_cut("append", edge, [short, long], (edit fs) => fs.append("log", long[start..]))
+  try_every_cut("shortening", edge, [long, short, concat([short, "[cut]"])], (edit fs) => {
+    fs.shorten("log", start)
+    fs.append("log", "[cut]")
+  })
+}
+
+// `change` takes the file through each of its `versions` in turn.
+fn try_every_cut(
+  title: Str,
+  edge: Edge,
+  versions: [List<u8>],
+  change: fn(edit FileSystem) fails spool.Error,
+) {
   var disk = Disk.new(u32(2 * edge.size / edge.block_size), edge.block_size)
   spool.format(edit disk, inodes: 2)
   var fs = spool.mount(disk)
   empty = fs.free_space()
-  text = random.new(edge.size).bytes(edge.size + 3 * edge.block_size)
-  (start, end) = (edge.size - edge.block_size - 5, edge.size + edge.block_size + 5)
-  fs.create("log", text[..start])
+  fs.create("log", versions[0])
   fs.sync()
   synced = fs.pull_plug()
 
   var writes = 0, was_cut = true
   while was_cut {
     fs = spool.mount(copy synced)
-    fs.append("log", text[start..end])
+    change(edit fs)
     fs.cut_power_after(writes)
     fs.sync() catch :power_cut {}
     was_cut = not fs.disk().has_power
 
     fs = spool.mount(fs.pull_plug())
     kept = fs.read("log")
-    if kept != text[..end] and not (was_cut and kept == text[..start]) {
+    if kept != versions[versions.size - 1] and not (was_cut and versions.has(kept)) {
       fail Failed { why: "{edge} isn't intact after {writes} writes" }
     }
 
     // A board carries on with no repair, and sweeps later.
-    fs.append("log", text[kept.size..][..edge.block_size + 10])
+    more = random.new(writes).bytes(edge.block_size + 10)
+    fs.append("log", more)
     _ = fs.sweep()
-    if fs.read("log") != text[..kept.size + edge.block_size + 10] {
+    if fs.read("log") != kept + more {
       fail Failed { why: "{edge} can't be added to after {writes} writes" }
     }
 
@@ -47,7 +64,7 @@ fn try_every_cut(edge: Edge) {
     writes += 1
   }
 
-  Console.print("{edge}: {writes - 1} cuts")
+  Console.print("{edge}: {writes - 1} cuts in the {title}")
 }
 
 fn main() {
@@ -58,6 +75,6 @@ fn main() {
     Edge { block_size: 128, size: 512 << 10 },  // A third level.
     Edge { block_size: 128, size: 16 << 20 },   // A fourth.
   ] {
-    try_every_cut(edge)
+    cross_both_ways(edge)
   }
 }
