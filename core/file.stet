@@ -77,6 +77,8 @@ pub fn append(edit volume: Volume, file: File, bytes: [u8], edit after: List<Mar
 // it would then no longer lead to. It changes nothing, and leaves the rest of the cut to `trim`.
 pub fn shortened(edit volume: Volume, file: File, size: Size) -> (File, List<Block>) {
   require size <= file.size
+  claim volume.cache.history == (old volume).cache.history
+  claim if succeeds { result.0.size == size }
 
   block_size = volume.block_size()
   var tops = file.roots.list(), span = root_span(file.size, block_size), dropped = List<Block>()

@@ -4,7 +4,8 @@
 // exception is a cross-post that runs out of space, which takes back the names that it has added.
 
 import ./all_names
-import ./cache { Mark }
+import ./bitmap { Bitmap }
+import ./cache { Cache, Mark }
 import ./directory { Trail }
 import ./disk { Block }
 import ./errors { Error }
@@ -13,7 +14,7 @@ import ./inode { Body, Directory, File, Inode, InodeNumber }
 import ./lookup { Found, Place }
 import ./newest
 import ./node { Target }
-import ./reclaim
+import ./reclaim { Backlog }
 import ./volume { Volume }
 
 // The contents, then the inode, then the name.
@@ -70,6 +71,27 @@ fn append_blocks(edit volume: Volume, number: InodeNumber, contents: File, bytes
 // The inode, then the pointers past its new end, then the blocks. The backlog runs its jobs in
 // order, so an indirect block that's trimmed here is written before a later call can free it.
 pub fn shorten(edit volume: Volume, path: Str, size: Size) {
+  // It neither asks for space nor takes any, and leaves all freeing to the backlog.
+  claim reclaim.need_blocks never called and reclaim.need_inode never called
+  claim Bitmap.allocate never called and Bitmap.release never called
+
+  // A longer file's inode changes just once, and no pointer is cleared on the disk before it has.
+  claim Volume.edit_inode.calls.size <= 1
+  claim if succeeds {
+    after lookup.existing_file returned named {
+      (Volume.edit_inode called) == (size < named.contents.size)
+    }
+  }
+
+  claim before Cache.change(after: waits) {
+    any Volume.edit_inode returned changed { waits.has(changed) }
+  }
+
+  // Blocks are only freed after one of those changes.
+  claim before Backlog.add(after: mark) {
+    Volume.edit_inode returned mark or Cache.change returned mark
+  }
+
   found = lookup.existing_file(edit volume, path)
   if size >= found.contents.size { return }
   (kept, dropped) = file.shortened(edit volume, found.contents, size)
