@@ -214,6 +214,7 @@ test "after a power cut nothing works, even from the cache" {
   expect fs.sync() fails :power_cut
   expect fs.read("m") fails :power_cut
   expect fs.create("n") fails :power_cut
+  expect fs.shorten("m", each(0, 5)) fails :power_cut
   expect mount(fs.disk()) fails :power_cut
   expect mount(fs.pull_plug()) succeeds
 }

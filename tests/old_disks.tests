@@ -17,6 +17,13 @@ test "an old disk with half an append reads back, and can be added to" {
   expect fs.sweep() == Repairs { blocks_freed: 2 }
 }
 
+test "shortening an old disk's message frees what its half an append had left too" {
+  var fs = spool.mount(disk_of(torn_append, 128))
+  size = each(0, 100, 600, 699)
+  fs.shorten("log", size)
+  expect fs.read("log") == random.new(1).bytes(700)[..size] and fs.sweep() == Repairs {}
+}
+
 test "an old disk's file with two names is one file" {
   var fs = spool.mount(disk_of(two_names, 128))
   for path in ["drafts/14", "general/14"] { expect fs.read(path) == "Message 14".bytes }
