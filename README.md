@@ -34,6 +34,7 @@ demo/main.stet is a longer example. Build it with `stet build demo/main.stet -o 
 | `create(path, contents)` | Makes a file | It has all of `contents`, or isn't there |
 | `make_directory(path)` | Makes a directory | It may not be there |
 | `append(path, bytes)` | Adds to a file | The file has all of `bytes`, or none |
+| `shorten(path, size)` | Keeps just a file's first `size` bytes, under all its names. It works on a full disk | The file has lost all the rest, or none of it |
 | `rename(old, new)` | Moves a file, taking the name `new` from any file that has it, or moves a directory | A file has either name or both. A directory has exactly one |
 | `cross_post(path, new_paths)` | Gives a file all those names too, or none if it's refused | It may have any of them |
 | `delete(path)` | Deletes one of a file's names, or an empty directory. A file goes with its last name | It's gone, or still there intact. A synced file that still has a name is under at least one that it's had since the sync |
@@ -55,7 +56,7 @@ Read core/ in this order. Each file begins with what it's responsible for.
 | disk, store | The simulated disk, and how its blocks are packed in memory |
 | cache, held, frame_table | Dependency records, rollback and the flushing policy |
 | layout, bitmap, inode, volume | What's where on the disk |
-| file | Indirect blocks |
+| file, tails | Indirect blocks, and appends that have to wait for a shortening |
 | node, directory | A B-tree for each directory |
 | reclaim | Frees that wait until nothing on the disk refers to them |
 | lookup, name_cache | Paths, and what recent names lead to |
@@ -79,6 +80,8 @@ test/hundred_thousand.stet posts (a create and an append), reads back and delete
 | The same, with random names | 159,675 | 1,104,730 |
 
 test/cross_posts.stet posts 100,000 messages to three of 20 boards each, and keeps the last 10,000. That takes 119,664 writes and under a second. Deleting a name straight after a cross-post costs about one more write, since it has to follow the new names to the disk.
+
+test/shortenings.stet posts 100,000 messages of up to 10 KB, shortens each to 2,000 bytes, and keeps the last 10,000. That takes 187,004 writes, against 187,027 with no shortening, and under a second. Appending to a message straight after shortening it costs about two more writes, since the new bytes have to follow the new size to the disk. Doing so to each of those messages takes 350,791.
 
 `find_all_names` and `withdraw` read every directory and the inode table, which takes about 0.15 ms with those 30,000 names. So `delete` is the quicker way to expire messages whose names you know.
 
@@ -113,6 +116,11 @@ Each of these is about calls that return or fail. None says that a call ends, or
 - A cross-post makes no inode, and neither makes room for a name nor adds one until its check of the whole list has passed. That the check is right, and that one which runs out of space takes its names back, are only tested.
 - What `identify` takes off a link count is exactly the number of that file's links that are waiting to be dropped. That each name has one link, and so that the count is right, is only tested.
 
+**Shortening**
+- A shortening makes one change to the inode if the message is longer than the size that it's given, and none otherwise. Each pointer that it clears waits for that change, and each free that it queues waits for that or for such a pointer.
+- It neither asks for a block or an inode nor takes one, and frees none itself.
+- That the message keeps the right bytes, that the right blocks are freed and each after the right change, and that a later append waits for the shortening, are only tested.
+
 **The rest**
 - A sweep flushes between emptying leaked directories and clearing any inode. Its other flushes, and what it repairs, are only tested.
 - The search of a bitmap's block returns only a clear bit, and finds one if there is one from where it starts.
@@ -120,11 +128,11 @@ Each of these is about calls that return or fail. None says that a call ends, or
 - An inode that's encoded decodes to the same inode.
 
 ### Tested
-The tests in tests/ run random calls, and known hazards, against a plain model, while cached blocks are written in random orders, or with one held back. After every single write, an auditor that shares no code with the file system checks that no name or pointer leads to something uninitialised or freed, that no block has two owners and that no link count is too low, and the model checks that every synced message is intact. They then carry on from such disks with no repair, and check that a sweep leaves no leak. Each sweep is also run with its flushes in reverse, which shows up one that's missing. The calls include cross-posts and withdrawals, and each message's number, count and names are compared with the model's.
+The tests in tests/ run random calls, and known hazards, against a plain model, while cached blocks are written in random orders, or with one held back. After every single write, an auditor that shares no code with the file system checks that no name or pointer leads to something uninitialised or freed, that no block has two owners and that no link count is too low, and the model checks that every synced message is intact, and not a mix of two versions. They then carry on from such disks with no repair, and check that a sweep leaves no leak. Each sweep is also run with its flushes in reverse, which shows up one that's missing. The calls include shortenings, cross-posts and withdrawals, and each message's number, count and names are compared with the model's.
 
-Most use blocks of 128 bytes, so that trees are deep. Others use blocks of 2048, 4096 and 32,768 bytes and names of up to 255. At 4096 they split a leaf of 292 names, grow a tree of the longest names to three levels, and fill a block of inodes. Only with blocks of 128 bytes is a file audited with two levels of indirect blocks, or with its bits in two blocks of the bitmap. test/large_file.stet cuts the power in appends to larger files, and checks what reads back and that a sweep leaves no leak, without the auditor.
+Most use blocks of 128 bytes, so that trees are deep. Others use blocks of 2048, 4096 and 32,768 bytes and names of up to 255. At 4096 they split a leaf of 292 names, grow a tree of the longest names to three levels, and fill a block of inodes. Only with blocks of 128 bytes is a file audited with two levels of indirect blocks, or with its bits in two blocks of the bitmap. test/large_file.stet cuts the power in appends to larger files and in their shortenings, and checks what reads back and that a sweep leaves no leak, without the auditor.
 
-The bounds on frees that are waiting, and on the record of cross-posted names, are tested. So is that a flush ends, and that choosing what to write takes work in proportion to the changes. The other scripts in test/ check the speed and the number of writes. The lookup of a path is tested against a plain version, and two disks that the first version wrote are tested to open.
+The bounds on frees that are waiting, and on the records of cross-posted names and shortened messages, are tested. So is that a shortened message takes the blocks that a new one would, that a flush ends, and that choosing what to write takes work in proportion to the changes. The other scripts in test/ check the speed and the number of writes. The lookup of a path is tested against a plain version, and two disks that the first version wrote are tested to open.
 
 ### Checked at run time
 These panic if they fail: that a number isn't allocated or released twice, that a block isn't reused while it has changes waiting, that a change waits only for changes that have been made, that an edit stays within the span that it named, that an inode is of a known kind, and all indexes and arithmetic that aren't proved. Only this package can write to a `Disk`, so it trusts what a formatted one holds.
