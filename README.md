@@ -118,7 +118,7 @@ Each of these is about calls that return or fail. None says that a call ends, or
 
 **Shortening**
 - A shortening makes one change to the inode if the message is longer than the size that it's given, and none otherwise. Each pointer that it clears waits for that change, and each free that it queues waits for that or for such a pointer.
-- It neither asks for a block or an inode nor takes one, and frees none itself.
+- It neither asks for a block or an inode nor takes one, and frees none itself. Like other calls, it's followed by the frees that are ready.
 - That the message keeps the right bytes, that the right blocks are freed and each after the right change, and that a later append waits for the shortening, are only tested.
 
 **The rest**

@@ -77,6 +77,7 @@ pub fn shorten(edit volume: Volume, path: Str, size: Size) {
 
   // A longer file's inode changes just once, and no pointer is cleared on the disk before it has.
   claim Volume.edit_inode.calls.size <= 1
+  claim never uses Cache.edit_block except [Volume.edit_inode, lookup.existing_file]
   claim if succeeds {
     after lookup.existing_file returned named {
       (Volume.edit_inode called) == (size < named.contents.size)
