@@ -89,43 +89,43 @@ test/shortenings.stet posts 100,000 messages of up to 10 KB, shortens each to 2,
 **The cache is proved to keep the order that it's given. That each call gives it the right order is only tested, so crash safety as a whole is tested, and not proved.**
 
 ### Proved
-Each of these is about calls that return or fail. None says that a call ends, or that it doesn't panic.
+Two gaps apply to all of these. They don't say that a call ends, or that it doesn't panic. And apart from the disk's reads and writes and the room for a layout, they don't say that a call succeeds when it should, as on a full disk.
 
 **The disk**
-- A write fails exactly when the power is off or due to be cut, and then changes no block. One that succeeds stores its whole block, touches no other, and brings a cut that was asked for one write nearer. A read returns what its block holds.
-- A write may copy just a span of its block. Every caller in the package is proved to give a span that covers all that differs.
+- A write fails exactly when the power is off or due to be cut, and then changes no block. One that succeeds stores its whole block, touches no other, and counts toward `cut_power_after`. A read returns what its block holds.
+- To save time, the simulation may copy just part of a block that's written. That part always covers all that differs.
 
 **The cache,** after every write that it makes, in whatever order it picks blocks:
-- No change is written before the changes that it was told to wait for, or before an earlier change to its own block. The changes that are waiting never form a cycle.
-- The disk has each block as its last written change left it, or as it was at the mount if there's none. So a rollback gives a version that the block once had.
-- A read of a block sees every change to it so far. After a `sync` or a `sweep` that succeeds, the disk has every change. After a `sync`, no new file's name is still held back.
-- It holds at most `cache_blocks` blocks, and half as many bytes of dependency records. Those count records, and not the spare room in the lists that hold them.
-- Its frame table answers as a plain map would, and no block is in two frames.
+- No change is written before the changes that it was told to wait for, or before an earlier change to its own block. Changes never wait for each other in a cycle.
+- The disk has each block as its last written change left it, or as it was at the mount if there's none. So even a block that's rolled back is written as it once was.
+- A read of a block sees every change to it so far, and no block is in the cache twice.
+- After a `sync` or a `sweep` that succeeds, the disk has every change that the cache was given. The newest file's name is held outside the cache at first. It's proved that a `sync` stops holding it, and only tested that the name goes into its directory.
+- It holds at most `cache_blocks` blocks, and its dependency records take at most half as many bytes as that many blocks. This doesn't bound all memory. It leaves out spare room in lists, and what NOTES.md lists as beyond the cache.
 
-**Directories**
-- In a tree whose nodes are sound and in order, a search finds a name if and only if a leaf has it, and returns that entry.
-- Given the place that such a search found, putting an entry adds or replaces just that entry. Removing one from a leaf that has others removes just that one. Both leave the leaf sound and in order, and change no other block.
-- A record that has been put in a node's gap doesn't show until its slot is added.
-- A node's two halves have all its records, in order, and its parent's new contents have the two in place of the one.
-- That a whole tree stays in order is only tested. So are storing a split's three nodes, dropping an empty leaf, listing a directory, and that a place is still good when it's used.
+**Directories.** Each is a tree of blocks, called nodes, with the names in its leaves. These rules are about single steps, on nodes that are well formed and in order.
+- A search finds a name if and only if the tree has it, and returns its entry.
+- Adding or replacing a name, at the place that a search found, changes just that entry. So does removing one from a leaf that has others. Both leave the leaf well formed and in order, and change no other block.
+- An entry that's only half added doesn't show.
+- When a node is split, the two halves have all its entries, in order, and its parent's new contents have the two in place of the one.
+- That a whole tree stays in order is only tested. So are storing the nodes of a split, dropping an empty leaf, listing a directory, and that nothing changes a leaf between a search and its use.
 
-**The name cache**
-- It returns the last that it was told of a name, or nothing. No two names share a key, and it stays within its size. That each call tells it of every change is only tested.
+**The name cache,** which remembers what recent names lead to:
+- It returns the last that it was told of a name, or nothing. It never takes one name for another, and it stays within the size that it's given. That each call tells it of every change is only tested.
 
 **A message's names**
-- A cross-post makes no inode, and neither makes room for a name nor adds one until its check of the whole list has passed. That the check is right, and that one which runs out of space takes its names back, are only tested.
-- What `identify` takes off a link count is exactly the number of that file's links that are waiting to be dropped. That each name has one link, and so that the count is right, is only tested.
+- A cross-post makes no inode, and neither makes room for a name nor adds one until its check of the whole list has passed. That the check is right, and that a cross-post which runs out of space takes its names back, are only tested.
+- A link count is lowered some time after a name is removed. The tally of those that are still waiting is exact for each file. The count of names that `identify` works out from it is only tested.
 
 **Shortening**
-- A shortening makes one change to the inode if the message is longer than the size that it's given, and none otherwise. Each pointer that it clears waits for that change, and each free that it queues waits for that or for such a pointer.
-- It neither asks for a block or an inode nor takes one, and frees none itself. Like other calls, it's followed by the frees that are ready.
+- A shortening that succeeds makes one change to an inode if the message is longer than the size that it's given, and none otherwise. Each pointer that it clears waits for that change, and each block that it lets go of waits for that change or for such a pointer.
+- It neither asks for a block or an inode nor takes one. It frees none itself, but queues them to be freed.
 - That the message keeps the right bytes, that the right blocks are freed and each after the right change, and that a later append waits for the shortening, are only tested.
 
 **The rest**
-- A sweep flushes between emptying leaked directories and clearing any inode. Its other flushes, and what it repairs, are only tested.
-- The search of a bitmap's block returns only a clear bit, and finds one if there is one from where it starts.
-- The disk's areas don't overlap and are large enough. Five or more blocks always have room for a layout with fewer inodes than blocks.
-- An inode that's encoded decodes to the same inode.
+- A sweep clears no inode until the leaked directories that it has emptied are empty on the disk. The order of its other steps, and what it repairs, are only tested.
+- Within one block of a bitmap, the search for free space returns only a bit that's marked free, and finds one if there's any from where it starts. That the right bits are marked is only tested.
+- The disk's areas don't overlap and are large enough. Five or more blocks always have room for a layout with fewer inodes than blocks. By default `format` asks for one inode more than that.
+- An inode that's encoded decodes to the same inode. Most changes to a link count or a size are made straight to its bytes, and those are only tested.
 
 ### Tested
 The tests in tests/ run random calls, and known hazards, against a plain model, while cached blocks are written in random orders, or with one held back. After every single write, an auditor that shares no code with the file system checks that no name or pointer leads to something uninitialised or freed, that no block has two owners and that no link count is too low, and the model checks that every synced message is intact, and not a mix of two versions. They then carry on from such disks with no repair, and check that a sweep leaves no leak. Each sweep is also run with its flushes in reverse, which shows up one that's missing. The calls include shortenings, cross-posts and withdrawals, and each message's number, count and names are compared with the model's.
