@@ -78,6 +78,16 @@ pub fn Rig.call(edit self, call: Call) {
 
   for path in withdrawn { expect @fs.kind(path) fails :not_found }
   @check_writes()
+  @check_free_space()
+}
+
+// The free space is what a sync would leave, as a new mount counts it from the disk. Only a crash's
+// leaks may make it less.
+fn Rig.check_free_space(self) {
+  var synced = copy @fs
+  synced.sync()
+  (told, left) = (@fs.free_space(), spool.mount(synced.pull_plug()).free_space())
+  expect told == left or (@has_leaked and told.blocks <= left.blocks and told.inodes <= left.inodes)
 }
 
 // A power cut during a cross-post may leave its names, but one after its refusal may not.
