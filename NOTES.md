@@ -21,6 +21,7 @@ And while the power is on:
 11. A message's count of names is never too low. It's exact after every call, except between a power cut and the next sweep. Finding all its names is exact even then.
 12. A message that I've shortened reads as exactly its first bytes, up to the size that I gave, under every name.
 13. With no power cut, once I've synced, a shortened message takes just the blocks that a new one of its size would, without a sweep.
+14. A sync never lowers the free space that I'm told of, and only raises it between a power cut and the next sweep. So the free blocks and inodes count all that my calls have let go of, straight after every call. Asking makes no write.
 
 ## Other rules
 - A path starts at the root, with or without a slash, and extra slashes mean nothing. A name is any text without a slash, apart from `.` and `..`, and is compared by its bytes.

@@ -44,7 +44,8 @@ demo/main.stet is a longer example. Build it with `stet build demo/main.stet -o 
 | `read(path, offset, limit)`, `list(path)`, `kind(path)` | Look at a file or a directory | |
 | `sync()` | Writes everything that's waiting | |
 | `sweep()` | Gets back leaked space, and corrects link counts | Sweep again, whenever it suits |
-| `free_space()`, `activity()`, `disk()` | Give counts of space, changes and writes | |
+| `free_space()` | Gives the free blocks and inodes that a sync would leave. It makes no write, and is quick enough to ask after every post | They may be lower until a sweep |
+| `activity()`, `disk()` | Give counts of changes and writes | |
 
 A call that's refused fails with a `spool.Error`, and changes no file or directory. `mount(disk, cache_blocks: 1024)` bounds the cache: that many blocks, and as many bytes again of dependency records and remembered names.
 
@@ -116,6 +117,9 @@ Two gaps apply to all of these. They don't say that a call ends, or that it does
 - A cross-post makes no inode, and neither makes room for a name nor adds one until its check of the whole list has passed. That the check is right, and that a cross-post which runs out of space takes its names back, are only tested.
 - A link count is lowered some time after a name is removed. The tally of those that are still waiting is exact for each file. The count of names that `identify` works out from it is only tested.
 
+**Free space**
+- The totals that `free_space` adds for the frees that are waiting are exactly the sums of what each was queued to give back, and are zero after a `sync` that succeeds. That each is queued with the right amount, and so that the figure is what a sync would leave, is only tested.
+
 **Shortening**
 - A shortening that succeeds makes one change to an inode if the message is longer than the size that it's given, and none otherwise. Each pointer that it clears waits for that change, and each block that it lets go of waits for that change or for such a pointer.
 - It neither asks for a block or an inode nor takes one. It frees none itself, but queues them to be freed.
@@ -128,7 +132,7 @@ Two gaps apply to all of these. They don't say that a call ends, or that it does
 - An inode that's encoded decodes to the same inode. Most changes to a link count or a size are made straight to its bytes, and those are only tested.
 
 ### Tested
-The tests in tests/ run random calls, and known hazards, against a plain model, while cached blocks are written in random orders, or with one held back. After every single write, an auditor that shares no code with the file system checks that no name or pointer leads to something uninitialised or freed, that no block has two owners and that no link count is too low, and the model checks that every synced message is intact, and not a mix of two versions. They then carry on from such disks with no repair, and check that a sweep leaves no leak. Each sweep is also run with its flushes in reverse, which shows up one that's missing. The calls include shortenings, cross-posts and withdrawals, and each message's number, count and names are compared with the model's.
+The tests in tests/ run random calls, and known hazards, against a plain model, while cached blocks are written in random orders, or with one held back. After every single write, an auditor that shares no code with the file system checks that no name or pointer leads to something uninitialised or freed, that no block has two owners and that no link count is too low, and the model checks that every synced message is intact, and not a mix of two versions. They then carry on from such disks with no repair, and check that a sweep leaves no leak. Each sweep is also run with its flushes in reverse, which shows up one that's missing. The calls include shortenings, cross-posts and withdrawals, and each message's number, count and names are compared with the model's. After every call, the free space is compared with what a sync of a copy leaves on its disk.
 
 Most use blocks of 128 bytes, so that trees are deep. Others use blocks of 2048, 4096 and 32,768 bytes and names of up to 255. At 4096 they split a leaf of 292 names, grow a tree of the longest names to three levels, and fill a block of inodes. Only with blocks of 128 bytes is a file audited with two levels of indirect blocks, or with its bits in two blocks of the bitmap. test/large_file.stet cuts the power in appends to larger files and in their shortenings, and checks what reads back and that a sweep leaves no leak, without the auditor.
 

@@ -41,7 +41,8 @@ pub data Entry { name: Text, kind: Kind }
 // once that's gone. `names` is exact, but may be too high between a power cut and the next sweep.
 pub data Identity { number: Int, names: Size }
 
-// Space that a deletion or a shortening frees is counted once that's on the disk.
+// What a sync would leave, so it counts all that calls have let go of. It may be lower between a
+// power cut and the next sweep, and is never higher.
 pub data FreeSpace { blocks: Size, inodes: Size }
 
 // Counted since the mount. A rollback is a write that left out changes that weren't yet safe.
@@ -125,8 +126,7 @@ pub fn FileSystem.kind(edit self, path: Str) -> Kind fails Error { kind_of(@body
 pub fn FileSystem.identify(edit self, path: Str) -> Identity fails Error {
   @check_power()
   number = lookup.existing_file(edit @volume, path).number
-  links = Int(@volume.inode(number).links)
-  Identity { number, names: links - @volume.backlog.links_to_drop(number) }
+  Identity { number, names: reclaim.name_count(edit @volume, number) }
 }
 
 // Returns every path of a file, in the order of their bytes, with single slashes and none at either
@@ -162,6 +162,9 @@ pub fn FileSystem.list(edit self, path: Str) -> List<Entry> fails Error {
 pub fn FileSystem.sync(edit self) fails Error {
   claim if succeeds { @volume.newest.is_empty() and @volume.cache.is_all_written() }
 
+  // The free space is then just what the bitmaps have.
+  claim if succeeds { @volume.backlog.blocks == 0 and @volume.backlog.inodes == 0 }
+
   @check_power()
   reclaim.sync(edit @volume)
 }
@@ -189,8 +192,12 @@ pub fn FileSystem.pull_plug(take self) -> Disk {
 // The disk as it is now, with its counts of reads and writes.
 pub fn FileSystem.disk(self) -> read Disk { @volume.cache.disk }
 
+// This neither reads nor writes, so it's quick enough to ask after every post.
 pub fn FileSystem.free_space(self) -> FreeSpace {
-  FreeSpace { blocks: @volume.blocks.free, inodes: @volume.inodes.free }
+  FreeSpace {
+    blocks: @volume.blocks.free + @volume.backlog.blocks,
+    inodes: @volume.inodes.free + @volume.backlog.inodes,
+  }
 }
 
 pub fn FileSystem.activity(self) -> Activity {

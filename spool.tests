@@ -98,7 +98,7 @@ test "the backlog stays bounded when deletions alone would never fill the cache"
     expect is_backlog_bounded(fs.volume)
   }
 
-  expect fs.free_space().inodes > 49 - 36
+  expect fs.volume.inodes.free > 49 - 36
 }
 
 test "it stays bounded when a refused delete clears out the names that a crash left stale" {

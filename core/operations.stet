@@ -272,18 +272,20 @@ fn link(edit volume: Volume, place: Place, target: Target, after: [Mark]) -> Mar
   replaced =
     place.trail.found else return directory.put(edit volume, place.trail, place.name, target, after)
 
+  job = reclaim.job_for_entry(edit volume, replaced.number)
   waits = after + volume.arrivals.of(replaced.number)
   linked = directory.put(edit volume, place.trail, place.name, target, waits)
   volume.arrivals.note_removal(replaced.number, linked)
-  volume.backlog.add(:drop_link(replaced.number), after: linked)
+  volume.backlog.add(job, after: linked)
   linked
 }
 
 // Removes an entry, and drops its link once that's on the disk.
 fn unlink(edit volume: Volume, trail: Trail, after: [Mark]) -> Mark {
   entry = trail.found else panic("only an entry that was found is removed")
+  job = reclaim.job_for_entry(edit volume, entry.number)
   removed = directory.remove(edit volume, trail, after)
-  volume.backlog.add(:drop_link(entry.number), after: removed)
+  volume.backlog.add(job, after: removed)
   removed
 }
 

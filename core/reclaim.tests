@@ -8,6 +8,11 @@ pub fn is_backlog_bounded(volume: Volume) -> Bool {
     and volume.tails.count() <= tails_per_frame * volume.cache.capacity
 }
 
+fn release_link(edit volume: Volume, number: InodeNumber, after: Mark) {
+  job = job_for_entry(edit volume, number)
+  volume.backlog.add(job, after)
+}
+
 fn add_file(edit volume: Volume, size: Size) -> InodeNumber {
   var after = List<Mark>()
   contents = file.append(edit volume, File {}, List.filled(size, u8(1)), edit after)
@@ -17,7 +22,7 @@ fn add_file(edit volume: Volume, size: Size) -> InodeNumber {
 test "a file's space is only given back once its cleared inode is on the disk" {
   var volume = small_volume(100, 32)
   number = add_file(edit volume, 1000)
-  volume.backlog.add(:drop_link(number), after: nothing)
+  release_link(edit volume, number, after: nothing)
   catch_up(edit volume)
   expect volume.find_inode(number) is none and (volume.blocks.free, volume.inodes.free) == (83, 14)
 
@@ -30,14 +35,15 @@ test "an inode with another link stays" {
   var volume = small_volume(100)
   number = add_file(edit volume, 10)
   linked = volume.edit_inode(number, [], (edit inode) => { inode.links += 1 })
-  volume.backlog.add(:drop_link(number), after: linked)
+  release_link(edit volume, number, after: linked)
   sync(edit volume)
   expect volume.inode(number).links == 1 and volume.blocks.free == 91
 }
 
 test "space that's about to be given back counts as free" {
   var volume = small_volume(100, 32)
-  volume.backlog.add(:drop_link(add_file(edit volume, 1000)), after: nothing)
+  number = add_file(edit volume, 1000)
+  release_link(edit volume, number, after: nothing)
   expect need_blocks(edit volume, 92) succeeds
   expect need_blocks(edit volume, 93) fails :disk_full
 }

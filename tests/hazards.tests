@@ -270,9 +270,9 @@ test "a sweep starts while deletions and a draft's name are still waiting" {
   rig.call(:create("/d/m", text(200)))
   rig.sync()
   for call in [Call.delete("/d/m"), :delete("/s0"), :create("/draft", text(20))] { rig.call(call) }
-  free = rig.fs.free_space()
   var unsynced = copy rig.fs
-  expect unsynced.sweep() == Repairs {} and unsynced.free_space().inodes == free.inodes + 2
+  expect unsynced.sweep() == Repairs {} and unsynced.free_space() == rig.fs.free_space()
+  expect unsynced.volume.inodes.free == rig.fs.volume.inodes.free + 2
   rig.sweep()
 }
 
