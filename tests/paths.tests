@@ -1,0 +1,60 @@
+// Where a power cut can leave a message when a directory moves, through the public calls.
+
+import ../spool { BlockSize, CacheBlocks, Disk, FileSystem }
+import ./names { after_each_cut }
+
+fn with_directories(paths: [Text], block_size: BlockSize, cache_blocks: CacheBlocks) -> FileSystem {
+  var disk = Disk.new(10_000, block_size)
+  spool.format(edit disk)
+  var fs = spool.mount(disk, cache_blocks)
+  for path in paths { fs.make_directory(path) }
+  fs
+}
+
+// Those of the paths that lead to anything.
+fn present(edit fs: FileSystem, paths: [Text]) -> List<Text> {
+  var found = List<Text>()
+  for path in paths {
+    _ = fs.kind(path) catch :not_found { continue }
+    found.push(path)
+  }
+
+  found
+}
+
+test "a message that was moved out of a directory doesn't go with it when that moves" {
+  var start = with_directories(["queue", "rejected"], 4096, 1024)
+  name = each("1", "x/1")
+  if name == "x/1" { start.make_directory("queue/x") }
+  start.create("queue/{name}", "Hello")
+  start.sync()
+
+  var wrecks = after_each_cut(start, (edit fs) => {
+    fs.rename("queue/{name}", "rejected/1")
+    fs.rename("queue", "public")
+    fs.sync()
+  })
+
+  for edit fs in wrecks {
+    expect present(edit fs, ["public/{name}"]) == []
+    left = present(edit fs, ["queue/{name}", "rejected/1"])
+    expect not left.is_empty()
+    for path in left { expect fs.read(path) == "Hello".bytes }
+  }
+}
+
+test "a message that's posted in a directory that has moved is never where that was" {
+  var start = with_directories(["public", "staff"], 128, 8)
+  start.sync()
+
+  var wrecks = after_each_cut(start, (edit fs) => {
+    for path in ["public/talk", "public/talk/old"] { fs.make_directory(path) }
+    fs.rename("public/talk", "talk")
+    fs.create("talk/2", "Secret")
+    fs.append("talk/2", "!")
+    fs.sync()
+  })
+
+  for edit fs in wrecks { expect present(edit fs, ["public/talk/2"]) == [] }
+  expect wrecks[wrecks.size - 1].read("talk/2") == "Secret!".bytes
+}
