@@ -149,6 +149,31 @@ test "messages that are shortened and added to in turn are never a mix of two ve
   rig.sweep()
 }
 
+// Mixed calls seldom move a directory while what's in it is changing. Here there are few names, so
+// that paths are used again, and the model can tell each message by its contents.
+test "no message turns up at a path that it hasn't had, as directories move around it" (seed: u32) {
+  set_time_limit(120s)
+  var rng = random.new(seed)
+  cache_blocks = random_cache_blocks(edit rng)
+  habits = Habits { calls: [3.0, 3.0, 0.0, 8.0, 1.0, 0.0, 2.0], names: 5, in_root: 0.2 }
+  var rig = Rig.new(120, cache_blocks)
+  for step in 0..50 {
+    call = random_call(edit rng, rig.model, habits, small)
+    rig.call(if call is :create(path, _) { :create(path, "{step}".into_bytes()) } else { call })
+    for _ in 0..rng.below(3) { rig.write_any(rng.below(1000)) }
+    if rng.chance(0.1) { rig.starve_each_block() }
+    if rng.chance(0.1) { rig.sync() }
+    if rng.chance(0.05) {
+      rig = Rig.on(rng.choice(rig.wrecks) else rig.replica, cache_blocks)
+    }
+
+    rig.wrecks.clear()
+  }
+
+  rig.check_reads()
+  rig.sweep()
+}
+
 // A power cut among calls of one kind leaves much the same damage many times over, which one later
 // call may meet all at once. Mixed calls hardly ever do that.
 test "any call keeps the rules after a crash in a batch, even if it's refused" (seed: u32) {

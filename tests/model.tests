@@ -13,7 +13,7 @@ pub type Call =
   | cross_post(Text, List<Text>)
   | withdraw(Text)
 
-// `versions` and `names` are all that the file has had since the last sync.
+// `versions` and `names` are all that the file has had since the last sync. A name is a whole path.
 data File { contents: List<u8>, versions: List<List<u8>>, names: Set<Text>, was_synced: Bool }
 
 pub type Node = file(Int) | directory
@@ -105,7 +105,8 @@ pub fn Model.expect_exactly(self, found: Audit) {
 }
 
 pub fn Model.expect_after_crash(self, found: Audit) {
-  // No file holds anything but what was written to it, and none is back from before the last sync.
+  // No file holds anything but what was written to it, or is at a path that it hasn't had since the
+  // last sync.
   for path, item in found.items {
     expect item.contents is none or @files.any(file => file.could_be(path, item.contents))
   }
@@ -128,7 +129,7 @@ pub fn Model.expect_after_crash(self, found: Audit) {
 }
 
 fn File.could_be(self, path: Str, contents: List<u8>?) -> Bool {
-  contents is some(bytes) and @versions.has(bytes) and @names.has(last_name(path))
+  contents is some(bytes) and @versions.has(bytes) and @names.has(path)
 }
 
 fn Model.unreadable(self, path: Str) -> Error? {
@@ -169,7 +170,7 @@ fn Model.add_file(edit self, contents: [u8]) -> Int {
 
 fn Model.bind(edit self, path: Str, node: Node) {
   @paths[path] = node
-  if node is :file(id) { @files[id].names.add(last_name(path)) }
+  if node is :file(id) { @files[id].names.add(path) }
   if edit @steady.get(path) is some(nodes) { nodes.push(node) }
 }
 
@@ -187,5 +188,3 @@ fn Model.bad_parent(self, path: Str) -> Error? {
   if parent.is_empty() { return none }
   if @paths.get(parent) is some(:file(_)) { :not_a_directory } else { @missing(parent) }
 }
-
-fn last_name(path: Str) -> Str { path.cut_last('/').1 else path }

@@ -20,7 +20,10 @@ fn one_more(free: FreeSpace) -> FreeSpace {
 }
 
 // Cuts the power at each write of `work` in turn, and then after it. Returns what each leaves.
-pub fn after_each_cut(start: FileSystem, work: fn(edit FileSystem) fails Error) -> List<FileSystem> {
+pub fn after_each_cut(
+  start: FileSystem,
+  work: fn(edit FileSystem) fails Error,
+) -> List<FileSystem> {
   var left = List<FileSystem>()
   loop {
     var fs = copy start
