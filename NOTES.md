@@ -4,7 +4,7 @@
 None.
 
 ## Rules that must always hold
-Wherever the power fails:
+Wherever the power fails, and with a name meaning a whole path:
 1. A message that I synced, and that has had a name ever since, reads back intact under at least one name that it's had since the last sync. That's so even if I've deleted or replaced all its synced names, and none of the others was synced. Intact means just as it was at that sync, or as a later append or shortening left it, and never a mix of two of those.
 2. A synced name that I haven't deleted, moved or replaced still leads to its message, whatever I did with its other names.
 3. No name or pointer on the disk leads to something uninitialised or freed, and no link count is too low.
@@ -15,13 +15,17 @@ Wherever the power fails:
 And while the power is on:
 
 7. The cache stays within its bound, and never writes a change before what that change waits for.
-8. Posting and expiring a hundred thousand messages takes seconds, and far fewer writes than flushing every change would. Neither shortening a message nor any call on its names costs a sync each. "Far fewer writes" isn't promised to a board that makes a directory for each message.
+8. Posting and expiring a hundred thousand messages takes seconds, and far fewer writes than flushing every change would. Neither shortening a message nor any call on its names costs a sync each, but moving a directory may cost as many writes as a sync or two. "Far fewer writes" isn't promised to a board that makes a directory for each message.
 9. With no power cut, nothing leaks: once a message's last name has gone and I've synced, its space is free without a sweep.
 10. A cross-post adds all its names, or is refused and adds none.
 11. A message's count of names is never too low. It's exact after every call, except between a power cut and the next sweep. Finding all its names is exact even then.
 12. A message that I've shortened reads as exactly its first bytes, up to the size that I gave, under every name.
 13. With no power cut, once I've synced, a shortened message takes just the blocks that a new one of its size would, without a sweep.
+
+And through both:
+
 14. A sync never lowers the free space that I'm told of, and only raises it between a power cut and the next sweep. So the free blocks and inodes count all that my calls have let go of, straight after every call. Asking makes no write.
+15. Wherever the power fails, no message turns up at a path that it hasn't had since the last sync. The call that was cut counts as having given its paths.
 
 ## Other rules
 - A path starts at the root, with or without a slash, and extra slashes mean nothing. A name is any text without a slash, apart from `.` and `..`, and is compared by its bytes.

@@ -35,7 +35,7 @@ demo/main.stet is a longer example. Build it with `stet build demo/main.stet -o 
 | `make_directory(path)` | Makes a directory | It may not be there |
 | `append(path, bytes)` | Adds to a file | The file has all of `bytes`, or none |
 | `shorten(path, size)` | Keeps just a file's first `size` bytes, under all its names. It works on a full disk | The file has lost all the rest, or none of it |
-| `rename(old, new)` | Moves a file, taking the name `new` from any file that has it, or moves a directory | A file has either name or both. A directory has exactly one |
+| `rename(old, new)` | Moves a file, taking the name `new` from any file that has it, or moves a directory. Moving a directory costs about as many writes as a sync or two | A file has either name or both. A directory has exactly one |
 | `cross_post(path, new_paths)` | Gives a file all those names too, or none if it's refused | It may have any of them |
 | `delete(path)` | Deletes one of a file's names, or an empty directory. A file goes with its last name | It's gone, or still there intact. A synced file that still has a name is under at least one that it's had since the sync |
 | `withdraw(path)` | Deletes all of a file's names, and says how many there were | Any of them may be left, with the file intact |
@@ -46,6 +46,8 @@ demo/main.stet is a longer example. Build it with `stet build demo/main.stet -o 
 | `sweep()` | Gets back leaked space, and corrects link counts | Sweep again, whenever it suits |
 | `free_space()` | Gives the free blocks and inodes that a sync would leave. It makes no write, and is quick enough to ask after every post | They may be lower until a sweep |
 | `activity()`, `disk()` | Give counts of changes and writes | |
+
+After a power cut, a message is only ever at a whole path that it had at the last sync, or that a call has given it since.
 
 A call that's refused fails with a `spool.Error`, and changes no file or directory. `mount(disk, cache_blocks: 1024)` bounds the cache: that many blocks, and as many bytes again of dependency records and remembered names.
 
@@ -117,6 +119,9 @@ Two gaps apply to all of these. They don't say that a call ends, or that it does
 - A cross-post makes no inode, and neither makes room for a name nor adds one until its check of the whole list has passed. That the check is right, and that a cross-post which runs out of space takes its names back, are only tested.
 - A link count is lowered some time after a name is removed. The tally of those that are still waiting is exact for each file. The count of names that `identify` works out from it is only tested.
 
+**Moving a directory**
+- The one change that moves a directory is made when the disk has all that the cache was given, and is written before any other is made. That no message turns up at a path that it hasn't had is only tested.
+
 **Free space**
 - The totals that `free_space` adds for the frees that are waiting are exactly the sums of what each was queued to give back, and are zero after a `sync` that succeeds. That each is queued with the right amount, and so that the figure is what a sync would leave, is only tested.
 
@@ -132,7 +137,7 @@ Two gaps apply to all of these. They don't say that a call ends, or that it does
 - An inode that's encoded decodes to the same inode. Most changes to a link count or a size are made straight to its bytes, and those are only tested.
 
 ### Tested
-The tests in tests/ run random calls, and known hazards, against a plain model, while cached blocks are written in random orders, or with one held back. After every single write, an auditor that shares no code with the file system checks that no name or pointer leads to something uninitialised or freed, that no block has two owners and that no link count is too low, and the model checks that every synced message is intact, and not a mix of two versions. They then carry on from such disks with no repair, and check that a sweep leaves no leak. Each sweep is also run with its flushes in reverse, which shows up one that's missing. The calls include shortenings, cross-posts and withdrawals, and each message's number, count and names are compared with the model's. After every call, the free space is compared with what a sync of a copy leaves on its disk.
+The tests in tests/ run random calls, and known hazards, against a plain model, while cached blocks are written in random orders, or with one held back. After every single write, an auditor that shares no code with the file system checks that no name or pointer leads to something uninitialised or freed, that no block has two owners and that no link count is too low, and the model checks that every synced message is intact, and not a mix of two versions, and that every message is at a whole path that it has had. They then carry on from such disks with no repair, and check that a sweep leaves no leak. Each sweep is also run with its flushes in reverse, which shows up one that's missing. The calls include shortenings, cross-posts and withdrawals, and each message's number, count and names are compared with the model's. After every call, the free space is compared with what a sync of a copy leaves on its disk.
 
 Most use blocks of 128 bytes, so that trees are deep. Others use blocks of 2048, 4096 and 32,768 bytes and names of up to 255. At 4096 they split a leaf of 292 names, grow a tree of the longest names to three levels, and fill a block of inodes. Only with blocks of 128 bytes is a file audited with two levels of indirect blocks, or with its bits in two blocks of the bitmap. test/large_file.stet cuts the power in appends to larger files and in their shortenings, and checks what reads back and that a sweep leaves no leak, without the auditor.
 

@@ -88,6 +88,7 @@ pub fn FileSystem.shorten(edit self, path: Str, size: Size) fails Error {
 // its new one or both, and `new_path` leads to the file that it did before or to this one.
 //
 // It also moves a directory, to a name that's free. After a power cut that has exactly one name.
+// Such a move writes all that's waiting, so it costs about as much as a sync or two.
 pub fn FileSystem.rename(edit self, old_path: Str, new_path: Str) fails Error {
   @change((edit volume) => operations.rename(edit volume, old_path, new_path))
 }

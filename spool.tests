@@ -107,12 +107,15 @@ test "it stays bounded when a refused delete clears out the names that a crash l
   for n in 0..20 { fs.make_directory("old/{n}") }
   fs.create("old/notice")
   fs.sync()
-  for n in 0..20 { fs.rename("old/{n}", "new/{n}") }
 
-  // The power fails once many of them have moved, and before their old names have been removed.
-  fs.cut_power_after(40)
-  expect fs.sync() fails :power_cut
+  // The power fails as soon as each has moved, before its old name has been removed.
+  for n in 0..20 {
+    fs.rename("old/{n}", "new/{n}")
+    fs = mount(fs.pull_plug())
+  }
 
+  var swept = copy fs
+  expect swept.sweep().stale_names_removed == 20
   fs = mount(fs.pull_plug(), cache_blocks: 2)
   expect fs.delete("old") fails :not_empty
   expect is_backlog_bounded(fs.volume)

@@ -254,16 +254,20 @@ fn move_directory(
     inode.body = :directory(Directory { ..before, last_stamp: stamp })
   })
 
-  linked = link(edit volume, place, Target { number, stamp }, [counted])
-  volume.last_placement = volume.edit_inode(
-    number,
-    [linked, volume.last_placement],
-    (edit inode) => {
-      inode.body = :directory(Directory { root: before.root, stamp, last_stamp: stamp })
-    },
-  )
+  _ = link(edit volume, place, Target { number, stamp }, [counted])
+  volume.cache.flush()
+  change_stamp(edit volume, number, Directory { root: before.root, stamp, last_stamp: stamp })
+}
 
-  volume.last_placement
+// This gives a new path to all that the disk has beneath a directory. So it's written on its own,
+// or it could take along a message that has left, or leave one that comes later at the old path.
+fn change_stamp(edit volume: Volume, number: InodeNumber, moved: Directory) -> Mark {
+  proved require volume.cache.is_all_written()
+  claim if succeeds { volume.cache.is_all_written() }
+
+  changed = volume.edit_inode(number, [], (edit inode) => { inode.body = :directory(moved) })
+  volume.cache.flush()
+  changed
 }
 
 // Points a name at an inode that already counts it. Any entry that was there is replaced, which

@@ -27,8 +27,8 @@ pub data Volume {
   backlog: Backlog = Backlog(),
   arrivals: Arrivals = Arrivals(),
   tails: Tails = Tails(),
-  // The last change that gave a directory a name. Each waits for the one before, so once this is on
-  // the disk, every directory can be reached there.
+  // The last change that gave a new directory its name. Each waits for the one before, and a move
+  // is written at once, so once this is on the disk, every directory can be reached there.
   last_placement: Mark = nothing,
 }
 

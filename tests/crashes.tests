@@ -190,7 +190,13 @@ test "any call keeps the rules after a crash in a batch, even if it's refused" (
   }
 
   var rig = Rig.after(synced, 128, 200)
-  for call in batch { rig.call(call) }
+  for call in batch {
+    rig.call(call)
+
+    // Directories move on the disk one at a time, so each stale name takes a power cut of its own.
+    if has_directories and is_moved { rig = Rig.on(rng.choice(rig.wrecks) else rig.replica, 200) }
+  }
+
   rig.sync()
 
   crashed = Rig.on(rng.choice(rig.wrecks) else rig.replica, rng.between(1, 3))

@@ -43,6 +43,20 @@ test "a message that was moved out of a directory doesn't go with it when that m
   }
 }
 
+test "moving a directory takes no more writes than two syncs, and moving a message takes none" {
+  var fs = with_directories(["a", "b", "a/d"], 4096, 1024)
+  for n in 0..100 { fs.create("a/d/{n}", "Hello") }
+  if each(false, true) { fs.sync() }
+  before = fs.disk().writes
+  for n in 0..50 { fs.rename("a/d/{n}", "b/{n}") }
+  expect fs.disk().writes == before
+
+  var synced = copy fs
+  synced.sync()
+  fs.rename("a/d", "b/d")
+  expect fs.disk().writes - before <= 2 * (synced.disk().writes - before)
+}
+
 test "a message that's posted in a directory that has moved is never where that was" {
   var start = with_directories(["public", "staff"], 128, 8)
   start.sync()
