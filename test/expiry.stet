@@ -23,6 +23,21 @@ fn by_free_space(edit fs: FileSystem) {
   }
 }
 
+// The messages are a second apart, and their names are the longest that blocks of 128 bytes allow.
+fn timed_path(number: Int) -> Text {
+  second = message_count - 1 - number
+  parts = [second / 3600 % 24, second / 60 % 60, second % 60].map(part => part.zero_pad(2))
+  "b/2027-01-0{1 + second / 86_400}T{parts.join(":")}"
+}
+
+fn newest_first(edit fs: FileSystem, kept: Int) {
+  fs.make_directory("b")
+  for number in 0..message_count {
+    fs.create(timed_path(number), "Hello")
+    if number >= kept { fs.delete(timed_path(number - kept)) }
+  }
+}
+
 fn run(
   title: Str,
   take disk: Disk,
@@ -45,4 +60,8 @@ fn run(
 
 fn main() {
   run("keeping 100 blocks free", Disk.new(10_000), 150_000, by_free_space)
+  for kept in [10_000, 1000] {
+    title = "posting newest first, and keeping {kept.with_commas()}"
+    run(title, Disk.new(1_000_000, 128), 700_000, (edit fs) => newest_first(edit fs, kept))
+  }
 }
