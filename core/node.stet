@@ -266,6 +266,12 @@ pub fn halves(node: [u8]) -> Halves {
     count_of(result.low) > 0 and count_of(result.high) > 0
   }
 
+  // A full node has four records or more. If each half has two, every level of a tree gains at most
+  // half as many records as the one below it, so the tree stays in proportion to its names.
+  claim if is_sound(node) and count_of(node) >= 4 {
+    count_of(result.low) >= 2 and count_of(result.high) >= 2
+  }
+
   cut = middle(node)
   Halves {
     low: part(node, 0, cut),
