@@ -26,10 +26,12 @@ And through both:
 
 14. A sync never lowers the free space that I'm told of, and only raises it between a power cut and the next sweep. So the free blocks and inodes count all that my calls have let go of, straight after every call. Asking makes no write.
 15. Wherever the power fails, no message turns up at a path that it hasn't had since the last sync. The call that was cut counts as having given its paths.
+16. No order of posting makes a directory take space out of proportion to the names that I've put in it, whatever their length and the block size. Names that have since gone count too.
 
 ## Other rules
 - A path starts at the root, with or without a slash, and extra slashes mean nothing. A name is any text without a slash, apart from `.` and `..`, and is compared by its bytes.
 - A name has up to 255 bytes, or fewer if blocks are under 2048 bytes, as `max_name_size()` says. A block is a power of two from 128 to 32,768 bytes.
+- A directory that an earlier version let grow out of proportion isn't rebuilt. It gives its blocks back as its names go.
 - The number of files and directories is fixed by `format`, at one for each block by default. A file that isn't empty takes at least a block, and so does a directory.
 - `create` refuses a name that's taken, and makes no missing directories.
 - A directory can't be renamed over anything, even an empty directory. Renaming something to its own name does nothing.

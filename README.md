@@ -109,7 +109,7 @@ Two gaps apply to all of these. They don't say that a call ends, or that it does
 - A search finds a name if and only if the tree has it, and returns its entry.
 - Adding or replacing a name, at the place that a search found, changes just that entry. So does removing one from a leaf that has others. Both leave the leaf well formed and in order, and change no other block.
 - An entry that's only half added doesn't show.
-- When a node is split, the two halves have all its entries, in order, and its parent's new contents have the two in place of the one.
+- When a node is split, the two halves have all its entries, in order, and its parent's new contents have the two in place of the one. Each half has at least two entries. That a directory's blocks are therefore in proportion to the names put in it is only tested.
 - That a whole tree stays in order is only tested. So are storing the nodes of a split, dropping an empty leaf, listing a directory, and that nothing changes a leaf between a search and its use.
 
 **The name cache,** which remembers what recent names lead to:
@@ -141,7 +141,7 @@ The tests in tests/ run random calls, and known hazards, against a plain model, 
 
 Most use blocks of 128 bytes, so that trees are deep. Others use blocks of 2048, 4096 and 32,768 bytes and names of up to 255. At 4096 they split a leaf of 292 names, grow a tree of the longest names to three levels, and fill a block of inodes. Only with blocks of 128 bytes is a file audited with two levels of indirect blocks, or with its bits in two blocks of the bitmap. test/large_file.stet cuts the power in appends to larger files and in their shortenings, and checks what reads back and that a sweep leaves no leak, without the auditor.
 
-The bounds on frees that are waiting, and on the records of cross-posted names and shortened messages, are tested. So is that a shortened message takes the blocks that a new one would, that a flush ends, and that choosing what to write takes work in proportion to the changes. The other scripts in test/ check the speed and the number of writes. The lookup of a path is tested against a plain version, and two disks that the first version wrote are tested to open.
+The bounds on frees that are waiting, and on the records of cross-posted names and shortened messages, are tested. So is that a shortened message takes the blocks that a new one would, that a flush ends, and that choosing what to write takes work in proportion to the changes. The other scripts in test/ check the speed and the number of writes. The lookup of a path is tested against a plain version, and three disks that earlier versions wrote are tested to open.
 
 ### Checked at run time
-These panic if they fail: that a number isn't allocated or released twice, that a block isn't reused while it has changes waiting, that a change waits only for changes that have been made, that an edit stays within the span that it named, that an inode is of a known kind, and all indexes and arithmetic that aren't proved. Only this package can write to a `Disk`, so it trusts what a formatted one holds.
+These panic if they fail: that a number isn't allocated or released twice, that a block isn't reused while it has changes waiting, that a change waits only for changes that have been made, that an edit stays within the span that it named, that an inode is of a known kind, that a node which splits has at least four entries, and all indexes and arithmetic that aren't proved. Only this package can write to a `Disk`, so it trusts what a formatted one holds.

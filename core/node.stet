@@ -250,6 +250,8 @@ pub fn target_offset(node: [u8], position: Size) -> Size { record_offset(node, p
 pub data Halves { low: List<u8>, high: List<u8>, separator: List<u8> }
 
 pub fn halves(node: [u8]) -> Halves {
+  require count(node) >= 4  // With fewer, it would have room for any name.
+
   // No record is lost, repeated or moved.
   claim if is_sound(node) {
     (entries, cut) = (entries_of(node), count_of(result.low))
@@ -259,20 +261,11 @@ pub fn halves(node: [u8]) -> Halves {
       and result.separator == name_of(node, cut)
   }
 
-  // Neither half is empty, unless one record takes more than half of the bytes.
-  claim if is_sound(node) and count_of(node) > 0 and every entry in entries_of(node) {
-    2 * entry.footprint() <= format.used_by(entries_of(node))
-  } {
-    count_of(result.low) > 0 and count_of(result.high) > 0
-  }
+  // With two records in each half, every level of a tree gains at most half as many as the one
+  // below it, so the tree stays in proportion to its names.
+  claim if is_sound(node) { count_of(result.low) >= 2 and count_of(result.high) >= 2 }
 
-  // A full node has four records or more. If each half has two, every level of a tree gains at most
-  // half as many records as the one below it, so the tree stays in proportion to its names.
-  claim if is_sound(node) and count_of(node) >= 4 {
-    count_of(result.low) >= 2 and count_of(result.high) >= 2
-  }
-
-  cut = middle(node)
+  cut = middle(node).clamp(2, count(node) - 2)
   Halves {
     low: part(node, 0, cut),
     high: part(node, cut, count(node)),

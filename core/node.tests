@@ -62,7 +62,7 @@ test "each half of a full node has room for the longest name" (seed: u32) {
   }
 
   Halves { low, high, .. } = halves(encode(false, all, size))
-  expect records(low) + records(high) == all and count(low) > 0 and count(high) > 0
+  expect records(low) + records(high) == all and count(low) >= 2 and count(high) >= 2
   expect has_room(low, longest) and has_room(high, longest)
 }
 

@@ -1,13 +1,17 @@
-// Disks that the package's first version wrote. Each lost power while it was syncing an append to
-// log, and the moves of drafts/14 and drafts/old.
+// Disks that earlier versions of the package wrote.
 
 import random
 import ../core/disk { disk_of }
 import ../spool { Repairs }
+import ./imports { time_of }
 import ./rig { Rig }
 
+// Each lost power while it was syncing an append to log, and the moves of drafts/14 and drafts/old.
 const torn_append: [u8] = embed "disks/torn_append.bin"
 const two_names: [u8] = embed "disks/two_names.bin"
+
+// Its 62 messages came newest first, into a tree with many branches of one child, which fills it.
+const filled_by_import: [u8] = embed "disks/filled_by_import.bin"
 
 test "an old disk with half an append reads back, and can be added to" {
   var fs = spool.mount(disk_of(torn_append, 128))
@@ -42,6 +46,18 @@ test "an old disk stays sound as it's used" {
   for n in 4..9 { rig.call(:rename("/general/{n}", "/drafts/old/{n}")) }
   rig.call(:delete("/general/0"))
   rig.call(:append("/log", List.filled(300, u8(7))))
+  rig.check_reads()
+  rig.sweep()
+}
+
+test "an old disk that an import filled reads back, and takes more as its messages expire" {
+  set_time_limit(120s)
+  var rig = Rig.on(disk_of(filled_by_import, 128), each(2, 200))
+  expect rig.fs.list("b").map(entry => entry.name) == List.filled_by(62, n => time_of(1938 + n))
+  rig.check_reads()
+  for second in reverse 1960..2000 { rig.call(:delete("/b/{time_of(second)}")) }
+  for second in reverse 1898..1938 { rig.call(:create("/b/{time_of(second)}", [1])) }
+  expect rig.fs.list("b").size == 62
   rig.check_reads()
   rig.sweep()
 }
