@@ -38,6 +38,15 @@ fn newest_first(edit fs: FileSystem, kept: Int) {
   }
 }
 
+fn by_withdrawal(edit fs: FileSystem) {
+  for board in 0..20 { fs.make_directory("{board}") }
+  paths = List.filled_by(message_count, number => "{number % 20}/{number.zero_pad(6)}")
+  for path in paths { fs.create(path, "Hello") }
+  for path in paths {
+    if fs.withdraw(path) != 1 { fail Failed { why: "{path} didn't have just one name" } }
+  }
+}
+
 fn run(
   title: Str,
   take disk: Disk,
@@ -64,4 +73,6 @@ fn main() {
     title = "posting newest first, and keeping {kept.with_commas()}"
     run(title, Disk.new(1_000_000, 128), 700_000, (edit fs) => newest_first(edit fs, kept))
   }
+
+  run("withdrawing each", Disk.new(200_000), 120_000, by_withdrawal)
 }
