@@ -1,5 +1,6 @@
 // Messages with several names, through the public calls.
 
+import random
 import ../spool { Disk, Entry, Error, FileSystem, FreeSpace, Identity, Repairs }
 
 // Three boards and a message, all synced.
@@ -224,6 +225,45 @@ test "finding all names reads no message, and pushes no change out of a small ca
   (reads, writes) = (fs.disk().reads, fs.disk().writes)
   expect fs.find_all_names("1") == ["1", "a/1"]
   expect fs.disk().reads < reads + 150 and fs.disk().writes == writes
+}
+
+// A call's reads stand for its time, since the cache is too small to hold the other directories.
+test "withdrawing a message that has one name reads about as much as deleting it" (seed: u32) {
+  set_time_limit(120s)
+  var rng = random.new(seed), disk = Disk.new(1000, 512)
+  spool.format(edit disk)
+  var fs = spool.mount(disk, cache_blocks: 16)
+  for board in 0..100 { fs.make_directory("{board}") }
+
+  // It comes by its one name in any way, and its other links may still be waiting to be dropped.
+  var path = "0/m"
+  fs.create(path, rng.bytes(rng.below(3000)))
+  for step in 0..rng.below(6) {
+    next = "{rng.below(100)}/{step}"
+    match rng.below(5) {
+      0 => fs.rename(replace(edit path, next), next)
+      1 => {
+        fs.cross_post(path, [next])
+        fs.delete(replace(edit path, next))
+      }
+      2 => {
+        fs.cross_post(path, [next])
+        fs.rename(next, path)
+      }
+      3 => fs.create(next)
+      else => {
+        fs.sync()
+        fs = spool.mount(fs.pull_plug(), cache_blocks: 16)
+      }
+    }
+  }
+
+  var deleted = copy fs
+  expect deleted.identify(path).names == 1
+  deleted.delete(path)
+  expect fs.withdraw(path) == 1 and fs.disk().reads <= deleted.disk().reads + 2
+  expect fs.read(path) fails :not_found
+  expect fs.free_space() == deleted.free_space()
 }
 
 test "shortening a message, or a call on its names, refuses whatever a read would" {
