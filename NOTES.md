@@ -15,7 +15,7 @@ Wherever the power fails, and with a name meaning a whole path:
 And while the power is on:
 
 7. The cache stays within its bound, and never writes a change before what that change waits for.
-8. Posting and expiring a hundred thousand messages takes seconds, and far fewer writes than flushing every change would. Neither shortening a message nor any call on its names costs a sync each, but moving a directory may cost as many writes as a sync or two. "Far fewer writes" isn't promised to a board that makes a directory for each message.
+8. Posting and expiring a hundred thousand messages takes seconds, and far fewer writes than flushing every change would. Withdrawing a message that identifies with one name is about as quick as deleting it, but any other withdrawal may read every directory, so expiring by those isn't promised to take seconds. Neither shortening a message nor any call on its names costs a sync each, but moving a directory may cost as many writes as a sync or two. "Far fewer writes" isn't promised to a board that makes a directory for each message.
 9. With no power cut, nothing leaks: once a message's last name has gone and I've synced, its space is free without a sweep.
 10. A cross-post adds all its names, or is refused and adds none.
 11. A message's count of names is never too low. It's exact after every call, except between a power cut and the next sweep. Finding all its names is exact even then.

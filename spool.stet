@@ -106,8 +106,10 @@ pub fn FileSystem.delete(edit self, path: Str) fails Error {
   @change((edit volume) => operations.delete(edit volume, path))
 }
 
-// Deletes all of a file's names, and returns how many there were. It works even on a full disk, and
-// reads all the directories. After a power cut the file may have any of them, and is then intact.
+// Deletes all of a file's names, and returns how many there were. It works even on a full disk.
+// After a power cut the file may have any of them, and is then intact.
+//
+// It reads all the directories, unless `identify` would say that the file has one name.
 pub fn FileSystem.withdraw(edit self, path: Str) -> Size fails Error {
   @check_power()
   operations.withdraw(edit @volume, path)

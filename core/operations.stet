@@ -174,8 +174,15 @@ pub fn delete(edit volume: Volume, path: Str) {
 
 // The file is deleted from here on, so its names may go in any order.
 pub fn withdraw(edit volume: Volume, path: Str) -> Size {
-  number = lookup.existing_file(edit volume, path).number
-  names = all_names.of(edit volume, number)
+  named = lookup.existing_file(edit volume, path)
+
+  // The count is never too low, so there's then no other name to search for.
+  if reclaim.name_count(edit volume, named.number) == 1 {
+    discard(edit volume, named.parent, named.name)
+    return 1
+  }
+
+  names = all_names.of(edit volume, named.number)
   for found in names { discard(edit volume, found.parent, found.name) }
   names.size
 }
