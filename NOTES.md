@@ -15,7 +15,7 @@ Wherever the power fails, and with a name meaning a whole path:
 And while the power is on:
 
 7. The cache stays within its bound, and never writes a change before what that change waits for.
-8. Posting and expiring a hundred thousand messages takes seconds, and far fewer writes than flushing every change would. Withdrawing a message that identifies with one name is about as quick as deleting it, but any other withdrawal may read every directory, so expiring by those isn't promised to take seconds. Neither shortening a message nor any call on its names costs a sync each, but moving a directory may cost as many writes as a sync or two. "Far fewer writes" isn't promised to a board that makes a directory for each message.
+8. Posting and expiring a hundred thousand messages takes seconds, and far fewer writes than flushing every change would. Withdrawing a message that identifies with one name is about as quick as deleting it, but any other withdrawal may read every directory, so expiring by those isn't promised to take seconds. Neither shortening a message nor any call on its names costs a sync each, but moving a directory may cost as many writes as a sync or two. The promises of far fewer writes and of no sync for each call hold with the default cache or a larger one, and on a disk that has some room to spare. "Far fewer writes" isn't promised to a board that makes a directory for each message.
 9. With no power cut, nothing leaks: once a message's last name has gone and I've synced, its space is free without a sweep.
 10. A cross-post adds all its names, or is refused and adds none.
 11. A message's count of names is never too low. It's exact after every call, except between a power cut and the next sweep. Finding all its names is exact even then.
@@ -44,7 +44,7 @@ And through both:
 - No call can read what a synced shortening cut off. Like a deleted message, it isn't wiped from the disk's blocks.
 - A power cut after a cross-post was refused leaves none of its names. One during the call may leave any, even if it would have gone on to run out of space.
 - A message's number lasts through appends, shortenings, renames, sweeps and mounts, and may be used again once the message is gone.
-- Work that wasn't synced may survive in any combination, so a later message can outlive an earlier one.
+- Work that wasn't synced may survive in any combination that those rules allow, so a later message can outlive an earlier one.
 - `delete`, `withdraw` and `shorten` work on a full disk, but `rename` and `cross_post` can need blocks for their new names. A call that's short of space syncs before it gives up, so it can use what deletions and shortenings have freed, but not what crashes have leaked. One that's refused for space may still have made a directory take more blocks.
 - `list`, `sweep`, `cross_post`, `find_all_names`, `withdraw` and freeing a large file use memory beyond the cache, in proportion to the names and blocks that they cover. So do the frees that are waiting, and the names cross-posted and messages shortened since the last sync. A call syncs if it would leave more than four of any of those for each of `cache_blocks`. However many blocks a shortening cuts off, they count as one free, and at most one more for each level of indirect blocks that it keeps.
 - A `Disk` and a `FileSystem` are values. One that's used again after it was given to `mount` or `pull_plug` is a separate copy, so what's synced there isn't on the other disk.

@@ -61,7 +61,7 @@ Read core/ in this order. Each file begins with what it's responsible for.
 | layout, bitmap, inode, volume | What's where on the disk |
 | file, tails | Indirect blocks, and appends that have to wait for a shortening |
 | node, directory | A B-tree for each directory |
-| reclaim | Frees that wait until nothing on the disk refers to them |
+| reclaim | Frees that wait until nothing on the disk refers to them, and how much they come to |
 | lookup, name_cache | Paths, and what recent names lead to |
 | all_names | The search for a file's names |
 | operations, newest, arrivals | The order of each call's changes |
@@ -78,7 +78,7 @@ test/hundred_thousand.stet posts (a create and an append), reads back and delete
 | Load | Disk writes | With a sync after every call |
 |-|-:|-:|
 | 20 boards that keep the last 10,000 messages | 108,901 | 1,104,022 |
-| The same, with each renamed from a draft | 108,915 | 1,504,822 |
+| The same, with each renamed from a draft | 108,909 | 1,504,822 |
 | All in one directory at once | 107,263 | 1,104,186 |
 | The same, with random names | 159,675 | 1,104,730 |
 
@@ -86,7 +86,19 @@ test/cross_posts.stet posts 100,000 messages to three of 20 boards each, and kee
 
 test/shortenings.stet posts 100,000 messages of up to 10 KB, shortens each to 2,000 bytes, and keeps the last 10,000. That takes 187,004 writes, against 187,027 with no shortening, and under a second. Appending to a message straight after shortening it costs about two more writes, since the new bytes have to follow the new size to the disk. Doing so to each of those messages takes 350,791.
 
-`find_all_names` and `withdraw` read every directory and the inode table, which takes about 0.15 ms with those 30,000 names. So `delete` is the quicker way to expire messages whose names you know.
+test/expiry.stet posts and expires 100,000 small messages in other ways. Each takes under a second.
+
+| Load | Disk writes |
+|-|-:|
+| Deleting the oldest whenever `free_space` says that fewer than 100 blocks are free | 114,514 |
+| Withdrawing each, with one name each | 107,808 |
+| Posting newest first with the longest names, in blocks of 128 bytes, and keeping 1,000 | 606,197 |
+
+Withdrawing a message that identifies with one name is about as quick as deleting it. Any other withdrawal, and `find_all_names`, reads every directory and the inode table, which takes about 0.15 ms with 30,000 names. So expiring 100,000 cross-posted messages by `withdraw` can take minutes, and `delete` is the quicker way if you know their names.
+
+**The promises of far fewer writes than flushing every change, and of no sync for each call, hold with the default cache or a larger one, and on a disk that has some room to spare.** With `cache_blocks: 16`, moving a message can cost about as much as a sync. So does each post of a board that only expires once it's refused with `disk_full`, so keep some blocks free, as the first of those loads does.
+
+A directory's blocks are in proportion to the names that have been put in it, whatever their order and length.
 
 ## What's proved, and what's tested
 **The cache is proved to keep the order that it's given. That each call gives it the right order is only tested, so crash safety as a whole is tested, and not proved.**
@@ -117,10 +129,10 @@ Two gaps apply to all of these. They don't say that a call ends, or that it does
 
 **A message's names**
 - A cross-post makes no inode, and neither makes room for a name nor adds one until its check of the whole list has passed. That the check is right, and that a cross-post which runs out of space takes its names back, are only tested.
-- A link count is lowered some time after a name is removed. The tally of those that are still waiting is exact for each file. The count of names that `identify` works out from it is only tested.
+- A link count is lowered some time after a name is removed. The tally of those that are still waiting is exact for each file. The count of names that's worked out from it is only tested. `identify` gives that count, `withdraw` skips its search by it, and a removal tells by it whether it's taking a file's last name.
 
 **Moving a directory**
-- The one change that moves a directory is made when the disk has all that the cache was given, and is written before any other is made. That no message turns up at a path that it hasn't had is only tested.
+- When the step that makes a directory's new name count begins, and again when it succeeds, the disk has every change that the cache was given. That no message turns up at a path that it hasn't had is only tested.
 
 **Free space**
 - The totals that `free_space` adds for the frees that are waiting are exactly the sums of what each was queued to give back, and are zero after a `sync` that succeeds. That each is queued with the right amount, and so that the figure is what a sync would leave, is only tested.
@@ -141,7 +153,7 @@ The tests in tests/ run random calls, and known hazards, against a plain model, 
 
 Most use blocks of 128 bytes, so that trees are deep. Others use blocks of 2048, 4096 and 32,768 bytes and names of up to 255. At 4096 they split a leaf of 292 names, grow a tree of the longest names to three levels, and fill a block of inodes. Only with blocks of 128 bytes is a file audited with two levels of indirect blocks, or with its bits in two blocks of the bitmap. test/large_file.stet cuts the power in appends to larger files and in their shortenings, and checks what reads back and that a sweep leaves no leak, without the auditor.
 
-The bounds on frees that are waiting, and on the records of cross-posted names and shortened messages, are tested. So is that a shortened message takes the blocks that a new one would, that a flush ends, and that choosing what to write takes work in proportion to the changes. The other scripts in test/ check the speed and the number of writes. The lookup of a path is tested against a plain version, and three disks that earlier versions wrote are tested to open.
+The bounds on frees that are waiting, and on the records of cross-posted names and shortened messages, are tested. So is that a shortened message takes the blocks that a new one would, that a directory's blocks stay in proportion to names of drawn orders and lengths at every block size, that withdrawing a message with one name reads about as much as deleting it, that a flush ends, and that choosing what to write takes work in proportion to the changes. The other scripts in test/ check the speed and the number of writes. The lookup of a path is tested against a plain version, and three disks that earlier versions wrote are tested to open.
 
 ### Checked at run time
 These panic if they fail: that a number isn't allocated or released twice, that a block isn't reused while it has changes waiting, that a change waits only for changes that have been made, that an edit stays within the span that it named, that an inode is of a known kind, that a node which splits has at least four entries, and all indexes and arithmetic that aren't proved. Only this package can write to a `Disk`, so it trusts what a formatted one holds.
