@@ -1,15 +1,12 @@
 import ./core/reclaim { is_backlog_bounded }
+import ./tests/helpers { fresh, listed }
 
-fn fresh(block_count: u32 = 200, inodes: InodeCount = 50) -> FileSystem {
-  var disk = Disk.new(block_count, 512)
-  format(edit disk, inodes)
-  mount(disk)
+fn small(block_count: u32 = 200, inodes: InodeCount = 50) -> FileSystem {
+  fresh(block_count: block_count, block_size: 512, inodes: inodes)
 }
 
-fn names(edit fs: FileSystem, path: Str) -> List<Text> { fs.list(path).map(entry => entry.name) }
-
 test "what was synced survives pulling the plug, and later work may not" {
-  var fs = fresh()
+  var fs = small()
   fs.make_directory("general")
   fs.create("general/1", "Hello")
   fs.append("general/1", ", world")
@@ -23,24 +20,24 @@ test "what was synced survives pulling the plug, and later work may not" {
 }
 
 test "part of a file can be read" {
-  var fs = fresh()
+  var fs = small()
   fs.create("m", "0123456789")
   expect fs.read("m", 3, 4) == "3456".bytes and fs.read("m", 8) == "89".bytes
   expect fs.read("m", 8, 1 << 56) == "89".bytes and fs.read("m", 1 << 56) == []
 }
 
 test "extra slashes mean nothing, and a name can be any other text that fits" {
-  var fs = fresh()
+  var fs = small()
   longest = "x".repeat(fs.max_name_size())
   fs.make_directory("/a/")
   for name in ["café ☕", longest, "..."] { fs.create("a//{name}") }
-  expect names(edit fs, "a") == ["...", "café ☕", longest] and fs.kind("") == :directory
+  expect listed(edit fs, "a") == ["...", "café ☕", longest] and fs.kind("") == :directory
   expect fs.create("a/{longest}x") fails :name_too_long
   expect fs.create(each("a/.", "a/..", "../b")) fails :bad_name
 }
 
 test "a path has to lead to the right kind of thing" {
-  var fs = fresh()
+  var fs = small()
   fs.create("m")
   expect fs.create(each("m", "/")) fails :already_exists
   expect fs.make_directory("m") fails :already_exists
@@ -53,7 +50,7 @@ test "a path has to lead to the right kind of thing" {
 }
 
 test "a call that runs out of space changes nothing" {
-  var fs = fresh(8, 3)
+  var fs = small(8, 3)
   expect fs.free_space() == FreeSpace { blocks: 3, inodes: 2 }
   expect fs.create("m", [1; 1537]) fails :disk_full
   fs.create("m", [1; 1500])
@@ -62,11 +59,11 @@ test "a call that runs out of space changes nothing" {
   expect fs.make_directory("d") fails :disk_full
   fs.create("n")
   expect fs.create("o") fails :out_of_inodes
-  expect names(edit fs, "/") == ["m", "n"] and fs.read("m") == [1; 1536]
+  expect listed(edit fs, "/") == ["m", "n"] and fs.read("m") == [1; 1536]
 }
 
 test "deleting everything gives back all the space" {
-  var fs = fresh()
+  var fs = small()
   before = fs.free_space()
   fs.make_directory("d")
   for n in 0..45 { fs.create("d/message-{n}", List.filled(n * 50, u8(n))) }
@@ -80,7 +77,7 @@ test "deleting everything gives back all the space" {
 }
 
 test "a full disk can be reused as soon as something is deleted, with no sync" {
-  var fs = fresh(8, 2)
+  var fs = small(8, 2)
   for round in 0..5 {
     fs.create("m", List.filled(1536, u8(round)))
     expect fs.free_space() == FreeSpace { blocks: 0, inodes: 0 }
@@ -89,7 +86,7 @@ test "a full disk can be reused as soon as something is deleted, with no sync" {
 }
 
 test "the backlog stays bounded when deletions alone would never fill the cache" {
-  var fs = fresh()
+  var fs = small()
   for n in 0..36 { fs.create("{n}") }
   fs.sync()
   fs = mount(fs.pull_plug(), cache_blocks: 8)
@@ -102,7 +99,7 @@ test "the backlog stays bounded when deletions alone would never fill the cache"
 }
 
 test "it stays bounded when a refused delete clears out the names that a crash left stale" {
-  var fs = fresh()
+  var fs = small()
   for path in ["old", "new"] { fs.make_directory(path) }
   for n in 0..20 { fs.make_directory("old/{n}") }
   fs.create("old/notice")
@@ -122,7 +119,7 @@ test "it stays bounded when a refused delete clears out the names that a crash l
 }
 
 test "a file can be renamed, to itself or over another" {
-  var fs = fresh()
+  var fs = small()
   fs.make_directory("d")
   fs.create("a", "first")
   before = fs.free_space()
@@ -130,7 +127,7 @@ test "a file can be renamed, to itself or over another" {
   fs.rename("a", "/a")
   fs.rename("a", "d/b")
   fs.sync()
-  expect names(edit fs, "/") == ["d"] and fs.read("d/b") == "first".bytes
+  expect listed(edit fs, "/") == ["d"] and fs.read("d/b") == "first".bytes
   expect fs.free_space() == before
   expect fs.rename("a", "c") fails :not_found
   expect fs.rename("d/b", "d") fails :is_a_directory
@@ -138,12 +135,12 @@ test "a file can be renamed, to itself or over another" {
 }
 
 test "the newest file is there for every call, though its name is held back" {
-  var fs = fresh()
+  var fs = small()
   for path in ["d", "e"] { fs.make_directory(path) }
   name = each("m", "too-long-for-the-name-cache")
   fs.create("d/{name}", "Hello")
   match each(0..9) {
-    0 => expect names(edit fs, "d") == [name]
+    0 => expect listed(edit fs, "d") == [name]
     1 => expect fs.create("d/{name}") fails :already_exists
     2 => expect fs.delete("d") fails :not_empty
     3 => expect fs.rename("d/{name}", "e") fails :is_a_directory
@@ -161,7 +158,7 @@ test "the newest file is there for every call, though its name is held back" {
 }
 
 test "a draft's name is gone as soon as it's renamed, though it was never in its directory" {
-  var fs = fresh()
+  var fs = small()
   fs.make_directory("d")
   fs.create("d/draft", "Hello")
   fs.rename("d/draft", "m")
@@ -171,18 +168,18 @@ test "a draft's name is gone as soon as it's renamed, though it was never in its
 }
 
 test "a directory moves with its contents, but not into itself or over anything" {
-  var fs = fresh()
+  var fs = small()
   for path in ["a", "a/b", "c"] { fs.make_directory(path) }
   fs.create("a/b/m", "Hello")
   expect fs.rename("a", each("a/x", "a/b/x")) fails :into_itself
   expect fs.rename("a/b", each("a", "c")) fails :already_exists
   expect fs.rename("/", "x") fails :is_root
   fs.rename("a", "c/d")
-  expect names(edit fs, "/") == ["c"] and fs.read("c/d/b/m") == "Hello".bytes
+  expect listed(edit fs, "/") == ["c"] and fs.read("c/d/b/m") == "Hello".bytes
 }
 
 test "a sweep gets back what a crash leaked, and then finds nothing more" {
-  var fs = fresh()
+  var fs = small()
   before = fs.free_space()
   fs.create("m", [1; 1000])
   fs.sync()
@@ -197,7 +194,7 @@ test "a sweep gets back what a crash leaked, and then finds nothing more" {
 }
 
 test "a sweep lowers the link count that a crashed rename raised" {
-  var fs = fresh()
+  var fs = small()
   fs.create("a", "Hello")
   fs.sync()
   fs.rename("a", "b")
@@ -206,12 +203,12 @@ test "a sweep lowers the link count that a crashed rename raised" {
 
   fs = mount(fs.pull_plug())
   expect fs.sweep() == Repairs { link_counts_lowered: 1 }
-  [only] = names(edit fs, "/") else panic("both names are in one block")
+  [only] = listed(edit fs, "/") else panic("both names are in one block")
   expect fs.read(only) == "Hello".bytes
 }
 
 test "after a power cut nothing works, even from the cache" {
-  var fs = fresh()
+  var fs = small()
   fs.create("m", "Hello")
   fs.cut_power_after(1)
   expect fs.sync() fails :power_cut

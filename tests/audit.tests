@@ -1,7 +1,7 @@
 // Judges a disk from its bytes alone. It shares no code with the file system.
 
 import ../core/disk { Disk, peek }
-import ../spool
+import ./helpers { fresh }
 
 // What a path leads to. A directory has no contents.
 pub data Item { inode: Int, contents: List<u8>? }
@@ -184,10 +184,7 @@ fn count_set(bits: [u8], start: Int, end: Int) -> Int {
 }
 
 test "an audit finds a synced disk's files and no leaks, and a crashed one's leaks" {
-  var disk = Disk.new(100, 128)
-  spool.format(edit disk, 8)
-  var fs = spool.mount(disk)
-  fs.make_directory("d")
+  var fs = fresh(["d"], block_count: 100, block_size: 128, inodes: 8)
   fs.create("d/m", [7; 600])
   fs.sync()
   found = audit(fs.disk())

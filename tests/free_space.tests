@@ -1,22 +1,10 @@
 // The free space that a board is told of, with no sync, through the public calls.
 
-import ../spool { Disk, FileSystem, FreeSpace }
-
-fn fresh() -> FileSystem {
-  var disk = Disk.new(10_000)
-  spool.format(edit disk)
-  spool.mount(disk)
-}
-
-// How many more blocks and inodes are free.
-fn gain(fs: FileSystem, since: FreeSpace) -> (Int, Int) {
-  (fs.free_space().blocks - since.blocks, fs.free_space().inodes - since.inodes)
-}
+import ./helpers { fresh, gain }
 
 test "expiring until one more block is free deletes just one message" {
   set_time_limit(120s)
-  var fs = fresh(), posted = 0, expired = 0
-  fs.make_directory("b")
+  var fs = fresh(["b"]), posted = 0, expired = 0
   while fs.free_space().blocks >= 100 {
     fs.create("b/{posted.zero_pad(6)}", "Hello")
     fs.sync()
@@ -34,8 +22,7 @@ test "expiring until one more block is free deletes just one message" {
 }
 
 test "each call's space is counted at once, with no write, and a sync adds nothing" {
-  var fs = fresh()
-  for path in ["a", "b"] { fs.make_directory(path) }
+  var fs = fresh(["a", "b"])
   fs.create("a/1", [1; 20_000])
   fs.cross_post("a/1", ["b/1"])
   for path in ["a/2", "a/3"] { fs.create(path, "Hello") }

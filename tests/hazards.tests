@@ -3,12 +3,11 @@
 
 import random
 import ../spool { Disk, FreeSpace, Repairs }
+import ./helpers { text }
 import ./model { Call }
 import ./rig { Rig }
 
 const block_count = 300
-
-fn text(size: Size) -> List<u8> { random.new(size).bytes(size) }
 
 // Enough files that the next inode is in another block.
 fn spacer(name: Str) -> List<Call> { List.filled_by(4, n => Call.create("/{name}{n}", [])) }

@@ -1,31 +1,19 @@
 // The space that a directory takes, whatever the order and length of its names.
 
 import random { Rng }
-import ../spool { BlockSize, Disk, FileSystem }
-
-fn board(block_size: BlockSize) -> FileSystem {
-  var disk = Disk.new(10_000, block_size)
-  spool.format(edit disk)
-  var fs = spool.mount(disk)
-  fs.make_directory("b")
-  fs
-}
-
-// It has 19 bytes, which is the most that blocks of 128 allow.
-pub fn time_of(second: Int) -> Text {
-  "2027-01-01T00:{(second / 60).zero_pad(2)}:{(second % 60).zero_pad(2)}"
-}
+import ../spool { BlockSize }
+import ./helpers { fresh, listed, time_of }
 
 test "an archive with the longest names takes little space, newest first or oldest first" {
   set_time_limit(120s)
   block_size = each(BlockSize(128), 256, 512, 1024)
-  var fs = board(block_size)
+  var fs = fresh(["b"], block_size: block_size)
   (free, longest) = (fs.free_space().blocks, fs.max_name_size())
   names =
     List.filled_by(2000, n => if block_size == 128 { time_of(n) } else { n.zero_pad(longest) })
   for name in each(names.reversed(), names) { fs.create("b/{name}", "Hello") }
   fs.sync()
-  expect fs.list("b").map(entry => entry.name) == names
+  expect listed(edit fs, "b") == names
   expect free - fs.free_space().blocks < 4500
 }
 
@@ -50,7 +38,7 @@ test "no order or length of names makes a directory take space out of proportion
   var rng = random.new(seed)
   block_size =
     [BlockSize(128), 128, 256, 512, 1024, 2048, 4096, 8192, 16_384, 32_768][rng.below(10)]
-  var fs = board(block_size), paths = List<Text>()
+  var fs = fresh(["b"], block_size: block_size), paths = List<Text>()
   (free, longest) = (fs.free_space().blocks, fs.max_name_size())
   sizes =
     List.filled_by(rng.between(1, 3), _ => longest - rng.below([3, longest - 2][rng.below(2)]))

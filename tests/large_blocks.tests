@@ -3,10 +3,9 @@
 
 import random
 import ../core/directory { height }
+import ./helpers { text }
 import ./model { Call }
 import ./rig { Rig }
-
-fn text(size: Size) -> List<u8> { random.new(size).bytes(size) }
 
 // Its 255 bytes start with some that aren't ASCII.
 fn longest(number: Int) -> Text { "/{"é".repeat(126)}{number.zero_pad(3)}" }

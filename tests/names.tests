@@ -1,54 +1,14 @@
 // Messages with several names, through the public calls.
 
 import random
-import ../spool { Disk, Entry, Error, FileSystem, FreeSpace, Identity, Repairs }
+import ../spool { Entry, Error, FileSystem, FreeSpace, Identity, Repairs }
+import ./helpers { after_each_cut, boards, fresh, gain, listed, present }
 
-// Three boards and a message, all synced.
-fn boards() -> FileSystem {
-  var disk = Disk.new(100)
-  spool.format(edit disk)
-  var fs = spool.mount(disk)
-  for path in ["a", "b", "a-z"] { fs.make_directory(path) }
-  fs.create("a/1", "Hello")
-  fs.sync()
-  fs
-}
-
-fn listed(edit fs: FileSystem, path: Str) -> List<Text> { fs.list(path).map(entry => entry.name) }
-
-fn one_more(free: FreeSpace) -> FreeSpace {
-  FreeSpace { blocks: free.blocks + 1, inodes: free.inodes + 1 }
-}
-
-// Cuts the power at each write of `work` in turn, and then after it. Returns what each leaves.
-pub fn after_each_cut(
-  start: FileSystem,
-  work: fn(edit FileSystem) fails Error,
-) -> List<FileSystem> {
-  var left = List<FileSystem>()
-  loop {
-    var fs = copy start
-    fs.cut_power_after(left.size)
-    work(edit fs) catch :power_cut {}
-    is_done = fs.disk().has_power
-    left.push(spool.mount(fs.pull_plug()))
-    if is_done { return left }
-  }
-}
-
-// Those of the paths that read "Hello".
-fn greeting(edit fs: FileSystem, paths: [Text]) -> List<Text> {
-  var found = List<Text>()
-  for path in paths {
-    bytes = fs.read(path) catch :not_found { continue }
-    if bytes == "Hello".bytes { found.push(path) }
-  }
-
-  found
-}
+// The disk is small, so that a test can fill it.
+fn three_boards() -> FileSystem { boards(["a", "b", "a-z"], block_count: 100) }
 
 test "a message keeps its number and its one name through appends, renames, sweeps and mounts" {
-  var fs = boards()
+  var fs = three_boards()
   first = fs.identify("a/1")
   expect first.names == 1
   fs.append("a/1", [1; 5000])
@@ -64,7 +24,7 @@ test "a message keeps its number and its one name through appends, renames, swee
 }
 
 test "a cross-posted message takes no space, and is the same under every name" {
-  var fs = boards()
+  var fs = three_boards()
   (free, number) = (fs.free_space(), fs.identify("a/1").number)
   fs.cross_post("a/1", ["b/7", "/a-z//3"])
   expect fs.free_space() == free
@@ -85,7 +45,7 @@ test "a cross-posted message takes no space, and is the same under every name" {
 }
 
 test "a cross-post's first bad path gives the error, and it adds no name" {
-  var fs = boards()
+  var fs = three_boards()
   fs.create("b/9")
   match each(0..10) {
     0 => expect fs.cross_post("a/1", ["b/7", each("b/9", "a/1", "a", "/")]) fails :already_exists
@@ -108,7 +68,7 @@ test "a cross-post's first bad path gives the error, and it adds no name" {
 }
 
 test "names go one at a time, and the space comes back with the last" {
-  var fs = boards()
+  var fs = three_boards()
   (free, number) = (fs.free_space(), fs.identify("a/1").number)
   fs.cross_post("a/1", ["b/1", "b/2", "b/3"])
   fs.delete("a/1")
@@ -122,12 +82,12 @@ test "names go one at a time, and the space comes back with the last" {
 
   for path in ["b/1", "b/3"] { fs.delete(path) }
   fs.sync()
-  expect fs.free_space() == one_more(free) and fs.sweep() == Repairs {}
+  expect gain(fs, free) == (1, 1) and fs.sweep() == Repairs {}
 }
 
 test "a synced message survives on a name that wasn't synced, wherever the power fails" {
   is_replaced = each(false, true)
-  var wrecks = after_each_cut(boards(), (edit fs) => {
+  var wrecks = after_each_cut(three_boards(), (edit fs) => {
     for path in ["new", "new/deep"] { fs.make_directory(path) }
     fs.cross_post("a/1", ["new/deep/1"])
     if is_replaced {
@@ -141,7 +101,7 @@ test "a synced message survives on a name that wasn't synced, wherever the power
   })
 
   for edit fs in wrecks {
-    left = greeting(edit fs, ["a/1", "new/deep/1"])
+    left = present(edit fs, ["a/1", "new/deep/1"], holding: "Hello")
     expect not left.is_empty() and fs.identify(left[0]).names >= left.size
     expect fs.find_all_names(left[0]) == left
     _ = fs.sweep()
@@ -150,7 +110,7 @@ test "a synced message survives on a name that wasn't synced, wherever the power
 }
 
 test "withdrawing a message removes every name that it has, even after a power cut" {
-  var start = boards()
+  var start = three_boards()
   free = start.free_space()
   paths: List<Text> = ["a-z/1", "a/1", "a/old/1"]
   start.cross_post("a/1", ["b/1", "a-z/1"])
@@ -162,11 +122,11 @@ test "withdrawing a message removes every name that it has, even after a power c
     expect fs.withdraw("a/old/1") == 3
     fs.sync()
     for path in paths { expect fs.read(path) fails :not_found }
-    expect fs.free_space() == one_more(free)
+    expect gain(fs, free) == (1, 1)
   })
 
   for edit fs in wrecks {
-    left = greeting(edit fs, paths)
+    left = present(edit fs, paths, holding: "Hello")
     for path in paths.filter(path => not left.has(path)) { expect fs.read(path) fails :not_found }
     for chosen in left {
       var tried = copy fs
@@ -177,7 +137,7 @@ test "withdrawing a message removes every name that it has, even after a power c
 }
 
 test "a full disk takes the names that its directories have room for, and can withdraw them" {
-  var fs = boards()
+  var fs = three_boards()
   fs.make_directory("filler")
   for n in 0..fs.free_space().inodes {
     fs.create("filler/{n}", if fs.free_space().blocks > 0 { "x" } else { "" })
@@ -198,12 +158,12 @@ test "a full disk takes the names that its directories have room for, and can wi
 }
 
 test "two names that a crash left are one message" {
-  var start = boards(), with_both = 0
+  var start = three_boards(), with_both = 0
   number = start.identify("a/1").number
   start.rename("a/1", "b/1")
   var wrecks = after_each_cut(start, (edit fs) => fs.sync())
   for edit fs in wrecks {
-    if greeting(edit fs, ["a/1", "b/1"]).size < 2 { continue }
+    if present(edit fs, ["a/1", "b/1"], holding: "Hello").size < 2 { continue }
     with_both += 1
     for path in ["a/1", "b/1"] { expect fs.identify(path) == Identity { number, names: 2 } }
     expect fs.find_all_names("b/1") == ["a/1", "b/1"]
@@ -215,10 +175,7 @@ test "two names that a crash left are one message" {
 }
 
 test "finding all names reads no message, and pushes no change out of a small cache" {
-  var disk = Disk.new(2000, 512)
-  spool.format(edit disk)
-  var fs = spool.mount(disk, cache_blocks: 16)
-  fs.make_directory("a")
+  var fs = fresh(["a"], block_count: 2000, block_size: 512, cache_blocks: 16)
   for n in 0..1000 { fs.create("a/{n}", "Hello") }
   fs.sync()
   fs.cross_post("a/1", ["1"])
@@ -230,9 +187,7 @@ test "finding all names reads no message, and pushes no change out of a small ca
 // A call's reads stand for its time, since the cache is too small to hold the other directories.
 test "withdrawing a message that has one name reads about as much as deleting it" (seed: u32) {
   set_time_limit(120s)
-  var rng = random.new(seed), disk = Disk.new(1000, 512)
-  spool.format(edit disk)
-  var fs = spool.mount(disk, cache_blocks: 16)
+  var rng = random.new(seed), fs = fresh(block_count: 1000, block_size: 512, cache_blocks: 16)
   for board in 0..100 { fs.make_directory("{board}") }
 
   // It comes by its one name in any way, and its other links may still be waiting to be dropped.
@@ -267,7 +222,7 @@ test "withdrawing a message that has one name reads about as much as deleting it
 }
 
 test "shortening a message, or a call on its names, refuses whatever a read would" {
-  var fs = boards()
+  var fs = three_boards()
   path = each("a", "/", "a/5", "c/1", "a/1/x", "a/..", "x".repeat(256))
   if each(false, true) {
     fs.create("a/2")

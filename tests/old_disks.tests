@@ -3,7 +3,7 @@
 import random
 import ../core/disk { disk_of }
 import ../spool { Repairs }
-import ./imports { time_of }
+import ./helpers { listed, time_of }
 import ./rig { Rig }
 
 // Each lost power while it was syncing an append to log, and the moves of drafts/14 and drafts/old.
@@ -53,7 +53,7 @@ test "an old disk stays sound as it's used" {
 test "an old disk that an import filled reads back, and takes more as its messages expire" {
   set_time_limit(120s)
   var rig = Rig.on(disk_of(filled_by_import, 128), each(2, 200))
-  expect rig.fs.list("b").map(entry => entry.name) == List.filled_by(62, n => time_of(1938 + n))
+  expect listed(edit rig.fs, "b") == List.filled_by(62, n => time_of(1938 + n))
   rig.check_reads()
   for second in reverse 1960..2000 { rig.call(:delete("/b/{time_of(second)}")) }
   for second in reverse 1898..1938 { rig.call(:create("/b/{time_of(second)}", [1])) }

@@ -1,29 +1,9 @@
 // Where a power cut can leave a message when a directory moves, through the public calls.
 
-import ../spool { BlockSize, CacheBlocks, Disk, FileSystem }
-import ./names { after_each_cut }
-
-fn with_directories(paths: [Text], block_size: BlockSize, cache_blocks: CacheBlocks) -> FileSystem {
-  var disk = Disk.new(10_000, block_size)
-  spool.format(edit disk)
-  var fs = spool.mount(disk, cache_blocks)
-  for path in paths { fs.make_directory(path) }
-  fs
-}
-
-// Those of the paths that lead to anything.
-fn present(edit fs: FileSystem, paths: [Text]) -> List<Text> {
-  var found = List<Text>()
-  for path in paths {
-    _ = fs.kind(path) catch :not_found { continue }
-    found.push(path)
-  }
-
-  found
-}
+import ./helpers { after_each_cut, fresh, present }
 
 test "a message that was moved out of a directory doesn't go with it when that moves" {
-  var start = with_directories(["queue", "rejected"], 4096, 1024)
+  var start = fresh(["queue", "rejected"])
   name = each("1", "x/1")
   if name == "x/1" { start.make_directory("queue/x") }
   start.create("queue/{name}", "Hello")
@@ -44,7 +24,7 @@ test "a message that was moved out of a directory doesn't go with it when that m
 }
 
 test "moving a directory takes no more writes than two syncs, and moving a message takes none" {
-  var fs = with_directories(["a", "b", "a/d"], 4096, 1024)
+  var fs = fresh(["a", "b", "a/d"])
   for n in 0..100 { fs.create("a/d/{n}", "Hello") }
   if each(false, true) { fs.sync() }
   before = fs.disk().writes
@@ -58,7 +38,7 @@ test "moving a directory takes no more writes than two syncs, and moving a messa
 }
 
 test "a message that's posted in a directory that has moved is never where that was" {
-  var start = with_directories(["public", "staff"], 128, 8)
+  var start = fresh(["public", "staff"], block_size: 128, cache_blocks: 8)
   start.sync()
 
   var wrecks = after_each_cut(start, (edit fs) => {

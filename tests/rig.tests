@@ -7,6 +7,7 @@ import ../core/name_cache { footprint }
 import ../core/reclaim { is_backlog_bounded }
 import ../spool { BlockSize, CacheBlocks, Error, FileSystem }
 import ./audit { Leaks, audit }
+import ./helpers { fresh }
 import ./model { Call, Model, Node }
 
 // `replica` follows the file system's disk one write at a time.
@@ -20,9 +21,7 @@ pub data Rig {
 }
 
 pub fn Rig.new(block_count: u32, cache_blocks: CacheBlocks) -> Rig {
-  var blank = Disk.new(block_count, 128)
-  spool.format(edit blank, 64)
-  Rig.on(blank, cache_blocks)
+  Rig.on(fresh(block_count: block_count, block_size: 128, inodes: 64).pull_plug(), cache_blocks)
 }
 
 // Starts from what some calls leave once they're synced. It's quick, since they aren't audited.
@@ -32,9 +31,7 @@ pub fn Rig.after(
   cache_blocks: CacheBlocks,
   block_count: u32 = 300,
 ) -> Rig {
-  var blank = Disk.new(block_count, block_size)
-  spool.format(edit blank, 512)
-  var fs = spool.mount(blank)
+  var fs = fresh(block_count: block_count, block_size: block_size, inodes: 512)
   for call in calls { expect attempt(edit fs, call) is none }
   fs.sync()
   Rig.on(fs.pull_plug(), cache_blocks)

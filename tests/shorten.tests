@@ -1,26 +1,16 @@
 // Shortening a message, through the public calls.
 
 import ../core/reclaim { is_backlog_bounded }
-import ../spool { Disk, Entry, FileSystem, FreeSpace, Identity, Repairs }
+import ../spool { Entry, FreeSpace, Identity, Repairs }
+import ./helpers { boards }
 
-// Two boards and a message, all synced.
-fn boards() -> FileSystem {
-  var disk = Disk.new(10_000)
-  spool.format(edit disk)
-  var fs = spool.mount(disk)
-  for path in ["a", "b"] { fs.make_directory(path) }
-  fs.create("a/1", "Hello, world")
-  fs.sync()
-  fs
-}
-
-// Byte i is i mod 251.
-fn text(size: Size) -> List<u8> {
+// Byte i is i mod 251, so a short message is the start of a longer one.
+fn counting_bytes(size: Size) -> List<u8> {
   copy List.filled_by(251, i => u8(i)).repeat(size.ceil_div(251))[..size]
 }
 
 test "a shortening shows at once, and lasts once it's synced" {
-  var fs = boards()
+  var fs = boards(message: "Hello, world")
   (number, writes) = (fs.identify("a/1").number, fs.disk().writes)
   expect fs.read("a/1") == "Hello, world".bytes
   fs.shorten("a/1", 5)
@@ -34,7 +24,7 @@ test "a shortening shows at once, and lasts once it's synced" {
 }
 
 test "a message is shortened under every name, and can be added to afterwards" {
-  var fs = boards()
+  var fs = boards(message: "Hello, world")
   fs.cross_post("a/1", ["b/1"])
   for path in ["a/1", "b/1"] { expect fs.read(path) == "Hello, world".bytes }
   fs.shorten("b/1", 5)
@@ -49,7 +39,7 @@ test "a message is shortened under every name, and can be added to afterwards" {
 }
 
 test "a shortening that cuts nothing off, or is refused, changes nothing" {
-  var fs = boards()
+  var fs = boards(message: "Hello, world")
   writes = fs.disk().writes
   for size in [12, 1000, 1 << 56] { fs.shorten("a/1", size) }
   expect fs.shorten("a", 0) fails :is_a_directory
@@ -61,7 +51,7 @@ test "a shortening that cuts nothing off, or is refused, changes nothing" {
 }
 
 test "a message that's shortened to nothing stays, and gives back its block" {
-  var fs = boards()
+  var fs = boards(message: "Hello, world")
   free = fs.free_space()
   fs.shorten("a/1", 0)
   expect fs.list("a") == [Entry { name: "1", kind: :file(0) }] and fs.read("a/1") == []
@@ -72,8 +62,8 @@ test "a message that's shortened to nothing stays, and gives back its block" {
 }
 
 test "a large message gives back its indirect blocks, level by level" {
-  var fs = boards()
-  (free, bytes) = (fs.free_space().blocks, text(20_000_000))
+  var fs = boards(message: "Hello, world")
+  (free, bytes) = (fs.free_space().blocks, counting_bytes(20_000_000))
   fs.create("b/1", bytes)
   fs.sync()
   expect free - fs.free_space().blocks == 4889
@@ -87,8 +77,8 @@ test "a large message gives back its indirect blocks, level by level" {
 }
 
 test "a message can be shortened on a full disk" {
-  var fs = boards()
-  fs.create("b/1", text(20_000))
+  var fs = boards(message: "Hello, world")
+  fs.create("b/1", counting_bytes(20_000))
   fs.make_directory("filler")
   count = fs.free_space().inodes
   for n in 0..count { fs.create("filler/{n}") }
@@ -98,18 +88,18 @@ test "a message can be shortened on a full disk" {
   expect fs.free_space() == FreeSpace { blocks: 0, inodes: 0 }
 
   for size in [17_000, 100] { fs.shorten("b/1", size) }
-  expect fs.read("b/1") == text(100)
+  expect fs.read("b/1") == counting_bytes(100)
 
   // A call that's short of space can have those blocks without the caller's sync.
   var unsynced = copy fs
-  expect unsynced.append("a/1", text(20_000)) succeeds
+  expect unsynced.append("a/1", counting_bytes(20_000)) succeeds
   fs.sync()
   expect fs.free_space() == FreeSpace { blocks: 5, inodes: 0 }
 }
 
 test "cutting off many more blocks than the cache holds makes no write" {
-  var fs = boards()
-  fs.create("b/1", text(5_000_000))
+  var fs = boards(message: "Hello, world")
+  fs.create("b/1", counting_bytes(5_000_000))
   fs.sync()
   fs = spool.mount(fs.pull_plug(), cache_blocks: 16)
   writes = fs.disk().writes
@@ -118,7 +108,7 @@ test "cutting off many more blocks than the cache holds makes no write" {
 }
 
 test "many shortenings with no sync keep their records within bounds" {
-  var fs = boards()
+  var fs = boards(message: "Hello, world")
   for n in 0..100 { fs.create("b/{n}", "Hello") }
   fs.sync()
   fs = spool.mount(fs.pull_plug(), cache_blocks: 8)
