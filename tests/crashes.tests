@@ -69,27 +69,34 @@ fn random_call(edit rng: Rng, model: Model, habits: Habits, sizes: Sizes) -> Cal
 
 fn random_cache_blocks(edit rng: Rng) -> Int { [1, 3, 8, 30, 200, 200][rng.below(6)] }
 
+// What may happen between two calls: up to `writes` tries at writing a block, and the chance of
+// each of the rest.
+data Upsets { writes: Int, starve: F64 = 0.0, sync: F64, sweep: F64 = 0.0, power_cut: F64 }
+
+// After a power cut, which may come during the last call too, the rig carries on with no repair.
+fn upset(edit rig: Rig, edit rng: Rng, upsets: Upsets) {
+  for _ in 0..rng.below(upsets.writes + 1) { rig.write_any(rng.below(1000)) }
+  if rng.chance(upsets.starve) { rig.starve_each_block() }
+  if rng.chance(upsets.sync) { rig.sync() }
+  if rng.chance(upsets.sweep) { rig.sweep() }
+  if rng.chance(upsets.power_cut) {
+    rig = rig.after_any_cut(edit rng, rig.fs.volume.cache.capacity)
+  }
+
+  rig.wrecks.clear()
+}
+
 fn run(take rig: Rig, edit rng: Rng, sizes: Sizes, rounds: Int) {
-  cache_blocks = rig.fs.volume.cache.capacity
   for _ in 0..rounds {
     habits = random_habits(edit rng)
-    eagerness = rng.below(5)
+    upsets = Upsets { writes: rng.below(5), sync: 0.05, sweep: 0.01, power_cut: 0.08 }
     for _ in 0..40 {
       rig.call(random_call(edit rng, rig.model, habits, sizes))
       if rng.chance(0.3) and random_file(edit rng, rig.model) is some(path) {
         if rng.chance(0.7) { rig.check_identity(path) } else { rig.check_all_names(path) }
       }
 
-      for _ in 0..rng.below(eagerness + 1) { rig.write_any(rng.below(1000)) }
-      if rng.chance(0.05) { rig.sync() }
-      if rng.chance(0.01) { rig.sweep() }
-
-      // Carry on with no repair from a power cut during any of that.
-      if rng.chance(0.08) {
-        rig = Rig.on(rng.choice(rig.wrecks) else rig.replica, cache_blocks)
-      }
-
-      rig.wrecks.clear()
+      upset(edit rig, edit rng, upsets)
     }
 
     rig.check_reads()
@@ -136,13 +143,7 @@ test "messages that are shortened and added to in turn are never a mix of two ve
       }
     )
 
-    for _ in 0..rng.below(6) { rig.write_any(rng.below(1000)) }
-    if rng.chance(0.1) { rig.sync() }
-    if rng.chance(0.1) {
-      rig = Rig.on(rng.choice(rig.wrecks) else rig.replica, cache_blocks)
-    }
-
-    rig.wrecks.clear()
+    upset(edit rig, edit rng, Upsets { writes: 5, sync: 0.1, power_cut: 0.1 })
   }
 
   rig.check_reads()
@@ -160,14 +161,7 @@ test "no message turns up at a path that it hasn't had, as directories move arou
   for step in 0..50 {
     call = random_call(edit rng, rig.model, habits, small)
     rig.call(if call is :create(path, _) { :create(path, "{step}".into_bytes()) } else { call })
-    for _ in 0..rng.below(3) { rig.write_any(rng.below(1000)) }
-    if rng.chance(0.1) { rig.starve_each_block() }
-    if rng.chance(0.1) { rig.sync() }
-    if rng.chance(0.05) {
-      rig = Rig.on(rng.choice(rig.wrecks) else rig.replica, cache_blocks)
-    }
-
-    rig.wrecks.clear()
+    upset(edit rig, edit rng, Upsets { writes: 2, starve: 0.1, sync: 0.1, power_cut: 0.05 })
   }
 
   rig.check_reads()
@@ -194,12 +188,13 @@ test "any call keeps the rules after a crash in a batch, even if it's refused" (
     rig.call(call)
 
     // Directories move on the disk one at a time, so each stale name takes a power cut of its own.
-    if has_directories and is_moved { rig = Rig.on(rng.choice(rig.wrecks) else rig.replica, 200) }
+    if has_directories and is_moved { rig = rig.after_any_cut(edit rng, 200) }
   }
 
   rig.sync()
 
-  crashed = Rig.on(rng.choice(rig.wrecks) else rig.replica, rng.between(1, 3))
+  cache_blocks = rng.between(1, 3)
+  crashed = rig.after_any_cut(edit rng, cache_blocks)
   for path in ["/old", "/new"] {
     for call in [Call.delete(path), :rename(path, "/other"), :create("{path}/m", [1])] {
       var tried = copy crashed

@@ -14,19 +14,11 @@ fn spacer(name: Str) -> List<Call> { List.filled_by(4, n => Call.create("/{name}
 
 // Returns the disk after each write that the risky calls lead to. The rig has audited them all.
 fn wrecks(synced: [Call], risky: [Call], seed: Int) -> List<Disk> {
-  var rig = Rig.new(block_count, 200), rng = random.new(seed)
+  var rig = Rig.new(block_count, 200)
   for call in synced { rig.call(call) }
   rig.sync()
   rig.wrecks.clear()
-
-  for call in risky {
-    expect rig.model.refusal(call) is none
-    rig.call(call)
-  }
-
-  if seed == 0 { rig.starve_each_block() }
-  for _ in 0..40 { rig.write_any(rng.below(1000)) }
-  rig.sync()
+  rig.try_order(risky, seed, early_writes: 40)
   rig.wrecks
 }
 

@@ -18,21 +18,13 @@ fn creates(count: Size, name: fn(Int) -> Text) -> List<Call> {
 
 fn root_height(rig: Rig) -> Int { height(rig.fs.volume, rig.fs.volume.layout.data_start) }
 
-// Audits each write that the risky calls lead to, with each block held back in turn or in a random
-// order. Then it sweeps one of the disks that those left.
-fn try_orders(edit rig: Rig, risky: [Call], seed: Int) {
-  for call in risky {
-    expect rig.model.refusal(call) is none
-    rig.call(call)
-  }
-
-  var rng = random.new(seed)
-  if seed == 0 { rig.starve_each_block() }
-  for _ in 0..20 { rig.write_any(rng.below(1000)) }
-  rig.sync()
+// Audits each write that the risky calls lead to, and then sweeps one of the disks that those left.
+fn try_one_cut(edit rig: Rig, risky: [Call], seed: Int) {
+  rig.try_order(risky, seed, early_writes: 20)
   rig.check_reads()
+  expect not rig.wrecks.is_empty()
 
-  var wrecked = Rig.on(rng.choice(rig.wrecks) else panic("the calls wrote something"), 200)
+  var rng = random.new(seed), wrecked = rig.after_any_cut(edit rng, 200)
   wrecked.check_reads()
   wrecked.sweep()
 }
@@ -47,7 +39,7 @@ test "a leaf that's full of short names splits, as messages are renamed and dele
     :delete(short(200)),
     :create(short(301), text(20)),
   ]
-  try_orders(edit rig, risky, each(0..3))
+  try_one_cut(edit rig, risky, each(0..3))
   expect root_height(rig) == 2
 }
 
@@ -61,7 +53,7 @@ test "a tree of the longest names gains a level, as messages move within it" {
     :rename(longest(1), longest(134)),
     :delete(longest(133)),
   ]
-  try_orders(edit rig, risky, each(0..3))
+  try_one_cut(edit rig, risky, each(0..3))
   expect root_height(rig) == 3
 }
 
@@ -69,7 +61,7 @@ test "a leaf of the longest names is dropped while its messages are still moving
   var rig = Rig.after(creates(16, longest) + [:make_directory("/b")], 4096, 200)
   risky = List.filled_by(8, n => Call.rename(longest(8 + n), "/b{longest(n)}"))
   free = rig.fs.free_space()
-  try_orders(edit rig, risky, each(0..3))
+  try_one_cut(edit rig, risky, each(0..3))
   expect rig.fs.free_space().blocks == free.blocks + 1
 }
 
@@ -86,5 +78,5 @@ test "directories move and messages grow, with their inodes at the end of a full
     :create("/draft", text(30)),
     :rename("/draft", short(5)),
   ]
-  try_orders(edit rig, risky, each(0..3))
+  try_one_cut(edit rig, risky, each(0..3))
 }

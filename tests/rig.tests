@@ -1,6 +1,7 @@
 // Runs calls against the model, and audits the disk after every single write, since that's each
 // state that a power cut could leave.
 
+import random { Rng }
 import ../core/cache { flush_backward, is_within_bounds, replay_writes, touched_count, write_any }
 import ../core/disk { Disk, start_recording }
 import ../core/name_cache { footprint }
@@ -43,6 +44,11 @@ pub fn Rig.on(start: Disk, cache_blocks: CacheBlocks) -> Rig {
   found = audit(start)
   fs = spool.mount(recorded, cache_blocks)
   Rig { fs, replica: start, model: Model.of(found), has_leaked: found.leaks != Leaks {} }
+}
+
+// Starts again, with no repair, from a power cut during any of the writes in `wrecks`.
+pub fn Rig.after_any_cut(self, edit rng: Rng, cache_blocks: CacheBlocks) -> Rig {
+  Rig.on(rng.choice(@wrecks) else @replica, cache_blocks)
 }
 
 pub fn Rig.call(edit self, call: Call) {
@@ -162,6 +168,20 @@ pub fn Rig.starve_each_block(self) {
       }
     }
   }
+}
+
+// Makes some calls, none of which may be refused. Then it makes `early_writes` tries at writing a
+// block, in an order that `seed` chooses, and syncs. Seed 0 also holds back each block in turn.
+pub fn Rig.try_order(edit self, risky: [Call], seed: Int, early_writes: Size) {
+  for call in risky {
+    expect @model.refusal(call) is none
+    @call(call)
+  }
+
+  var rng = random.new(seed)
+  if seed == 0 { @starve_each_block() }
+  for _ in 0..early_writes { @write_any(rng.below(1000)) }
+  @sync()
 }
 
 fn Rig.check_writes(edit self) {
