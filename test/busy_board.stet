@@ -3,6 +3,7 @@
 
 import random { Rng }
 import spool { Disk, FileSystem }
+import ./harness { Failed }
 
 const board_count = 50
 const kept = 100_000
@@ -22,8 +23,6 @@ type Site {
   messages: List<Message>,  // Those that are kept, each at its number modulo `kept`.
   bytes_read: Int = 0,
 }
-
-data Failed { why: Text }
 
 fn Site.new() -> Site {
   var rng = random.new(1), prose = List<u8>()
@@ -65,15 +64,13 @@ fn restart(take before: FileSystem, posted: Int) -> FileSystem {
   var fs = spool.mount(before.pull_plug()), listed = 0
   for board in 0..board_count { listed += fs.list("board-{board}").size - 1 }
   if listed != min(posted, kept) { fail Failed { why: "{listed} messages were listed" } }
-  if fs.sweep() != spool.Repairs {} { fail Failed { why: "a synced disk needed repairs" } }
+  harness.expect_no_repairs(edit fs)
   fs
 }
 
 fn main() {
   count = Env.args().first()?.to_int() else 1_000_000
-  var disk = Disk.new(block_count: 200_000)
-  spool.format(edit disk)
-  var fs = spool.mount(disk), site = Site()
+  var fs = harness.fresh(Disk.new(block_count: 200_000)), site = Site()
   fs.make_directory("drafts")
   for board in 0..board_count {
     fs.make_directory("board-{board}")

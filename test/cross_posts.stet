@@ -1,17 +1,15 @@
 // Posts a hundred thousand messages to three boards each, and then one message under a hundred
 // thousand names, and checks the time and the writes.
 
-import spool { Disk, FileSystem, Repairs }
+import spool { Disk, FileSystem }
+import ./harness { Failed, Limits }
 
 const message_count = 100_000
 const board_count = 20
-const time_limit = 30s
 
 // A message expires once `kept` newer ones have been posted. Its names are then deleted one by one,
 // unless it's withdrawn.
 data Load { title: Text, kept: Int, is_withdrawn: Bool = false, write_limit: Int }
-
-data Failed { why: Text }
 
 fn path_of(number: Int, offset: Int) -> Text {
   "board-{(number + offset) % board_count}/{number.zero_pad(6)}"
@@ -53,29 +51,21 @@ fn expect_names(count: Int, expected: Int) {
 }
 
 // `work` leaves `kept` messages.
-fn run(
+fn check_load(
   title: Str,
   kept: Int,
   write_limit: Int,
   work: fn(edit FileSystem) fails spool.Error | Failed,
 ) {
-  var disk = Disk.new(60_000)
-  spool.format(edit disk)
-  formatting = disk.writes
-  var fs = spool.mount(disk)
-  start = Clock.monotonic()
+  var fs = harness.fresh(Disk.new(60_000))
   for board in 0..board_count { fs.make_directory("board-{board}") }
   empty = fs.free_space()
-  work(edit fs)
-  fs.sync()
-
-  (time, writes) = (Clock.monotonic() - start, fs.disk().writes - formatting)
-  Console.print("{title}: {writes.with_commas()} writes, {time.ms()} ms")
-  if time > time_limit { fail Failed { why: "it took {time}" } }
-  if writes >= write_limit { fail Failed { why: "it took {writes} writes" } }
-  if empty.inodes - fs.free_space().inodes != kept or fs.sweep() != Repairs {} {
+  _ = harness.measure(title, edit fs, Limits { writes: write_limit }, work)
+  if empty.inodes - fs.free_space().inodes != kept {
     fail Failed { why: "space leaked without a crash" }
   }
+
+  harness.expect_no_repairs(edit fs)
 }
 
 fn main() {
@@ -85,8 +75,8 @@ fn main() {
     Load { title: "deleted as soon as they're posted", kept: 0, write_limit: 300_000 },
     Load { title: "withdrawn after 100 more", kept: 100, is_withdrawn: true, write_limit: 160_000 },
   ] {
-    run(load.title, load.kept, load.write_limit, (edit fs) => post_and_expire(edit fs, load))
+    check_load(load.title, load.kept, load.write_limit, (edit fs) => post_and_expire(edit fs, load))
   }
 
-  run("one message with 100,000 names", 0, 10_000, name_one_message_often)
+  check_load("one message with 100,000 names", 0, 10_000, name_one_message_often)
 }

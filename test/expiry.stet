@@ -1,12 +1,10 @@
 // Expires a hundred thousand messages in the ways that a board may choose to, and checks the time
 // and the writes.
 
-import spool { Disk, FileSystem, Repairs }
+import spool { Disk, FileSystem }
+import ./harness { Failed, Limits }
 
 const message_count = 100_000
-const time_limit = 15s
-
-data Failed { why: Text }
 
 fn by_free_space(edit fs: FileSystem) {
   fs.make_directory("b")
@@ -47,32 +45,23 @@ fn by_withdrawal(edit fs: FileSystem) {
   }
 }
 
-fn run(
+fn check_load(
   title: Str,
   take disk: Disk,
   write_limit: Int,
   work: fn(edit FileSystem) fails spool.Error | Failed,
 ) {
-  spool.format(edit disk)
-  formatting = disk.writes
-  var fs = spool.mount(disk)
-  start = Clock.monotonic()
-  work(edit fs)
-  fs.sync()
-
-  (time, writes) = (Clock.monotonic() - start, fs.disk().writes - formatting)
-  Console.print("{title}: {writes.with_commas()} writes, {time.ms()} ms")
-  if time > time_limit { fail Failed { why: "it took {time}" } }
-  if writes >= write_limit { fail Failed { why: "it took {writes} writes" } }
-  if fs.sweep() != Repairs {} { fail Failed { why: "space leaked without a crash" } }
+  var fs = harness.fresh(disk)
+  _ = harness.measure(title, edit fs, Limits { time: 15s, writes: write_limit }, work)
+  harness.expect_no_repairs(edit fs)
 }
 
 fn main() {
-  run("keeping 100 blocks free", Disk.new(10_000), 150_000, by_free_space)
+  check_load("keeping 100 blocks free", Disk.new(10_000), 150_000, by_free_space)
   for kept in [10_000, 1000] {
     title = "posting newest first, and keeping {kept.with_commas()}"
-    run(title, Disk.new(1_000_000, 128), 700_000, (edit fs) => newest_first(edit fs, kept))
+    check_load(title, Disk.new(1_000_000, 128), 700_000, (edit fs) => newest_first(edit fs, kept))
   }
 
-  run("withdrawing each", Disk.new(200_000), 120_000, by_withdrawal)
+  check_load("withdrawing each", Disk.new(200_000), 120_000, by_withdrawal)
 }

@@ -3,9 +3,9 @@
 
 import random
 import spool { Disk, FileSystem }
+import ./harness { Failed, Limits }
 
 const message_count = 100_000
-const time_limit = 30s
 
 // A message expires once `kept` newer ones have been posted. A draft is written and then renamed.
 data Load {
@@ -15,8 +15,6 @@ data Load {
   is_shuffled: Bool = false,
   has_drafts: Bool = false,
 }
-
-data Failed { why: Text }
 
 fn path_of(load: Load, number: Int) -> Text {
   name = if load.is_shuffled { random.new(number).next().hex(16) } else { number.zero_pad(6) }
@@ -31,16 +29,22 @@ fn body_of(number: Int) -> Text {
 
 // Returns the number of disk writes. Syncing after each call stands in for flushing every change,
 // and needs fewer writes than that would, since a call makes several changes.
-fn run(load: Load, syncs_every_call: Bool) -> Int {
-  var disk = Disk.new(u32(load.kept + 10_000))
-  spool.format(edit disk)
-  formatting = disk.writes
-  var fs = spool.mount(disk)
-  start = Clock.monotonic()
+fn count_writes(load: Load, syncs_every_call: Bool) -> Int {
+  var fs = harness.fresh(Disk.new(u32(load.kept + 10_000)))
   fs.make_directory("drafts")
   for board in 0..load.boards { fs.make_directory("board-{board}") }
   empty = fs.free_space()
 
+  policy = if syncs_every_call { "  syncing every call" } else { "  soft updates" }
+  writes = harness.measure(policy, edit fs, Limits {}, (edit same) => {
+    post_and_expire(edit same, load, syncs_every_call)
+  })
+
+  if fs.free_space() != empty { fail Failed { why: "space leaked without a crash" } }
+  writes
+}
+
+fn post_and_expire(edit fs: FileSystem, load: Load, syncs_every_call: Bool) {
   for number in 0..message_count + load.kept {
     if number < message_count {
       path = if load.has_drafts { "drafts/{number}" } else { path_of(load, number) }
@@ -55,16 +59,6 @@ fn run(load: Load, syncs_every_call: Bool) -> Int {
     if number >= load.kept { expire(edit fs, load, number - load.kept) }
     if syncs_every_call { fs.sync() }
   }
-
-  fs.sync()
-  (time, writes) = (Clock.monotonic() - start, fs.disk().writes - formatting)
-  policy = if syncs_every_call { "syncing every call" } else { "soft updates" }
-  Console.print(
-    "  {policy}: {writes.with_commas()} writes, {fs.activity().rollbacks} rolled back, {time.ms()} ms"
-  )
-  if time > time_limit { fail Failed { why: "it took {time}" } }
-  if fs.free_space() != empty { fail Failed { why: "space leaked without a crash" } }
-  writes
 }
 
 fn expire(edit fs: FileSystem, load: Load, number: Int) {
@@ -89,7 +83,7 @@ fn main() {
     },
   ] {
     Console.print(load.title)
-    (soft, eager) = (run(load, false), run(load, true))
+    (soft, eager) = (count_writes(load, false), count_writes(load, true))
     if soft * 4 > eager {
       fail Failed { why: "{soft} writes isn't far fewer than {eager}" }
     }

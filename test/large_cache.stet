@@ -2,30 +2,23 @@
 // checks the time. Each new folder waits for the one before, so the sync finds all the members'
 // directories in one cycle.
 
-import spool { Disk }
+import spool { Disk, FileSystem }
+import ./harness { Failed, Limits }
 
 const member_count = 100_000
 const folders: List<Text> = ["inbox", "sent"]
-const time_limit = 30s
 
-data Failed { why: Text }
-
-fn main() {
-  var disk = Disk.new(400_000, 512)
-  spool.format(edit disk)
-  var fs = spool.mount(disk, cache_blocks: 400_000)
-  for member in 0..member_count { fs.make_directory("{member}") }
-  fs.sync()
-
-  start = Clock.monotonic()
+fn make_folders(edit fs: FileSystem) {
   for folder in folders {
     for member in 0..member_count { fs.make_directory("{member}/{folder}") }
   }
+}
 
+fn main() {
+  var fs = harness.fresh(Disk.new(400_000, 512), cache_blocks: 400_000)
+  for member in 0..member_count { fs.make_directory("{member}") }
   fs.sync()
-  time = Clock.monotonic() - start
-  Console.print("{fs.activity().rollbacks.with_commas()} writes rolled back, {time.ms()} ms")
-  if time > time_limit { fail Failed { why: "it took {time}" } }
+  _ = harness.measure("two folders each", edit fs, Limits {}, make_folders)
 
   fs = spool.mount(fs.pull_plug())
   for member in 0..member_count {

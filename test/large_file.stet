@@ -4,11 +4,10 @@
 
 import random
 import spool { BlockSize, Disk, FileSystem }
+import ./harness { Failed }
 
 // The append starts a little before `size`, and ends a little after it. The shortening undoes that.
 data Edge { block_size: BlockSize, size: Size }
-
-data Failed { why: Text }
 
 fn cross_both_ways(edge: Edge) {
   (start, end) = (edge.size - edge.block_size - 5, edge.size + edge.block_size + 5)
@@ -28,9 +27,8 @@ fn try_every_cut(
   versions: [List<u8>],
   change: fn(edit FileSystem) fails spool.Error,
 ) {
-  var disk = Disk.new(u32(2 * edge.size / edge.block_size), edge.block_size)
-  spool.format(edit disk, inodes: 2)
-  var fs = spool.mount(disk)
+  disk = Disk.new(u32(2 * edge.size / edge.block_size), edge.block_size)
+  var fs = harness.fresh(disk, inodes: 2)
   empty = fs.free_space()
   fs.create("log", versions[0])
   fs.sync()
