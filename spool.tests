@@ -5,6 +5,19 @@ fn small(block_count: u32 = 200, inodes: InodeCount = 50) -> FileSystem {
   fresh(block_count: block_count, block_size: 512, inodes: inodes)
 }
 
+// What the error that `call` fails with prints as.
+fn complaint(call: fn() fails Error) -> Text? {
+  call() catch error { return "{error}" }
+  none
+}
+
+// The number of disk reads that it takes to read some of a file.
+fn disk_reads(edit fs: FileSystem, path: Str, offset: Size = 0, limit: Size? = none) -> Int {
+  before = fs.disk().reads
+  _ = fs.read(path, offset, limit)
+  fs.disk().reads - before
+}
+
 test "what was synced survives pulling the plug, and later work may not" {
   var fs = small()
   fs.make_directory("general")
@@ -24,6 +37,15 @@ test "part of a file can be read" {
   fs.create("m", "0123456789")
   expect fs.read("m", 3, 4) == "3456".bytes and fs.read("m", 8) == "89".bytes
   expect fs.read("m", 8, 1 << 56) == "89".bytes and fs.read("m", 1 << 56) == []
+}
+
+test "a new message leaves the cache at a sync, and reading it doesn't bring it back" {
+  var fs = fresh()
+  fs.create("m", [1; 10_000])
+  expect disk_reads(edit fs, "m") == 0
+  fs.sync()
+  for _ in 0..2 { expect disk_reads(edit fs, "m") == 3 }
+  expect disk_reads(edit fs, "m", offset: 4096, limit: 1) == 1
 }
 
 test "extra slashes mean nothing, and a name can be any other text that fits" {
@@ -83,6 +105,17 @@ test "a full disk can be reused as soon as something is deleted, with no sync" {
     expect fs.free_space() == FreeSpace { blocks: 0, inodes: 0 }
     fs.delete("m")
   }
+}
+
+test "the only inode can be reused as soon as its message is withdrawn, with no sync" {
+  var fs = fresh(block_count: 100, inodes: 2)
+  fs.create("m", "Hello")
+  number = fs.identify("m").number
+  expect complaint(() => fs.create("n", "Hello")) == "there are no free inodes"
+  expect fs.withdraw("m") == 1
+  fs.create("n", "Other")
+  expect fs.read("n") == "Other".bytes and fs.identify("n") == Identity { number, names: 1 }
+  expect complaint(() => { _ = fs.read("m") }) == "there's no such file or directory"
 }
 
 test "the backlog stays bounded when deletions alone would never fill the cache" {
@@ -223,4 +256,35 @@ test "a disk has to be large enough, and formatted" {
   var disk = Disk.new(each(0, 4))
   expect format(edit disk) fails :disk_too_small
   expect mount(disk) fails :not_formatted
+}
+
+test "a copy of a disk is a disk of its own" {
+  var original = Disk.new(10_000)
+  format(edit original)
+  var on_copy = mount(copy original)
+  on_copy.create("m", "Hello")
+  on_copy.sync()
+
+  var on_original = mount(original)
+  expect on_original.list("/") == []
+  on_copy = mount(on_copy.pull_plug())
+  expect on_copy.read("m") == "Hello".bytes
+}
+
+test "formatting a disk again destroys its file system with the first write, and not before" {
+  var fs = fresh()
+  fs.create("m", "Hello")
+  fs.sync()
+  var disk = fs.pull_plug()
+  writes = each(0, 1)
+  disk.cut_power_after(writes)
+  expect complaint(() => format(edit disk)) == "the disk has lost power"
+
+  disk.restore_power()
+  if writes == 0 {
+    fs = mount(disk)
+    expect fs.read("m") == "Hello".bytes
+  } else {
+    expect complaint(() => { _ = mount(disk) }) == "the disk has no file system on it"
+  }
 }

@@ -174,6 +174,21 @@ test "two names that a crash left are one message" {
   expect with_both > 0
 }
 
+test "a message whose count a crash left too high is withdrawn, and a sweep gets its space back" {
+  var fs = boards()
+  fs.cross_post("a/1", ["b/1"])
+  fs.cut_power_after(1)
+  expect fs.sync() fails :power_cut
+
+  fs = spool.mount(fs.pull_plug())
+  mounted = fs.free_space()
+  expect fs.identify("a/1").names == 2 and fs.find_all_names("a/1") == ["a/1"]
+  expect fs.withdraw("a/1") == 1
+  fs.sync()
+  expect gain(fs, mounted) == (0, 0)
+  expect fs.sweep() == Repairs { blocks_freed: 1, inodes_freed: 1 }
+}
+
 test "finding all names reads no message, and pushes no change out of a small cache" {
   var fs = fresh(["a"], block_count: 2000, block_size: 512, cache_blocks: 16)
   for n in 0..1000 { fs.create("a/{n}", "Hello") }

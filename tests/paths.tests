@@ -1,6 +1,7 @@
-// Where a power cut can leave a message when a directory moves, through the public calls.
+// What a power cut can leave when a directory moves, through the public calls.
 
-import ./helpers { after_each_cut, fresh, present }
+import ../spool { FileSystem, Repairs }
+import ./helpers { after_each_cut, fresh, gain, present }
 
 test "a message that was moved out of a directory doesn't go with it when that moves" {
   var start = fresh(["queue", "rejected"])
@@ -51,4 +52,35 @@ test "a message that's posted in a directory that has moved is never where that 
 
   for edit fs in wrecks { expect present(edit fs, ["public/talk/2"]) == [] }
   expect wrecks[wrecks.size - 1].read("talk/2") == "Secret!".bytes
+}
+
+// The power fails once a/d has moved to b/d, and before its old name has been removed.
+fn with_a_stale_name() -> FileSystem {
+  var fs = fresh(["a", "b", "a/d"])
+  fs.create("a/d/1", "Hello")
+  fs.sync()
+  fs.rename("a/d", "b/d")
+  spool.mount(fs.pull_plug())
+}
+
+test "a stale name doesn't show, and a new message can take it with no sweep" {
+  var fs = with_a_stale_name()
+  expect fs.list("a") == []
+  var swept = copy fs
+  expect swept.sweep() == Repairs { stale_names_removed: 1 }
+
+  fs.create("a/d", "New")
+  expect fs.read("a/d") == "New".bytes and fs.read("b/d/1") == "Hello".bytes
+  expect fs.sweep() == Repairs {}
+}
+
+test "a stale name keeps a deleted directory's space until its own directory goes" {
+  var fs = with_a_stale_name()
+  mounted = fs.free_space()
+  for path in ["b/d/1", "b/d"] { fs.delete(path) }
+  expect gain(fs, mounted) == (1, 1)
+  fs.sync()
+  expect gain(fs, mounted) == (1, 1)
+  fs.delete("a")
+  expect gain(fs, mounted) == (3, 3) and fs.sweep() == Repairs {}
 }
