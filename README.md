@@ -114,7 +114,7 @@ Two gaps apply to all of these. They don't say that a call ends, or that it does
 - No change is written before the changes that it was told to wait for, or before an earlier change to its own block. Changes never wait for each other in a cycle.
 - The disk has each block as its last written change left it, or as it was at the mount if there's none. So even a block that's rolled back is written as it once was.
 - A read of a block sees every change to it so far, and no block is in the cache twice.
-- After a `sync` or a `sweep` that succeeds, the disk has every change that the cache was given. The newest file's name is held outside the cache at first. It's proved that a `sync` stops holding it, and only tested that the name goes into its directory.
+- After a `sync` or a `sweep` that succeeds, the disk has every change that the cache was given. The newest file's name is deferred, outside the cache, at first. It's proved that a `sync` stops deferring it, and only tested that the name goes into its directory.
 - It holds at most `cache_blocks` blocks, and its dependency records take at most half as many bytes as that many blocks. This doesn't bound all memory. It leaves out spare room in lists, and what NOTES.md lists as beyond the cache.
 
 **Directories.** Each is a tree of blocks, called nodes, with the names in its leaves. These rules are about single steps, on nodes that are well formed and in order.

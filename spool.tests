@@ -167,7 +167,7 @@ test "a file can be renamed, to itself or over another" {
   expect fs.rename("d/b", "/") fails :is_root
 }
 
-test "the newest file is there for every call, though its name is held back" {
+test "the newest file is there for every call, though its name is deferred" {
   var fs = small()
   for path in ["d", "e"] { fs.make_directory(path) }
   name = each("m", "too-long-for-the-name-cache")

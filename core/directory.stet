@@ -14,7 +14,7 @@ import ./errors { Error }
 import ./newest
 import ./node { Record, Target }
 import ./specs/node_format {
-  Entry, belongs_at, count_of, entries_of, entry_of, first_named, is_ordered, is_sound,
+  Entry, count_of, entries_of, entry_of, first_named, is_ordered, is_sound,
 }
 import ./reclaim
 import ./specs/tree_format { Blocks }
@@ -69,7 +69,7 @@ pub fn trail_to(edit volume: Volume, root: Block, name: [u8]) -> Trail {
     }
   }
 
-  newest.list_in(edit volume, root)
+  newest.insert_if_in(edit volume, root)
   spec blocks = Blocks.of(volume.cache)
   var trail = Trail {
     branches: [],
@@ -90,7 +90,7 @@ pub fn trail_to(edit volume: Volume, root: Block, name: [u8]) -> Trail {
       }
     }
 
-    next = follow(edit volume, block, name, edit trail)
+    next = descend(edit volume, block, name, edit trail)
   }
 
   prove every height: Size {
@@ -110,7 +110,7 @@ pub fn trail_to(edit volume: Volume, root: Block, name: [u8]) -> Trail {
 }
 
 // Adds a node to a trail, and returns the next, or none if this is its leaf.
-inline fn follow(edit volume: Volume, block: Block, name: [u8], edit trail: Trail) -> Block? {
+inline fn descend(edit volume: Volume, block: Block, name: [u8], edit trail: Trail) -> Block? {
   spec blocks = Blocks.of(old volume.cache)
   proved require trail.found is none
   claim identical(Blocks.of(volume.cache), blocks)
@@ -158,7 +158,7 @@ inline fn follow(edit volume: Volume, block: Block, name: [u8], edit trail: Trai
 
 // Shows `visit` a copy of each leaf, in order of name. It mustn't change this directory.
 pub fn each_leaf(edit volume: Volume, root: Block, visit: fn(edit Volume, [u8]) fails Error) {
-  newest.list_in(edit volume, root)
+  newest.insert_if_in(edit volume, root)
   var unvisited: List<Block> = [root], bytes = List<u8>()
   while unvisited.pop() is some(block) {
     bytes.clear()

@@ -1,7 +1,7 @@
 // Follows a path to what it names, by way of the name cache.
 //
 // Whatever removes a name has to `forget` it, and whatever gives one a new target, or changes a
-// small file, has to `remember` that.
+// cacheable file, has to `remember` that.
 
 import ./directory { Trail }
 import ./disk { Block }
@@ -21,13 +21,13 @@ pub data Place {
   found: Found?,
 }
 
-// A file, and one of its names. `is_small` is whether the name cache may have its contents.
+// A file, and one of its names. `is_cacheable` is whether the name cache may have its contents.
 pub data NamedFile {
   parent: Block,
   name: [u8],
   number: InodeNumber,
   contents: File,
-  is_small: Bool,
+  is_cacheable: Bool,
 }
 
 // Returns none for the root directory, which isn't in any other.
@@ -64,15 +64,15 @@ pub inline fn existing_file(edit volume: Volume, path: [u8]) -> NamedFile {
 
   (parent, name) = walk(edit volume, path, _ => {}) else fail Error.is_a_directory
   known = resolve(edit volume, parent, name, path)
-  is_small = known.kind == :small_file
-  contents = if is_small {
+  is_cacheable = known.kind == :cacheable_file
+  contents = if is_cacheable {
     File { size: known.size, roots: [known.block, 0, 0, 0] }
   } else {
     :file(other) = volume.inode(known.number).body else fail Error.is_a_directory
     other
   }
 
-  NamedFile { parent, name, number: known.number, contents, is_small }
+  NamedFile { parent, name, number: known.number, contents, is_cacheable }
 }
 
 // Whether a directory is one of those that a path's last name is in.
@@ -92,22 +92,22 @@ pub inline fn follow(edit volume: Volume, entry: Target) -> Found? {
 
 pub inline fn remember(edit volume: Volume, parent: Block, name: [u8], found: Found) {
   if Key.of(parent, name) is some(key) {
-    volume.names.put(key, summarise(found, volume.block_size()))
+    volume.name_cache.put(key, summarise(found, volume.block_size()))
   }
 }
 
 pub inline fn forget(edit volume: Volume, parent: Block, name: [u8]) {
-  if Key.of(parent, name) is some(key) { volume.names.put(key, unknown) }
+  if Key.of(parent, name) is some(key) { volume.name_cache.put(key, unknown) }
 }
 
 // A file with one link has one name, which a cross-post forgets before it adds another. So nothing
-// changes a small file except by that name.
+// changes a cacheable file except by that name.
 inline fn summarise(found: Found, block_size: Size) -> Known {
   number = found.number
   match found.inode.body {
     :directory(inner) => Known { kind: :directory, number, block: inner.root }
     :file(small) if found.inode.links == 1 and small.size <= block_size => {
-      Known { kind: :small_file, number, block: small.roots[0], size: u16(small.size) }
+      Known { kind: :cacheable_file, number, block: small.roots[0], size: u16(small.size) }
     }
     :file(_) => Known { kind: :other_file, number }
   }
@@ -140,7 +140,7 @@ inline fn after_slashes(path: [u8], start: Size) -> Size {
 
 // Looks up one of a path's names, and fails if it isn't there.
 inline fn resolve(edit volume: Volume, parent: Block, name: [u8], path: [u8]) -> Known {
-  known = if Key.of(parent, name) is some(key) { volume.names.get(key) } else { unknown }
+  known = if Key.of(parent, name) is some(key) { volume.name_cache.get(key) } else { unknown }
   if known.kind != :unknown { known } else { search(edit volume, parent, name, path) }
 }
 

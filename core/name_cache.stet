@@ -7,16 +7,16 @@ import ./disk { Block }
 import ./inode { InodeNumber }
 
 // A longer name is looked up in its directory each time.
-pub const max_name_size = 16
+pub const max_cached_name_size = 16
 
 // A name in the directory whose root is `parent`.
 pub type Key { low: u64, high: u64, parent: Block, size: u8 }
 
-// A small file has no other name, and no more than one block, so that all it holds can be kept
-// here.
-pub type Kind = unknown | directory | small_file | other_file
+// A file is cacheable if it has no other name and no more than one block, since all that its inode
+// says can then be kept here.
+pub type Kind = unknown | directory | cacheable_file | other_file
 
-// `block` is a directory's root or a small file's block, and `size` is a small file's.
+// `block` is a directory's root or a cacheable file's block, and `size` is such a file's.
 pub data Known { kind: Kind, number: InodeNumber = 0, block: Block = 0, size: u16 = 0 }
 
 pub const unknown = Known { kind: :unknown }
@@ -83,14 +83,15 @@ pub fn NameCache.new(max_size: Int) -> NameCache {
 
 // Returns none for a name that's too long to be remembered.
 pub inline fn Key.of(parent: Block, name: [u8]) -> Key? {
-  if name.size > max_name_size { return none }
+  if name.size > max_cached_name_size { return none }
   high = if name.size > 8 { name.load_le64(name.size - 8) } else { 0 }
   Key { low: name.load_le64_padded(), high, parent, size: u8(name.size) }
 }
 
 // No two names share a key.
 pub proof fn keys_differ(parent: Block, name: [u8], other_parent: Block, other_name: [u8]) {
-  require name.size <= max_name_size, Key.of(parent, name) == Key.of(other_parent, other_name)
+  require name.size <= max_cached_name_size,
+    Key.of(parent, name) == Key.of(other_parent, other_name)
   claim parent == other_parent and name == other_name
 }
 

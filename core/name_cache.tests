@@ -5,7 +5,7 @@ pub fn footprint(names: NameCache) -> Int { names.slots.size * slot_footprint }
 fn key_of(parent: Block, name: [u8]) -> Key { Key.of(parent, name) else panic("the name is short") }
 
 test "names that differ anywhere have different keys" {
-  size = each(1..=max_name_size)
+  size = each(1..=max_cached_name_size)
   name = List.filled(size, u8(0))
   for at in 0..size {
     var other = copy name
@@ -14,7 +14,7 @@ test "names that differ anywhere have different keys" {
   }
 
   expect key_of(1, name[1..]) != key_of(1, name) and key_of(2, name) != key_of(1, name)
-  expect Key.of(1, [0; max_name_size + 1]) is none
+  expect Key.of(1, [0; max_cached_name_size + 1]) is none
 }
 
 // The plain version is a map, which never forgets.

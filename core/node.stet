@@ -7,8 +7,7 @@
 
 import ./held { patched }
 import ./specs/node_format as format {
-  Entry, count_of, entries_of, entry_of, first_named, heap_of, is_ordered, is_sound, name_of,
-  prefix_of,
+  Entry, count_of, entries_of, entry_of, first_named, is_ordered, is_sound, name_of, prefix_of,
 }
 
 pub const header_size = 6

@@ -25,7 +25,7 @@ pub fn create(edit volume: Volume, path: Str, bytes: [u8]) {
   (number, initialised) = volume.new_inode(:file(contents), after)
   lookup.remember(edit volume, place.parent, place.name, only_name(number, :file(contents)))
   if place.trail.found is none {
-    newest.hold(edit volume, place.parent, place.name, take place.trail, number, initialised)
+    newest.defer(edit volume, place.parent, place.name, take place.trail, number, initialised)
   } else {
     _ = link(edit volume, place, Target { number }, [initialised])
   }
@@ -52,7 +52,7 @@ pub fn append(edit volume: Volume, path: Str, bytes: [u8]) {
     grown = append_blocks(edit volume, found.number, found.contents, bytes)
   }
 
-  if found.is_small {
+  if found.is_cacheable {
     lookup.remember(edit volume, found.parent, found.name, only_name(found.number, :file(grown)))
   }
 }
@@ -100,7 +100,7 @@ pub fn shorten(edit volume: Volume, path: Str, size: Size) {
   file.protect_tail(edit volume, kept, after: shortened)
   if not dropped.is_empty() { volume.backlog.add(:free_blocks(dropped), after: shortened) }
   file.trim(edit volume, kept, [shortened], free_trimmed)
-  if found.is_small {
+  if found.is_cacheable {
     lookup.remember(edit volume, found.parent, found.name, only_name(found.number, :file(kept)))
   }
 }
@@ -222,7 +222,7 @@ pub fn rename(edit volume: Volume, old_path: Str, new_path: Str) {
 }
 
 // Gives a file its first name, once all that's been appended to it is on the disk. Returns false if
-// this isn't the newest file's held name, or if it's no longer held by the time that there's room.
+// this isn't the newest file's deferred name, or no longer is by the time that there's room.
 fn rename_newest(edit volume: Volume, parent: Block, name: [u8], new_path: Str) -> Bool {
   if volume.newest.named(parent, name) is none { return false }
   var destination = lookup.place(edit volume, new_path) else fail Error.is_root

@@ -135,13 +135,13 @@ pub inline fn catch_up(edit volume: Volume) {
   }
 }
 
-// Lists the newest name, finishes every job and writes every change.
+// Inserts the deferred name, finishes every job and writes every change.
 pub fn sync(edit volume: Volume) {
   claim if succeeds {
     volume.newest.is_empty() and volume.backlog.jobs.is_empty() and volume.cache.is_all_written()
   }
 
-  newest.list(edit volume)
+  newest.insert(edit volume)
   volume.cache.flush()
   while not volume.backlog.jobs.is_empty() {
     run_ready(edit volume)

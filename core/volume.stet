@@ -18,7 +18,7 @@ import ./tails { Tails }
 
 pub data Volume {
   cache: Cache,
-  names: NameCache,
+  name_cache: NameCache,
   layout: Layout,
   blocks: Bitmap,
   inodes: Bitmap,
@@ -59,7 +59,7 @@ pub fn Volume.mount(take disk: Disk, capacity: Capacity) -> Volume {
   areas = Layout.decode(cache.read(superblock, bytes => copy bytes), block_count, block_size)
   blocks = Bitmap.open(edit cache, areas.block_bitmap, areas.data_start + 1, block_count)
   inodes = Bitmap.open(edit cache, areas.inode_bitmap, root_directory + 1, areas.inode_count)
-  Volume { names: NameCache.new(cache.allowance), cache, layout: areas, blocks, inodes }
+  Volume { name_cache: NameCache.new(cache.allowance), cache, layout: areas, blocks, inodes }
 }
 
 pub fn Volume.block_size(self) -> Size { @cache.disk.block_size }

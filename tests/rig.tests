@@ -191,7 +191,7 @@ fn Rig.check_writes(edit self) {
   })
 
   expect is_within_bounds(@fs.volume.cache) and is_backlog_bounded(@fs.volume)
-  expect footprint(@fs.volume.names) <= @fs.volume.cache.capacity * @replica.block_size / 2
+  expect footprint(@fs.volume.name_cache) <= @fs.volume.cache.capacity * @replica.block_size / 2
 }
 
 // Reads everything through the file system's own calls.
