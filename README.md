@@ -59,12 +59,12 @@ Read core/ in this order. Each file begins with what it's responsible for.
 | disk, store | The simulated disk, and how its blocks are packed in memory |
 | cache, held, frame_table | Dependency records, rollback and the flushing policy |
 | layout, bitmap, inode, volume | What's where on the disk |
-| file, tails | Indirect blocks, and appends that have to wait for a shortening |
+| file | Indirect blocks |
 | node, directory | A B-tree for each directory |
 | reclaim | Frees that wait until nothing on the disk refers to them, and how much they come to |
 | lookup, name_cache | Paths, and what recent names lead to |
 | all_names | The search for a file's names |
-| operations, newest, arrivals | The order of each call's changes |
+| operations, newest, prerequisites | The order of each call's changes |
 | sweep | The repair |
 | specs/ | The words that claims use, and their lemmas. None of it runs |
 

@@ -41,7 +41,7 @@ pub inline fn append_in_place(edit volume: Volume, file: File, bytes: [u8]) -> M
 }
 
 inline fn append_to_block(edit volume: Volume, block: Block, used: Size, bytes: [u8]) -> Mark {
-  volume.cache.change(block, used, bytes, [volume.tails.of(block)])
+  volume.cache.change(block, used, bytes, [volume.prerequisites.of_append(block)])
 }
 
 // Returns the contents of a new file, on the same terms as `append`.
@@ -101,7 +101,7 @@ pub fn shortened(edit volume: Volume, file: File, size: Size) -> (File, List<Blo
 pub fn protect_tail(edit volume: Volume, file: File, after: Mark) {
   if file.size % volume.block_size() == 0 { return }
   block = data_block(edit volume, file, file.size - 1)
-  volume.tails.add(block, after)
+  volume.prerequisites.add_tail(block, after)
 }
 
 // Returns up to `limit` bytes, from `offset` on.

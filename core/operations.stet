@@ -128,7 +128,7 @@ pub fn cross_post(edit volume: Volume, path: Str, new_paths: [Text]) {
     }
 
     linked = link_file(edit volume, source.number, place)
-    volume.arrivals.add(source.number, linked)
+    volume.prerequisites.add_arrival(source.number, linked)
   }
 }
 
@@ -156,7 +156,7 @@ fn take_back(edit volume: Volume, names: [(Block, List<u8>)]) {
 pub fn delete(edit volume: Volume, path: Str) {
   place = lookup.place(edit volume, path) else fail Error.is_root
   found = place.found else fail Error.not_found
-  var after = volume.arrivals.of(found.number)
+  var after = volume.prerequisites.of_removal(found.number)
   if found.inode.body is :directory(doomed) {
     while directory.first_entry(edit volume, doomed.root) is some(entry) {
       if lookup.follow(edit volume, entry.target) is not none { fail Error.not_empty }
@@ -169,7 +169,7 @@ pub fn delete(edit volume: Volume, path: Str) {
 
   lookup.forget(edit volume, place.parent, place.name)
   removed = unlink(edit volume, place.trail, after)
-  volume.arrivals.note_removal(found.number, removed)
+  volume.prerequisites.note_removal(found.number, removed)
 }
 
 // The file is deleted from here on, so its names may go in any order.
@@ -284,9 +284,9 @@ fn link(edit volume: Volume, place: Place, target: Target, after: [Mark]) -> Mar
     place.trail.found else return directory.put(edit volume, place.trail, place.name, target, after)
 
   job = reclaim.job_for_entry(edit volume, replaced.number)
-  waits = after + volume.arrivals.of(replaced.number)
+  waits = after + volume.prerequisites.of_removal(replaced.number)
   linked = directory.put(edit volume, place.trail, place.name, target, waits)
-  volume.arrivals.note_removal(replaced.number, linked)
+  volume.prerequisites.note_removal(replaced.number, linked)
   volume.backlog.add(job, after: linked)
   linked
 }

@@ -4,20 +4,18 @@
 //
 // Callers count that space as free from the start, so each job says what it will give back.
 
-import ./arrivals { Arrivals }
 import ./cache { Mark }
 import ./disk { Block }
 import ./errors { Error }
 import ./file
 import ./inode { Body, InodeNumber }
 import ./newest
-import ./tails { Tails }
+import ./prerequisites { Prerequisites }
 import ./volume { Volume }
 
-// For each block that the cache can hold, there may be this many jobs, arrivals and tails.
-const jobs_per_frame = 4
-const arrivals_per_frame = 4
-const tails_per_frame = 4
+// For each block that the cache can hold, there may be this many jobs, and as many prerequisites of
+// each kind.
+const max_waiting_per_block = 4
 
 // An inode that has lost its last entry. `blocks` leaves out any that a crash left past its end.
 pub data Doomed { number: InodeNumber, body: Body, blocks: Size }
@@ -124,15 +122,11 @@ pub inline fn job_for_entry(edit volume: Volume, number: InodeNumber) -> Job {
   :clear_inode(Doomed { number, body: found.body, blocks })
 }
 
-// Runs the jobs that are ready, and keeps the backlog, the arrivals and the tails within their
-// bounds.
+// Runs the jobs that are ready, and keeps the backlog and the prerequisites within their bound.
 pub inline fn catch_up(edit volume: Volume) {
   run_ready(edit volume)
-  if volume.backlog.jobs.size > jobs_per_frame * volume.cache.capacity
-      or volume.arrivals.count > arrivals_per_frame * volume.cache.capacity
-      or volume.tails.count() > tails_per_frame * volume.cache.capacity {
-    sync(edit volume)
-  }
+  limit = max_waiting_per_block * volume.cache.capacity
+  if volume.backlog.jobs.size > limit or volume.prerequisites.exceed(limit) { sync(edit volume) }
 }
 
 // Inserts the deferred name, finishes every job and writes every change.
@@ -148,8 +142,7 @@ pub fn sync(edit volume: Volume) {
     volume.cache.flush()
   }
 
-  volume.arrivals = Arrivals()
-  volume.tails = Tails()
+  volume.prerequisites = Prerequisites()
 }
 
 // Fails unless this many blocks are free, counting those that the backlog is about to give back.

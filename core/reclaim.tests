@@ -1,11 +1,11 @@
 import ./cache { nothing }
 import ./inode { File }
+import ./prerequisites { counts }
 import ./volume { small_volume }
 
 pub fn is_backlog_bounded(volume: Volume) -> Bool {
-  volume.backlog.jobs.size <= jobs_per_frame * volume.cache.capacity
-    and volume.arrivals.count <= arrivals_per_frame * volume.cache.capacity
-    and volume.tails.count() <= tails_per_frame * volume.cache.capacity
+  (arrivals, tails) = counts(volume.prerequisites)
+  [volume.backlog.jobs.size, arrivals, tails].all(count => count <= 4 * volume.cache.capacity)
 }
 
 fn release_link(edit volume: Volume, number: InodeNumber, after: Mark) {

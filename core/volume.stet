@@ -1,7 +1,6 @@
 // A mounted disk: its cache, its allocators and its inode table.
 
 import bitset { BitSet }
-import ./arrivals { Arrivals }
 import ./bitmap { Bitmap }
 import ./cache { Cache, Capacity, Mark, nothing }
 import ./directory { Fingers }
@@ -13,8 +12,8 @@ import ./inode {
 import ./layout { InodeCount, Layout, inode_size, superblock }
 import ./name_cache { NameCache }
 import ./newest { Newest }
+import ./prerequisites { Prerequisites }
 import ./reclaim { Backlog }
-import ./tails { Tails }
 
 pub data Volume {
   cache: Cache,
@@ -25,8 +24,7 @@ pub data Volume {
   fingers: Fingers = Fingers(),
   newest: Newest = Newest(),
   backlog: Backlog = Backlog(),
-  arrivals: Arrivals = Arrivals(),
-  tails: Tails = Tails(),
+  prerequisites: Prerequisites = Prerequisites(),
   // The last change that gave a new directory its name. Each waits for the one before, and a move
   // is written at once, so once this is on the disk, every directory can be reached there.
   last_placement: Mark = nothing,
