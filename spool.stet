@@ -22,6 +22,7 @@ import ./core/node
 import ./core/operations
 import ./core/reclaim
 import ./core/sweep as sweeps
+import ./core/syncing
 import ./core/volume as volumes { Volume }
 
 pub type Disk = disks.Disk
@@ -169,7 +170,7 @@ pub fn FileSystem.sync(edit self) fails Error {
   claim if succeeds { @volume.backlog.blocks == 0 and @volume.backlog.inodes == 0 }
 
   @check_power()
-  reclaim.sync(edit @volume)
+  syncing.sync(edit @volume)
 }
 
 // Gets back the space that crashes have leaked, makes every link count exact, and syncs. It reads
@@ -213,7 +214,7 @@ pub fn FileSystem.max_name_size(self) -> Size { node.max_name_size(@volume.block
 fn FileSystem.change(edit self, operation: fn(edit Volume) fails Error) {
   @check_power()
   operation(edit @volume)
-  reclaim.catch_up(edit @volume)
+  syncing.catch_up(edit @volume)
 }
 
 fn FileSystem.body(edit self, path: Str) -> Body {

@@ -1,4 +1,4 @@
-import ./core/reclaim { is_backlog_bounded }
+import ./core/syncing { is_waiting_work_bounded }
 import ./tests/helpers { fresh, listed }
 
 fn small(block_count: u32 = 200, inodes: InodeCount = 50) -> FileSystem {
@@ -125,7 +125,7 @@ test "the backlog stays bounded when deletions alone would never fill the cache"
   fs = mount(fs.pull_plug(), cache_blocks: 8)
   for n in 0..36 {
     fs.delete("{n}")
-    expect is_backlog_bounded(fs.volume)
+    expect is_waiting_work_bounded(fs.volume)
   }
 
   expect fs.volume.inodes.free > 49 - 36
@@ -148,7 +148,7 @@ test "it stays bounded when a refused delete clears out the names that a crash l
   expect swept.sweep().stale_names_removed == 20
   fs = mount(fs.pull_plug(), cache_blocks: 2)
   expect fs.delete("old") fails :not_empty
-  expect is_backlog_bounded(fs.volume)
+  expect is_waiting_work_bounded(fs.volume)
 }
 
 test "a file can be renamed, to itself or over another" {

@@ -16,8 +16,8 @@ import ./node { Record, Target }
 import ./specs/node_format {
   Entry, count_of, entries_of, entry_of, first_named, is_ordered, is_sound,
 }
-import ./reclaim
 import ./specs/tree_format { Blocks }
+import ./syncing
 import ./volume { Volume }
 
 // A node on the way from the root to a leaf, and where a name belongs among its `count` records.
@@ -210,7 +210,7 @@ fn split_for(edit volume: Volume, edit trail: Trail, name: [u8]) {
     steps = trail.steps()
     var depth = steps.size - 1
     while depth > 0 and not has_room(edit volume, steps[depth - 1], longest) { depth -= 1 }
-    reclaim.need_blocks(edit volume, 2)
+    syncing.need_blocks(edit volume, 2)
     split(edit volume, steps[..depth], steps[depth].block)
     trail = trail_to(edit volume, steps[0].block, name)
   }

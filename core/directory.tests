@@ -47,12 +47,12 @@ test "a directory agrees with a map as it grows, and gives back its blocks as it
   var names = model.keys().sorted()
   expect entries(edit volume, root) == names.map(name => Record { name, target: model[name] })
   expect first_entry(edit volume, root)?.name == names[0]
-  reclaim.sync(edit volume)
+  syncing.sync(edit volume)
   expect blocks(edit volume, root).size == 1 + free - volume.blocks.free
 
   rng.shuffle(edit names)
   for name in names { remove_name(edit volume, root, name) }
-  reclaim.sync(edit volume)
+  syncing.sync(edit volume)
   expect first_entry(edit volume, root) is none and volume.blocks.free == free
 }
 

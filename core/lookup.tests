@@ -1,7 +1,7 @@
 import random { Rng }
 import ./volume { small_volume }
 import ./operations
-import ./reclaim
+import ./syncing
 
 // The plain version checks all of a path's names first, and then searches a directory for each.
 fn plain_existing(edit volume: Volume, path: Str) -> Inode {
@@ -48,7 +48,7 @@ fn change_anything(edit volume: Volume, edit rng: Rng) {
     4 => operations.delete(edit volume, path)
     5 => operations.cross_post(edit volume, path, [any_path(edit rng)])
     6 => { _ = operations.withdraw(edit volume, path) }
-    else => reclaim.sync(edit volume)
+    else => syncing.sync(edit volume)
   }
 }
 

@@ -15,6 +15,7 @@ import ./lookup { Found, Place }
 import ./newest
 import ./node { Target }
 import ./reclaim { Backlog }
+import ./syncing
 import ./volume { Volume }
 
 // The contents, then the inode, then the name.
@@ -60,7 +61,7 @@ pub fn append(edit volume: Volume, path: Str, bytes: [u8]) {
 fn append_blocks(edit volume: Volume, number: InodeNumber, contents: File, bytes: [u8]) -> File {
   block_size = volume.block_size()
   total = file.blocks_needed(contents.size + bytes.size, block_size)
-  reclaim.need_blocks(edit volume, total - file.blocks_needed(contents.size, block_size))
+  syncing.need_blocks(edit volume, total - file.blocks_needed(contents.size, block_size))
 
   var after = List<Mark>()
   grown = file.append(edit volume, contents, bytes, edit after)
@@ -72,7 +73,7 @@ fn append_blocks(edit volume: Volume, number: InodeNumber, contents: File, bytes
 // order, so an indirect block that's trimmed here is written before a later call can free it.
 pub fn shorten(edit volume: Volume, path: Str, size: Size) {
   // It neither asks for space nor takes any, and leaves all freeing to the backlog.
-  claim reclaim.need_blocks never called and reclaim.need_inode never called
+  claim syncing.need_blocks never called and syncing.need_inode never called
   claim Bitmap.allocate never called and Bitmap.release never called
 
   // A longer file's inode changes just once, and no pointer is cleared on the disk before it has.
@@ -148,7 +149,7 @@ fn free_names(edit volume: Volume, paths: [Text]) -> List<(Block, List<u8>)> {
 // synced too, or a power cut could bring back names that were refused.
 fn take_back(edit volume: Volume, names: [(Block, List<u8>)]) {
   for (parent, name) in names { discard(edit volume, parent, name) }
-  reclaim.sync(edit volume)
+  syncing.sync(edit volume)
 }
 
 // A file's cross-posted names, then the removal of this one, then the link count or the inode, then
@@ -308,7 +309,7 @@ pub fn discard(edit volume: Volume, parent: Block, name: [u8]) {
   trail = directory.trail_to(edit volume, parent, name)
   lookup.forget(edit volume, parent, name)
   _ = unlink(edit volume, trail, [])
-  reclaim.catch_up(edit volume)
+  syncing.catch_up(edit volume)
 }
 
 fn only_name(number: InodeNumber, body: Body) -> Found {
@@ -320,9 +321,9 @@ fn prepare_new(edit volume: Volume, path: Str, blocks: Size) -> Place {
   from path
 
   var place = free_place(edit volume, path)
-  reclaim.need_inode(edit volume)
+  syncing.need_inode(edit volume)
   directory.make_room(edit volume, edit place.trail, place.name)
-  reclaim.need_blocks(edit volume, blocks)
+  syncing.need_blocks(edit volume, blocks)
   place
 }
 

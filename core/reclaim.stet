@@ -6,16 +6,9 @@
 
 import ./cache { Mark }
 import ./disk { Block }
-import ./errors { Error }
 import ./file
 import ./inode { Body, InodeNumber }
-import ./newest
-import ./prerequisites { Prerequisites }
 import ./volume { Volume }
-
-// For each block that the cache can hold, there may be this many jobs, and as many prerequisites of
-// each kind.
-const max_waiting_per_block = 4
 
 // An inode that has lost its last entry. `blocks` leaves out any that a crash left past its end.
 pub data Doomed { number: InodeNumber, body: Body, blocks: Size }
@@ -39,7 +32,7 @@ inline fn Job.blocks(self) -> Size {
 inline fn Job.frees_an_inode(self) -> Bool { self is :clear_inode(_) | :free_inode(_) }
 
 pub type Backlog {
-  jobs: Deque<(Mark, Job)>,
+  pub readonly jobs: Deque<(Mark, Job)>,
   // What all the jobs will give back.
   pub readonly blocks: Size = 0,
   pub readonly inodes: Size = 0,
@@ -122,42 +115,8 @@ pub inline fn job_for_entry(edit volume: Volume, number: InodeNumber) -> Job {
   :clear_inode(Doomed { number, body: found.body, blocks })
 }
 
-// Runs the jobs that are ready, and keeps the backlog and the prerequisites within their bound.
-pub inline fn catch_up(edit volume: Volume) {
-  run_ready(edit volume)
-  limit = max_waiting_per_block * volume.cache.capacity
-  if volume.backlog.jobs.size > limit or volume.prerequisites.exceed(limit) { sync(edit volume) }
-}
-
-// Inserts the deferred name, finishes every job and writes every change.
-pub fn sync(edit volume: Volume) {
-  claim if succeeds {
-    volume.newest.is_empty() and volume.backlog.jobs.is_empty() and volume.cache.is_all_written()
-  }
-
-  newest.insert(edit volume)
-  volume.cache.flush()
-  while not volume.backlog.jobs.is_empty() {
-    run_ready(edit volume)
-    volume.cache.flush()
-  }
-
-  volume.prerequisites = Prerequisites()
-}
-
-// Fails unless this many blocks are free, counting those that the backlog is about to give back.
-// It may change link counts.
-pub inline fn need_blocks(edit volume: Volume, count: Int) {
-  if volume.blocks.free < count { sync(edit volume) }
-  if volume.blocks.free < count { fail Error.disk_full }
-}
-
-pub inline fn need_inode(edit volume: Volume) {
-  if volume.inodes.free == 0 { sync(edit volume) }
-  if volume.inodes.free == 0 { fail Error.out_of_inodes }
-}
-
-inline fn run_ready(edit volume: Volume) {
+// Runs the jobs in order, up to the first whose change isn't on the disk yet.
+pub inline fn run_ready(edit volume: Volume) {
   while volume.backlog.jobs.first() is some((after, _)) and volume.cache.is_on_disk(after) {
     job = volume.backlog.remove_first()
     run(edit volume, job)

@@ -1,12 +1,7 @@
 import ./cache { nothing }
 import ./inode { File }
-import ./prerequisites { counts }
+import ./syncing { catch_up, need_blocks, sync }
 import ./volume { small_volume }
-
-pub fn is_backlog_bounded(volume: Volume) -> Bool {
-  (arrivals, tails) = counts(volume.prerequisites)
-  [volume.backlog.jobs.size, arrivals, tails].all(count => count <= 4 * volume.cache.capacity)
-}
 
 fn release_link(edit volume: Volume, number: InodeNumber, after: Mark) {
   job = job_for_entry(edit volume, number)

@@ -11,7 +11,7 @@ import ./file
 import ./inode { InodeNumber, root_directory }
 import ./node
 import ./operations
-import ./reclaim
+import ./syncing
 import ./volume { Volume }
 
 pub data Repairs {
@@ -32,11 +32,11 @@ pub fn sweep(edit volume: Volume) -> Repairs {
 
   claim if succeeds { volume.cache.is_all_written() }
 
-  reclaim.sync(edit volume)
+  syncing.sync(edit volume)
   (free_blocks, free_inodes) = (volume.blocks.free, volume.inodes.free)
 
   census = count_names(edit volume)
-  reclaim.sync(edit volume)
+  syncing.sync(edit volume)
 
   // An unreachable directory's entries go before the inodes that they name.
   var unnamed = volume.inodes.in_use(edit volume.cache)

@@ -5,7 +5,7 @@ import random { Rng }
 import ../core/cache { flush_backward, is_within_bounds, replay_writes, touched_count, write_any }
 import ../core/disk { Disk, start_recording }
 import ../core/name_cache { footprint }
-import ../core/reclaim { is_backlog_bounded }
+import ../core/syncing { is_waiting_work_bounded }
 import ../spool { BlockSize, CacheBlocks, Error, FileSystem }
 import ./audit { Leaks, audit }
 import ./helpers { fresh }
@@ -190,7 +190,7 @@ fn Rig.check_writes(edit self) {
     @wrecks.push(state)
   })
 
-  expect is_within_bounds(@fs.volume.cache) and is_backlog_bounded(@fs.volume)
+  expect is_within_bounds(@fs.volume.cache) and is_waiting_work_bounded(@fs.volume)
   expect footprint(@fs.volume.name_cache) <= @fs.volume.cache.capacity * @replica.block_size / 2
 }
 

@@ -1,6 +1,6 @@
 // Shortening a message, through the public calls.
 
-import ../core/reclaim { is_backlog_bounded }
+import ../core/syncing { is_waiting_work_bounded }
 import ../spool { Entry, FreeSpace, Identity, Repairs }
 import ./helpers { boards }
 
@@ -115,7 +115,7 @@ test "many shortenings with no sync keep their records within bounds" {
   (size, writes) = (each(0, 1), fs.disk().writes)
   for n in 0..100 {
     fs.shorten("b/{n}", size)
-    expect is_backlog_bounded(fs.volume)
+    expect is_waiting_work_bounded(fs.volume)
   }
 
   expect fs.disk().writes < writes + 10
