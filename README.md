@@ -64,7 +64,7 @@ Read core/ in this order. Each file begins with what it's responsible for.
 | reclaim | Frees that wait until nothing on the disk refers to them, and how much they come to |
 | syncing | The sync, and when a call has to make one by itself |
 | lookup, name_cache | Paths, and what recent names lead to |
-| all_names | The search for a file's names |
+| survey, all_names | The walk of every directory, and the search for a file's names |
 | operations, newest, prerequisites | The order of each call's changes |
 | sweep | The repair |
 | specs/ | The words that claims use, and their lemmas. None of it runs |

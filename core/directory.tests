@@ -30,7 +30,7 @@ test "a directory agrees with a map as it grows, and gives back its blocks as it
   seed: u32,
 ) {
   var volume = small_volume(400), rng = random.new(seed), model = Map<List<u8>, Target>()
-  (root, free) = (volume.layout.data_start, volume.blocks.free)
+  (root, free) = (volume.layout.root_directory_block(), volume.blocks.free)
   for step in 0..300 {
     name = name_for(rng.below(200))
     expect find(edit volume, root, name) == model.get(name)
@@ -58,7 +58,7 @@ test "a directory agrees with a map as it grows, and gives back its blocks as it
 
 test "a split that finds the disk full leaves the entries alone" {
   var volume = small_volume(9)
-  root = volume.layout.data_start
+  root = volume.layout.root_directory_block()
   for key in 0..4 {
     put_name(edit volume, root, name_for(18 + 19 * key), Target { number: 1 })
   }

@@ -21,6 +21,10 @@ pub data File { size: Size = 0, roots: [Block; root_count] = [0; root_count] }
 // one write that changes that. `last_stamp` is the last that was given to an entry.
 pub data Directory { root: Block, stamp: u32 = 0, last_stamp: u32 = 0 }
 
+// Whether an entry with this stamp is stale, which is what a crash leaves of the other end of a
+// directory's move. Such an entry holds a link like any other, but callers never see it.
+pub inline fn Directory.is_stale_stamp(self, stamp: u32) -> Bool { stamp != @stamp }
+
 const free_kind = 0
 const file_kind = 1
 const directory_kind = 2

@@ -49,6 +49,9 @@ pub fn Layout.new(block_count: u32, block_size: BlockSize, inode_count: InodeCou
   }
 }
 
+// The root of the root directory's tree, which never moves from the first data block.
+pub inline fn Layout.root_directory_block(self) -> Block { @data_start }
+
 pub fn Layout.encode(self) -> List<u8> { concat([magic, @inode_count.le_bytes()]) }
 
 pub fn Layout.decode(bytes: [u8], block_count: u32, block_size: BlockSize) -> Layout {

@@ -82,11 +82,10 @@ pub fn passes_through(edit volume: Volume, path: [u8], ancestor: InodeNumber) ->
   passes
 }
 
-// Returns none for a stale entry, which is what a crash leaves of the other end of a directory's
-// move. It holds a link like any entry, but callers never see it.
+// Returns what an entry leads to, or none if it's stale.
 pub inline fn follow(edit volume: Volume, entry: Target) -> Found? {
   found = volume.inode(entry.number)
-  if found.body is :directory(named) and named.stamp != entry.stamp { return none }
+  if found.body is :directory(named) and named.is_stale_stamp(entry.stamp) { return none }
   Found { number: entry.number, inode: found }
 }
 
@@ -118,7 +117,7 @@ inline fn summarise(found: Found, block_size: Size) -> Known {
 inline fn walk(edit volume: Volume, path: [u8], visit: fn(InodeNumber)) -> (Block, [u8])? {
   from path
 
-  var parent = volume.layout.data_start, start = after_slashes(path, 0)
+  var parent = volume.layout.root_directory_block(), start = after_slashes(path, 0)
   if start == path.size { return none }
   loop {
     end = start + path[start..].find_or_end('/')

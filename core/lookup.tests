@@ -15,7 +15,8 @@ fn plain_existing(edit volume: Volume, path: Str) -> Inode {
   for name in names {
     :directory(parent) = reached.body else fail Error.not_a_directory
     entry = directory.find(edit volume, parent.root, name) else fail Error.not_found
-    reached = (follow(edit volume, entry) else fail Error.not_found).inode
+    reached = volume.inode(entry.number)
+    if reached.body is :directory(inner) and inner.stamp != entry.stamp { fail Error.not_found }
   }
 
   reached

@@ -7,10 +7,11 @@
 import bitset { BitSet }
 import ./cache { Cache }
 import ./directory
+import ./disk { Block }
 import ./file
 import ./inode { InodeNumber, root_directory }
-import ./node
 import ./operations
+import ./survey
 import ./syncing
 import ./volume { Volume }
 
@@ -21,8 +22,13 @@ pub data Repairs {
   stale_names_removed: Int = 0,
 }
 
-// The inodes that a path leads to. Only those with more than one name are counted.
-data Census { named: BitSet, extra_names: Map<InodeNumber, u32> = Map(), stale_names: Int = 0 }
+// The inodes that a path leads to. Only those with more than one name are counted. Each stale name
+// comes with the root of its directory.
+data Census {
+  named: BitSet,
+  extra_names: Map<InodeNumber, u32> = Map(),
+  stale_names: List<(Block, List<u8>)> = [],
+}
 
 pub fn sweep(edit volume: Volume) -> Repairs {
   // No inode is cleared while a leaked directory on the disk may still name it.
@@ -36,6 +42,7 @@ pub fn sweep(edit volume: Volume) -> Repairs {
   (free_blocks, free_inodes) = (volume.blocks.free, volume.inodes.free)
 
   census = count_names(edit volume)
+  for (parent, name) in census.stale_names { operations.discard(edit volume, parent, name) }
   syncing.sync(edit volume)
 
   // An unreachable directory's entries go before the inodes that they name.
@@ -69,39 +76,19 @@ pub fn sweep(edit volume: Volume) -> Repairs {
     blocks_freed: volume.blocks.free - free_blocks,
     inodes_freed: volume.inodes.free - free_inodes,
     link_counts_lowered,
-    stale_names_removed: census.stale_names,
+    stale_names_removed: census.stale_names.size,
   }
 }
 
-// Walks the tree from the root, and removes the stale entries that it meets.
 fn count_names(edit volume: Volume) -> Census {
-  (is_directory, directories) = volume.directories()
   var census = Census { named: BitSet.of([Size(root_directory)]) }
-  var unvisited = [volume.layout.data_start].list()
-  while unvisited.pop() is some(root) {
-    var stale = List<List<u8>>()
-    directory.each_leaf(edit volume, root, (edit _volume, leaf) => {
-      for position in 0..node.count(leaf) {
-        entry = node.target_at(leaf, position)
-        if is_directory.has(entry.number) {
-          inner = directories[entry.number]
-          if inner.stamp != entry.stamp {
-            stale.push(node.name_at(leaf, position))
-            continue
-          }
-
-          unvisited.push(inner.root)
-        }
-
-        if not census.named.add(entry.number) {
-          census.extra_names.get_or_insert(entry.number, 0) += 1
-        }
-      }
-    })
-
-    for name in stale { operations.discard(edit volume, root, name) }
-    census.stale_names += stale.size
-  }
+  survey.each_entry(edit volume, entry => {
+    if entry.kind == :stale {
+      census.stale_names.push((entry.parent.root, copy entry.name()))
+    } else if not census.named.add(entry.number) {
+      census.extra_names.get_or_insert(entry.number, 0) += 1
+    }
+  })
 
   census
 }
@@ -112,7 +99,9 @@ fn repair_inode(edit volume: Volume, number: InodeNumber, names: u32, edit owned
   found = volume.inode(number)
   match found.body {
     :file(contents) => {
-      file.trim(edit volume, contents, [], (edit _volume, _trimmed) => {})
+      // The sweep has synced, so the file's size is on the disk and there's nothing to wait for.
+      // What's cut off needn't be collected: it's left out of `owned`, and so is freed as a leak.
+      file.trim(edit volume, contents, after: [], visit: (edit _volume, _trimmed) => {})
       file.each_block(edit volume, contents, (edit _volume, block) => { owned.add(block) })
     }
     :directory(inner) => for block in directory.blocks(edit volume, inner.root) { owned.add(block) }

@@ -39,7 +39,7 @@ pub fn format(edit disk: Disk, inode_count: InodeCount) {
   // The root directory has the first inode and the first data block, where zeros mean no entries.
   bitmap.format(edit disk, areas.block_bitmap, areas.data_start + 1, disk.block_count)
   bitmap.format(edit disk, areas.inode_bitmap, root_directory + 1, inode_count)
-  root = Inode { links: 1, body: :directory(Directory { root: areas.data_start }) }
+  root = Inode { links: 1, body: :directory(Directory { root: areas.root_directory_block() }) }
   disk.write(areas.inode_table, concat([encode(root), zeros[inode_size..]]))
   for block in areas.inode_table + 1..=areas.data_start { disk.write(block, zeros) }
 

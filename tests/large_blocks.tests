@@ -16,7 +16,9 @@ fn creates(count: Size, name: fn(Int) -> Text) -> List<Call> {
   List.filled_by(count, number => Call.create(name(number), []))
 }
 
-fn root_height(rig: Rig) -> Int { height(rig.fs.volume, rig.fs.volume.layout.data_start) }
+fn root_height(rig: Rig) -> Int {
+  height(rig.fs.volume, rig.fs.volume.layout.root_directory_block())
+}
 
 // Audits each write that the risky calls lead to, and then sweeps one of the disks that those left.
 fn try_one_cut(edit rig: Rig, risky: [Call], seed: Int) {

@@ -1,0 +1,53 @@
+// Visits every entry of every directory that a path leads to.
+//
+// It reads past the cache. Otherwise each survey of a large disk would push out, and so write,
+// every block that has changes.
+
+import ./directory
+import ./disk { Block }
+import ./inode { InodeNumber }
+import ./node
+import ./volume { Volume }
+
+// A directory that the survey has reached. The root directory's `index` is 0, and the others count
+// up from there in the order that their own entries were visited.
+pub data Parent { root: Block, index: Size }
+
+pub type Kind = file | directory | stale
+
+pub type Entry {
+  pub parent: Parent,
+  pub number: InodeNumber,
+  pub kind: Kind,
+  leaf: [u8],
+  position: Size,
+}
+
+pub inline fn Entry.name(self) -> [u8] { node.name_at(@leaf, @position) }
+
+// Shows `visit` stale entries too, but doesn't go on through them.
+pub inline fn each_entry(edit volume: Volume, visit: fn(Entry)) {
+  (is_directory, directories) = volume.directories()
+  var unvisited: List<Parent> = [Parent { root: volume.layout.root_directory_block(), index: 0 }]
+  var reached = 1
+  while unvisited.pop() is some(parent) {
+    directory.each_leaf(edit volume, parent.root, (edit _volume, leaf) => {
+      for position in 0..node.count(leaf) {
+        target = node.target_at(leaf, position)
+        var kind = Kind.file
+        if is_directory.has(target.number) {
+          inner = directories[target.number]
+          if inner.is_stale_stamp(target.stamp) {
+            kind = :stale
+          } else {
+            kind = :directory
+            unvisited.push(Parent { root: inner.root, index: reached })
+            reached += 1
+          }
+        }
+
+        visit(Entry { parent, number: target.number, kind, leaf, position })
+      }
+    })
+  }
+}
