@@ -65,6 +65,7 @@ Read core/ in this order. Each file begins with what it's responsible for.
 | syncing | The sync, and when a call has to make one by itself |
 | lookup, name_cache | Paths, and what recent names lead to |
 | survey, all_names | The walk of every directory, and the search for a file's names |
+| links | Adding and removing a name, and a file's count of them |
 | operations, newest, prerequisites | The order of each call's changes |
 | sweep | The repair |
 | specs/ | The words that claims use, and their lemmas. None of it runs |

@@ -17,10 +17,10 @@ import ./core/errors
 import ./core/file
 import ./core/inode { Body }
 import ./core/layout
+import ./core/links
 import ./core/lookup
 import ./core/node
 import ./core/operations
-import ./core/reclaim
 import ./core/sweep as sweeps
 import ./core/syncing
 import ./core/volume as volumes { Volume }
@@ -112,8 +112,7 @@ pub fn FileSystem.delete(edit self, path: Str) fails Error {
 //
 // It reads all the directories, unless `identify` would say that the file has one name.
 pub fn FileSystem.withdraw(edit self, path: Str) -> Size fails Error {
-  @check_power()
-  operations.withdraw(edit @volume, path)
+  @change((edit volume) => operations.withdraw(edit volume, path))
 }
 
 // Returns a file's bytes from `offset` on, or at most `limit` of them.
@@ -130,7 +129,7 @@ pub fn FileSystem.kind(edit self, path: Str) -> Kind fails Error { kind_of(@body
 pub fn FileSystem.identify(edit self, path: Str) -> Identity fails Error {
   @check_power()
   number = lookup.existing_file(edit @volume, path).number
-  Identity { number, names: reclaim.name_count(edit @volume, number) }
+  Identity { number, names: links.name_count(edit @volume, number) }
 }
 
 // Returns every path of a file, in the order of their bytes, with single slashes and none at either
@@ -211,10 +210,12 @@ pub fn FileSystem.activity(self) -> Activity {
 // In bytes. It's 255, unless blocks are smaller than 2048 bytes.
 pub fn FileSystem.max_name_size(self) -> Size { node.max_name_size(@volume.block_size()) }
 
-fn FileSystem.change(edit self, operation: fn(edit Volume) fails Error) {
+// Runs one of the operations, and then lets the backlog catch up with it.
+fn FileSystem.change<R: Owned>(edit self, operation: fn(edit Volume) -> R fails Error) -> R {
   @check_power()
-  operation(edit @volume)
+  answer = operation(edit @volume)
   syncing.catch_up(edit @volume)
+  answer
 }
 
 fn FileSystem.body(edit self, path: Str) -> Body {

@@ -6,11 +6,12 @@
 import ./all_names
 import ./bitmap { Bitmap }
 import ./cache { Cache, Mark }
-import ./directory { Trail }
+import ./directory
 import ./disk { Block }
 import ./errors { Error }
 import ./file
 import ./inode { Body, Directory, File, Inode, InodeNumber }
+import ./links
 import ./lookup { Found, Place }
 import ./newest
 import ./node { Target }
@@ -28,7 +29,7 @@ pub fn create(edit volume: Volume, path: Str, bytes: [u8]) {
   if place.trail.found is none {
     newest.defer(edit volume, place.parent, place.name, take place.trail, number, initialised)
   } else {
-    _ = link(edit volume, place, Target { number }, [initialised])
+    _ = links.link(edit volume, place, Target { number }, [initialised])
   }
 }
 
@@ -39,7 +40,7 @@ pub fn make_directory(edit volume: Volume, path: Str) {
   root = volume.new_block([], edit after)
   (number, initialised) = volume.new_inode(:directory(Directory { root }), after)
   volume.last_placement =
-    link(edit volume, place, Target { number }, [initialised, volume.last_placement])
+    links.link(edit volume, place, Target { number }, [initialised, volume.last_placement])
 }
 
 // The contents, then the inode.
@@ -116,7 +117,7 @@ pub fn cross_post(edit volume: Volume, path: Str, new_paths: [Text]) {
   // It takes no inode, and neither splits a node nor adds a name until every path has been checked.
   claim Volume.new_inode never called
   claim before directory.make_room { free_names(paths: new_paths) returned _ }
-  claim before link { free_names(paths: new_paths) returned _ }
+  claim before links.link { free_names(paths: new_paths) returned _ }
 
   source = lookup.existing_file(edit volume, path)
   names = free_names(edit volume, new_paths)
@@ -148,7 +149,10 @@ fn free_names(edit volume: Volume, paths: [Text]) -> List<(Block, List<u8>)> {
 // only shows partway. By then the search for space has synced those names. So their removal is
 // synced too, or a power cut could bring back names that were refused.
 fn take_back(edit volume: Volume, names: [(Block, List<u8>)]) {
-  for (parent, name) in names { discard(edit volume, parent, name) }
+  for (parent, name) in names {
+    links.unlink_and_catch_up(edit volume, parent, name, :taken_back)
+  }
+
   syncing.sync(edit volume)
 }
 
@@ -157,34 +161,35 @@ fn take_back(edit volume: Volume, names: [(Block, List<u8>)]) {
 pub fn delete(edit volume: Volume, path: Str) {
   place = lookup.place(edit volume, path) else fail Error.is_root
   found = place.found else fail Error.not_found
-  var after = volume.prerequisites.of_removal(found.number)
+  var after = List<Mark>()
   if found.inode.body is :directory(doomed) {
     while directory.first_entry(edit volume, doomed.root) is some(entry) {
       if lookup.follow(edit volume, entry.target) is not none { fail Error.not_empty }
-      discard(edit volume, doomed.root, entry.name)
+      links.unlink_and_catch_up(edit volume, doomed.root, entry.name, :stale)
     }
 
     // It has to be empty on the disk too, or it could take with it a file that's moving out.
     after.push(volume.cache.latest(doomed.root))
   }
 
-  lookup.forget(edit volume, place.parent, place.name)
-  removed = unlink(edit volume, place.trail, after)
-  volume.prerequisites.note_removal(found.number, removed)
+  links.unlink(edit volume, place.parent, place.name, place.trail, :deleted, after)
 }
 
-// The file is deleted from here on, so its names may go in any order.
+// Its names in any order, then the inode, then the blocks. Returns how many names there were.
 pub fn withdraw(edit volume: Volume, path: Str) -> Size {
   named = lookup.existing_file(edit volume, path)
 
   // The count is never too low, so there's then no other name to search for.
-  if reclaim.name_count(edit volume, named.number) == 1 {
-    discard(edit volume, named.parent, named.name)
+  if links.name_count(edit volume, named.number) == 1 {
+    links.unlink_and_catch_up(edit volume, named.parent, named.name, :withdrawn)
     return 1
   }
 
   names = all_names.of(edit volume, named.number)
-  for found in names { discard(edit volume, found.parent, found.name) }
+  for found in names {
+    links.unlink_and_catch_up(edit volume, found.parent, found.name, :withdrawn)
+  }
+
   names.size
 }
 
@@ -217,8 +222,7 @@ pub fn rename(edit volume: Volume, old_path: Str, new_path: Str) {
     source.trail = directory.trail_to(edit volume, source.parent, source.name)
   }
 
-  _ = unlink(edit volume, source.trail, [arrived])
-  lookup.forget(edit volume, source.parent, source.name)
+  links.unlink(edit volume, source.parent, source.name, source.trail, :moved, after: [arrived])
   lookup.remember(edit volume, destination.parent, destination.name, moved)
 }
 
@@ -233,7 +237,7 @@ fn rename_newest(edit volume: Volume, parent: Block, name: [u8], new_path: Str) 
 
   volume.newest.cancel()
   written = volume.latest_of_inode(number)
-  _ = link(edit volume, destination, Target { number }, [written])
+  _ = links.link(edit volume, destination, Target { number }, [written])
   moved = Found { number, inode: volume.inode(number) }
   lookup.forget(edit volume, parent, name)
   lookup.remember(edit volume, destination.parent, destination.name, moved)
@@ -244,7 +248,7 @@ fn rename_newest(edit volume: Volume, parent: Block, name: [u8], new_path: Str) 
 // old name will go once it's there.
 fn link_file(edit volume: Volume, number: InodeNumber, place: Place) -> Mark {
   counted = volume.add_links(number, 1)
-  link(edit volume, place, Target { number }, [counted, volume.last_placement])
+  links.link(edit volume, place, Target { number }, [counted, volume.last_placement])
 }
 
 // A directory with two names could later be moved into itself. So its new entry starts out stale,
@@ -262,7 +266,7 @@ fn move_directory(
     inode.body = :directory(Directory { ..before, last_stamp: stamp })
   })
 
-  _ = link(edit volume, place, Target { number, stamp }, [counted])
+  _ = links.link(edit volume, place, Target { number, stamp }, [counted])
   volume.cache.flush()
   change_stamp(edit volume, number, Directory { root: before.root, stamp, last_stamp: stamp })
 }
@@ -276,40 +280,6 @@ fn change_stamp(edit volume: Volume, number: InodeNumber, moved: Directory) -> M
   changed = volume.edit_inode(number, [], (edit inode) => { inode.body = :directory(moved) })
   volume.cache.flush()
   changed
-}
-
-// Points a name at an inode that already counts it. Any entry that was there is replaced, which
-// waits as deleting it would.
-fn link(edit volume: Volume, place: Place, target: Target, after: [Mark]) -> Mark {
-  replaced =
-    place.trail.found else return directory.put(edit volume, place.trail, place.name, target, after)
-
-  job = reclaim.job_for_entry(edit volume, replaced.number)
-  waits = after + volume.prerequisites.of_removal(replaced.number)
-  linked = directory.put(edit volume, place.trail, place.name, target, waits)
-  volume.prerequisites.note_removal(replaced.number, linked)
-  volume.backlog.add(job, after: linked)
-  linked
-}
-
-// Removes an entry, and drops its link once that's on the disk.
-fn unlink(edit volume: Volume, trail: Trail, after: [Mark]) -> Mark {
-  entry = trail.found else panic("only an entry that was found is removed")
-  job = reclaim.job_for_entry(edit volume, entry.number)
-  removed = directory.remove(edit volume, trail, after)
-  volume.backlog.add(job, after: removed)
-  removed
-}
-
-// Removes an entry that no message depends on, such as a stale one, and so waits for nothing.
-//
-// One call may remove any number of these, so the backlog can't wait until it ends. Catching up may
-// change link counts, but no directory that the call has searched.
-pub fn discard(edit volume: Volume, parent: Block, name: [u8]) {
-  trail = directory.trail_to(edit volume, parent, name)
-  lookup.forget(edit volume, parent, name)
-  _ = unlink(edit volume, trail, [])
-  syncing.catch_up(edit volume)
 }
 
 fn only_name(number: InodeNumber, body: Body) -> Found {

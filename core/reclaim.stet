@@ -61,7 +61,7 @@ pub inline fn Backlog.add(edit self, job: Job, after: Mark) {
 }
 
 // How many of an inode's `links` aren't waiting to be dropped. No `drop_link` is for the last.
-inline fn Backlog.links_left(edit self, number: InodeNumber, links: u32) -> Size {
+pub inline fn Backlog.links_left(edit self, number: InodeNumber, links: u32) -> Size {
   if links == 1 { 1 } else { Int(links) - @links_to_drop(number) }
 }
 
@@ -93,13 +93,6 @@ inline fn Backlog.remove_first(edit self) -> Job {
   }
 
   job
-}
-
-// The number of entries that an inode in use still has. It's never too low, and is only too high
-// between a crash and a sweep.
-pub inline fn name_count(edit volume: Volume, number: InodeNumber) -> Size {
-  links = volume.inode(number).links
-  volume.backlog.links_left(number, links)
 }
 
 // Returns the job for an entry that's about to be removed or replaced. Reading its inode afterwards

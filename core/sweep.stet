@@ -10,7 +10,7 @@ import ./directory
 import ./disk { Block }
 import ./file
 import ./inode { InodeNumber, root_directory }
-import ./operations
+import ./links
 import ./survey
 import ./syncing
 import ./volume { Volume }
@@ -42,7 +42,10 @@ pub fn sweep(edit volume: Volume) -> Repairs {
   (free_blocks, free_inodes) = (volume.blocks.free, volume.inodes.free)
 
   census = count_names(edit volume)
-  for (parent, name) in census.stale_names { operations.discard(edit volume, parent, name) }
+  for (parent, name) in census.stale_names {
+    links.unlink_and_catch_up(edit volume, parent, name, :stale)
+  }
+
   syncing.sync(edit volume)
 
   // An unreachable directory's entries go before the inodes that they name.
