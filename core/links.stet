@@ -61,6 +61,13 @@ pub fn unlink_and_catch_up(edit volume: Volume, parent: Block, name: [u8], reaso
   syncing.catch_up(edit volume)
 }
 
+// Removes the newest file's deferred name. It never had an entry, so there's nothing to wait for,
+// and its link is left for the name that the caller gives the file instead.
+pub inline fn unlink_deferred(edit volume: Volume, parent: Block, name: [u8]) {
+  volume.newest.cancel()
+  lookup.forget(edit volume, parent, name)
+}
+
 // The number of entries that an inode in use still has. It's never too low, and is only too high
 // between a crash and a sweep.
 pub inline fn name_count(edit volume: Volume, number: InodeNumber) -> Size {

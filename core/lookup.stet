@@ -95,6 +95,25 @@ pub inline fn remember(edit volume: Volume, parent: Block, name: [u8], found: Fo
   }
 }
 
+// Remembers a file that has no other name.
+pub inline fn remember_file(
+  edit volume: Volume,
+  parent: Block,
+  name: [u8],
+  number: InodeNumber,
+  contents: File,
+) {
+  only = Found { number, inode: Inode { links: 1, body: :file(contents) } }
+  remember(edit volume, parent, name, only)
+}
+
+// Remembers a file's new contents, if the name cache may have had its old ones.
+pub inline fn remember_contents(edit volume: Volume, file: NamedFile, contents: File) {
+  if file.is_cacheable {
+    remember_file(edit volume, file.parent, file.name, file.number, contents)
+  }
+}
+
 pub inline fn forget(edit volume: Volume, parent: Block, name: [u8]) {
   if Key.of(parent, name) is some(key) { volume.name_cache.put(key, unknown) }
 }

@@ -10,7 +10,7 @@ import ./directory
 import ./disk { Block }
 import ./errors { Error }
 import ./file
-import ./inode { Body, Directory, File, Inode, InodeNumber }
+import ./inode { Directory, File, InodeNumber }
 import ./links
 import ./lookup { Found, Place }
 import ./newest
@@ -25,7 +25,7 @@ pub fn create(edit volume: Volume, path: Str, bytes: [u8]) {
   var after = List<Mark>()
   contents = file.create(edit volume, bytes, edit after)
   (number, initialised) = volume.new_inode(:file(contents), after)
-  lookup.remember(edit volume, place.parent, place.name, only_name(number, :file(contents)))
+  lookup.remember_file(edit volume, place.parent, place.name, number, contents)
   if place.trail.found is none {
     newest.defer(edit volume, place.parent, place.name, take place.trail, number, initialised)
   } else {
@@ -54,9 +54,7 @@ pub fn append(edit volume: Volume, path: Str, bytes: [u8]) {
     grown = append_blocks(edit volume, found.number, found.contents, bytes)
   }
 
-  if found.is_cacheable {
-    lookup.remember(edit volume, found.parent, found.name, only_name(found.number, :file(grown)))
-  }
+  lookup.remember_contents(edit volume, found, grown)
 }
 
 fn append_blocks(edit volume: Volume, number: InodeNumber, contents: File, bytes: [u8]) -> File {
@@ -102,9 +100,7 @@ pub fn shorten(edit volume: Volume, path: Str, size: Size) {
   file.protect_tail(edit volume, kept, after: shortened)
   if not dropped.is_empty() { volume.backlog.add(:free_blocks(dropped), after: shortened) }
   file.trim(edit volume, kept, [shortened], free_trimmed)
-  if found.is_cacheable {
-    lookup.remember(edit volume, found.parent, found.name, only_name(found.number, :file(kept)))
-  }
+  lookup.remember_contents(edit volume, found, kept)
 }
 
 fn free_trimmed(edit volume: Volume, trimmed: file.Trimmed) {
@@ -193,55 +189,72 @@ pub fn withdraw(edit volume: Volume, path: Str) -> Size {
   names.size
 }
 
-// The new name, and then the removal of the old one.
+// A name that a rename has given, in the directory whose root is `parent`, and what it leads to.
+data Renamed { parent: Block, name: [u8], found: Found }
+
 pub fn rename(edit volume: Volume, old_path: Str, new_path: Str) {
   (parent, name) = lookup.parent_and_name(edit volume, old_path) else fail Error.is_root
-  if rename_newest(edit volume, parent, name, new_path) { return }
+  renamed = rename_newest(edit volume, parent, name, new_path)
+    else rename_entry(edit volume, parent, name, new_path)
+    else return
+
+  lookup.remember(edit volume, renamed.parent, renamed.name, renamed.found)
+}
+
+// Gives a file its first name, once all that's been appended to it is on the disk. Returns none if
+// this isn't the newest file's deferred name, or no longer is by the time that there's room.
+fn rename_newest(edit volume: Volume, parent: Block, name: [u8], new_path: Str) -> Renamed? {
+  from new_path
+
+  if volume.newest.named(parent, name) is none { return none }
+  var destination = lookup.place(edit volume, new_path) else fail Error.is_root
+  prepare_destination(edit volume, edit destination, moves_a_directory: false)
+  number = try volume.newest.named(parent, name)
+
+  links.unlink_deferred(edit volume, parent, name)
+  written = volume.latest_of_inode(number)
+  _ = links.link(edit volume, destination, Target { number }, [written])
+  moved = Found { number, inode: volume.inode(number) }
+  Renamed { parent: destination.parent, name: destination.name, found: moved }
+}
+
+// The new name, and then the removal of the old one. Returns none if they're the same name.
+fn rename_entry(edit volume: Volume, parent: Block, name: [u8], new_path: Str) -> Renamed? {
+  from new_path
 
   var source = lookup.place_in(edit volume, parent, name)
   moved = source.found else fail Error.not_found
   var destination = lookup.place(edit volume, new_path) else fail Error.is_root
-  if destination.parent == source.parent and destination.name == source.name { return }
-  if moved.inode.body is :directory(_)
-      and lookup.passes_through(edit volume, new_path, moved.number) {
+  if destination.parent == parent and destination.name == name { return none }
+  moves_a_directory = moved.inode.body is :directory(_)
+  if moves_a_directory and lookup.passes_through(edit volume, new_path, moved.number) {
     fail Error.into_itself
   }
 
-  if destination.found is some(taken) {
-    if moved.inode.body is :directory(_) { fail Error.already_exists }
-    if taken.inode.body is :directory(_) { fail Error.is_a_directory }
-  }
-
-  directory.make_room(edit volume, edit destination.trail, destination.name)
+  prepare_destination(edit volume, edit destination, moves_a_directory)
   arrived = match moved.inode.body {
     :file(_) => link_file(edit volume, moved.number, destination)
     :directory(before) => move_directory(edit volume, moved.number, before, destination)
   }
 
-  if destination.parent == source.parent {
-    source.trail = directory.trail_to(edit volume, source.parent, source.name)
-  }
-
-  links.unlink(edit volume, source.parent, source.name, source.trail, :moved, after: [arrived])
-  lookup.remember(edit volume, destination.parent, destination.name, moved)
+  if destination.parent == parent { source.trail = directory.trail_to(edit volume, parent, name) }
+  links.unlink(edit volume, parent, name, source.trail, :moved, after: [arrived])
+  Renamed { parent: destination.parent, name: destination.name, found: moved }
 }
 
-// Gives a file its first name, once all that's been appended to it is on the disk. Returns false if
-// this isn't the newest file's deferred name, or no longer is by the time that there's room.
-fn rename_newest(edit volume: Volume, parent: Block, name: [u8], new_path: Str) -> Bool {
-  if volume.newest.named(parent, name) is none { return false }
-  var destination = lookup.place(edit volume, new_path) else fail Error.is_root
-  if destination.found?.inode.body is some(:directory(_)) { fail Error.is_a_directory }
-  directory.make_room(edit volume, edit destination.trail, destination.name)
-  number = volume.newest.named(parent, name) else return false
+// Makes sure that a rename may take a name, and that there's room for it. Only a file can replace
+// anything, and only another file.
+inline fn prepare_destination(
+  edit volume: Volume,
+  edit destination: Place,
+  moves_a_directory: Bool,
+) {
+  if destination.found is some(taken) {
+    if moves_a_directory { fail Error.already_exists }
+    if taken.inode.body is :directory(_) { fail Error.is_a_directory }
+  }
 
-  volume.newest.cancel()
-  written = volume.latest_of_inode(number)
-  _ = links.link(edit volume, destination, Target { number }, [written])
-  moved = Found { number, inode: volume.inode(number) }
-  lookup.forget(edit volume, parent, name)
-  lookup.remember(edit volume, destination.parent, destination.name, moved)
-  true
+  directory.make_room(edit volume, edit destination.trail, destination.name)
 }
 
 // The link count, then the second name. That waits until its directory can be reached, since the
@@ -280,10 +293,6 @@ fn change_stamp(edit volume: Volume, number: InodeNumber, moved: Directory) -> M
   changed = volume.edit_inode(number, [], (edit inode) => { inode.body = :directory(moved) })
   volume.cache.flush()
   changed
-}
-
-fn only_name(number: InodeNumber, body: Body) -> Found {
-  Found { number, inode: Inode { links: 1, body } }
 }
 
 // Makes sure that a name is free, and that there's room for it, its inode and its blocks.
