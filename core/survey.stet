@@ -26,7 +26,7 @@ pub type Entry {
 pub inline fn Entry.name(self) -> [u8] { node.name_at(@leaf, @position) }
 
 // Shows `visit` stale entries too, but doesn't go on through them.
-pub inline fn each_entry(edit volume: Volume, visit: fn(Entry)) {
+pub fn each_entry(edit volume: Volume, visit: fn(Entry)) {
   (is_directory, directories) = volume.directories()
   var unvisited: List<Parent> = [Parent { root: volume.layout.root_directory_block(), index: 0 }]
   var reached = 1
@@ -34,19 +34,20 @@ pub inline fn each_entry(edit volume: Volume, visit: fn(Entry)) {
     directory.each_leaf(edit volume, parent.root, (edit _volume, leaf) => {
       for position in 0..node.count(leaf) {
         target = node.target_at(leaf, position)
-        var kind = Kind.file
-        if is_directory.has(target.number) {
-          inner = directories[target.number]
-          if inner.is_stale_stamp(target.stamp) {
-            kind = :stale
-          } else {
-            kind = :directory
-            unvisited.push(Parent { root: inner.root, index: reached })
-            reached += 1
-          }
+        number = target.number
+        if not is_directory.has(number) {
+          visit(Entry { parent, number, kind: :file, leaf, position })
+          continue
         }
 
-        visit(Entry { parent, number: target.number, kind, leaf, position })
+        inner = directories[number]
+        if inner.is_stale_stamp(target.stamp) {
+          visit(Entry { parent, number, kind: :stale, leaf, position })
+        } else {
+          visit(Entry { parent, number, kind: :directory, leaf, position })
+          unvisited.push(Parent { root: inner.root, index: reached })
+          reached += 1
+        }
       }
     })
   }
