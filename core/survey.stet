@@ -29,6 +29,7 @@ pub inline fn Entry.name(self) -> [u8] { node.name_at(@leaf, @position) }
 pub fn each_entry(edit volume: Volume, visit: fn(Entry)) {
   (is_directory, directories) = volume.directories()
   var unvisited: List<Parent> = [Parent { root: volume.layout.root_directory_block(), index: 0 }]
+  unvisited.reserve(directories.size)
   var reached = 1
   while unvisited.pop() is some(parent) {
     directory.each_leaf(edit volume, parent.root, (edit _volume, leaf) => {
