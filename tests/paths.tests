@@ -84,3 +84,21 @@ test "a stale name keeps a deleted directory's space until its own directory goe
   fs.delete("a")
   expect gain(fs, mounted) == (3, 3) and fs.sweep() == Repairs {}
 }
+
+// The count depends on the order in which the sweep meets the directories.
+test "a sweep removes stale names from twenty directories in 28 writes, with a small cache" {
+  var fs = fresh(["new"], block_size: 512)
+  for n in 0..20 {
+    for path in ["{n}", "{n}/d"] { fs.make_directory(path) }
+  }
+
+  fs.sync()
+  for n in 0..20 {
+    fs.rename("{n}/d", "new/{n}")
+    fs = spool.mount(fs.pull_plug(), cache_blocks: 4)
+  }
+
+  before = fs.disk().writes
+  expect fs.sweep() == Repairs { stale_names_removed: 20 }
+  expect fs.disk().writes - before == 28
+}
