@@ -30,7 +30,7 @@
 =Trail_steps#89d21d44 4f99c18e 8192 2a3280
 =blocks#2fc1570f b5793abb 512 0001801b7488abe488a3b8896e5784c93b75c93b8400018810dd88988c75abc38800018800010110dd88447988725d013e8088585b801b7488c6418800018800010110dd88bb3488000001000080
 =each_leaf#0eeedc51 a73fe870 256 10dd8010dd01abc30100010100010100018010dd800001801b7489f0808800018010dd898251883e8088585b801b748877b488585b881b7496d71796a3b8966e5796c93b96c93b7e00018b10dd96a31196bb3496585b881b7496d71796a3b8966e5796c93b96c93b7c00018810dd96988c96abc38800018800010110dd96447996725d01ddde961eeb96cdcb9600000110dd0100010100019610dd0100010100019600000100010110dd9600019600010110dd9610dd9600019600000100010110dd9610dd96a3b80100010100019600010110dd9610dd96825196585b96000001bb349600010100018810dd88000188000188000001000001000080000001
-=each_leaf#f0fceb25 5796d1da 512 10dd8010dd01abc30100010100010100018010dd800001801b7488f0808800018010dd888251883e8088585b801b748877b488585b881b7496637c961b7496d4c583000196000296abc380000180d5818010dd01585b012b3301ad10017f4b01c6410100010100010110dd80585b012b3380ad10757f4b80630e01000180cb10803d0c8000018000000110dd96585b012b3396ad10837f4b96630e01000196000196bb349610dd88000188000188000001000001000080000001
+=each_leaf#f0fceb25 8f1e9d1a 512 10dd8010dd01abc30100010100010100018010dd800001801b7488f0808800018010dd888251883e8088585b801b748877b488585b881b7496637c961b7496d4c583000196000296abc3800001808e528010dd01585b012b3301ad10017f4b01c6410100010100010110dd80585b012b3380ad10757f4b80630e01000180cb10803d0c8000018000000110dd96585b012b3396ad10837f4b96630e01000196000196bb349610dd88000188000188000001000001000080000001
 =find#db5a4133 226fa55c 262144 abc380000080000001
 =has_room#6635fd44 ca5254cd 16384 abe480a3b8806e5780c93b80c93b7900010110dd80988c80abc30100010100010110dd80447980725d01585b8000010110dd80000080000001
 =overwrite#757297cd 12639981 8192 93a280cdcb801b748075c276000166bb347610dd8000016610dd80000180000166cb1080eb7280a3b8806e5780c93b80c93b7b00010110dd80988c80abc30100010100010110dd800001801b74814479810000013e80813e808000017d4e7480000281000180bb347d00016910dd80447969abc38000018000010157aa6876b50100010100010144e76800016810dd8069978000018000010110dd801b7480725d01585b8000010110dd8000018000010110dd80000080000001000001000001
@@ -105,6 +105,7 @@
 =max_name_size#6a952d1f c8475dc5 2097152 4cbd80b78280000001
 =middle#2980dc97 77845253 4096 585b80aaff8edd398e000080
 =name_at#6477e53c 114e1c62 8388608 e98880
+=number_at#6aa110d4 9d053a51 524288 3f6e80
 =part#e2a93a14 d0dc7bfd 8192 400e801b748ecdc98eaff38e00010110dd8eda2a8e000001000080
 =record_at#9ea5ad13 62aef67a 131072 30fd80
 =record_offset#c743b620 53f9dad0 33554432 d78580
@@ -112,7 +113,8 @@
 =records#65d427a0 30ee5a9c 8192 585b801b7489c64189000080
 =remove_slot#2b0883ea adb4fd6a 524288 fe2180991d80000001
 =slot_offset#3d0f7452 9654b4fc 33554432 b56e80b78280000001
-=target_at#e0359af0 ef2204c1 8388608 765f80
+=target_at#e0359af0 ef2204c1 4194304 765f80
+=target_offset#4c2916db a717722e 524288 97cd80
 =used#9255e758 01e4c2f6 8192 585b801b7490ed0790000080
 =with_split_child#bbf944e3 7914d296 4096 d64380
 @./core/operations

@@ -43,6 +43,15 @@ pub fn target_at(node: [u8], position: Size) -> Target {
   Target { number: node.load_le32(at + 1), stamp: node.load_le32(at + 5) }
 }
 
+// A target's number, without reading its stamp.
+pub fn number_at(node: [u8], position: Size) -> u32 {
+  claim if is_sound(node) and position < count_of(node) {
+    result == target_at(node, position).number
+  }
+
+  node.load_le32(target_offset(node, position))
+}
+
 pub fn name_at(node: [u8], position: Size) -> [u8] {
   claim result == name_of(node, position)
 

@@ -34,15 +34,15 @@ pub fn each_entry(edit volume: Volume, visit: fn(Entry)) {
   while unvisited.pop() is some(parent) {
     directory.each_leaf(edit volume, parent.root, (edit _volume, leaf) => {
       for position in 0..node.count(leaf) {
-        target = node.target_at(leaf, position)
-        number = target.number
+        // Reading a file's stamp too can leave this loop short of registers, and a quarter slower.
+        number = node.number_at(leaf, position)
         if not is_directory.has(number) {
           visit(Entry { parent, number, kind: :file, leaf, position })
           continue
         }
 
         inner = directories[number]
-        if inner.is_stale_stamp(target.stamp) {
+        if inner.is_stale_stamp(node.target_at(leaf, position).stamp) {
           visit(Entry { parent, number, kind: :stale, leaf, position })
         } else {
           visit(Entry { parent, number, kind: :directory, leaf, position })
