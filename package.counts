@@ -145,7 +145,7 @@
 =Store_update#f19c0a25 82014353 1048576 909d801b7480d23680131c8043af70000080
 =without_trailing_zeros#28ddd0ad 48dfbe4c 1048576 000180cb1088f57888f080881b7480f57880f08079000080
 @./core/survey
-=each_entry#5a7fde89 927db895 8 abc3800001801b748bf0808b00018010dd8babc38b00018b000001000080000001
+=each_entry#5a7fde89 42977f09 8 abc3800001801b748b00038bbb3401f0808babc38b00018b000001000001000080000001
 @./core/sweep
 =repair_inode#38ffec20 0620733e 524288 40eb80a3b8806e5780c93b80c93b6f00017210dd80988c80abc37200017200010110dd80447980725d01ddde801eeb80cdcb8000000110dd6a00016a00018010dd0100010100018000000100010110dd8000018000010110dd8010dd8000018000000100010110dd8000038075c2800001802bf7721b747412af72a3b8736e576ec93b01c93b6e00017210dd72988c01abc37200017200010110dd72447972725d012e207200010110dd7210dd7200017246540110dd010001017ee07200017200010100010100010100010100017210dd8075c2800001801b7485a3b8842b3380ad1060a7d080000180000101bb3484fd09720001721b74792b3379ad1061a7d079bb347900010100017200018000010110dd80000180000001000001abc36a00016a1b74732b3372ad10669d737200016a10dd80000080abc301000001000001000001000001000001
 =sweep#b743b8c5 cb6c1cb8 8 abc380abc3800001801b7480abc301bb3401000001abc380abc38043af801b74805725010001801b748040eb01a3b8016e5701c93b01c93b0100010110dd01988c01abc30100010100010110dd01447901725d01ddde011eeb01cdcb0100000110dd0100010100010110dd0100010100010100000100010110dd0100010100010110dd0110dd0110dd01abc301000101000001bb3401000001abc3800001801b7480abc301bb3401000001e7bd800001a110dda1cb1095000180bb3495cb10a1000101162aa110dda1deafa10001013679a10002a181eb010001a1000001abc3800001801b7480cb1001001101bb3401000001000001abc380e7bd8000018010dd96cb1096000180bb3496cb1001000101162a0110dd80436001001101000101000001000001abc380e64e80000001000001000001000001000001000001000001000001

@@ -15,7 +15,7 @@ data Reached { name: List<u8>, above: Size? }
 // Returns them in the order of their paths' bytes.
 pub fn of(edit volume: Volume, number: InodeNumber) -> List<Name> {
   var reached: List<Reached> = [Reached { name: [], above: none }], names = List<Name>()
-  survey.each_entry(edit volume, entry => {
+  survey.each_entry(edit volume, :oldest_first, entry => {
     if entry.number == number {
       path = path_to(reached, entry.parent.index, entry.name())
       names.push(Name { parent: entry.parent.root, name: entry.name(), path })

@@ -13,6 +13,10 @@ import ./volume { Volume }
 // up from there in the order that their own entries were visited.
 pub data Parent { root: Block, index: Size }
 
+// Which of the directories that have been reached is visited next. The oldest is quicker where
+// there are thousands, since that tends to read the disk's memory forwards.
+pub type Order = oldest_first | newest_first
+
 pub type Kind = file | directory | stale
 
 pub type Entry {
@@ -26,12 +30,17 @@ pub type Entry {
 pub inline fn Entry.name(self) -> [u8] { node.name_at(@leaf, @position) }
 
 // Shows `visit` stale entries too, but doesn't go on through them.
-pub fn each_entry(edit volume: Volume, visit: fn(Entry)) {
+pub fn each_entry(edit volume: Volume, order: Order, visit: fn(Entry)) {
   (is_directory, directories) = volume.directories()
-  var unvisited: List<Parent> = [Parent { root: volume.layout.root_directory_block(), index: 0 }]
-  unvisited.reserve(directories.size)
-  var reached = 1
-  while unvisited.pop() is some(parent) {
+  var queue: List<Parent> = [Parent { root: volume.layout.root_directory_block(), index: 0 }]
+  queue.reserve(directories.size)
+  var reached = 1, oldest = 0  // Those in the queue before `oldest` have been visited.
+  while oldest < queue.size {
+    parent = match order {
+      :oldest_first => queue[replace(edit oldest, oldest + 1)]
+      :newest_first => queue.remove(queue.size - 1)
+    }
+
     directory.each_leaf(edit volume, parent.root, (edit _volume, leaf) => {
       for position in 0..node.count(leaf) {
         // Reading a file's stamp too can leave this loop short of registers, and a quarter slower.
@@ -46,7 +55,7 @@ pub fn each_entry(edit volume: Volume, visit: fn(Entry)) {
           visit(Entry { parent, number, kind: :stale, leaf, position })
         } else {
           visit(Entry { parent, number, kind: :directory, leaf, position })
-          unvisited.push(Parent { root: inner.root, index: reached })
+          queue.push(Parent { root: inner.root, index: reached })
           reached += 1
         }
       }

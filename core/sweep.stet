@@ -85,7 +85,9 @@ pub fn sweep(edit volume: Volume) -> Repairs {
 
 fn count_names(edit volume: Volume) -> Census {
   var census = Census { named: BitSet.of([Size(root_directory)]) }
-  survey.each_entry(edit volume, entry => {
+
+  // Stale names are removed in the order that they're met, so another would change the writes.
+  survey.each_entry(edit volume, :newest_first, entry => {
     if entry.kind == :stale {
       census.stale_names.push((entry.parent.root, copy entry.name()))
     } else if not census.named.add(entry.number) {
