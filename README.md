@@ -115,7 +115,7 @@ Some rules are checked on every call instead, and panic if they fail. For exampl
 
 Most of those runs use blocks of 128 bytes, so that trees are deep, and others use blocks of up to 32,768. Only with blocks of 128 bytes does the auditor see a message with two levels of indirect blocks, or one whose blocks are recorded in two blocks of the bitmap.
 
-**test/ checks size and speed.** Its scripts are whole programs that run the loads below. One of them, large_file.stet, cuts the power in messages of up to 20 MB, and checks what reads back and what leaks, without the auditor.
+**test/ checks size and speed.** Its scripts are whole programs that run the loads below. One of them, large_file.stet, cuts the power in messages of up to 20 MB, and checks what reads back and what leaks, without the auditor. Another, all_names.stet, times searches, withdrawals and sweeps among 30,000 names, on 20 boards and on 10,000.
 
 Run `stet test` for the tests, `stet test --scripts` for the scripts too, and `stet prove` for the proofs.
 
@@ -172,3 +172,5 @@ package.counts is a profile of the busy board, which makes it about 2% quicker. 
 ```sh
 stet build test/busy_board.stet -o tmp/busy --profile --for-package -- tmp/busy
 ```
+
+The profile has no search for a message's names, though a search shares its walk with the sweep. So a search's speed can depend on whether the program also sweeps, and no test checks it closely. After you change core/survey.stet or take the profile again, compare the times that test/all_names.stet prints, before and after.
