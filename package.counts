@@ -154,7 +154,7 @@
 @./core/volume
 =Volume_block_size#32ce2d33 00000000 16777216 000080
 =Volume_clear_inode#d33091fc eba08732 524288 2cc580eb7280a3b8806e5780c93b80c93b6f00010110dd80988c80abc30100010100010110dd800001801b74801b74010000013e80013e80010001014e7401000201000101bb340100018010dd80447980abc30100010100010157aa8076b57400017400017444e78000018010dd8069978000018000010110dd801b7480725d01585b8000010110dd8000018000010110dd80000080000001000001
-=Volume_directories#61d5edb1 aaf05133 8 bf7b80cb1080cb1080baff801b7401a0d001dbd3010001801b7493e1b2930001931b74a1b5dba11eeba1cdcba100000110dd9200018b0001a110dd9200019210dda110dda147c88bad10822eb98bbb34a1000001bb3493000001000080
+=Volume_directories#61d5edb1 1406d7ad 8 bf7b80cb1080cb1080baff801b7401a0d001dbd3010001801b7493e1b2930001931b74a1b5dba110dd92c93b0110dd9200018b00018b10dd9200019210dd9210dd8b47c88bad10822eb98bbb34a1000001bb3493000001000080
 =Volume_edit_inode#1dbba956 612b1eb8 16384 40eb80a3b8806e5780c93b80c93b7700010110dd80988c80abc30100010100010110dd80447980725d01ddde801eeb80cdcb8000000110dd0100010100018010dd0100010100018000000100010110dd8000018000010110dd8010dd8000018000000100010110dd806d3080eb7280a3b8806e5780c93b80c93b7700010110dd80988c80abc30100010100010110dd800001801b74824479820000013e80823e80820001804e7480000282000180bb348000010110dd80447901abc38000018000010157aa0176b50100010100010144e70100010110dd8069978000018000010110dd801b7480725d0143af8000010110dd8000018000010110dd80000080000001000001000001
 =Volume_latest_of_inode#1f000aeb f298385c 524288 17a180
 =Volume_new_block#29e2e72b 8ac08b0f 1048576 0011808e3f80000080000001000001

@@ -70,6 +70,9 @@ pub inline fn decode(bytes: [u8]) -> Inode? {
   Inode { links: bytes.load_le32(0), body }
 }
 
+// This is quicker than decoding it.
+pub inline fn is_file(bytes: [u8]) -> Bool { bytes[4] == file_kind }
+
 // The commonest changes are made straight to an inode's bytes.
 pub inline fn add_links(edit bytes: [u8], count: Int) {
   bytes.store_le32(0, u32(Int(bytes.load_le32(0)) + count))
@@ -82,4 +85,6 @@ pub proof fn reads_back(inode: Inode) {
 
   // That says nothing of a kind that `decode` panics on.
   claim encode(inode)[4] == file_kind or encode(inode)[4] == directory_kind
+
+  claim is_file(encode(inode)) == (inode.body is :file(_))
 }

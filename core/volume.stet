@@ -7,7 +7,8 @@ import ./directory { Fingers }
 import ./disk { Block, Disk }
 import ./errors { Error }
 import ./inode {
-  Body, Directory, Inode, InodeNumber, add_links, decode, encode, root_directory, set_file_size,
+  Body, Directory, Inode, InodeNumber, add_links, decode, encode, is_file, root_directory,
+  set_file_size,
 }
 import ./layout { InodeCount, Layout, inode_size, superblock }
 import ./name_cache { NameCache }
@@ -101,7 +102,8 @@ pub fn Volume.directories(edit self) -> (BitSet, Map<InodeNumber, Directory>) {
     bytes.clear()
     @cache.copy_out(@layout.inode_table + u32(index), 0, @block_size(), edit bytes)
     for slot in 0..per_block {
-      if decode(bytes[slot * inode_size..][..inode_size])?.body is some(:directory(found)) {
+      encoded = bytes[slot * inode_size..][..inode_size]
+      if not is_file(encoded) and decode(encoded)?.body is some(:directory(found)) {
         number = u32(index * per_block + slot)
         numbers.add(number)
         directories[number] = found
